@@ -1,0 +1,67 @@
+// The public play: all that someone in the audience could see. It holds no racks and no hopes.
+import ./rack { Letter }
+import ./seat { Seat }
+import ./words
+
+pub const words_in_scene = 7
+
+pub type Move = add(Letter) | hesitate
+
+// How an attempt at a word came to an end. A dropped one keeps the letters that it had reached.
+pub type Ending = finished(Text) | dropped(Text)
+
+pub fn Ending.letters(self) -> Text {
+  match self {
+    :finished(letters) | :dropped(letters) => letters
+  }
+}
+
+pub type Board {
+  pub readonly mover: Seat = :you,
+  pub readonly spelled: Text = "",
+  // How many have hesitated since the last letter.
+  pub readonly hesitations: Int = 0,
+  pub readonly endings: List<Ending> = [],
+}
+  claim 0 <= @hesitations < 3
+  claim every ending in @endings {
+    if ending is :finished(word) { words.listed.has(word) }
+  }
+
+pub fn Board.new() -> Board { Board {} }
+
+pub fn Board.is_over(self) -> Bool { @endings.size >= words_in_scene }
+
+pub fn Board.has_finished(self, word: Str) -> Bool { @endings.has(:finished(word)) }
+
+// Makes the mover's move and passes the turn on. Returns how the word ended, if it did.
+pub fn Board.apply(edit self, move: Move) -> Ending? {
+  claim @mover == (old @mover).next()
+  claim (result is :dropped(_)) == (move == :hesitate and old @hesitations == 2)
+  claim match result {
+    some(ending) => @endings == old @endings + [ending] and @spelled.is_empty()
+    none => @endings == old @endings
+  }
+
+  @mover = @mover.next()
+  var ending: Ending? = none
+  match move {
+    :add(letter) => {
+      @spelled += rack.name(letter)
+      @hesitations = 0
+      if words.listed.has(@spelled) { ending = :finished(@spelled) }
+    }
+    :hesitate => {
+      @hesitations += 1
+      if @hesitations == 3 { ending = :dropped(@spelled) }
+    }
+  }
+
+  if ending is some(last) {
+    @endings.push(last)
+    @spelled = ""
+    @hesitations = 0
+  }
+
+  ending
+}

@@ -1,0 +1,31 @@
+// Plays a letter for each character of `moves`, or hesitates for a dot.
+pub fn board_after(moves: Str) -> Board {
+  var board = Board()
+  for letter in moves.bytes {
+    _ = board.apply(if letter == '.' { :hesitate } else { :add(letter) })
+  }
+
+  board
+}
+
+test "a word is finished by its last letter, and the next hand opens another" {
+  expect board_after("WRE").spelled == "WRE"
+  board = board_after("WREN")
+  expect board.endings == [:finished("WREN")]
+  expect board.spelled == "" and board.mover == :ines
+  expect board.has_finished("WREN") and not board.has_finished("WISH")
+}
+
+test "three hesitations in a row drop the word" {
+  expect board_after("WR..").endings.is_empty()
+  expect board_after("WR...").endings == [:dropped("WR")]
+}
+
+test "a letter between hesitations saves the word" {
+  expect board_after("W..R..E..N").endings == [:finished("WREN")]
+}
+
+test "a scene is seven words, whether they're finished or dropped" {
+  expect not board_after("SEANAPW...OWLBEDDEW").is_over()
+  expect board_after("SEANAPW...OWLBEDDEWS...").is_over()
+}
