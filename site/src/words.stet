@@ -1,5 +1,5 @@
 // The built-in list of words, and the gesture that each of them earns.
-import ./rack { Letter }
+import ./rack { Letter, Rack }
 
 pub table Gesture | title: Str      | deed: Str {
   moon            | "The moon"      | "reaches for the moon"
@@ -55,6 +55,21 @@ pub fn within_reach(spelled: Str) -> List<Text> {
   listed.filter(word => next_letter(word, spelled) is not none)
 }
 
-pub fn can_follow(spelled: Str, letter: Letter) -> Bool {
-  listed.any(word => next_letter(word, spelled) == letter)
+// The letters that can continue a listed word.
+pub fn followers(spelled: Str) -> Rack {
+  var found = Rack()
+  for word in listed {
+    if next_letter(word, spelled) is some(letter) { found = found.plus(letter) }
+  }
+
+  found
+}
+
+// Whether none of a rack's letters can continue a listed word.
+pub fn is_stuck(own: Rack, spelled: Str) -> Bool {
+  claim result == every word in listed {
+    if word.size > spelled.size and word.starts_with(spelled) { not own.has(word[spelled.size]) }
+  }
+
+  listed.all(word => not (next_letter(word, spelled) is some(letter) and own.has(letter)))
 }

@@ -11,10 +11,11 @@ test "no word is listed twice, or is the start of another" {
   for word in listed { expect listed.count(other => other.starts_with(word)) == 1 }
 }
 
-test "any letter can open a word" { expect rack.alphabet.all(letter => can_follow("", letter)) }
+test "any letter can open a word" { expect followers("").letters() == rack.alphabet }
 
 expect listed.size == 168
 expect gesture_of("WREN") == :bird and gesture_of("WRE") is none
 expect within_reach("SH") == ["SHINE", "SHIP", "SHORE", "SHOWER"]
 expect within_reach("SHIP").is_empty()
-expect can_follow("SH", 'O') and not can_follow("SH", 'A')
+expect followers("SH") == Rack("IO")
+expect is_stuck(Rack("ABDE"), "SH") and not is_stuck(Rack("ABDI"), "SH")
