@@ -73,3 +73,10 @@ pub fn is_stuck(own: Rack, spelled: Str) -> Bool {
 
   listed.all(word => not (next_letter(word, spelled) is some(letter) and own.has(letter)))
 }
+
+const letter_counts: List<F64> = List.filled_by(256, letter => {
+  F64(listed.sum(word => word.bytes.count(other => other == letter)))
+})
+
+// How often a letter comes up in the list. Tiles are drawn in these proportions.
+pub fn frequency(letter: Letter) -> F64 { letter_counts[letter] }

@@ -1,0 +1,101 @@
+import ./rack { Letter }
+
+// A scene that starts with chosen racks.
+pub fn scene_with(yours: Str, ines: Str, otto: Str) -> Scene {
+  Scene {
+    racks: BySeat { you: Rack(yours), ines: Rack(ines), otto: Rack(otto) },
+    bag: random.new(1),
+  }
+}
+
+// Plays a whole scene in which the player picks words at random, and sometimes hesitates for no
+// reason.
+pub fn careless_scene(deal: Int) -> Scene {
+  var scene = Scene(deal), whim = random.stream(deal, 1)
+  while not scene.board.is_over() {
+    if scene.let_partner_move() { continue }
+    if whim.choice(words.within_reach(scene.board.spelled)) is some(word) { scene.hope_for(word) }
+    if not scene.play_your_letter() { _ = scene.hesitate() }
+  }
+
+  scene
+}
+
+test "three hands spell a word, and each turn records what all three hoped for" {
+  var scene = scene_with("WN", "R", "E")
+  scene.hope_for("WREN")
+  expect scene.play_your_letter() and scene.let_partner_move() and scene.let_partner_move()
+  expect scene.play_your_letter()
+  expect scene.board.endings == [:finished("WREN")]
+  expect scene.turns.map(turn => turn.spelled) == ["", "W", "WR", "WRE"]
+  expect scene.turns[2].hopes == BySeat<Text?> { you: "WREN", ines: "WREN", otto: "WREN" }
+  expect scene.turns[3].racks == BySeat { you: Rack("N"), ines: Rack(), otto: Rack() }
+  expect scene.wish is none
+}
+
+test "a hope that came to nothing stays in the record" {
+  var scene = scene_with("WS", "R", "E")
+  scene.hope_for("WISH")
+  expect scene.play_your_letter() and scene.let_partner_move() and scene.let_partner_move()
+  expect scene.turns.map(turn => turn.hopes.you) == [some("WISH"), some("WISH"), none]
+}
+
+test "the player can't play without a word in mind, without its letter, or out of turn" {
+  var scene = scene_with("WR", "R", "E")
+  expect not scene.play_your_letter()
+  scene.hope_for("WOLF")
+  expect scene.wish is none
+  scene.hope_for("MOON")
+  expect not scene.play_your_letter() and not scene.let_partner_move()
+  scene.hope_for("WREN")
+  expect scene.play_your_letter()
+  expect not scene.play_your_letter() and not scene.hesitate()
+  scene.hope_for("MOON")
+  expect scene.wish == "WREN" and scene.turns.size == 1
+}
+
+test "nobody moves once the scene is over" {
+  var scene = careless_scene(5)
+  expect not scene.let_partner_move() and not scene.hesitate() and not scene.play_your_letter()
+}
+
+// This goes by the text of the list, and shares no code with the partners.
+fn fits(spelled: Str, letter: Letter) -> Bool {
+  words.listed.any(word => word.starts_with("{spelled}{Char(letter)}"))
+}
+
+test "a referee who sees every rack finds no fault in a scene" {
+  turns = careless_scene(each(1..=8)).turns
+  for at, turn in turns {
+    expect turn.mover == Seat.all[at % 3]
+    playable = turn.racks.of(turn.mover).letters().filter(letter => fits(turn.spelled, letter))
+    match turn.move {
+      :add(letter) => expect playable.has(letter)
+      :hesitate => expect turn.mover == :you or playable.is_empty()
+    }
+
+    for seat in Seat.all {
+      if turn.spelled.is_empty() { expect turn.racks.of(seat).letters().size == 7 }
+      hope = turn.hopes.of(seat)
+      expect if hope is some(word) { word.starts_with(turn.spelled) } else { seat == :you }
+    }
+  }
+}
+
+test "a rack changes only by the letter that's played, until the word ends" {
+  turns = careless_scene(each(1..=4)).turns
+  for at in 1..turns.size {
+    before = turns[at - 1]
+    for seat in Seat.all {
+      kept = before.racks.of(seat)
+        .letters()
+        .filter(letter => seat != before.mover or before.move != :add(letter))
+      now = turns[at].racks.of(seat)
+      expect if before.ending is none {
+        now.letters() == kept
+      } else {
+        kept.all(letter => now.has(letter))
+      }
+    }
+  }
+}
