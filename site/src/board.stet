@@ -1,11 +1,27 @@
 // The public play: all that someone in the audience could see. It holds no racks and no hopes.
-import ./rack { Letter }
-import ./seat { Seat }
+import ./hunch { Hunch }
+import ./prospect
+import ./rack { Letter, Rack }
+import ./seat { BySeat, Seat }
 import ./words
 
 pub const words_in_scene = 7
 
 pub type Move = add(Letter) | hesitate
+
+pub fn Move.is_possible_with(self, own: Rack) -> Bool {
+  match self {
+    :add(letter) => own.has(letter)
+    :hesitate => true
+  }
+}
+
+pub fn Move.leaves(self, own: Rack) -> Rack {
+  match self {
+    :add(letter) => own.minus(letter)
+    :hesitate => own
+  }
+}
 
 // How an attempt at a word came to an end. A dropped one keeps the letters that it had reached.
 pub type Ending = finished(Text) | dropped(Text)
@@ -22,6 +38,8 @@ pub type Board {
   // How many have hesitated since the last letter.
   pub readonly hesitations: Int = 0,
   pub readonly endings: List<Ending> = [],
+  // What anyone could work out about each rack from the moves so far.
+  pub readonly hunches: BySeat<Hunch> = BySeat { you: Hunch(), ines: Hunch(), otto: Hunch() },
 }
   claim 0 <= @hesitations < 3
   claim every ending in @endings {
@@ -34,6 +52,9 @@ pub fn Board.is_over(self) -> Bool { @endings.size >= words_in_scene }
 
 pub fn Board.has_finished(self, word: Str) -> Bool { @endings.has(:finished(word)) }
 
+// Everyone sees that a tile is drawn, but not which.
+pub fn Board.see_draw(edit self, seat: Seat) { @hunches.of(seat) = @hunches.of(seat).after_draw() }
+
 // Makes the mover's move and passes the turn on. Returns how the word ended, if it did.
 pub fn Board.apply(edit self, move: Move) -> Ending? {
   claim @mover == (old @mover).next()
@@ -43,6 +64,8 @@ pub fn Board.apply(edit self, move: Move) -> Ending? {
     none => @endings == old @endings
   }
 
+  hunch = @hunches.of(@mover).after_move(move, prospect.all_for(@mover, self), @mover == :you)
+  @hunches.of(@mover) = hunch
   @mover = @mover.next()
   var ending: Ending? = none
   match move {
@@ -61,6 +84,7 @@ pub fn Board.apply(edit self, move: Move) -> Ending? {
     @endings.push(last)
     @spelled = ""
     @hesitations = 0
+    for seat in Seat.all { @hunches.of(seat).forget_meanings() }
   }
 
   ending

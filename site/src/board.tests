@@ -1,6 +1,10 @@
 // Plays a letter for each character of `moves`, or hesitates for a dot.
 pub fn board_after(moves: Str) -> Board {
   var board = Board()
+  for seat in Seat.all {
+    for _ in 0..rack.full_size { board.see_draw(seat) }
+  }
+
   for letter in moves.bytes {
     _ = board.apply(if letter == '.' { :hesitate } else { :add(letter) })
   }

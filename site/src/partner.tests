@@ -8,12 +8,21 @@ test "a partner plays its only letter that fits, however poor the word's chances
   expect take_turn(Rack("BDGLMNR"), board_after("W")) == Decision { move: :add('R'), hope: "WREN" }
 }
 
-test "a partner aims for the word whose later letters it holds" {
-  expect take_turn(Rack("IOP"), board_after("SH")).hope == "SHIP"
-  expect take_turn(Rack("IOWER"), board_after("SH")).hope == "SHOWER"
+test "a word is worth more to a partner who holds the letter for its own next turn" {
+  petal = prospect.all_for(:ines, board_after("WREN"))
+      .first_where(prospect => prospect.word == "PETAL")
+    else panic("PETAL is listed")
+  expect petal.value_to(Rack("PA")) > petal.value_to(Rack("PB"))
+}
+
+test "a partner follows the word that the player most likely meant" {
+  board = board_after("G")
+  likeliest = words.within_reach("G").max_by(word => board.hunches.you.chance_meant(word))
+  expect take_turn(rack.every_letter, board).hope == likeliest
 }
 
 test "a partner who is watching hopes for a word that it could help with" {
-  expect hope_while_watching(:otto, Rack("OW"), board_after("G")) is "GLOW" | "GROW"
-  expect hope_while_watching(:otto, Rack("LD"), board_after("G")) == "GOLD"
+  own = Rack(each("ABDEGHIL", "MNOPRSTW"))
+  hope = hope_while_watching(:otto, own, board_after("")) else panic("every word is within reach")
+  expect own.has(hope[2])
 }

@@ -30,7 +30,7 @@ pub fn all_for(seat: Seat, board: Board) -> List<Prospect> {
 
   words.listed.filter_map(word => {
     next = try words.next_letter(word, board.spelled)
-    Prospect { word, next, worth: F64(word.size), steps: steps_to(word, seat, board) }
+    Prospect { word, next, worth: worth_of(word, seat, board), steps: steps_to(word, seat, board) }
   })
 }
 
@@ -44,21 +44,27 @@ pub fn Prospect.value_to(self, own: Rack) -> F64 {
   value
 }
 
+// A puppeteer likes a long word, and one that the others seem to mean. The player's meaning counts
+// for the most.
+fn worth_of(word: Str, seat: Seat, board: Board) -> F64 {
+  var sympathy = 1.0
+  for other in Seat.all {
+    if other == seat { continue }
+    sympathy += board.hunches.of(other).chance_meant(word) * if other == :you { 3.0 } else { 1.5 }
+  }
+
+  sympathy * if board.has_finished(word) { 1.0 } else { F64(word.size) }
+}
+
 fn steps_to(word: Str, seat: Seat, board: Board) -> List<Step> {
   var steps = List<Step>(), due = board.mover
   for at in board.spelled.size..word.size {
+    letter = word[at]
+    rivals = words.followers(word[..at]).minus(letter)
     steps.push(Step {
-      letter: word[at],
-      if_held: chance_played(word, at, due, other => if other == seat {
-        1.0
-      } else {
-        usual_chance
-      }),
-      if_missing: chance_played(word, at, due, other => if other == seat {
-        0.0
-      } else {
-        usual_chance
-      }),
+      letter,
+      if_held: chance_played(letter, rivals, due, board, seat, 1.0),
+      if_missing: chance_played(letter, rivals, due, board, seat, 0.0),
     })
 
     due = due.next()
@@ -67,17 +73,23 @@ fn steps_to(word: Str, seat: Seat, board: Board) -> List<Step> {
   steps
 }
 
-const usual_chance = F64(rack.full_size) / F64(rack.alphabet.size)
-
-// The chance that a word's letter gets played when `due` is the first to have a go at it. A hand
-// that lacks it has to play another letter if it can, so each fork in the list is a risk.
-fn chance_played(word: Str, at: Size, due: Seat, chance_held: fn(Seat) -> F64) -> F64 {
-  rivals = words.followers(word[..at]).letters().size - 1
-  chance_stuck = (1.0 - usual_chance).pow(F64(rivals))
+// The chance that a letter gets played when `due` is the first to have a go at it. A hand that
+// lacks it has to play a rival letter if it can, so each fork in the list is a risk.
+fn chance_played(
+  letter: Letter,
+  rivals: Rack,
+  due: Seat,
+  board: Board,
+  own_seat: Seat,
+  own_chance: F64,
+) -> F64 {
   var played = 0.0, still_waiting = 1.0
   for seat in [due, due.next(), due.next().next()] {
-    played += still_waiting * chance_held(seat)
-    still_waiting *= (1.0 - chance_held(seat)) * chance_stuck
+    hunch = board.hunches.of(seat)
+    held = if seat == own_seat { own_chance } else { hunch.chance_of(letter) }
+    played += still_waiting * held
+    still_waiting *= 1.0 - held
+    for rival in rivals.letters() { still_waiting *= 1.0 - hunch.chance_of(rival) }
   }
 
   played

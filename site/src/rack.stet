@@ -3,9 +3,12 @@
 pub type Letter = u8
 
 // The game has only sixteen letters, so that a few turns say a lot about a hidden rack.
-pub const alphabet: List<Letter> = "ABDEGHILMNOPRSTW".bytes.map(letter => letter)
+pub const every_letter = Rack("ABDEGHILMNOPRSTW")
 
-pub const full_size = 7
+pub const alphabet: List<Letter> =
+  List.filled_by(26, at => u8('A' + at)).filter(letter => every_letter.has(letter))
+
+pub const full_size = 8
 
 // A set of letters, with one bit for each. A rack never holds the same letter twice.
 pub type Rack { bits: u32 = 0 }
@@ -35,6 +38,12 @@ pub fn Rack.minus(self, letter: Letter) -> Rack {
 
   Rack { bits: @bits & ~bit(letter) }
 }
+
+pub fn Rack.union(self, other: Rack) -> Rack { Rack { bits: @bits | other.bits } }
+
+pub fn Rack.shared_with(self, other: Rack) -> Rack { Rack { bits: @bits & other.bits } }
+
+pub fn Rack.is_within(self, other: Rack) -> Bool { @bits & ~other.bits == 0 }
 
 pub fn Rack.letters(self) -> List<Letter> { alphabet.filter(letter => @has(letter)) }
 

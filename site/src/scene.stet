@@ -2,7 +2,7 @@
 import random
 import ./board { Board, Ending, Move }
 import ./partner
-import ./rack { Rack }
+import ./rack { Letter, Rack }
 import ./seat { BySeat, Seat }
 import ./words
 
@@ -37,6 +37,8 @@ pub type Scene {
   bag: random.Rng,
 }
   claim every turn in @turns { is_fair(turn) }
+  // No hunch ever loses sight of the true rack.
+  claim every seat: Seat { @board.hunches.of(seat).allows(@racks.of(seat)) }
   claim if @wish is some(word) { words.listed.has(word) }
   // A turn that has been recorded is never revised or removed.
   claim every method {
@@ -45,14 +47,19 @@ pub type Scene {
 
 // The same deal always begins with the same racks.
 pub fn Scene.new(deal: Int) -> Scene {
-  var bag = random.new(deal)
-  racks = BySeat {
-    you: refilled(Rack(), edit bag),
-    ines: refilled(Rack(), edit bag),
-    otto: refilled(Rack(), edit bag),
+  var scene = Scene {
+    racks: BySeat { you: Rack(), ines: Rack(), otto: Rack() },
+    bag: random.new(deal),
   }
 
-  Scene { racks, bag }
+  scene.refill_racks()
+  scene
+}
+
+// What the page says for certain about a rack is true.
+pub proof fn hunches_are_sound(scene: Scene, seat: Seat, letter: Letter) {
+  claim if scene.board.hunches.of(seat).rules_out(letter) { not scene.racks.of(seat).has(letter) }
+  claim if scene.board.hunches.of(seat).is_sure_of(letter) { scene.racks.of(seat).has(letter) }
 }
 
 // The partners' racks are private to this file until they're read back from `turns`.
@@ -118,6 +125,8 @@ fn Scene.hope_of_partner(self, seat: Seat) -> Text? {
 }
 
 fn Scene.commit(edit self, move: Move, take hopes: BySeat<Text?>) {
+  proved require @board.mover == :you
+    or move == partner.take_turn(@racks.of(@board.mover), @board).move
   proved require is_fair(Turn {
     mover: @board.mover,
     spelled: @board.spelled,
@@ -136,11 +145,9 @@ fn Scene.commit(edit self, move: Move, take hopes: BySeat<Text?>) {
     ending: none,
   }
 
-  if move is :add(letter) { @racks.of(turn.mover) = @racks.of(turn.mover).minus(letter) }
+  @racks.of(turn.mover) = move.leaves(@racks.of(turn.mover))
   turn.ending = @board.apply(move)
-  if turn.ending is not none {
-    for seat in Seat.all { @racks.of(seat) = refilled(@racks.of(seat), edit @bag) }
-  }
+  if turn.ending is not none { @refill_racks() }
 
   if @wish is some(word)
       and (turn.ending is not none or words.next_letter(word, @board.spelled) is none) {
@@ -150,13 +157,19 @@ fn Scene.commit(edit self, move: Move, take hopes: BySeat<Text?>) {
   @turns.push(turn)
 }
 
-fn refilled(own: Rack, edit bag: random.Rng) -> Rack {
-  var full = own
-  for _ in own.letters().size..rack.full_size {
-    choices = full.missing()
-    drawn = bag.weighted(choices.map(words.frequency)) else panic("every letter is in some word")
-    full = full.plus(choices[drawn])
+fn Scene.refill_racks(edit self) {
+  for seat in Seat.all {
+    for _ in @racks.of(seat).letters().size..rack.full_size {
+      choices = @racks.of(seat).missing()
+      drawn = @bag.weighted(choices.map(words.frequency)) else panic("every letter is in some word")
+      @give(seat, choices[drawn])
+    }
   }
+}
 
-  full
+fn Scene.give(edit self, seat: Seat, letter: Letter) {
+  proved require @racks.of(seat).missing().has(letter)
+
+  @racks.of(seat) = @racks.of(seat).plus(letter)
+  @board.see_draw(seat)
 }

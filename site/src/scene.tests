@@ -1,23 +1,29 @@
-import ./rack { Letter }
-
 // A scene that starts with chosen racks.
 pub fn scene_with(yours: Str, ines: Str, otto: Str) -> Scene {
-  Scene {
-    racks: BySeat { you: Rack(yours), ines: Rack(ines), otto: Rack(otto) },
+  var scene = Scene {
+    racks: BySeat { you: Rack(), ines: Rack(), otto: Rack() },
     bag: random.new(1),
   }
-}
 
-// Plays a whole scene in which the player picks words at random, and sometimes hesitates for no
-// reason.
-pub fn careless_scene(deal: Int) -> Scene {
-  var scene = Scene(deal), whim = random.stream(deal, 1)
-  while not scene.board.is_over() {
-    if scene.let_partner_move() { continue }
-    if whim.choice(words.within_reach(scene.board.spelled)) is some(word) { scene.hope_for(word) }
-    if not scene.play_your_letter() { _ = scene.hesitate() }
+  for seat in Seat.all {
+    for letter in Rack(BySeat { you: yours, ines, otto }.of(seat)).letters() {
+      scene.give(seat, letter)
+    }
   }
 
+  scene
+}
+
+// Takes one turn. The player picks a word at random, and hesitates if they lack its next letter.
+fn move_carelessly(edit scene: Scene, edit whim: random.Rng) {
+  if scene.let_partner_move() { return }
+  if whim.choice(words.within_reach(scene.board.spelled)) is some(word) { scene.hope_for(word) }
+  if not scene.play_your_letter() { _ = scene.hesitate() }
+}
+
+pub fn careless_scene(deal: Int) -> Scene {
+  var scene = Scene(deal), whim = random.stream(deal, 1)
+  while not scene.board.is_over() { move_carelessly(edit scene, edit whim) }
   scene
 }
 
@@ -75,7 +81,7 @@ test "a referee who sees every rack finds no fault in a scene" {
     }
 
     for seat in Seat.all {
-      if turn.spelled.is_empty() { expect turn.racks.of(seat).letters().size == 7 }
+      if turn.spelled.is_empty() { expect turn.racks.of(seat).letters().size == 8 }
       hope = turn.hopes.of(seat)
       expect if hope is some(word) { word.starts_with(turn.spelled) } else { seat == :you }
     }
@@ -97,5 +103,40 @@ test "a rack changes only by the letter that's played, until the word ends" {
         kept.all(letter => now.has(letter))
       }
     }
+  }
+}
+
+test "a partner's move and hope don't depend on what the others hold, or on the player's wish" {
+  var one = scene_with("ABDEGHIS", "AEHLNPRT", "ABDEGHIL")
+  var other = scene_with("MNOPRSTW", "AEHLNPRT", "MNOPRSTW")
+  one.hope_for("SHIP")
+  other.hope_for("STORM")
+  expect one.play_your_letter() and one.let_partner_move()
+  expect other.play_your_letter() and other.let_partner_move()
+  expect one.turns[1].move == other.turns[1].move
+  expect one.turns.map(turn => turn.hopes.ines) == other.turns.map(turn => turn.hopes.ines)
+}
+
+test "the odds in a hunch match how often a partner really holds a letter" {
+  set_time_limit(120s)
+
+  // These count the letters that were given odds of under a third, up to two thirds, and over that.
+  var expected = [0.0; 3], held = [0.0; 3], seen = [0.0; 3]
+  for deal in 0..10 {
+    var scene = Scene(deal), whim = random.new(deal)
+    while not scene.board.is_over() {
+      move_carelessly(edit scene, edit whim)
+      for letter in rack.alphabet {
+        chance = scene.board.hunches.ines.chance_of(letter)
+        band = (chance * 3.0).floor().to_int_clamped(0, 2)
+        seen[band] += 1.0
+        expected[band] += chance
+        if scene.racks.ines.has(letter) { held[band] += 1.0 }
+      }
+    }
+  }
+
+  for band in 0..3 {
+    expect (held[band] - expected[band]).abs() / seen[band] < 0.08
   }
 }

@@ -1,0 +1,130 @@
+// What the public play has revealed about one hidden rack.
+//
+// There are only 12,870 racks of eight letters out of sixteen, so a hunch keeps every one that's
+// still possible, with its odds. After a move, it asks of each rack whether a partner who held that
+// would have made the same move.
+import ./board { Move }
+import ./partner
+import ./prospect { Prospect }
+import ./rack { Letter, Rack }
+import ./words
+
+// The player doesn't have to choose as a partner would, so a rack that disagrees with the player's
+// move only has its odds multiplied by this.
+const benefit_of_doubt = 0.2
+
+pub type Hunch {
+  odds: Map<Rack, F64>,
+  // The chance that each word was the one that was meant by the latest letter.
+  meanings: Map<Text, F64>,
+  // These three sum up `odds`, which is too large to go through for each question.
+  chances: List<F64>,
+  held_by_any: Rack,
+  held_by_all: Rack,
+}
+  claim every own, _ in @odds { own.is_within(@held_by_any) and @held_by_all.is_within(own) }
+
+// The hunch about a rack that has yet to be dealt.
+pub fn Hunch.new() -> Hunch {
+  claim result.allows(Rack())
+
+  var odds = Map<Rack, F64>()
+  odds[Rack()] = 1.0
+  summed_up(odds, Map())
+}
+
+pub fn Hunch.allows(self, own: Rack) -> Bool { @odds.has(own) }
+
+pub fn Hunch.chance_of(self, letter: Letter) -> F64 { @chances[letter] }
+
+pub fn Hunch.rules_out(self, letter: Letter) -> Bool { not @held_by_any.has(letter) }
+
+pub fn Hunch.is_sure_of(self, letter: Letter) -> Bool { @held_by_all.has(letter) }
+
+pub fn Hunch.chance_meant(self, word: Str) -> F64 { @meanings.get(word) else 0.0 }
+
+spec fn could_make(own: Rack, move: Move, prospects: [Prospect], is_player: Bool) -> Bool {
+  move.is_possible_with(own) and (is_player or partner.decide(own, prospects).move == move)
+}
+
+// What's known once the rack's owner has made `move`, with these prospects to choose from.
+pub fn Hunch.after_move(self, move: Move, prospects: [Prospect], is_player: Bool) -> Hunch {
+  claim every own, _ in @odds {
+    if could_make(own, move, prospects, is_player) { result.allows(move.leaves(own)) }
+  }
+
+  var odds = Map<Rack, F64>(), meanings = Map<Text, F64>()
+  for own, weight in @odds {
+    invariant every done, _ in @odds {
+      if not _rest.has(done) and could_make(done, move, prospects, is_player) {
+        odds.has(move.leaves(done))
+      }
+    }
+
+    if not move.is_possible_with(own) { continue }
+    decision = partner.decide(own, prospects)
+    if decision.move == move {
+      odds[move.leaves(own)] = weight
+      if decision.hope is some(word) { meanings.get_or_insert(word, 0.0) += weight }
+    } else if is_player {
+      odds[move.leaves(own)] = weight * benefit_of_doubt
+    }
+  }
+
+  summed_up(odds, if move == :hesitate { @meanings } else { as_shares(meanings) })
+}
+
+// What's known once the rack's owner has drawn one tile, unseen.
+pub fn Hunch.after_draw(self) -> Hunch {
+  claim every own, _ in @odds {
+    every letter in own.missing() { result.allows(own.plus(letter)) }
+  }
+
+  var odds = Map<Rack, F64>()
+  for own, weight in @odds {
+    invariant every done, _ in @odds {
+      _rest.has(done) or every letter in done.missing() { odds.has(done.plus(letter)) }
+    }
+
+    share_among_draws(edit odds, own, weight)
+  }
+
+  summed_up(odds, @meanings)
+}
+
+// Shares a rack's odds among the racks that it could become with one more tile.
+fn share_among_draws(edit odds: Map<Rack, F64>, own: Rack, weight: F64) {
+  claim every other, _ in old odds { odds.has(other) }
+  claim every letter in own.missing() { odds.has(own.plus(letter)) }
+
+  choices = own.missing()
+  total = choices.sum(words.frequency)
+  for letter in choices {
+    odds.get_or_insert(own.plus(letter), 0.0) += weight * words.frequency(letter) / total
+  }
+}
+
+pub fn Hunch.forget_meanings(edit self) { @meanings = Map() }
+
+fn summed_up(take odds: Map<Rack, F64>, take meanings: Map<Text, F64>) -> Hunch {
+  claim every own, _ in odds { result.allows(own) }
+
+  total = odds.values().sum()
+  var chances = List.filled(256, 0.0), held_by_any = Rack(), held_by_all = rack.every_letter
+  for own, weight in odds {
+    held_by_any = held_by_any.union(own)
+    held_by_all = held_by_all.shared_with(own)
+    for letter in rack.alphabet {
+      if own.has(letter) { chances[letter] += weight / total }
+    }
+  }
+
+  Hunch { odds, meanings, chances, held_by_any, held_by_all }
+}
+
+fn as_shares(weights: Map<Text, F64>) -> Map<Text, F64> {
+  total = weights.values().sum()
+  var shares = Map<Text, F64>()
+  for word, weight in weights { shares[word] = weight / total }
+  shares
+}
