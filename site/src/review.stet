@@ -1,0 +1,56 @@
+// What a scene's record adds up to: its words, their applause, and the critic's verdict.
+import ./board { Ending }
+import ./scene { Turn }
+import ./seat { Seat }
+
+// One attempt at a word, which took the turns from `first_turn` to `last_turn`.
+pub data Attempt {
+  ending: Ending,
+  opener: Seat,
+  meant: Text,
+  is_repeat: Bool,
+  first_turn: Size,
+  last_turn: Size,
+}
+
+// Whether the word that came out is the one that its first letter was played for.
+pub fn Attempt.is_understood(self) -> Bool { @ending == :finished(@meant) }
+
+pub fn Attempt.applause(self) -> Int {
+  :finished(word) = @ending else return 0
+  if @is_repeat { 1 } else if @is_understood() { 2 * word.size } else { word.size }
+}
+
+// The attempts that have ended so far.
+pub fn attempts(turns: [Turn]) -> List<Attempt> {
+  var found = List<Attempt>(), first_turn: Size = 0
+  for last_turn, turn in turns {
+    ending = turn.ending else continue
+
+    // The player may hesitate before any letter is down, and then the next hand opens.
+    opening =
+      turns[first_turn..=last_turn].first_where(earlier => earlier.move != :hesitate) else turn
+    found.push(Attempt {
+      ending,
+      opener: opening.mover,
+      meant: opening.hopes.of(opening.mover) else "",
+      is_repeat: ending is :finished(_) and found.any(earlier => earlier.ending == ending),
+      first_turn,
+      last_turn,
+    })
+
+    first_turn = last_turn + 1
+  }
+
+  found
+}
+
+pub fn applause(attempts: [Attempt]) -> Int { attempts.sum(attempt => attempt.applause()) }
+
+pub table verdict(applause: Int) -> Str {
+  0..=19  => "A tangle of strings"
+  20..=31 => "A polite ripple"
+  32..=43 => "Warm applause"
+  44..=55 => "A standing ovation"
+  else    => "Three hands, one mind"
+}
