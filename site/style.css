@@ -6,14 +6,52 @@
   --font-heading: "Iowan Old Style", "Palatino Linotype", Palatino, Georgia, serif;
   --ink: #f4ead9;
   --faint: #b3a4b3;
+  --gold: #f0bd55;
   --panel: #211826;
   --line: #3f3145;
   --parchment: #f3ead8;
 }
 
-body { background: #150f1a; color: var(--ink) }
+html:root, body { background: #150f1a; color: var(--ink) }
 
 /* Whatever belongs to one puppeteer takes its color from --seat. */
-.you { --seat: #f0bd55 }
+.you { --seat: var(--gold) }
 .ines { --seat: #5fd0c0 }
 .otto { --seat: #c3a0ff }
+
+/* The stage is as wide as it can be while the whole game still fits the window's height. */
+main {
+  display: grid;
+  grid-template:
+    "header header" auto
+    "program program" auto
+    "stage desk" auto
+    "partners desk" 1fr
+    / minmax(0, max(34rem, (100dvh - 17rem) * 1.6)) minmax(24rem, 30rem);
+  justify-content: center;
+  gap: 12px 18px;
+  padding: 10px 20px 14px;
+}
+
+main > header { grid-area: header; display: flex; flex-wrap: wrap; align-items: center; gap: 4px 6px }
+h1 { flex: 1 0 auto; font-size: 1.6rem }
+.stage { grid-area: stage }
+
+.panel { padding: 12px 16px; border: 1px solid var(--line); border-radius: 10px; background: var(--panel) }
+
+/* The desk takes its height from the stage, and scrolls whatever doesn't fit. */
+.desk { grid-area: desk; display: flex; flex-direction: column; gap: 12px; contain: size; overflow-y: auto; outline: none }
+.cue h2 { font-size: 1.25rem; line-height: 1.25 }
+.cue p { margin-top: 2px; color: var(--faint); font-size: 0.9rem; line-height: 1.35 }
+.cue { min-height: 4.1rem; flex: none }
+
+@media (max-width: 860px) {
+  main { grid-template: "header" "stage" "partners" "desk" "program" / minmax(0, 1fr); gap: 8px; padding: 8px 10px 16px }
+  h1 { font-size: 1.15rem }
+  .panel { padding: 10px }
+  .desk { contain: none; overflow: visible }
+}
+
+@media (prefers-reduced-motion: reduce) {
+  *, ::before, ::after { animation: none !important; transition: none !important }
+}

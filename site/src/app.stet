@@ -1,16 +1,24 @@
-import ./pose { Pose }
-import ./puppet { Hand, Puppet }
-import ./seat { Seat }
-import ./theater { Theater }
+import ./desk { Desk }
+import ./game
+import ./program { Program }
+import ./stage { Stage }
 
 view Page() {
-  <main class="dark">
-    <h1>"Three Hands, One Puppet"</h1>
-    <Theater label="The puppet waits on its strings.">
-      <Puppet pose={Pose {}}/>
-      for seat in Seat.all {
-        <Hand seat={seat} pose={Pose {}} tremble={0.0} is_moving={seat == :you}/>
-      }
-    </Theater>
+  <main class="dark" on.keydown={press_key(event)}>
+    <header>
+      <h1>"Three Hands, One Puppet"</h1>
+    </header>
+    <Program/>
+    <div class="stage"><Stage/></div>
+    <Desk/>
   </main>
+}
+
+fn press_key(event: KeyEvent) {
+  if event.ctrl or event.meta or event.alt or event.repeat { return }
+  match event.key {
+    "Escape" => game.put_tile_back()
+    "." => game.hesitate()
+    else => if event.key.upper_ascii().bytes is [letter] { game.choose_tile(letter) }
+  }
 }

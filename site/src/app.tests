@@ -1,8 +1,83 @@
-import test_tabs { css, open_tab }
+import test_tabs { css, wait }
+import ./helpers {
+  advice, headline, open_first_deal, spell_bloom, spelled, wait_for_partners, your_rack,
+}
 
 with test_tabs
 
-test "the puppet hangs from three hands" {
-  tab = open_tab("/")
-  expect tab.count(css(".puppet")) == 1 and tab.count(css(".hand")) == 3
+test "the three hands add their letters in turn, each in its own color" {
+  tab = open_first_deal()
+  expect your_rack(tab) == "ABGILNPR" and headline(tab) == "Your turn."
+  tab.click("Tile B")
+  tab.click("BLOOM")
+  expect headline(tab) == "You played B. Ines is thinking…"
+  expect your_rack(tab) == "AGILNPR" and tab.count(css(".hand.ines.moving")) == 1
+  wait_for_partners()
+  expect headline(tab) == "Otto played O. Your turn."
+  expect ["you", "ines", "otto"].map(seat => tab.texts(css(".placed.{seat}")).join(""))
+    == ["B", "L", "O"]
+  expect advice(tab) == "None of your letters can follow BLO, so you have to hesitate."
+}
+
+test "a word that the player meant counts double, and the racks are filled for the next" {
+  tab = open_first_deal()
+  spell_bloom(tab)
+  expect headline(tab) == "BLOOM! The puppet stoops to smell a rose." and spelled(tab) == "BLOOM"
+  expect advice(tab) == "That's just what you meant, so it counts double: 10 applause."
+  expect tab.texts(css(".program li")) == ["BLOOM +10", "2", "3", "4", "5", "6", "7"]
+  expect tab.texts(css(".total")) == ["10 applause"]
+  wait(5s)
+  expect spelled(tab) == "" and your_rack(tab) == "AGHILNPR" and headline(tab) == "Your turn."
+}
+
+test "a word that the player didn't mean counts once" {
+  tab = open_first_deal()
+  tab.click("Tile N")
+  tab.click("NIGHT")
+  expect tab.texts(css(".wish")) == ["You hope for NIGHT"]
+  wait(1.5s)
+  expect tab.texts(css(".wish")) == ["No word in mind yet"]
+  wait(1.4s)
+  expect advice(tab) == "It isn't what you first meant, but it earns 3 applause."
+  expect tab.texts(css(".program .done")) == ["NOD +3"]
+}
+
+test "a tile is played at once if it continues the player's hope" {
+  tab = open_first_deal()
+  tab.press("p")
+  tab.click("PLANET")
+  wait_for_partners()
+  expect tab.texts(css(".tile:enabled")) == ["N"]
+  tab.press("n")
+  expect spelled(tab) == "PLAN"
+}
+
+test "a lifted tile narrows the words, and can be put back" {
+  tab = open_first_deal()
+  tab.click("Tile I")
+  expect tab.texts(css(".word")) == ["IDLE", "IGNITE", "IRIS", "ISLE"]
+  tab.click("Tile I")
+  expect tab.count(css(".word")) > 4
+  tab.press("i")
+  tab.press("escape")
+  expect tab.count(css(".word")) > 4 and spelled(tab) == ""
+}
+
+test "keys do nothing out of turn, during a gesture, or for a letter that isn't on the rack" {
+  tab = open_first_deal()
+  tab.press("w")
+  tab.press("ctrl+b")
+  expect tab.count(css(".tile[aria-pressed=true]")) == 0
+  tab.press("b")
+  tab.click("BLOOM")
+  tab.press("l")
+  tab.press(".")
+  expect headline(tab) == "You played B. Ines is thinking…" and tab.is_disabled("Hesitate")
+  wait_for_partners()
+  tab.press(".")
+  wait_for_partners()
+  tab.press(".")
+  tab.press("a")
+  wait(5s)
+  expect headline(tab) == "Your turn." and tab.count(css(".tile[aria-pressed=true]")) == 0
 }

@@ -26,12 +26,6 @@ pub fn Move.leaves(self, own: Rack) -> Rack {
 // How an attempt at a word came to an end. A dropped one keeps the letters that it had reached.
 pub type Ending = finished(Text) | dropped(Text)
 
-pub fn Ending.letters(self) -> Text {
-  match self {
-    :finished(letters) | :dropped(letters) => letters
-  }
-}
-
 pub type Board {
   pub readonly mover: Seat = :you,
   pub readonly spelled: Text = "",

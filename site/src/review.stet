@@ -1,5 +1,6 @@
 // What a scene's record adds up to: its words, their applause, and the critic's verdict.
 import ./board { Ending }
+import ./rack { Letter }
 import ./scene { Turn }
 import ./seat { Seat }
 
@@ -19,6 +20,13 @@ pub fn Attempt.is_understood(self) -> Bool { @ending == :finished(@meant) }
 pub fn Attempt.applause(self) -> Int {
   :finished(word) = @ending else return 0
   if @is_repeat { 1 } else if @is_understood() { 2 * word.size } else { word.size }
+}
+
+pub fn Attempt.label(self) -> Text {
+  match @ending {
+    :finished(word) => word
+    :dropped(letters) => "{letters}…"
+  }
 }
 
 // The attempts that have ended so far.
@@ -44,6 +52,21 @@ pub fn attempts(turns: [Turn]) -> List<Attempt> {
 
   found
 }
+
+pub data Placed { letter: Letter, seat: Seat }
+
+// The letters of the word that the last of these turns belongs to, and who played each.
+pub fn latest_letters(turns: [Turn]) -> List<Placed> {
+  var placed = List<Placed>()
+  for turn in turns {
+    if turn.spelled.is_empty() { placed.clear() }
+    if turn.move is :add(letter) { placed.push(Placed { letter, seat: turn.mover }) }
+  }
+
+  placed
+}
+
+pub fn spelling(placed: [Placed]) -> Text { placed.map(tile => rack.name(tile.letter)).join("") }
 
 pub fn applause(attempts: [Attempt]) -> Int { attempts.sum(attempt => attempt.applause()) }
 

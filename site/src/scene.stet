@@ -155,6 +155,9 @@ fn Scene.commit(edit self, move: Move, take hopes: BySeat<Text?>) {
   }
 
   @turns.push(turn)
+
+  // With one word left, there's nothing else that the player could be hoping for.
+  if words.within_reach(@board.spelled) is [only] { @hope_for(only) }
 }
 
 fn Scene.refill_racks(edit self) {

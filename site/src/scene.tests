@@ -43,6 +43,13 @@ test "a hope that came to nothing stays in the record" {
   var scene = scene_with("WS", "R", "E")
   scene.hope_for("WISH")
   expect scene.play_your_letter() and scene.let_partner_move() and scene.let_partner_move()
+  expect scene.turns.map(turn => turn.hopes.you) == [some("WISH"), some("WISH"), some("WREN")]
+}
+
+test "the player has no hope from when theirs is out of reach until they name another" {
+  var scene = scene_with("WS", "H", "E")
+  scene.hope_for("WISH")
+  expect scene.play_your_letter() and scene.let_partner_move() and scene.let_partner_move()
   expect scene.turns.map(turn => turn.hopes.you) == [some("WISH"), some("WISH"), none]
 }
 

@@ -55,6 +55,11 @@ pub fn within_reach(spelled: Str) -> List<Text> {
   listed.filter(word => next_letter(word, spelled) is not none)
 }
 
+// The listed words that have `letter` next.
+pub fn continued_by(spelled: Str, letter: Letter) -> List<Text> {
+  listed.filter(word => next_letter(word, spelled) == letter)
+}
+
 // The letters that can continue a listed word.
 pub fn followers(spelled: Str) -> Rack {
   var found = Rack()

@@ -1,0 +1,24 @@
+.rack { display: grid; grid-template-columns: repeat(8, 1fr); gap: 6px; padding-top: 6px }
+
+.tile {
+  display: grid;
+  place-items: center;
+  aspect-ratio: 0.9;
+  min-width: 0;
+  padding: 0;
+  border-radius: 7px;
+  background: var(--parchment);
+  box-shadow: 0 4px 0 #b08d4c;
+  color: #2b1a1e;
+  font: 700 1.6rem var(--font-heading);
+  transition: translate 0.15s, opacity 0.3s, background 0.3s;
+}
+.tile:disabled { opacity: 0.42 }
+.tile:enabled:hover { translate: 0 -3px }
+.tile.wished, .tile[aria-pressed="true"] { background: var(--seat) }
+.tile[aria-pressed="true"]:enabled { translate: 0 -7px }
+
+.hesitation { display: flex; align-items: center; gap: 10px }
+.hesitation small { text-align: end; line-height: 1.15 }
+.wish { flex: 1; color: var(--faint); white-space: nowrap }
+.wish b { color: var(--seat); letter-spacing: 0.08em }

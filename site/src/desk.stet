@@ -1,0 +1,65 @@
+// The player's side of the page while a scene is on: what's happening, their rack, and the words.
+import ./game
+import ./narration
+import ./prompt_book { PromptBook }
+import ./rack { Letter }
+import ./words
+
+pub view Desk() {
+  <section class="panel desk you" aria-label="Your place" tabindex="-1">
+    <div class="cue" role="status">
+      if game.just_ended is some(attempt) {
+        <h2>{narration.describe_ending(attempt.ending)}</h2>
+        <p>{narration.describe_applause(attempt)}</p>
+      } else {
+        <h2>{narration.headline(game.scene)}</h2>
+        <p>{narration.advice(game.scene, game.lifted)}</p>
+      }
+    </div>
+    <div class="rack" role="group" aria-label="Your rack">
+      for letter in game.scene.your_rack().letters() { <Tile letter={letter}/> }
+    </div>
+    <Hesitation/>
+    if game.is_spelling { <PromptBook/> }
+  </section>
+}
+
+view Tile(letter: Letter) {
+  live spelled = game.scene.board.spelled
+  live is_wished = game.scene.wish is some(wish) and words.next_letter(wish, @spelled) == letter
+
+  <button
+    class="tile plain"
+    class.wished={@is_wished}
+    aria-label="Tile {rack.name(letter)}"
+    aria-pressed={game.lifted == letter}
+    disabled={not game.is_your_turn or not words.followers(@spelled).has(letter)}
+    on.click={game.choose_tile(letter)}
+  >
+    {rack.name(letter)}
+  </button>
+}
+
+view Hesitation() {
+  live board = game.scene.board
+  live is_stuck = game.is_your_turn and words.is_stuck(game.scene.your_rack(), @board.spelled)
+
+  <div class="hesitation">
+    <p class="wish">
+      if game.scene.wish is some(wish) {
+        "You hope for " <b>{wish}</b>
+      } else if game.is_spelling {
+        "No word in mind yet"
+      }
+    </p>
+    if @board.hesitations == 2 { <small class="warning">"One more drops the word"</small> }
+    <button
+      class="small"
+      class.primary={@is_stuck}
+      disabled={not game.is_your_turn}
+      on.click={game.hesitate()}
+    >
+      "Hesitate"
+    </button>
+  </div>
+}

@@ -1,0 +1,74 @@
+// The state of the scene that's being played, and its pace.
+import router
+import ./rack { Letter }
+import ./review { Attempt }
+import ./scene { Scene }
+import ./words
+
+const thinking_time = 1.4s
+const time_between_words = 4.6s
+
+pub var deal: Int = deal_in_address() else random_deal()
+pub var scene = Scene(@deal)
+
+// The word that has just ended. Nobody moves while the puppet acts it out.
+pub var just_ended: Attempt? = none
+
+// A tile that the player has picked up, and has yet to name a word for.
+pub var lifted: Letter? = none
+
+pub live attempts = review.attempts(@scene.turns)
+pub live is_spelling = @just_ended is none and not @scene.board.is_over()
+pub live is_your_turn = @is_spelling and @scene.board.mover == :you
+
+fn deal_in_address() -> Int? { (try router.query("deal")).to_int() }
+
+fn random_deal() -> Int { Random.below(1_000_000) }
+
+// Makes `word` the player's hope, and plays its next letter if they can.
+pub fn choose_word(word: Str) {
+  if not @is_spelling { return }
+  @scene.hope_for(word)
+  if @scene.wish == word and @scene.play_your_letter() { show_move() }
+}
+
+// Plays a tile if it's clear which word it's meant for, and otherwise lifts it or puts it back.
+pub fn choose_tile(letter: Letter) {
+  if not @is_your_turn or not @scene.your_rack().has(letter) { return }
+  candidates = words.continued_by(@scene.board.spelled, letter)
+  if @scene.wish is some(wish) and candidates.has(wish) {
+    choose_word(copy wish)
+  } else if candidates is [only] {
+    choose_word(only)
+  } else if not candidates.is_empty() {
+    @lifted = if @lifted == letter { none } else { letter }
+  }
+}
+
+pub fn put_tile_back() { @lifted = none }
+
+pub fn hesitate() {
+  if @is_your_turn and @scene.hesitate() { show_move() }
+}
+
+fn show_move() {
+  @lifted = none
+  turn = @scene.turns.last() else return
+  if turn.ending is not none { @just_ended = @attempts.last() }
+}
+
+task move_partners {
+  run while @is_spelling and not @is_your_turn
+
+  loop {
+    await sleep(thinking_time)
+    if @scene.let_partner_move() { show_move() }
+  }
+}
+
+task rest_between_words {
+  run while @just_ended is not none
+
+  await sleep(time_between_words)
+  @just_ended = none
+}

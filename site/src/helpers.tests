@@ -1,0 +1,27 @@
+import test_tabs { BrowserTab, css, open_tab, wait }
+
+// In deal 1, the player holds ABGILNPR, Ines holds HLMORSTW, and Otto holds ADEIMOPR.
+pub fn open_first_deal() -> BrowserTab {
+  tab = open_tab("/?deal=1")
+  tab.set_frame_rate(4)
+  tab
+}
+
+pub fn wait_for_partners() { wait(2.9s) }
+
+pub fn headline(tab: BrowserTab) -> Text { tab.texts(css(".cue h2")).join("") }
+
+pub fn advice(tab: BrowserTab) -> Text { tab.texts(css(".cue p")).join("") }
+
+pub fn spelled(tab: BrowserTab) -> Text { tab.texts(css(".placed text")).join("") }
+
+pub fn your_rack(tab: BrowserTab) -> Text { tab.texts(css(".rack .tile")).join("") }
+
+// The turns are B, L, O, the player's hesitation, O and M.
+pub fn spell_bloom(tab: BrowserTab) {
+  tab.click("Tile B")
+  tab.click("BLOOM")
+  wait_for_partners()
+  tab.click("Hesitate")
+  wait_for_partners()
+}

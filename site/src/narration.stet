@@ -1,0 +1,61 @@
+// The sentences that describe the play.
+import ./board { Ending }
+import ./rack
+import ./review { Attempt }
+import ./scene { Scene, Turn }
+import ./words
+
+pub fn describe_move(turn: Turn) -> Text {
+  match turn.move {
+    :add(letter) => "{turn.mover.title} played {rack.name(letter)}."
+    :hesitate => "{turn.mover.title} hesitated."
+  }
+}
+
+pub fn describe_ending(ending: Ending) -> Text {
+  match ending {
+    :finished(word) => {
+      gesture = words.gesture_of(word) else panic("a finished word is listed")
+      "{word}! The puppet {gesture.deed}."
+    }
+    :dropped(letters) => "All three hesitated at {letters}, and the strings go slack."
+  }
+}
+
+pub fn describe_applause(attempt: Attempt) -> Text {
+  earned = "{attempt.applause()} applause"
+  opener = if attempt.opener == :you { "you" } else { attempt.opener.title }
+  if attempt.ending is :dropped(_) {
+    "The word is lost, but the racks are filled again."
+  } else if attempt.is_repeat {
+    "The audience has seen that word already: {earned}."
+  } else if attempt.is_understood() {
+    "That's just what {opener} meant, so it counts double: {earned}."
+  } else {
+    "It isn't what {opener} first meant, but it earns {earned}."
+  }
+}
+
+pub fn headline(scene: Scene) -> Text {
+  now = if scene.is_your_turn() { "Your turn." } else { "{scene.board.mover.title} is thinking…" }
+  if scene.turns.last() is some(turn) and turn.ending is none {
+    "{describe_move(turn)} {now}"
+  } else {
+    now
+  }
+}
+
+pub fn advice(scene: Scene, lifted: rack.Letter?) -> Text {
+  board = scene.board
+  if lifted is some(letter) {
+    "Which word do you mean by {rack.name(letter)}? Your partners will see only the letter."
+  } else if not scene.is_your_turn() {
+    "Watch what they choose. It's all that they can tell you."
+  } else if words.is_stuck(scene.your_rack(), board.spelled) {
+    "None of your letters can follow {board.spelled}, so you have to hesitate."
+  } else if board.spelled.is_empty() {
+    "Pick the word that you mean. Your partners will see only its first letter."
+  } else {
+    "Pick a word to add its next letter to {board.spelled}."
+  }
+}

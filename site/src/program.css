@@ -1,0 +1,26 @@
+.program { grid-area: program; display: flex; align-items: center; gap: 16px }
+ol { flex: 1; display: grid; grid-template-columns: repeat(7, 1fr); gap: 6px; margin: 0; padding: 0; list-style: none }
+li {
+  margin: 0;
+  padding: 3px 0;
+  border: 1px dashed var(--line);
+  border-radius: 999px;
+  color: var(--faint);
+  text-align: center;
+  white-space: nowrap;
+}
+li[aria-current="true"] { border: 1px solid var(--gold); color: var(--gold) }
+li span { font-family: var(--font-heading); font-weight: 700; letter-spacing: 0.06em }
+li small { color: inherit }
+.done { border-style: solid; background: var(--panel); color: var(--ink) }
+.understood { border-color: var(--gold); background: var(--gold); color: #2b1a1e }
+.dropped { color: var(--faint) }
+.total { min-width: 7rem; color: var(--faint); text-align: end; white-space: nowrap }
+.total b { color: var(--gold); font: 700 1.5rem/1 var(--font-heading) }
+
+@media (max-width: 860px) {
+  .program { flex-direction: column-reverse; align-items: stretch; gap: 6px }
+  ol { display: flex; flex-wrap: wrap; font-size: 0.8rem }
+  li { flex: 1 0 auto; padding-inline: 10px }
+  .total { text-align: start }
+}

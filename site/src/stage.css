@@ -1,0 +1,7 @@
+.spelled { transition: translate 0.3s }
+.placed rect { fill: var(--seat) }
+.placed text { fill: #23141c; font: 700 32px var(--font-heading); text-anchor: middle }
+.placed > * { animation: land 0.35s ease-out }
+.gap { fill: none; stroke: var(--seat); stroke-width: 2; stroke-dasharray: 5 5 }
+
+@keyframes land { from { translate: 0 -36px; opacity: 0 } }
