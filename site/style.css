@@ -39,6 +39,12 @@ h1 { flex: 1 0 auto; font-size: 1.6rem }
 
 .panel { padding: 12px 16px; border: 1px solid var(--line); border-radius: 10px; background: var(--panel) }
 
+.partners { grid-area: partners; display: grid; grid-template-columns: 1fr 1fr; gap: 12px }
+.partner { display: grid; align-content: start; gap: 5px; padding: 8px 12px; transition: border-color 0.3s }
+.partner.moving { border-color: var(--seat) }
+.partner h2 { color: var(--seat); font-size: 1.1rem }
+.partner h2 small { color: var(--faint); font: 0.8rem var(--font-sans) }
+
 /* The desk takes its height from the stage, and scrolls whatever doesn't fit. */
 .desk { grid-area: desk; display: flex; flex-direction: column; gap: 12px; contain: size; overflow-y: auto; outline: none }
 .cue h2 { font-size: 1.25rem; line-height: 1.25 }
@@ -48,7 +54,9 @@ h1 { flex: 1 0 auto; font-size: 1.6rem }
 @media (max-width: 860px) {
   main { grid-template: "header" "stage" "partners" "desk" "program" / minmax(0, 1fr); gap: 8px; padding: 8px 10px 16px }
   h1 { font-size: 1.15rem }
-  .panel { padding: 10px }
+  .panel { padding: 8px 10px }
+  .partners { grid-template-columns: 1fr; gap: 6px }
+  .partner { gap: 2px }
   .desk { contain: none; overflow: visible }
 }
 

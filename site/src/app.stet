@@ -1,6 +1,9 @@
+import widgets/tooltips
 import ./desk { Desk }
 import ./game
+import ./notes { Notes }
 import ./program { Program }
+import ./seat
 import ./stage { Stage }
 
 view Page() {
@@ -10,7 +13,11 @@ view Page() {
     </header>
     <Program/>
     <div class="stage"><Stage/></div>
+    <div class="partners">
+      for partner in seat.partners { <Notes seat={partner}/> }
+    </div>
     <Desk/>
+    <tooltips.Tooltips/>
   </main>
 }
 

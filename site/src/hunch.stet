@@ -41,6 +41,16 @@ pub fn Hunch.rules_out(self, letter: Letter) -> Bool { not @held_by_any.has(lett
 
 pub fn Hunch.is_sure_of(self, letter: Letter) -> Bool { @held_by_all.has(letter) }
 
+// The chance as the page shows it, where rounding never turns a doubt into a certainty.
+pub fn Hunch.percent(self, letter: Letter) -> Int {
+  claim (result == 0) == @rules_out(letter)
+  claim if result == 100 { @is_sure_of(letter) }
+
+  if @rules_out(letter) { return 0 }
+  if @is_sure_of(letter) { return 100 }
+  (@chance_of(letter) * 100.0).round().to_int_clamped(1, 99)
+}
+
 pub fn Hunch.chance_meant(self, word: Str) -> F64 { @meanings.get(word) else 0.0 }
 
 spec fn could_make(own: Rack, move: Move, prospects: [Prospect], is_player: Bool) -> Bool {

@@ -1,8 +1,9 @@
 // The sentences that describe the play.
-import ./board { Ending }
+import ./board { Board, Ending }
 import ./rack
 import ./review { Attempt }
 import ./scene { Scene, Turn }
+import ./seat { Seat }
 import ./words
 
 pub fn describe_move(turn: Turn) -> Text {
@@ -59,3 +60,31 @@ pub fn advice(scene: Scene, lifted: rack.Letter?) -> Text {
     "Pick a word to add its next letter to {board.spelled}."
   }
 }
+
+// What a partner's latest move gave away. This reads only the public parts of a turn.
+pub fn clue(seat: Seat, turns: [Turn], board: Board) -> Text {
+  turn = turns.last_where(turn => turn.mover == seat) else return "Hasn't moved yet."
+  match turn.move {
+    :hesitate =>
+      "Hesitated at {turn.spelled}, so had no {either(words.followers(turn.spelled).letters())}."
+    :add(letter) => {
+      hunch = board.hunches.of(seat)
+      guess = words.within_reach(board.spelled).max_by(word => hunch.chance_meant(word))
+      if guess is some(word) and hunch.chance_meant(word) >= 0.3 {
+        "Played {rack.name(letter)}, perhaps hoping for {word}."
+      } else {
+        "Played {rack.name(letter)}."
+      }
+    }
+  }
+}
+
+fn either(letters: [rack.Letter]) -> Text {
+  names = letters.map(rack.name)
+  if names.size < 2 { return names.join("") }
+  "{names[..names.size - 1].join(", ")} or {names[names.size - 1]}"
+}
+
+expect either("E".bytes) == "E"
+  and either("AE".bytes) == "A or E"
+  and either("AEO".bytes) == "A, E or O"

@@ -58,8 +58,11 @@ pub fn Scene.new(deal: Int) -> Scene {
 
 // What the page says for certain about a rack is true.
 pub proof fn hunches_are_sound(scene: Scene, seat: Seat, letter: Letter) {
-  claim if scene.board.hunches.of(seat).rules_out(letter) { not scene.racks.of(seat).has(letter) }
-  claim if scene.board.hunches.of(seat).is_sure_of(letter) { scene.racks.of(seat).has(letter) }
+  claim if scene.board.hunches.of(seat).percent(letter) == 0 {
+    not scene.racks.of(seat).has(letter)
+  }
+
+  claim if scene.board.hunches.of(seat).percent(letter) == 100 { scene.racks.of(seat).has(letter) }
 }
 
 // The partners' racks are private to this file until they're read back from `turns`.

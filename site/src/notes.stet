@@ -1,0 +1,37 @@
+// A card for each partner, with what the public play has shown about their rack.
+import ./game
+import ./hunch { Hunch }
+import ./narration
+import ./rack { Letter }
+import ./seat { Seat }
+
+pub view Notes(seat: Seat) {
+  live board = game.scene.board
+  live is_moving = game.is_spelling and @board.mover == seat
+
+  <section
+    class="panel partner {seat.name}"
+    class.moving={@is_moving}
+    aria-label="What you know of {seat.title}"
+  >
+    <h2>{seat.title} <small>" · chance of holding each letter"</small></h2>
+    <ul class="letters">
+      for letter in rack.alphabet { <Odds letter={letter} hunch={@board.hunches.of(seat)}/> }
+    </ul>
+    <p class="clue">{narration.clue(seat, game.scene.turns, @board)}</p>
+  </section>
+}
+
+view Odds(letter: Letter, hunch: Hunch) {
+  live percent = hunch.percent(letter)
+  live tip = match @percent {
+    0 => "Has no {rack.name(letter)}"
+    100 => "Surely has {rack.name(letter)}"
+    else => "{@percent}% chance of {rack.name(letter)}"
+  }
+
+  <li class.lacked={@percent == 0} class.held={@percent == 100} aria-label={@tip} data-tip={@tip}>
+    <span class="gauge"><span style.height="{@percent}%"></span></span>
+    {rack.name(letter)}
+  </li>
+}

@@ -1,0 +1,32 @@
+import test_tabs { css, wait }
+import ./helpers { open_first_deal, wait_for_partners }
+
+with test_tabs
+
+test "a partner's card crosses out the letters that were played or couldn't be" {
+  tab = open_first_deal()
+  expect tab.texts(css(".clue")) == ["Hasn't moved yet.", "Hasn't moved yet."]
+  expect tab.count(css(".lacked")) == 0 and tab.count(css(".ines .letters li")) == 16
+  tab.click("Tile P")
+  tab.click("PLANET")
+  wait_for_partners()
+  expect tab.texts(css(".otto .lacked")) == ["A"]
+  expect tab.texts(css(".otto .clue")) == ["Played A, perhaps hoping for PLANET."]
+  tab.click("Tile N")
+  wait(1.5s)
+  expect tab.texts(css(".ines .clue")) == ["Hesitated at PLAN, so had no E."]
+  expect tab.texts(css(".ines .lacked")) == ["E", "L"]
+  expect tab.attribute(css(".ines .letters li", text: "E"), "aria-label") == "Has no E"
+}
+
+test "the gauges of a full rack add up to eight letters" {
+  tab = open_first_deal()
+  var total = 0
+  for letter in rack.alphabet.map(rack.name) {
+    label = tab.attribute(css(".otto .letters li", text: letter), "aria-label") else ""
+    total += label.cut('%').0.to_int() else panic("a fresh rack has no certainties")
+  }
+
+  // Each of the sixteen figures is rounded.
+  expect (total - 800).abs() <= 8
+}
