@@ -12,7 +12,9 @@
   --parchment: #f3ead8;
 }
 
-html:root, body { background: #150f1a; color: var(--ink) }
+html:root, body, main { background: #150f1a; color: var(--ink) }
+h1, h2, h3, p { margin: 0 }
+h2 { font-family: var(--font-heading) }
 
 /* Whatever belongs to one puppeteer takes its color from --seat. */
 .you { --seat: var(--gold) }
@@ -46,10 +48,10 @@ h1 { flex: 1 0 auto; font-size: 1.6rem }
 .partner h2 small { color: var(--faint); font: 0.8rem var(--font-sans) }
 
 /* The desk takes its height from the stage, and scrolls whatever doesn't fit. */
-.desk { grid-area: desk; display: flex; flex-direction: column; gap: 12px; contain: size; overflow-y: auto; outline: none }
-.cue h2 { font-size: 1.25rem; line-height: 1.25 }
+.desk { grid-area: desk; display: flex; flex-direction: column; gap: 9px; contain: size; overflow-y: auto; outline: none }
+.cue h2 { font-size: 1.35rem; line-height: 1.25 }
 .cue p { margin-top: 2px; color: var(--faint); font-size: 0.9rem; line-height: 1.35 }
-.cue { min-height: 4.1rem; flex: none }
+.cue { min-height: 3.1rem; flex: none }
 
 @media (max-width: 860px) {
   main { grid-template: "header" "stage" "partners" "desk" "program" / minmax(0, 1fr); gap: 8px; padding: 8px 10px 16px }

@@ -1,6 +1,6 @@
 import test_tabs { css, wait }
 import ./helpers {
-  advice, headline, open_first_deal, spell_bloom, spelled, wait_for_partners, your_rack,
+  advice, headline, offered, open_first_deal, spell_bloom, spelled, wait_for_partners, your_rack,
 }
 
 with test_tabs
@@ -55,7 +55,7 @@ test "a tile is played at once if it continues the player's hope" {
 test "a lifted tile narrows the words, and can be put back" {
   tab = open_first_deal()
   tab.click("Tile I")
-  expect tab.texts(css(".word")) == ["IDLE", "IGNITE", "IRIS", "ISLE"]
+  expect offered(tab) == ["IDLE", "IGNITE", "IRIS", "ISLE"]
   tab.click("Tile I")
   expect tab.count(css(".word")) > 4
   tab.press("i")

@@ -40,10 +40,14 @@ pub fn choose_tile(letter: Letter) {
     choose_word(copy wish)
   } else if candidates is [only] {
     choose_word(only)
+  } else if @lifted == letter {
+    put_tile_back()
   } else if not candidates.is_empty() {
-    @lifted = if @lifted == letter { none } else { letter }
+    lift_tile(letter)
   }
 }
+
+pub fn lift_tile(letter: Letter) { @lifted = letter }
 
 pub fn put_tile_back() { @lifted = none }
 

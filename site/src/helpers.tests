@@ -17,6 +17,11 @@ pub fn spelled(tab: BrowserTab) -> Text { tab.texts(css(".placed text")).join(""
 
 pub fn your_rack(tab: BrowserTab) -> Text { tab.texts(css(".rack .tile")).join("") }
 
+// The words in the prompt book, in alphabetical order. Each letter is in a box of its own.
+pub fn offered(tab: BrowserTab) -> List<Text> {
+  tab.texts(css(".word")).map(word => word.replace(" ", "")).sorted()
+}
+
 // The turns are B, L, O, the player's hesitation, O and M.
 pub fn spell_bloom(tab: BrowserTab) {
   tab.click("Tile B")

@@ -53,6 +53,18 @@ pub fn Hunch.percent(self, letter: Letter) -> Int {
 
 pub fn Hunch.chance_meant(self, word: Str) -> F64 { @meanings.get(word) else 0.0 }
 
+// For each word, the odds of the racks that would aim for it next.
+pub fn Hunch.readings(self, prospects: [Prospect]) -> Map<Text, F64> {
+  var readings = Map<Text, F64>()
+  for own, weight in @odds {
+    if partner.decide(own, prospects).hope is some(word) {
+      readings.get_or_insert(word, 0.0) += weight
+    }
+  }
+
+  readings
+}
+
 spec fn could_make(own: Rack, move: Move, prospects: [Prospect], is_player: Bool) -> Bool {
   move.is_possible_with(own) and (is_player or partner.decide(own, prospects).move == move)
 }

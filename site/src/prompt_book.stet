@@ -1,23 +1,104 @@
-// The words that are still within reach, in a row for each letter that could come next.
+// The words that are still within reach, in a row for each letter that the player could add.
 import ./game
+import ./hints
 import ./rack { Letter }
+import ./seat { Seat }
 import ./words
 
-pub view PromptBook() {
-  live spelled = game.scene.board.spelled
-  live letters = words.followers(@spelled)
-    .letters()
-    .filter(letter => game.lifted is none or game.lifted == letter)
+// An empty board has more words than can be taken in, so each row starts with only a few.
+const opening_row_size = 3
 
-  <ul class="book" aria-label="Words within reach">
-    for letter in @letters { <Row letter={letter}/> }
-  </ul>
+live board = game.scene.board
+live ordered = hints.in_guessing_order(@board)
+
+live playable = if game.is_your_turn {
+  game.scene.your_rack().shared_with(words.followers(@board.spelled))
+} else {
+  rack.Rack()
 }
 
-view Row(letter: Letter) {
-  <li>
-    for word in words.continued_by(game.scene.board.spelled, letter) {
-      <button class="word" on.click={game.choose_word(word)}>{word}</button>
+fn words_for(letter: Letter) -> List<Text> {
+  @ordered.filter(word => words.next_letter(word, @board.spelled) == letter)
+}
+
+pub view PromptBook() {
+  live others = @ordered.filter(word => not @playable.has(word[@board.spelled.size]))
+
+  <div class="book">
+    if game.lifted is some(letter) {
+      <Row letter={letter} limit={words.listed.size}/>
+    } else {
+      for letter in @playable.letters() {
+        <Row
+          letter={letter}
+          limit={if @board.spelled.is_empty() { opening_row_size } else { words.listed.size }}
+        />
+      }
+      if not @board.spelled.is_empty() and not @others.is_empty() {
+        <div class="others">
+          <h3>
+            if game.is_your_turn {
+              "You can hope for these, but you lack the next letter"
+            } else {
+              "Still within reach"
+            }
+          </h3>
+          <div class="words">
+            for word in @others { <Word word={word}/> }
+          </div>
+        </div>
+      }
     }
-  </li>
+  </div>
+  if game.is_your_turn or not @board.spelled.is_empty() { <Legend/> }
+}
+
+view Row(letter: Letter, limit: Size) {
+  live all = words_for(letter)
+
+  <div class="choices" role="group" aria-label="Words for {rack.name(letter)}">
+    <b class="initial" aria-hidden="true">{rack.name(letter)}</b>
+    <div class="words">
+      for word in @all[..min(limit, @all.size)] { <Word word={word}/> }
+      if @all.size > limit {
+        <button
+          class="more plain"
+          aria-label="More words for {rack.name(letter)}"
+          on.click={game.lift_tile(letter)}
+        >
+          "+{@all.size - limit}"
+        </button>
+      }
+    </div>
+  </div>
+}
+
+view Word(word: Text) {
+  <button
+    class="word plain"
+    class.repeat={@board.has_finished(word)}
+    aria-label={word}
+    aria-pressed={game.scene.wish == word}
+    on.click={game.choose_word(word)}
+  >
+    <span class="down">{@board.spelled}</span>
+    if word.starts_with(@board.spelled) {
+      for at, need in hints.needs(word, game.scene.your_rack(), @board) key at {
+        <span class="need {need.due.name}">
+          {rack.name(need.letter)}
+          <span class="meter"><span style.width="{need.percent}%"></span></span>
+        </span>
+      }
+    }
+  </button>
+}
+
+view Legend() {
+  <p class="legend">
+    "A bar is the chance that the hand due to play a letter holds it: "
+    for seat in Seat.all { <span class={seat.name}>"{seat.title} "</span> }
+    if game.is_your_turn {
+      <br/>"In each row, your partners would guess the first word soonest."
+    }
+  </p>
 }

@@ -1,0 +1,21 @@
+.book { flex: 1; display: grid; align-content: start; gap: 4px; min-height: 6rem; padding-top: 9px; overflow-y: auto; border-top: 1px solid var(--line) }
+.choices { display: flex; align-items: start; gap: 8px }
+.initial { flex: none; width: 1.2em; color: var(--gold); font: 700 1.1rem/1.6 var(--font-heading); text-align: center }
+.words { flex: 1; display: flex; flex-wrap: wrap; gap: 5px }
+h3 { margin: 6px 0; color: var(--faint); font: 0.85rem var(--font-sans) }
+
+.word, .more { width: auto; min-height: 0; padding: 2px 7px 5px; border: 1px solid var(--line); border-radius: 6px; background: #ffffff0a }
+.word { display: flex; align-items: start; gap: 2px; font: 700 1rem/1.25 var(--font-heading) }
+.word:hover, .more:hover { background: #ffffff20 }
+.word[aria-pressed="true"] { border-color: var(--gold); background: #f0bd5524 }
+.repeat { border-style: dashed; opacity: 0.55 }
+.more { margin-inline-start: auto; border-color: transparent; background: none; color: var(--faint); font-size: 0.85rem }
+.down { color: #8c7c8f; letter-spacing: 0.1em }
+.need { min-width: 0.85rem; text-align: center }
+.meter { display: flex; height: 4px; background: #ffffff1c }
+.meter span { background: var(--seat) }
+
+.legend { color: var(--faint); font-size: 0.78rem; line-height: 1.4 }
+.legend span { color: var(--seat); font-weight: 600 }
+
+@media (max-width: 860px) { .word, .more { padding: 8px 5px 9px } .word { font-size: 0.9rem; gap: 1px } .need { min-width: 0.7rem } }

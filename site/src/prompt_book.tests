@@ -1,0 +1,37 @@
+import test_tabs { css }
+import ./helpers { advice, offered, open_first_deal, spelled, wait_for_partners }
+
+with test_tabs
+
+test "an empty board offers a few words for each tile, and the rest on request" {
+  tab = open_first_deal()
+  expect tab.texts(css(".initial")).join("") == "ABGILNPR" and tab.count(css(".word")) == 24
+  expect tab.texts(css(".more")) == ["+9", "+8", "+7", "+1", "+5", "+3", "+7", "+9"]
+  tab.click("More words for N")
+  expect offered(tab) == ["NAP", "NEST", "NIGHT", "NIMBLE", "NOD", "NOTE"]
+  expect advice(tab).starts_with("Which word do you mean by N?")
+}
+
+test "the bars under a word agree with the player's rack and the partners' cards" {
+  tab = open_first_deal()
+  tab.click("Tile N")
+  bar = css("[aria-label=NIGHT] .need:nth-child(3).ines .meter span")
+  card = tab.attribute(css(".ines .letters li", text: "I"), "aria-label") else ""
+  expect tab.attribute(bar, "style") == "width: {card.cut(' ').0};"
+  expect tab.attribute(css("[aria-label=NIGHT] .need:nth-child(2).you .meter span"), "style")
+    == "width: 100%;"
+  expect tab.attribute(css("[aria-label=NIGHT] .need:nth-child(5).you .meter span"), "style")
+    == "width: 0%;"
+}
+
+test "choosing a word during a partner's turn changes the player's hope, and plays nothing" {
+  tab = open_first_deal()
+  tab.click("Tile B")
+  tab.click("BLOOM")
+  tab.click("BALLAD")
+  expect tab.texts(css(".wish")) == ["You hope for BALLAD"] and spelled(tab) == "B"
+  wait_for_partners()
+  expect offered(tab) == ["BLOOM"] and tab.count(css(".choices")) == 0
+  tab.click("BLOOM")
+  expect spelled(tab) == "BLO"
+}
