@@ -1,5 +1,7 @@
 // The state of the scene that's being played, and its pace.
 import router
+import ./animation
+import ./motion
 import ./rack { Letter }
 import ./review { Attempt }
 import ./scene { Scene }
@@ -58,6 +60,7 @@ pub fn hesitate() {
 fn show_move() {
   @lifted = none
   turn = @scene.turns.last() else return
+  animation.play(motion.for_turn(turn))
   if turn.ending is not none { @just_ended = @attempts.last() }
 }
 

@@ -8,7 +8,7 @@ pub view Puppet(pose: Pose) {
   <g class="puppet" transform="scale({pose.width().to_fixed(3)} 1)">
     <Leg limb={@figure.left_leg} toe={-1.0}/>
     <Leg limb={@figure.right_leg} toe={1.0}/>
-    <g transform="translate({pose.hip.svg()}) rotate({pose.lean})">
+    <g class="torso" transform="translate({pose.hip.svg()}) rotate({pose.lean})">
       <path
         class="smock"
         d="M -17 -70 Q 0 -78 17 -70 Q 22 -30 33 10 Q 0 22 -33 10 Q -22 -30 -17 -70 Z"

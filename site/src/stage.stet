@@ -1,6 +1,7 @@
 // What's on the stage just now: the puppet, the hands, and the word along the front.
+import ./animation
 import ./game
-import ./pose { Pose }
+import ./motion
 import ./puppet { Hand, Puppet }
 import ./rack
 import ./review { Placed }
@@ -12,12 +13,18 @@ pub view Stage() {
   live placed = if @is_blank { List<Placed>() } else { review.latest_letters(game.scene.turns) }
 
   <Theater label="The puppet on its stage. The letters so far are: {review.spelling(@placed)}">
-    <Puppet pose={Pose {}}/>
+    <Puppet pose={animation.pose}/>
     for seat in Seat.all {
       <Hand
         seat={seat}
-        pose={Pose {}}
-        tremble={0.0}
+        pose={animation.pose}
+        tremble={
+          if animation.current is some(current) {
+            motion.tremble(current, seat, animation.progress)
+          } else {
+            0.0
+          }
+        }
         is_moving={not game.is_spelling or seat == game.scene.board.mover}
       />
     }
