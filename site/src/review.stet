@@ -3,6 +3,7 @@ import ./board { Ending }
 import ./rack { Letter }
 import ./scene { Turn }
 import ./seat { Seat }
+import ./words { Gesture }
 
 // One attempt at a word, which took the turns from `first_turn` to `last_turn`.
 pub data Attempt {
@@ -51,6 +52,13 @@ pub fn attempts(turns: [Turn]) -> List<Attempt> {
   }
 
   found
+}
+
+// The gestures that these turns have earned, each of them once.
+pub fn gestures(turns: [Turn]) -> List<Gesture> {
+  Gesture.all.filter(gesture => {
+    turns.any(turn => turn.ending is some(:finished(word)) and gesture.words().has(word))
+  })
 }
 
 pub data Placed { letter: Letter, seat: Seat }

@@ -1,19 +1,31 @@
 // What's on the stage just now: the puppet, the hands, and the word along the front.
 import ./animation
 import ./game
+import ./keepsakes { Keepsake }
 import ./motion
+import ./props { Props }
 import ./puppet { Hand, Puppet }
 import ./rack
 import ./review { Placed }
 import ./seat { Seat }
 import ./theater { Theater }
+import ./words { Gesture }
 
 pub view Stage() {
   live is_blank = game.just_ended is none and game.scene.board.spelled.is_empty()
   live placed = if @is_blank { List<Placed>() } else { review.latest_letters(game.scene.turns) }
 
   <Theater label="The puppet on its stage. The letters so far are: {review.spelling(@placed)}">
+    <Scenery earned={review.gestures(game.scene.turns)}/>
     <Puppet pose={animation.pose}/>
+    if animation.current is some(:perform(gesture)) {
+      <Props
+        key={gesture}
+        gesture={gesture}
+        progress={animation.progress}
+        figure={animation.pose.figure()}
+      />
+    }
     for seat in Seat.all {
       <Hand
         seat={seat}
@@ -33,6 +45,13 @@ pub view Stage() {
       next={if game.is_spelling { some(game.scene.board.mover) } else { none }}
     />
   </Theater>
+}
+
+// A keepsake that's in use is drawn with the props instead.
+view Scenery(earned: List<Gesture>) {
+  for gesture in earned if animation.current != :perform(gesture) {
+    <Keepsake gesture={gesture} place={keepsakes.home(gesture)}/>
+  }
 }
 
 const tile_pitch = 50

@@ -12,3 +12,12 @@ test "a finished word moves the puppet, which then comes back to rest" {
   wait(4s)
   expect tab.attribute(css(".puppet .torso"), "transform") == at_rest
 }
+
+test "a gesture leaves its keepsake on the stage" {
+  tab = open_first_deal()
+  expect tab.count(css(".keepsake")) == 0
+  spell_bloom(tab)
+  expect tab.attribute(css(".keepsake"), "data-gesture") == "rose"
+  wait(6s)
+  expect tab.attribute(css(".keepsake"), "data-gesture") == "rose"
+}
