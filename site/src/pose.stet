@@ -58,15 +58,17 @@ const leg_bone = 46.0
 // Two bones of the same length, as from a shoulder through an elbow to a wrist.
 pub data Limb { root: Point, joint: Point, tip: Point }
 
-// `bend` is 1 or -1, for the side that the joint sticks out on. A goal that's out of reach leaves
-// the limb straight and pointing at it.
-fn limb(root: Point, goal: Point, bone: F64, bend: F64) -> Limb {
+// The joint sticks out on whichever side is nearer to `bias`. As it changes sides it seems to point
+// at the audience, which saves it from snapping across. A goal that's out of reach leaves the limb
+// straight and pointing at it.
+fn limb(root: Point, goal: Point, bone: F64, bias: Point) -> Limb {
   distance = max(root.distance_to(goal), 0.001)
   reach = min(distance, 2.0 * bone)
   tip = root.toward(goal, reach / distance)
-  bulge = bend * max(bone * bone - reach * reach / 4.0, 0.0).sqrt() / distance
-  sideways = at((goal.y - root.y) * bulge, (root.x - goal.x) * bulge)
-  Limb { root, joint: root.toward(tip, 0.5).plus(sideways), tip }
+  across = at((goal.y - root.y) / distance, (root.x - goal.x) / distance)
+  side = (4.0 * (across.x * bias.x + across.y * bias.y)).clamp(-1.0, 1.0)
+  bulge = side * max(bone * bone - reach * reach / 4.0, 0.0).sqrt()
+  Limb { root, joint: root.toward(tip, 0.5).plus(at(across.x * bulge, across.y * bulge)), tip }
 }
 
 pub data Figure {
@@ -84,10 +86,10 @@ pub fn Pose.figure(self) -> Figure {
   Figure {
     neck,
     head: neck.plus(at(0.0, -27.0).turned(@lean + @nod)),
-    left_arm: limb(left_shoulder, left_shoulder.plus(@left_hand), arm_bone, -1.0),
-    right_arm: limb(right_shoulder, right_shoulder.plus(@right_hand), arm_bone, 1.0),
-    left_leg: limb(@on_body(-10.0, 0.0), @left_foot, leg_bone, -1.0),
-    right_leg: limb(@on_body(10.0, 0.0), @right_foot, leg_bone, 1.0),
+    left_arm: limb(left_shoulder, left_shoulder.plus(@left_hand), arm_bone, at(-0.7, 0.7)),
+    right_arm: limb(right_shoulder, right_shoulder.plus(@right_hand), arm_bone, at(0.7, 0.7)),
+    left_leg: limb(@on_body(-10.0, 0.0), @left_foot, leg_bone, at(-0.7, -0.7)),
+    right_leg: limb(@on_body(10.0, 0.0), @right_foot, leg_bone, at(0.7, -0.7)),
   }
 }
 

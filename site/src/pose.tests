@@ -1,10 +1,14 @@
 fn is_near(a: F64, b: F64) -> Bool { (a - b).abs() < 0.01 }
 
-test "a limb's bones keep their length, wherever its string pulls" (x: i8, y: i8) {
-  if x == 0 and y == 0 { return }
-  arm = limb(Point {}, at(F64(x), F64(y)), arm_bone, 1.0)
-  expect is_near(arm.root.distance_to(arm.joint), arm_bone)
-  expect is_near(arm.joint.distance_to(arm.tip), arm_bone)
+test "a limb's bones match and never stretch, wherever its string pulls" (x: i8, y: i8) {
+  arm = limb(Point {}, at(F64(x), F64(y)), arm_bone, at(0.7, 0.7))
+  expect is_near(arm.root.distance_to(arm.joint), arm.joint.distance_to(arm.tip))
+  expect arm.root.distance_to(arm.joint) < arm_bone + 0.01
+}
+
+test "an arm that's held out sideways has its elbow hanging down, with bones of full length" {
+  arm = Pose { right_hand: at(40.0, 0.0) }.figure().right_arm
+  expect arm.joint.y > arm.root.y and is_near(arm.root.distance_to(arm.joint), arm_bone)
 }
 
 test "at rest, the feet are on the floor and the elbows point outward" {
