@@ -31,3 +31,8 @@ pub action play(next: Motion) {
 
   @current = none
 }
+
+pub fn rest() {
+  play.stop()
+  @current = none
+}

@@ -1,4 +1,5 @@
 import widgets/tooltips
+import ./curtain_call { CurtainCall }
 import ./desk { Desk }
 import ./game
 import ./notes { Notes }
@@ -16,7 +17,7 @@ view Page() {
     <div class="partners">
       for partner in seat.partners { <Notes seat={partner}/> }
     </div>
-    <Desk/>
+    if game.is_over { <CurtainCall/> } else { <Desk/> }
     <tooltips.Tooltips/>
   </main>
 }

@@ -1,6 +1,7 @@
 // The state of the scene that's being played, and its pace.
 import router
 import ./animation
+import ./career
 import ./motion
 import ./rack { Letter }
 import ./review { Attempt }
@@ -21,11 +22,22 @@ pub var lifted: Letter? = none
 
 pub live attempts = review.attempts(@scene.turns)
 pub live is_spelling = @just_ended is none and not @scene.board.is_over()
+pub live is_over = @just_ended is none and @scene.board.is_over()
 pub live is_your_turn = @is_spelling and @scene.board.mover == :you
 
 fn deal_in_address() -> Int? { (try router.query("deal")).to_int() }
 
 fn random_deal() -> Int { Random.below(1_000_000) }
+
+pub fn start_new_scene() {
+  // Otherwise a reload would go back to a deal that came from a link.
+  if deal_in_address() is not none { router.replace("/") }
+  @deal = random_deal()
+  @scene = Scene(@deal)
+  @just_ended = none
+  @lifted = none
+  animation.rest()
+}
 
 // Makes `word` the player's hope, and plays its next letter if they can.
 pub fn choose_word(word: Str) {
@@ -60,7 +72,10 @@ pub fn hesitate() {
 fn show_move() {
   @lifted = none
   turn = @scene.turns.last() else return
-  animation.play(motion.for_turn(turn))
+  next_motion = motion.for_turn(turn)
+  animation.play(next_motion)
+  if next_motion is :perform(gesture) { career.learn(gesture) }
+  if @scene.board.is_over() { career.record_scene(review.applause(@attempts)) }
   if turn.ending is not none { @just_ended = @attempts.last() }
 }
 
@@ -77,5 +92,6 @@ task rest_between_words {
   run while @just_ended is not none
 
   await sleep(time_between_words)
+  if @scene.board.is_over() { animation.play(:bow) }
   @just_ended = none
 }

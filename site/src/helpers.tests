@@ -30,3 +30,15 @@ pub fn spell_bloom(tab: BrowserTab) {
   tab.click("Hesitate")
   wait_for_partners()
 }
+
+// Takes the first word on offer at each turn, or hesitates if there's none, until the scene ends.
+pub fn play_to_the_end(tab: BrowserTab) {
+  while tab.count(css(".story")) == 0 {
+    if headline(tab).ends_with("Your turn.") {
+      first = tab.texts(css(".choices .word")).first()?.replace(" ", "")
+      tab.click(first else "Hesitate")
+    }
+
+    wait(1.5s)
+  }
+}

@@ -15,17 +15,41 @@ pub fn describe_move(turn: Turn) -> Text {
 
 pub fn describe_ending(ending: Ending) -> Text {
   match ending {
-    :finished(word) => {
-      gesture = words.gesture_of(word) else panic("a finished word is listed")
-      "{word}! The puppet {gesture.deed}."
-    }
+    :finished(word) => "{word}! The puppet {deed_for(word)}."
     :dropped(letters) => "All three hesitated at {letters}, and the strings go slack."
   }
 }
 
+fn deed_for(word: Str) -> Text {
+  (words.gesture_of(word) else panic("a finished word is listed")).deed
+}
+
+fn opener_name(attempt: Attempt) -> Text {
+  if attempt.opener == :you { "you" } else { attempt.opener.title }
+}
+
+pub fn story_line(attempt: Attempt) -> Text {
+  meant = if attempt.is_understood() {
+    "Just as {opener_name(attempt)} meant."
+  } else {
+    "{attempt.opener.title} meant {attempt.meant}."
+  }
+
+  match attempt.ending {
+    :finished(word) => "It {deed_for(word)}. {meant}"
+    :dropped(_) => "The strings go slack. {meant}"
+  }
+}
+
+pub fn summary(attempts: [Attempt]) -> Text {
+  finished = attempts.count(attempt => attempt.ending is :finished(_))
+  understood = attempts.count(attempt => attempt.is_understood())
+  "{review.applause(attempts)} applause. You finished {finished} of {attempts.size} words, {understood} of them as first meant."
+}
+
 pub fn describe_applause(attempt: Attempt) -> Text {
   earned = "{attempt.applause()} applause"
-  opener = if attempt.opener == :you { "you" } else { attempt.opener.title }
+  opener = opener_name(attempt)
   if attempt.ending is :dropped(_) {
     "The word is lost, but the racks are filled again."
   } else if attempt.is_repeat {

@@ -79,9 +79,9 @@ pub fn spelling(placed: [Placed]) -> Text { placed.map(tile => rack.name(tile.le
 pub fn applause(attempts: [Attempt]) -> Int { attempts.sum(attempt => attempt.applause()) }
 
 pub table verdict(applause: Int) -> Str {
-  0..=19  => "A tangle of strings"
-  20..=31 => "A polite ripple"
-  32..=43 => "Warm applause"
-  44..=55 => "A standing ovation"
+  0..=24  => "A tangle of strings"
+  25..=37 => "A polite ripple"
+  38..=49 => "Warm applause"
+  50..=61 => "A standing ovation"
   else    => "Three hands, one mind"
 }

@@ -41,4 +41,4 @@ test "a word that's still being spelled isn't counted" {
   expect attempts(turns_for("OWL", "OWL", :finished("OWL"))[..2]).is_empty()
 }
 
-expect verdict(19) == "A tangle of strings" and verdict(56) == "Three hands, one mind"
+expect verdict(24) == "A tangle of strings" and verdict(62) == "Three hands, one mind"
