@@ -29,7 +29,7 @@ main {
     "program program" auto
     "stage desk" auto
     "partners desk" 1fr
-    / minmax(0, max(34rem, (100dvh - 17rem) * 1.6)) minmax(24rem, 30rem);
+    / minmax(0, max(34rem, (100dvh - 16.5rem) * 1.6)) minmax(24rem, 30rem);
   justify-content: center;
   gap: 12px 18px;
   padding: 10px 20px 14px;
@@ -42,6 +42,7 @@ h1 { flex: 1 0 auto; font-size: 1.6rem }
 .panel { padding: 12px 16px; border: 1px solid var(--line); border-radius: 10px; background: var(--panel) }
 
 .partners { grid-area: partners; display: grid; grid-template-columns: 1fr 1fr; gap: 12px }
+.partners.three { grid-template-columns: repeat(3, 1fr) }
 .partner { display: grid; align-content: start; gap: 5px; padding: 8px 12px; transition: border-color 0.3s }
 .partner.moving { border-color: var(--seat) }
 .partner h2 { color: var(--seat); font-size: 1.1rem }
@@ -57,7 +58,7 @@ h1 { flex: 1 0 auto; font-size: 1.6rem }
   main { grid-template: "header" "stage" "partners" "desk" "program" / minmax(0, 1fr); gap: 8px; padding: 8px 10px 16px }
   h1 { font-size: 1.15rem }
   .panel { padding: 8px 10px }
-  .partners { grid-template-columns: 1fr; gap: 6px }
+  .partners, .partners.three { grid-template-columns: 1fr; gap: 6px }
   .partner { gap: 2px }
   .desk { contain: none; overflow: visible }
 }

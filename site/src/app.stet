@@ -3,8 +3,11 @@ import ./curtain_call { CurtainCall }
 import ./desk { Desk }
 import ./game
 import ./notes { Notes }
+import ./open_rack { OpenRack }
 import ./program { Program }
-import ./seat
+import ./replay
+import ./replay_desk { ReplayDesk }
+import ./seat { Seat }
 import ./stage { Stage }
 
 view Page() {
@@ -14,16 +17,39 @@ view Page() {
     </header>
     <Program/>
     <div class="stage"><Stage/></div>
-    <div class="partners">
-      for partner in seat.partners { <Notes seat={partner}/> }
-    </div>
-    if game.is_over { <CurtainCall/> } else { <Desk/> }
+    if replay.turn is some(turn) and replay.position is some(position) {
+      <div class="partners three">
+        for owner in [Seat.ines, Seat.you, Seat.otto] { <OpenRack seat={owner} turn={turn}/> }
+      </div>
+      <ReplayDesk turn={turn} position={position}/>
+    } else {
+      <div class="partners">
+        for partner in seat.partners { <Notes seat={partner}/> }
+      </div>
+      if game.is_over { <CurtainCall/> } else { <Desk/> }
+    }
     <tooltips.Tooltips/>
   </main>
 }
 
 fn press_key(event: KeyEvent) {
-  if event.ctrl or event.meta or event.alt or event.repeat { return }
+  if event.ctrl or event.meta or event.alt { return }
+  if replay.position is none { press_key_in_scene(event) } else { press_key_in_replay(event) }
+}
+
+fn press_key_in_replay(event: KeyEvent) {
+  match event.key {
+    "ArrowLeft" => replay.step(-1)
+    "ArrowRight" => replay.step(1)
+    else => return
+  }
+
+  // If the slider has the focus, it would take a second step of its own.
+  event.prevent_default()
+}
+
+fn press_key_in_scene(event: KeyEvent) {
+  if event.repeat { return }
   match event.key {
     "Escape" => game.put_tile_back()
     "." => game.hesitate()

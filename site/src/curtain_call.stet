@@ -3,6 +3,7 @@ import browser
 import ./career
 import ./game
 import ./narration
+import ./replay
 import ./review
 import ./words { Gesture }
 
@@ -30,7 +31,11 @@ pub view CurtainCall() {
       for number, attempt in game.attempts key number {
         <li class.dropped={attempt.ending is :dropped(_)}>
           <b>{attempt.label()}</b>
-          <span>{narration.story_line(attempt)}</span>
+          <span>
+            {narration.story_line(attempt.ending)} <small>
+              {narration.describe_meaning(attempt)}
+            </small>
+          </span>
           <span class="earned">"+{attempt.applause()}"</span>
         </li>
       }
@@ -39,6 +44,7 @@ pub view CurtainCall() {
       "Your best is {career.best_applause} applause. The puppet knows {career.repertoire.size} of its {Gesture.all.size} gestures."
     </p>
     <div class="row">
+      <button class="primary" on.click={replay.begin()}>"Watch the replay"</button>
       <button on.click={game.start_new_scene()}>"New scene"</button>
       <button class="ghost" on.click={copy_link()}>"Share this deal"</button>
     </div>

@@ -8,14 +8,14 @@ import ./words
 
 pub fn describe_move(turn: Turn) -> Text {
   match turn.move {
-    :add(letter) => "{turn.mover.title} played {rack.name(letter)}."
-    :hesitate => "{turn.mover.title} hesitated."
+    :add(letter) => "{turn.mover.title} played {rack.name(letter)}"
+    :hesitate => "{turn.mover.title} hesitated"
   }
 }
 
 pub fn describe_ending(ending: Ending) -> Text {
   match ending {
-    :finished(word) => "{word}! The puppet {deed_for(word)}."
+    :finished(word) => "{word}! {story_line(ending)}"
     :dropped(letters) => "All three hesitated at {letters}, and the strings go slack."
   }
 }
@@ -28,16 +28,18 @@ fn opener_name(attempt: Attempt) -> Text {
   if attempt.opener == :you { "you" } else { attempt.opener.title }
 }
 
-pub fn story_line(attempt: Attempt) -> Text {
-  meant = if attempt.is_understood() {
+pub fn story_line(ending: Ending) -> Text {
+  match ending {
+    :finished(word) => "The puppet {deed_for(word)}."
+    :dropped(_) => "The strings go slack."
+  }
+}
+
+pub fn describe_meaning(attempt: Attempt) -> Text {
+  if attempt.is_understood() {
     "Just as {opener_name(attempt)} meant."
   } else {
     "{attempt.opener.title} meant {attempt.meant}."
-  }
-
-  match attempt.ending {
-    :finished(word) => "It {deed_for(word)}. {meant}"
-    :dropped(_) => "The strings go slack. {meant}"
   }
 }
 
@@ -64,7 +66,7 @@ pub fn describe_applause(attempt: Attempt) -> Text {
 pub fn headline(scene: Scene) -> Text {
   now = if scene.is_your_turn() { "Your turn." } else { "{scene.board.mover.title} is thinking…" }
   if scene.turns.last() is some(turn) and turn.ending is none {
-    "{describe_move(turn)} {now}"
+    "{describe_move(turn)}. {now}"
   } else {
     now
   }
@@ -83,6 +85,28 @@ pub fn advice(scene: Scene, lifted: rack.Letter?) -> Text {
   } else {
     "Pick a word to add its next letter to {board.spelled}."
   }
+}
+
+pub fn describe_intention(turn: Turn) -> Text {
+  move = describe_move(turn)
+  if turn.hopes.of(turn.mover) is some(word) { "{move}, hoping for {word}." } else { "{move}." }
+}
+
+// What the other two were hoping for during a turn.
+pub fn describe_company(turn: Turn) -> Text {
+  hope = turn.hopes.of(turn.mover)
+  if hope is not none and Seat.all.all(seat => turn.hopes.of(seat) == hope) {
+    return "All three were of one mind."
+  }
+
+  Seat.all
+    .filter(seat => seat != turn.mover)
+    .map(seat => match turn.hopes.of(seat) {
+      some(word) if word == hope => "{seat.title} hoped for {word} too."
+      some(word) => "{seat.title} hoped for {word}."
+      none => "{seat.title} had no word in mind."
+    })
+    .join(" ")
 }
 
 // What a partner's latest move gave away. This reads only the public parts of a turn.

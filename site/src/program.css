@@ -15,6 +15,9 @@ li small { color: inherit }
 .done { border-style: solid; background: var(--panel); color: var(--ink) }
 .understood { border-color: var(--gold); background: var(--gold); color: #2b1a1e }
 .dropped { color: var(--faint) }
+.replayed { outline: 2px solid var(--ink); outline-offset: 2px }
+li button { display: block; width: 100%; min-height: 0; padding: 0; border-radius: inherit; color: inherit; opacity: 1; text-align: center }
+li button:disabled { cursor: default }
 .total { min-width: 7rem; color: var(--faint); text-align: end; white-space: nowrap }
 .total b { color: var(--gold); font: 700 1.5rem/1 var(--font-heading) }
 

@@ -1,21 +1,18 @@
 // The scene's seven words, and the applause that they've earned.
 import ./board
 import ./game
-import ./review
+import ./replay
+import ./review { Attempt }
 
 pub view Program() {
   <div class="program">
     <ol aria-label="The scene's words">
       for number in 0..board.words_in_scene {
         if game.attempts.get(number) is some(attempt) {
-          <li
-            class="done"
-            class.dropped={attempt.ending is :dropped(_)}
-            class.understood={attempt.is_understood()}
-          >
-            <span>{attempt.label()}</span>
-            <small>" +{attempt.applause()}"</small>
-          </li>
+          <Entry
+            attempt={attempt}
+            is_replayed={replay.position is not none and replay.word_number == number}
+          />
         } else {
           <li aria-current={number == game.attempts.size and game.is_spelling}>"{number + 1}"</li>
         }
@@ -23,4 +20,23 @@ pub view Program() {
     </ol>
     <p class="total"><b>"{review.applause(game.attempts)}"</b>" applause"</p>
   </div>
+}
+
+// During a replay, a word is a button that goes to its first turn.
+view Entry(attempt: Attempt, is_replayed: Bool) {
+  <li
+    class="done"
+    class.dropped={attempt.ending is :dropped(_)}
+    class.understood={attempt.is_understood()}
+    class.replayed={is_replayed}
+  >
+    <button
+      class="plain"
+      disabled={replay.position is none}
+      on.click={replay.go_to(attempt.first_turn)}
+    >
+      <span>{attempt.label()}</span>
+      <small>" +{attempt.applause()}"</small>
+    </button>
+  </li>
 }

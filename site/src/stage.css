@@ -4,4 +4,9 @@
 .placed > * { animation: land 0.35s ease-out }
 .gap { fill: none; stroke: var(--seat); stroke-width: 2; stroke-dasharray: 5 5 }
 
+.thought rect { fill: #1b1326; stroke: var(--seat); stroke-width: 2 }
+.thought text { fill: var(--seat); font: 700 24px var(--font-heading); letter-spacing: 1px; text-anchor: middle }
+.acted rect { fill: var(--seat) }
+.acted text { fill: #23141c }
+
 @keyframes land { from { translate: 0 -36px; opacity: 0 } }

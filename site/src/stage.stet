@@ -6,17 +6,42 @@ import ./motion
 import ./props { Props }
 import ./puppet { Hand, Puppet }
 import ./rack
+import ./replay
 import ./review { Placed }
 import ./seat { Seat }
 import ./theater { Theater }
 import ./words { Gesture }
 
-pub view Stage() {
-  live is_blank = game.just_ended is none and game.scene.board.spelled.is_empty()
-  live placed = if @is_blank { List<Placed>() } else { review.latest_letters(game.scene.turns) }
+// The turns that the stage shows the outcome of. A replay leaves out those that it hasn't reached.
+live turn_count = if replay.position is some(at) { at + 1 } else { game.scene.turns.size }
 
-  <Theater label="The puppet on its stage. The letters so far are: {review.spelling(@placed)}">
-    <Scenery earned={review.gestures(game.scene.turns)}/>
+live is_blank =
+  replay.turn is none and game.just_ended is none and game.scene.board.spelled.is_empty()
+
+live placed = if @is_blank {
+  List<Placed>()
+} else {
+  review.latest_letters(game.scene.turns[..@turn_count])
+}
+
+live due: Seat? = if game.is_spelling { game.scene.board.mover } else { none }
+
+// Between words, all three hands work the puppet together.
+live mover: Seat? = if replay.turn is some(turn) { turn.mover } else { @due }
+
+pub view Stage() {
+  live letters = review.spelling(@placed)
+
+  <Theater
+    label={
+      if @letters.is_empty() {
+        "The puppet on its stage"
+      } else {
+        "The puppet on its stage, above the letters {@letters}"
+      }
+    }
+  >
+    <Scenery earned={review.gestures(game.scene.turns[..@turn_count])}/>
     <Puppet pose={animation.pose}/>
     if animation.current is some(:perform(gesture)) {
       <Props
@@ -30,21 +55,38 @@ pub view Stage() {
       <Hand
         seat={seat}
         pose={animation.pose}
-        tremble={
-          if animation.current is some(current) {
-            motion.tremble(current, seat, animation.progress)
-          } else {
-            0.0
-          }
-        }
-        is_moving={not game.is_spelling or seat == game.scene.board.mover}
+        tremble={tremble(seat)}
+        is_moving={@mover is none or @mover == seat}
       />
     }
-    <Word
-      placed={@placed}
-      next={if game.is_spelling { some(game.scene.board.mover) } else { none }}
-    />
+    view front() {
+      if replay.turn is some(turn) {
+        for seat in Seat.all {
+          <Thought seat={seat} hope={turn.hopes.of(seat)} is_mover={seat == turn.mover}/>
+        }
+      }
+      <Word placed={@placed} next={@due}/>
+    }
   </Theater>
+}
+
+fn tremble(seat: Seat) -> F64 {
+  current = animation.current else return 0.0
+  motion.tremble(current, seat, animation.progress)
+}
+
+// The thoughts keep to the sides and the top, where they don't hide the puppet.
+table thought_place(seat: Seat) -> Text {
+  :you  => "translate(0 -384)"
+  :ines => "translate(-250 -338)"
+  :otto => "translate(250 -338)"
+}
+
+view Thought(seat: Seat, hope: Text?, is_mover: Bool) {
+  <g class="thought {seat.name}" class.acted={is_mover} transform={thought_place(seat)}>
+    <rect x="-72" y="-20" width="144" height="40" rx="20"/>
+    <text y="8">{hope else "?"}</text>
+  </g>
 }
 
 // A keepsake that's in use is drawn with the props instead.

@@ -1,7 +1,8 @@
 // The toy theater that never changes: its backdrop, its floor and its curtains.
 
-// The children are drawn on the stage, with their origin on the floor at its center.
-pub view Theater(label: Str, children: view()) {
+// The children are drawn on the stage, and `front` in front of the curtains. Both have their origin
+// on the floor, at the center of the stage.
+pub view Theater(label: Str, children: view(), front: view()) {
   <svg class="theater" viewBox="-400 -410 800 500" role="img" aria-label={label}>
     <Paints/>
     <Backdrop/>
@@ -10,6 +11,7 @@ pub view Theater(label: Str, children: view()) {
     <Curtain side={-1}/>
     <Curtain side={1}/>
     <Valance/>
+    front()
   </svg>
 }
 
