@@ -35,8 +35,6 @@ main {
   padding: 10px 20px 14px;
 }
 
-main > header { grid-area: header; display: flex; flex-wrap: wrap; align-items: center; gap: 4px 6px }
-h1 { flex: 1 0 auto; font-size: 1.6rem }
 .stage { grid-area: stage }
 
 .panel { padding: 12px 16px; border: 1px solid var(--line); border-radius: 10px; background: var(--panel) }
@@ -56,7 +54,6 @@ h1 { flex: 1 0 auto; font-size: 1.6rem }
 
 @media (max-width: 860px) {
   main { grid-template: "header" "stage" "partners" "desk" "program" / minmax(0, 1fr); gap: 8px; padding: 8px 10px 16px }
-  h1 { font-size: 1.15rem }
   .panel { padding: 8px 10px }
   .partners, .partners.three { grid-template-columns: 1fr; gap: 6px }
   .partner { gap: 2px }

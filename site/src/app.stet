@@ -2,6 +2,7 @@ import widgets/tooltips
 import ./curtain_call { CurtainCall }
 import ./desk { Desk }
 import ./game
+import ./masthead { Masthead }
 import ./notes { Notes }
 import ./open_rack { OpenRack }
 import ./program { Program }
@@ -12,9 +13,7 @@ import ./stage { Stage }
 
 view Page() {
   <main class="dark" on.keydown={press_key(event)}>
-    <header>
-      <h1>"Three Hands, One Puppet"</h1>
-    </header>
+    <Masthead/>
     <Program/>
     <div class="stage"><Stage/></div>
     if replay.turn is some(turn) and replay.position is some(position) {

@@ -1,0 +1,94 @@
+// The two things to look up during a scene: how to play, and the whole word list.
+import widgets/dialog
+import ./career
+import ./keepsakes { Keepsake }
+import ./pose { Point, at }
+import ./words { Gesture }
+
+pub view HowToPlay(on.close) {
+  <dialog.Dialog class="guide" aria-label="How to play" on.close={on.close()}>
+    <Heading title="How to play" on.close={on.close()}/>
+    <p>
+      "You, "
+      <b class="ines">"Ines"</b>
+      " and "
+      <b class="otto">"Otto"</b>
+      " work one puppet, and may not speak on stage. Each of you has a hidden rack of eight different letters."
+    </p>
+    <ol>
+      <li>
+        <b>"Add a letter in turn."</b>
+        " Pick the word that you mean, and its next letter is played. The others see only the letter, and have to guess the rest."
+      </li>
+      <li>
+        <b>"Finish a word, and the puppet performs it."</b>
+        " It earns one applause for each letter, and double if it's the word that its first letter was played for. A word that the scene has had already earns just one."
+      </li>
+      <li>
+        <b>"Hesitate to pass."</b>
+        " A partner hesitates only when none of its letters fits, so that tells you what it lacks. You may hesitate whenever you like. Three hesitations in a row drop the word."
+      </li>
+      <li>
+        <b>"Read their cards."</b>
+        " The gauges show what their choices and hesitations have given away. Racks are filled again after each word."
+      </li>
+      <li>
+        <b>"After seven words, watch the replay"</b> " to see what each of you was hoping for."
+      </li>
+    </ol>
+    <p class="keys">
+      "You can also type a letter to pick its tile, press "
+      <kbd>"Esc"</kbd>
+      " to put it back, and press "
+      <kbd>"."</kbd>
+      " to hesitate. "
+      <kbd>"←"</kbd>
+      " and "
+      <kbd>"→"</kbd>
+      " step through the replay."
+    </p>
+  </dialog.Dialog>
+}
+
+pub view WordList(on.close) {
+  <dialog.Dialog class="guide word-list" aria-label="The word list" on.close={on.close()}>
+    <Heading title="The word list" on.close={on.close()}/>
+    <p>
+      "{words.listed.size} words earn {Gesture.all.size} gestures. The puppet has performed {career.repertoire.size} of them."
+    </p>
+    <ul class="gestures">
+      for gesture in Gesture.all { <Group gesture={gesture}/> }
+    </ul>
+  </dialog.Dialog>
+}
+
+view Heading(title: Str, on.close) {
+  <header>
+    <h2>{title}</h2>
+    <button class="small" on.click={on.close()}>"Close"</button>
+  </header>
+}
+
+view Group(gesture: Gesture) {
+  live is_known = career.repertoire.has(gesture)
+
+  <li class.known={@is_known}>
+    <svg viewBox="-54 -54 108 108" aria-hidden="true">
+      <Keepsake gesture={gesture} place={centered(gesture)}/>
+    </svg>
+    <div>
+      <h3>
+        {gesture.title} if @is_known { <small>" · performed"</small> }
+      </h3>
+      <p>{gesture.words().map(word => word.lower_ascii()).join(", ")}</p>
+    </div>
+  </li>
+}
+
+// Where to put a keepsake so that it's in the middle of its thumbnail.
+table centered(gesture: Gesture) -> Point {
+  :rose or :bird or :leap or :boat or :heart or :song => at(0.0, 16.0)
+  :lantern                          => at(0.0, -26.0)
+  :twirl                            => at(-228.0, -4.0)
+  :moon or :rain or :sleep or :tear => at(0.0, 0.0)
+}

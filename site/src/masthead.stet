@@ -1,0 +1,22 @@
+// The top of the page, with the buttons that work at any time.
+import ./guides { HowToPlay, WordList }
+
+type Guide = how_to_play | word_list
+
+pub view Masthead() {
+  var open_guide: Guide? = none
+
+  <header class="masthead">
+    <hgroup>
+      <h1>"Three Hands, One Puppet"</h1>
+      <p>"Spell words in turn with two partners who may not speak."</p>
+    </hgroup>
+    <button class="ghost small" on.click={@open_guide = :how_to_play}>"How to play"</button>
+    <button class="ghost small" on.click={@open_guide = :word_list}>"Word list"</button>
+  </header>
+  match @open_guide {
+    some(:how_to_play) => <HowToPlay on.close={@open_guide = none}/>
+    some(:word_list) => <WordList on.close={@open_guide = none}/>
+    none => {}
+  }
+}
