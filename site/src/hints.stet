@@ -35,3 +35,10 @@ pub fn in_guessing_order(board: Board) -> List<Text> {
   readings = board.hunches.you.readings(prospect.all_for(:you, board))
   words.within_reach(board.spelled).sorted_by(word => -(readings.get(word) else 0.0))
 }
+
+// The word that a partner's latest letter most suggests, if one stands out and is still in reach.
+pub fn likely_meaning(seat: Seat, board: Board) -> Text? {
+  hunch = board.hunches.of(seat)
+  word = try words.within_reach(board.spelled).max_by(word => hunch.chance_meant(word))
+  if hunch.chance_meant(word) >= 0.3 { word } else { none }
+}

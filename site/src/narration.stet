@@ -1,5 +1,6 @@
 // The sentences that describe the play.
 import ./board { Board, Ending }
+import ./hints
 import ./rack
 import ./review { Attempt }
 import ./scene { Scene, Turn }
@@ -115,14 +116,9 @@ pub fn clue(seat: Seat, turns: [Turn], board: Board) -> Text {
   match turn.move {
     :hesitate =>
       "Hesitated at {turn.spelled}, so had no {either(words.followers(turn.spelled).letters())}."
-    :add(letter) => {
-      hunch = board.hunches.of(seat)
-      guess = words.within_reach(board.spelled).max_by(word => hunch.chance_meant(word))
-      if guess is some(word) and hunch.chance_meant(word) >= 0.3 {
-        "Played {rack.name(letter)}, perhaps hoping for {word}."
-      } else {
-        "Played {rack.name(letter)}."
-      }
+    :add(letter) => match hints.likely_meaning(seat, board) {
+      some(word) => "Played {rack.name(letter)}, perhaps hoping for {word}."
+      none => "Played {rack.name(letter)}."
     }
   }
 }

@@ -15,6 +15,15 @@ h3 { margin: 6px 0; color: var(--faint); font: 0.85rem var(--font-sans) }
 .meter { display: flex; height: 4px; background: #ffffff1c }
 .meter span { background: var(--seat) }
 
+.guess { align-self: center; margin-inline-start: 4px; color: var(--seat); font: 0.72rem var(--font-sans) }
+.guess::after { content: attr(data-name) }
+
+/* Once there are only a few words to choose from, they can be larger. */
+.roomy, .roomy .words { gap: 8px }
+.roomy .word { padding: 5px 10px 9px; font-size: 1.25rem }
+.roomy .need { min-width: 1.05rem }
+.roomy .initial { line-height: 2.2 }
+
 .legend { color: var(--faint); font-size: 0.78rem; line-height: 1.4 }
 .legend span { color: var(--seat); font-weight: 600 }
 

@@ -11,6 +11,8 @@ const opening_row_size = 3
 live board = game.scene.board
 live ordered = hints.in_guessing_order(@board)
 
+live meanings = Map.of(seat.partners, partner => (partner, hints.likely_meaning(partner, @board)))
+
 live playable = if game.is_your_turn {
   game.scene.your_rack().shared_with(words.followers(@board.spelled))
 } else {
@@ -24,7 +26,7 @@ fn words_for(letter: Letter) -> List<Text> {
 pub view PromptBook() {
   live others = @ordered.filter(word => not @playable.has(word[@board.spelled.size]))
 
-  <div class="book">
+  <div class="book" class.roomy={game.lifted is not none or not @board.spelled.is_empty()}>
     if game.lifted is some(letter) {
       <Row letter={letter} limit={words.listed.size}/>
     } else {
@@ -90,15 +92,18 @@ view Word(word: Text) {
         </span>
       }
     }
+    for partner, meaning in @meanings if meaning == word {
+      <span class="guess {partner.name}" data-name="{partner.title}?"></span>
+    }
   </button>
 }
 
 view Legend() {
   <p class="legend">
     "A bar is the chance that the hand due to play a letter holds it: "
-    for seat in Seat.all { <span class={seat.name}>"{seat.title} "</span> }
+    for hand in Seat.all { <span class={hand.name}>"{hand.title} "</span> }
     if game.is_your_turn {
-      <br/>"In each row, your partners would guess the first word soonest."
+      <br/>"A row's first word is what your partners would take you to mean."
     }
   </p>
 }

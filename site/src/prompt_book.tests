@@ -1,4 +1,4 @@
-import test_tabs { css }
+import test_tabs { css, wait }
 import ./helpers { advice, offered, open_first_deal, spelled, wait_for_partners }
 
 with test_tabs
@@ -34,4 +34,13 @@ test "choosing a word during a partner's turn changes the player's hope, and pla
   expect offered(tab) == ["BLOOM"] and tab.count(css(".choices")) == 0
   tab.click("BLOOM")
   expect spelled(tab) == "BLO"
+}
+
+test "the word that a partner seems to mean is marked with their name" {
+  tab = open_first_deal()
+  tab.click("Tile P")
+  tab.click("PETAL")
+  expect tab.count(css(".guess")) == 0
+  wait(1.5s)
+  expect tab.count(css(".guess")) == 1 and tab.count(css("[aria-label=PLANET] .guess.ines")) == 1
 }
