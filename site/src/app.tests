@@ -81,3 +81,33 @@ test "keys do nothing out of turn, during a gesture, or for a letter that isn't 
   wait(5s)
   expect headline(tab) == "Your turn." and tab.count(css(".tile[aria-pressed=true]")) == 0
 }
+
+test "the pause after a word can be cut short, and a partner then takes just one turn" {
+  tab = open_first_deal()
+  tab.click("Tile G")
+  tab.click("GENTLE")
+  wait_for_partners()
+  tab.click("Hesitate")
+  wait(1.5s)
+  expect spelled(tab) == "GROW" and tab.texts(css(".applause b")) == ["+4"]
+  tab.click("Go on")
+  expect headline(tab) == "Otto is thinking…" and spelled(tab) == ""
+  wait(10s)
+  expect headline(tab) == "Otto played M. Your turn."
+}
+
+test "three hesitations in a row drop the word, after a warning" {
+  tab = open_first_deal()
+  tab.click("Tile P")
+  tab.click("PLANET")
+  wait_for_partners()
+
+  // Only the player has the N that PLANET needs.
+  tab.click("Hesitate")
+  expect not tab.is_visible("One more drops the word")
+  wait(1.5s)
+  expect tab.is_visible("One more drops the word")
+  wait(1.4s)
+  expect headline(tab) == "All three hesitated at PLA, and the strings go slack."
+  expect tab.texts(css(".program .dropped")) == ["PLA… +0"] and tab.count(css(".keepsake")) == 0
+}

@@ -22,3 +22,10 @@
 .hesitation small { text-align: end; line-height: 1.15 }
 .wish { flex: 1; color: var(--faint); white-space: nowrap }
 .wish b { color: var(--seat); letter-spacing: 0.08em }
+
+.applause { flex: 1; display: grid; place-content: center; justify-items: center; padding: 12px; color: var(--gold) }
+.applause b { font: 700 4.5rem/1 var(--font-heading); animation: swell 0.6s ease-out }
+.applause button { margin-top: 20px }
+.silent { color: var(--faint) }
+
+@keyframes swell { from { scale: 0.4; opacity: 0 } }

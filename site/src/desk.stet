@@ -3,6 +3,7 @@ import ./game
 import ./narration
 import ./prompt_book { PromptBook }
 import ./rack { Letter }
+import ./review { Attempt }
 import ./words
 
 pub view Desk() {
@@ -19,9 +20,21 @@ pub view Desk() {
     <div class="rack" role="group" aria-label="Your rack">
       for letter in game.scene.your_rack().letters() { <Tile letter={letter}/> }
     </div>
-    <Hesitation/>
-    if game.is_spelling { <PromptBook/> }
+    if game.just_ended is some(attempt) {
+      <Applause attempt={attempt}/>
+    } else {
+      <Hesitation/>
+      <PromptBook/>
+    }
   </section>
+}
+
+view Applause(attempt: Attempt) {
+  <div class="applause" class.silent={attempt.applause() == 0}>
+    <b>"+{attempt.applause()}"</b>
+    <p>"applause"</p>
+    <button class="ghost" on.click={game.go_on()}>"Go on"</button>
+  </div>
 }
 
 view Tile(letter: Letter) {
@@ -48,7 +61,7 @@ view Hesitation() {
     <p class="wish">
       if game.scene.wish is some(wish) {
         "You hope for " <b>{wish}</b>
-      } else if game.is_spelling {
+      } else {
         "No word in mind yet"
       }
     </p>

@@ -69,6 +69,13 @@ pub fn hesitate() {
   if @is_your_turn and @scene.hesitate() { show_move() }
 }
 
+// Ends the pause after a word.
+pub fn go_on() {
+  if @just_ended is none { return }
+  @just_ended = none
+  if @scene.board.is_over() { animation.play(:bow) }
+}
+
 fn show_move() {
   @lifted = none
   turn = @scene.turns.last() else return
@@ -92,6 +99,5 @@ task rest_between_words {
   run while @just_ended is not none
 
   await sleep(time_between_words)
-  if @scene.board.is_over() { animation.play(:bow) }
-  @just_ended = none
+  go_on()
 }
