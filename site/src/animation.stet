@@ -1,5 +1,6 @@
 // The motion that the puppet is making just now.
 import ./motion { Motion }
+import ./music
 import ./pose { Pose }
 
 pub var current: Motion? = none
@@ -18,6 +19,7 @@ const still_moment = 0.6
 pub action play(next: Motion) {
   restart if running
 
+  music.accompany(next)
   @start = @pose
   @current = next
   is_still = Window.matches_media("(prefers-reduced-motion: reduce)")

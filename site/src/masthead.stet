@@ -1,5 +1,7 @@
 // The top of the page, with the buttons that work at any time.
+import icons { Icon }
 import ./guides { HowToPlay, WordList }
+import ./music
 
 type Guide = how_to_play | word_list
 
@@ -13,6 +15,9 @@ pub view Masthead() {
     </hgroup>
     <button class="ghost small" on.click={@open_guide = :how_to_play}>"How to play"</button>
     <button class="ghost small" on.click={@open_guide = :word_list}>"Word list"</button>
+    <button class="ghost small" aria-pressed={music.is_on} on.click={music.toggle()}>
+      <Icon name={if music.is_on { icons.volume_2 } else { icons.volume_x }}/>"Music"
+    </button>
   </header>
   match @open_guide {
     some(:how_to_play) => <HowToPlay on.close={@open_guide = none}/>
