@@ -29,7 +29,7 @@ main {
     "program program" auto
     "stage desk" auto
     "partners desk" 1fr
-    / minmax(0, max(34rem, (100dvh - 16.5rem) * 1.6)) minmax(24rem, 30rem);
+    / minmax(0, max(34rem, (100dvh - 15.5rem) * 1.6)) clamp(25rem, 36vw, 30rem);
   justify-content: center;
   gap: 12px 18px;
   padding: 10px 20px 14px;
@@ -39,25 +39,31 @@ main {
 
 .panel { padding: 12px 16px; border: 1px solid var(--line); border-radius: 10px; background: var(--panel) }
 
-.partners { grid-area: partners; display: grid; grid-template-columns: 1fr 1fr; gap: 12px }
-.partners.three { grid-template-columns: repeat(3, 1fr) }
+.partners { grid-area: partners; display: grid; grid-template-columns: repeat(auto-fit, minmax(19rem, 1fr)); gap: 12px }
+.partners.three { grid-template-columns: repeat(auto-fit, minmax(12rem, 1fr)) }
 .partner { display: grid; align-content: start; gap: 5px; padding: 8px 12px; transition: border-color 0.3s }
 .partner.moving { border-color: var(--seat) }
 .partner h2 { color: var(--seat); font-size: 1.1rem }
 .partner h2 small { color: var(--faint); font: 0.8rem var(--font-sans) }
 
 /* The desk takes its height from the stage, and scrolls whatever doesn't fit. */
-.desk { grid-area: desk; display: flex; flex-direction: column; gap: 9px; contain: size; overflow-y: auto; outline: none }
+.desk { grid-area: desk; display: flex; flex-direction: column; gap: 9px; min-height: 33rem; contain: size; overflow-y: auto; outline: none }
 .cue h2 { font-size: 1.35rem; line-height: 1.25 }
 .cue p { margin-top: 2px; color: var(--faint); font-size: 0.9rem; line-height: 1.35 }
 .cue { min-height: 3.1rem; flex: none }
 
 @media (max-width: 860px) {
-  main { grid-template: "header" "stage" "partners" "desk" "program" / minmax(0, 1fr); gap: 8px; padding: 8px 10px 16px }
+  main { grid-template: "header" "stage" "desk" "partners" "program" / minmax(0, 1fr); gap: 8px; padding: 8px 10px 16px }
   .panel { padding: 8px 10px }
   .partners, .partners.three { grid-template-columns: 1fr; gap: 6px }
   .partner { gap: 2px }
-  .desk { contain: none; overflow: visible }
+  .desk { min-height: 0; contain: none; overflow: visible }
+}
+
+/* On a phone, the puppet stays in sight while the player scrolls through the words. */
+@media (max-width: 560px) and (min-height: 600px) {
+  html { scroll-padding-top: 65vw }
+  .stage { position: sticky; top: 0; z-index: 5 }
 }
 
 @media (prefers-reduced-motion: reduce) {

@@ -111,3 +111,23 @@ test "three hesitations in a row drop the word, after a warning" {
   expect headline(tab) == "All three hesitated at PLA, and the strings go slack."
   expect tab.texts(css(".program .dropped")) == ["PLA… +0"] and tab.count(css(".keepsake")) == 0
 }
+
+test "the page fits a phone, with the stage and the rack on its first screen" {
+  tab = open_first_deal()
+  tab.resize(360, 700)
+  expect not tab.overflows_horizontally(css("html"))
+  rack = tab.bounding_box(css(".rack"))
+  expect rack.y + rack.height < 700.0
+}
+
+test "random clicks and keys break nothing" {
+  set_time_limit(120s)
+  open_first_deal().run_random_steps(40)
+}
+
+test "the partners' cards stay clear of the desk in a narrow window" {
+  tab = open_first_deal()
+  tab.resize(each(880, 1024, 1280), 700)
+  card = tab.bounding_box(css(".partner.otto"))
+  expect card.x + card.width < tab.bounding_box(css(".desk")).x
+}

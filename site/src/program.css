@@ -23,7 +23,6 @@ li button:disabled { cursor: default }
 
 @media (max-width: 860px) {
   .program { flex-direction: column-reverse; align-items: stretch; gap: 6px }
-  ol { display: flex; flex-wrap: wrap; font-size: 0.8rem }
-  li { flex: 1 0 auto; padding-inline: 10px }
+  ol { grid-template-columns: repeat(4, 1fr); font-size: 0.75rem }
   .total { text-align: start }
 }

@@ -1,3 +1,6 @@
+/* The puppet swings a little from the height of the hands, even at rest. */
+.swaying { transform-origin: 0 -320px; animation: sway 2.8s ease-in-out infinite alternate }
+
 .spelled { transition: translate 0.3s }
 .placed rect { fill: var(--seat) }
 .placed text { fill: #23141c; font: 700 32px var(--font-heading); text-anchor: middle }
@@ -10,3 +13,4 @@
 .acted text { fill: #23141c }
 
 @keyframes land { from { translate: 0 -36px; opacity: 0 } }
+@keyframes sway { from { transform: skewX(-0.5deg) } to { transform: skewX(0.5deg) } }

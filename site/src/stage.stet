@@ -42,6 +42,20 @@ pub view Stage() {
     }
   >
     <Scenery earned={review.gestures(game.scene.turns[..@turn_count])}/>
+    <Marionette/>
+    view front() {
+      if replay.turn is some(turn) {
+        for seat in Seat.all {
+          <Thought seat={seat} hope={turn.hopes.of(seat)} is_mover={seat == turn.mover}/>
+        }
+      }
+      <Word placed={@placed} next={@due}/>
+    }
+  </Theater>
+}
+
+view Marionette() {
+  <g class="swaying">
     <Puppet pose={animation.pose}/>
     if animation.current is some(:perform(gesture)) {
       <Props
@@ -59,15 +73,7 @@ pub view Stage() {
         is_moving={@mover is none or @mover == seat}
       />
     }
-    view front() {
-      if replay.turn is some(turn) {
-        for seat in Seat.all {
-          <Thought seat={seat} hope={turn.hopes.of(seat)} is_mover={seat == turn.mover}/>
-        }
-      }
-      <Word placed={@placed} next={@due}/>
-    }
-  </Theater>
+  </g>
 }
 
 fn tremble(seat: Seat) -> F64 {
