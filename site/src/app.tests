@@ -94,6 +94,7 @@ test "the pause after a word can be cut short, and a partner then takes just one
   expect headline(tab) == "Otto is thinking…" and spelled(tab) == ""
   wait(10s)
   expect headline(tab) == "Otto played M. Your turn."
+  expect advice(tab) == "Pick a word. It counts double if it's the one that Otto meant."
 }
 
 test "three hesitations in a row drop the word, after a warning" {

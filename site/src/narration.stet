@@ -83,6 +83,8 @@ pub fn advice(scene: Scene, lifted: rack.Letter?) -> Text {
     "None of your letters can follow {board.spelled}, so you have to hesitate."
   } else if board.spelled.is_empty() {
     "Pick the word that you mean. Your partners will see only its first letter."
+  } else if review.latest_letters(scene.turns) is [first, ..] and first.seat != :you {
+    "Pick a word. It counts double if it's the one that {first.seat.title} meant."
   } else {
     "Pick a word to add its next letter to {board.spelled}."
   }
