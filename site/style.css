@@ -29,7 +29,7 @@ main {
     "program program" auto
     "stage desk" auto
     "partners desk" 1fr
-    / minmax(0, max(34rem, (100dvh - 15.5rem) * 1.6)) clamp(25rem, 36vw, 30rem);
+    / minmax(0, max(34rem, (100dvh - 15.5rem) * 1.6)) clamp(27.5rem, 36vw, 30rem);
   justify-content: center;
   gap: 12px 18px;
   padding: 10px 20px 14px;

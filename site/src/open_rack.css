@@ -1,4 +1,4 @@
-.open-rack { display: grid; grid-template-columns: repeat(auto-fill, minmax(2.4rem, 1fr)); gap: 4px; margin: 0; padding: 0; list-style: none }
+.open-rack { display: grid; grid-template-columns: repeat(4, 1fr); gap: 4px; margin: 0; padding: 0; list-style: none }
 li { margin: 0; border-radius: 5px; background: #ffffff1a; color: var(--faint); font: 700 1.15rem/1.8 var(--font-heading); text-align: center }
 .fits { background: var(--parchment); color: #2b1a1e }
 .played { background: var(--seat); box-shadow: 0 0 10px var(--seat) }

@@ -23,6 +23,6 @@ li button:disabled { cursor: default }
 
 @media (max-width: 860px) {
   .program { flex-direction: column-reverse; align-items: stretch; gap: 6px }
-  ol { grid-template-columns: repeat(4, 1fr); font-size: 0.75rem }
+  ol { grid-template-columns: repeat(auto-fill, minmax(6.5rem, 1fr)); font-size: 0.8rem }
   .total { text-align: start }
 }

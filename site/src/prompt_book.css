@@ -19,10 +19,12 @@ h3 { margin: 6px 0; color: var(--faint); font: 0.85rem var(--font-sans) }
 .guess::after { content: attr(data-name) }
 
 /* Once there are only a few words to choose from, they can be larger. */
-.roomy, .roomy .words { gap: 8px }
-.roomy .word { padding: 5px 10px 9px; font-size: 1.25rem }
-.roomy .need { min-width: 1.05rem }
-.roomy .initial { line-height: 2.2 }
+@media (min-width: 861px) {
+  .roomy, .roomy .words { gap: 8px }
+  .roomy .word { padding: 5px 10px 9px; font-size: 1.25rem }
+  .roomy .need { min-width: 1.05rem }
+  .roomy .initial { line-height: 2.2 }
+}
 
 .legend { color: var(--faint); font-size: 0.78rem; line-height: 1.4 }
 .legend span { color: var(--seat); font-weight: 600 }

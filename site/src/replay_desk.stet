@@ -18,6 +18,7 @@ pub view ReplayDesk(turn: Turn, position: Size) {
     <Hopes position={position}/>
     <div class="row">
       <button on.click={replay.close()}>"Back to the curtain call"</button>
+      <small class="key">"A bright tile is one that fitted."</small>
     </div>
   </section>
 }
@@ -76,6 +77,9 @@ fn line_for(position: Size) -> Line {
   }
 }
 
+const row_height = 42
+const rows_above = 4
+
 // The turns of the word that the replay is in.
 view Hopes(position: Size) {
   live attempt = game.attempts[replay.word_number]
@@ -88,7 +92,16 @@ view Hopes(position: Size) {
   )
   live table = data_table.table(@lines, line => "{line.position}", @columns, is_paged: false)
 
+  // A long word has more turns than the box can show.
+  task follow_turn {
+    restart on position
+
+    await next_draw()
+    Window.scroll("hopes", 0, max(position - @attempt.first_turn - rows_above, 0) * row_height)
+  }
+
   <data_table.Table
+    id="hopes"
     table={@table}
     label="Hopes during word {replay.word_number + 1}"
     cards={false}

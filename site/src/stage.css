@@ -7,6 +7,8 @@
 .placed > * { animation: land 0.35s ease-out }
 .gap { fill: none; stroke: var(--seat); stroke-width: 2; stroke-dasharray: 5 5 }
 
+.the-end { fill: var(--gold); font: italic 30px var(--font-heading); text-anchor: middle }
+
 .thought rect { fill: #1b1326; stroke: var(--seat); stroke-width: 2 }
 .thought text { fill: var(--seat); font: 700 24px var(--font-heading); letter-spacing: 1px; text-anchor: middle }
 .acted rect { fill: var(--seat) }

@@ -50,6 +50,7 @@ pub view Stage() {
         }
       }
       <Word placed={@placed} next={@due}/>
+      if game.is_over and replay.turn is none { <text class="the-end" y="70">"The End"</text> }
     }
   </Theater>
 }

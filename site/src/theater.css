@@ -1,4 +1,4 @@
-.theater { display: block; width: 100%; border-radius: 10px; box-shadow: 0 0 0 2px #8a672c, 0 12px 40px #0008 }
+.theater { display: block; width: 100%; border-radius: 10px; box-shadow: 0 0 0 2px #8a672c }
 .star { fill: #fff6dc; opacity: 0.55 }
 .sea { fill: #35406f }
 .ripples { stroke: #e3a088; stroke-width: 1.5; stroke-linecap: round; opacity: 0.5 }

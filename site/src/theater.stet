@@ -52,7 +52,7 @@ view Backdrop() {
     class="ripples"
     d="M 70 -74 h 50 m 40 0 h 90 M 120 -65 h 70 m 50 0 h 60 M 40 -56 h 60 m 80 2 h 70"
   />
-  <path class="far-hill" d="M -400 -130 Q -290 -160 -190 -112 T 30 -50 V -20 H -400 Z"/>
+  <path class="far-hill" d="M -400 -130 Q -290 -160 -190 -112 T 90 -30 H -400 Z"/>
   <path class="near-hill" d="M -400 -70 Q -250 -92 -120 -52 T 140 -38 T 400 -52 V -15 H -400 Z"/>
   <g class="tree">
     <path d="M -286 -30 q 16 -70 2 -140 l 13 -4 q 4 14 6 26 q 34 -30 96 -34 v 4 q -60 8 -93 48 q 2 54 10 100 Z"/>
