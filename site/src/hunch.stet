@@ -18,7 +18,7 @@ pub type Hunch {
   // The chance that each word was the one that was meant by the latest letter.
   meanings: Map<Text, F64>,
   // These three sum up `odds`, which is too large to go through for each question.
-  chances: List<F64>,
+  chances: [F64; 256],
   held_by_any: Rack,
   held_by_all: Rack,
 }
@@ -132,7 +132,7 @@ fn summed_up(take odds: Map<Rack, F64>, take meanings: Map<Text, F64>) -> Hunch 
   claim every own, _ in odds { result.allows(own) }
 
   total = odds.values().sum()
-  var chances = List.filled(256, 0.0), held_by_any = Rack(), held_by_all = rack.every_letter
+  var chances = [0.0; 256], held_by_any = Rack(), held_by_all = rack.every_letter
   for own, weight in odds {
     held_by_any = held_by_any.union(own)
     held_by_all = held_by_all.shared_with(own)

@@ -60,7 +60,7 @@ fn steps_to(word: Str, seat: Seat, board: Board) -> List<Step> {
   var steps = List<Step>(), due = board.mover
   for at in board.spelled.size..word.size {
     letter = word[at]
-    rivals = words.followers(word[..at]).minus(letter)
+    rivals = words.followers(word.first_bytes(at)).minus(letter)
     steps.push(Step {
       letter,
       if_held: chance_played(letter, rivals, due, board, seat, 1.0),

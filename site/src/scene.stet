@@ -56,15 +56,6 @@ pub fn Scene.new(deal: Int) -> Scene {
   scene
 }
 
-// What the page says for certain about a rack is true.
-pub proof fn hunches_are_sound(scene: Scene, seat: Seat, letter: Letter) {
-  claim if scene.board.hunches.of(seat).percent(letter) == 0 {
-    not scene.racks.of(seat).has(letter)
-  }
-
-  claim if scene.board.hunches.of(seat).percent(letter) == 100 { scene.racks.of(seat).has(letter) }
-}
-
 // The partners' racks are private to this file until they're read back from `turns`.
 pub fn Scene.your_rack(self) -> Rack { @racks.you }
 
@@ -77,90 +68,102 @@ pub fn Scene.hope_for(edit self, word: Str) {
 
 // Plays the next letter of the word that the player has in mind, if that's allowed.
 pub fn Scene.play_your_letter(edit self) -> Bool {
-  claim if not result { identical(self, old self) }
+  spec next = if old @wish is some(word) {
+    words.next_letter(word, old @board.spelled)
+  } else {
+    none
+  }
+
+  claim result == (old @is_your_turn() and next is some(letter) and old @racks.you.has(letter))
   claim if result {
-    old @is_your_turn() and @turns.last()?.hopes.you == old @wish
+    next is some(letter) and has_recorded(self, old self, :add(letter))
+  } else {
+    identical(self, old self)
   }
 
   if not @is_your_turn() { return false }
   word = @wish else return false
   letter = words.next_letter(word, @board.spelled) else return false
   if not @racks.you.has(letter) { return false }
-  @commit(:add(letter), @hopes_now())
+  @commit(:add(letter))
   true
 }
 
 pub fn Scene.hesitate(edit self) -> Bool {
   claim result == old @is_your_turn()
-  claim if not result { identical(self, old self) }
+  claim if result { has_recorded(self, old self, :hesitate) } else { identical(self, old self) }
 
   if not @is_your_turn() { return false }
-  @commit(:hesitate, @hopes_now())
+  @commit(:hesitate)
   true
 }
 
 // Has the partner whose turn it is move. Returns false if it isn't a partner's turn.
 pub fn Scene.let_partner_move(edit self) -> Bool {
-  spec mover = old @board.mover
-  spec decision = partner.take_turn(old @racks.of(mover), old @board)
-  claim result == (not old @board.is_over() and mover != :you)
+  claim result == (not old @board.is_over() and old @board.mover != :you)
   claim if result {
-    @turns.last() is some(turn) and turn.move == decision.move and turn.hopes == old @hopes_now()
+    has_recorded(self, old self, old @partners_decision().move)
   } else {
     identical(self, old self)
   }
 
   if @board.is_over() or @board.mover == :you { return false }
-  @commit(partner.take_turn(@racks.of(@board.mover), @board).move, @hopes_now())
+  @commit(@partners_decision().move)
   true
 }
 
-fn Scene.hopes_now(self) -> BySeat<Text?> {
-  BySeat { you: @wish, ines: @hope_of_partner(:ines), otto: @hope_of_partner(:otto) }
+fn Scene.partners_decision(self) -> partner.Decision {
+  partner.take_turn(@racks.of(@board.mover), @board)
 }
 
-fn Scene.hope_of_partner(self, seat: Seat) -> Text? {
-  if seat == @board.mover {
-    partner.take_turn(@racks.of(seat), @board).hope
+fn Scene.hope_of(self, seat: Seat) -> Text? {
+  if seat == :you {
+    @wish
+  } else if seat == @board.mover {
+    @partners_decision().hope
   } else {
     partner.hope_while_watching(seat, @racks.of(seat), @board)
   }
 }
 
-fn Scene.commit(edit self, move: Move, take hopes: BySeat<Text?>) {
-  proved require @board.mover == :you
-    or move == partner.take_turn(@racks.of(@board.mover), @board).move
-  proved require is_fair(Turn {
-    mover: @board.mover,
-    spelled: @board.spelled,
-    move,
-    hopes,
-    racks: @racks,
-    ending: none,
-  })
+// The record of a move that's about to be made.
+fn Scene.turn_for(self, move: Move) -> Turn {
+  hopes = BySeat { you: @hope_of(:you), ines: @hope_of(:ines), otto: @hope_of(:otto) }
+  Turn { mover: @board.mover, spelled: @board.spelled, move, hopes, racks: @racks, ending: none }
+}
 
-  var turn = Turn {
-    mover: @board.mover,
-    spelled: @board.spelled,
-    move,
-    hopes,
-    racks: @racks,
-    ending: none,
-  }
+// The player may hesitate or play toward their wish, and a partner has to do as it has decided.
+spec fn Scene.allows(self, move: Move) -> Bool {
+  if @board.mover != :you { return move == @partners_decision().move }
+  :add(letter) = move else return true
+  @racks.you.has(letter)
+    and @wish is some(word)
+    and words.next_letter(word, @board.spelled) == letter
+}
 
+fn Scene.commit(edit self, move: Move) {
+  proved require @allows(move)
+  claim has_recorded(self, old self, move)
+
+  var turn = @turn_for(move)
+  prove is_fair(turn)
   @racks.of(turn.mover) = move.leaves(@racks.of(turn.mover))
   turn.ending = @board.apply(move)
-  if turn.ending is not none { @refill_racks() }
-
-  if @wish is some(word)
-      and (turn.ending is not none or words.next_letter(word, @board.spelled) is none) {
+  if turn.ending is not none {
     @wish = none
+    @refill_racks()
   }
 
   @turns.push(turn)
+  @update_wish()
+}
+
+fn Scene.update_wish(edit self) {
+  reachable = words.within_reach(@board.spelled)
+  if @wish is some(word) and not reachable.has(word) { @wish = none }
 
   // With one word left, there's nothing else that the player could be hoping for.
-  if words.within_reach(@board.spelled) is [only] { @hope_for(only) }
+  if reachable is [only] { @hope_for(only) }
 }
 
 fn Scene.refill_racks(edit self) {
@@ -178,4 +181,31 @@ fn Scene.give(edit self, seat: Seat, letter: Letter) {
 
   @racks.of(seat) = @racks.of(seat).plus(letter)
   @board.see_draw(seat)
+}
+
+// There's one more turn in the record, and it has the racks and hopes from just before the move.
+spec fn has_recorded(after: Scene, before: Scene, move: Move) -> Bool {
+  after.turns.size == before.turns.size + 1
+    and after.turns.last() is some(turn)
+    and turn.move == move
+    and turn.mover == before.board.mover
+    and turn.spelled == before.board.spelled
+    and turn.racks == before.racks
+    and every seat: Seat { turn.hopes.of(seat) == before.hope_of(seat) }
+}
+
+// A partner moves and hopes in the same way whatever the other racks, the bag, the player's wish
+// and the earlier hopes may be.
+pub proof fn partners_cannot_peek(one: Scene, other: Scene, seat: Seat) {
+  require seat != :you and identical(one.board, other.board)
+  require one.racks.of(seat) == other.racks.of(seat)
+  claim one.hope_of(seat) == other.hope_of(seat)
+  claim if one.board.mover == seat { one.partners_decision() == other.partners_decision() }
+}
+
+// What a partner's card says for certain about a rack is true.
+pub proof fn cards_never_mislead(scene: Scene, seat: Seat, letter: Letter) {
+  spec percent = scene.board.hunches.of(seat).percent(letter)
+  claim if percent == 0 { not scene.racks.of(seat).has(letter) }
+  claim if percent == 100 { scene.racks.of(seat).has(letter) }
 }
