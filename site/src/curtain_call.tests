@@ -12,6 +12,7 @@ test "the curtain call adds up the scene, and a new scene starts from nothing" {
   expect tab.texts(css(".story .earned")) == ["+12", "+8", "+4", "+6", "+8", "+5", "+10"]
   expect tab.has_text(css(".story li:nth-child(3)"), "The puppet waves a paper boat out to sea.")
   expect tab.texts(css(".story small"))[1..3] == ["Just as Ines meant.", "Otto meant SORROW."]
+  expect tab.texts(css(".program .understood span")) == ["ASTRAL", "MEET", "TOAD", "EGRET"]
   expect headline(tab) == "A standing ovation"
   expect advice(tab) == "53 applause. You finished 7 of 7 words, 4 of them as first meant."
 

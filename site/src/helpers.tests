@@ -31,9 +31,9 @@ pub fn spell_bloom(tab: BrowserTab) {
   wait_for_partners()
 }
 
-// Takes the first word on offer at each turn, or hesitates if there's none, until the scene ends.
-pub fn play_to_the_end(tab: BrowserTab) {
-  while tab.count(css(".story")) == 0 {
+// Takes the first word on offer at each turn, or hesitates if there's none.
+pub fn play_until(tab: BrowserTab, is_done: fn() -> Bool) {
+  while not is_done() {
     if headline(tab).ends_with("Your turn.") {
       first = tab.texts(css(".choices .word")).first()?.replace(" ", "")
       tab.click(first else "Hesitate")
@@ -42,3 +42,5 @@ pub fn play_to_the_end(tab: BrowserTab) {
     wait(1.5s)
   }
 }
+
+pub fn play_to_the_end(tab: BrowserTab) { play_until(tab, () => tab.count(css(".story")) > 0) }

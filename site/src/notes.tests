@@ -24,7 +24,10 @@ test "the gauges of a full rack add up to eight letters" {
   var total = 0
   for letter in rack.alphabet.map(rack.name) {
     label = tab.attribute(css(".otto .letters li", text: letter), "aria-label") else ""
-    total += label.cut('%').0.to_int() else panic("a fresh rack has no certainties")
+    percent = label.cut('%').0.to_int() else panic("a fresh rack has no certainties")
+    gauge = css(".otto [aria-label='{label}'] .gauge span")
+    expect tab.attribute(gauge, "style") == "height: {percent}%;"
+    total += percent
   }
 
   // Each of the sixteen figures is rounded.

@@ -1,5 +1,5 @@
 import test_tabs { css, wait }
-import ./helpers { advice, offered, open_first_deal, spelled, wait_for_partners }
+import ./helpers { advice, offered, open_first_deal, play_until, spelled, wait_for_partners }
 
 with test_tabs
 
@@ -43,4 +43,21 @@ test "the word that a partner seems to mean is marked with their name" {
   expect tab.count(css(".guess")) == 0
   wait(1.5s)
   expect tab.count(css(".guess")) == 1 and tab.count(css("[aria-label=PLANET] .guess.ines")) == 1
+}
+
+test "a double click doesn't choose whichever word has moved under the pointer" {
+  tab = open_first_deal()
+  tab.resize(1280, 720)
+  tab.click("Tile A")
+  tab.double_click("AROMA")
+  expect spelled(tab) == "A" and tab.texts(css(".wish")) == ["You hope for AROMA"]
+}
+
+test "a word that the scene has had already is marked" {
+  set_time_limit(120s)
+  tab = open_first_deal()
+
+  // The third word is SAIL, and Otto opens the fourth with another S.
+  play_until(tab, () => tab.count(css(".program .done")) == 3 and spelled(tab) == "S")
+  expect tab.count(css(".repeat")) == 1 and tab.attribute(css(".repeat"), "aria-label") == "SAIL"
 }
