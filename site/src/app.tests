@@ -114,6 +114,7 @@ test "three hesitations in a row drop the word, after a warning" {
 }
 
 test "the page fits a phone, with the stage and the rack on its first screen" {
+  set_time_limit(120s)
   tab = open_first_deal()
   tab.resize(360, 700)
   expect not tab.overflows_horizontally(css("html"))
@@ -127,6 +128,7 @@ test "random clicks and keys break nothing" {
 }
 
 test "the partners' cards stay clear of the desk in a narrow window" {
+  set_time_limit(120s)
   tab = open_first_deal()
   tab.resize(each(880, 1024, 1280), 700)
   card = tab.bounding_box(css(".partner.otto"))

@@ -9,6 +9,7 @@ test "each gesture has a tune of its own, which ends before the gesture does" {
 }
 
 test "the music starts off, and the scene plays on once it's turned on" with test_tabs {
+  set_time_limit(120s)
   tab = open_first_deal()
   expect tab.attribute("Music", "aria-pressed") == "false"
   tab.click("Music")

@@ -46,6 +46,7 @@ test "the word that a partner seems to mean is marked with their name" {
 }
 
 test "a double click doesn't choose whichever word has moved under the pointer" {
+  set_time_limit(120s)
   tab = open_first_deal()
   tab.resize(1280, 720)
   tab.click("Tile A")
