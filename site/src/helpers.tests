@@ -1,11 +1,13 @@
 import test_tabs { BrowserTab, css, open_tab, wait }
 
-// In deal 1, the player holds ABGILNPR, Ines holds HLMORSTW, and Otto holds ADEIMOPR.
-pub fn open_first_deal() -> BrowserTab {
-  tab = open_tab("/?deal=1")
+pub fn open_deal(deal: Int) -> BrowserTab {
+  tab = open_tab("/?deal={deal}")
   tab.set_frame_rate(4)
   tab
 }
+
+// In deal 1, the player holds ABGILNPR, Ines holds HLMORSTW, and Otto holds ADEIMOPR.
+pub fn open_first_deal() -> BrowserTab { open_deal(1) }
 
 pub fn wait_for_partners() { wait(2.9s) }
 

@@ -1,5 +1,8 @@
-import test_tabs { css, wait }
-import ./helpers { advice, offered, open_first_deal, play_until, spelled, wait_for_partners }
+import test_tabs { BrowserTab, css, wait }
+import ./helpers {
+  advice, headline, offered, open_deal, open_first_deal, play_until, spelled, wait_for_partners,
+  your_rack,
+}
 
 with test_tabs
 
@@ -22,6 +25,51 @@ test "the bars under a word agree with the player's rack and the partners' cards
     == "width: 100%;"
   expect tab.attribute(css("[aria-label=NIGHT] .need:nth-child(5).you .meter span"), "style")
     == "width: 0%;"
+}
+
+// The widths of a word's bars in percent, from the next letter to the last.
+fn bars(tab: BrowserTab, word: Str) -> List<Int> {
+  List.filled_by(tab.count(css("[aria-label={word}] .need")), at => {
+    bar = css("[aria-label={word}] .need:nth-child({at + 2}) .meter span")
+    tab.attribute(bar, "style")?.strip_prefix("width: ")?.strip_suffix("%;")?.to_int()
+      else panic("every bar has a width")
+  })
+}
+
+test "a bar is empty if the word will have used up the player's tile" {
+  tab = open_deal(2)
+  expect your_rack(tab) == "BDEGNOPR"
+  expect bars(tab, "EASE") == [100, 68, 53, 0]
+}
+
+test "a bar is empty if the word will have used up a partner's tile" {
+  tab = open_deal(7)
+  expect bars(tab, "SORROW") == [100, 63, 68, 100, 0, 34]
+  expect bars(tab, "EGRET") == [100, 35, 68, 0, 60]
+  tab.click("Tile R")
+  expect bars(tab, "REGRET") == [100, 79, 35, 0, 0, 60]
+}
+
+test "a letter that comes twice but falls to different hands keeps both bars" {
+  expect bars(open_deal(7), "SETTLE") == [100, 79, 60, 100, 60, 79]
+}
+
+test "a partner's card shows what they hold now, though the word will use it up" {
+  tab = open_deal(7)
+  tab.click("SORROW")
+  expect tab.attribute(css(".ines .letters li", text: "O"), "aria-label") == "63% chance of O"
+  expect bars(tab, "SORROW") == [63, 68, 100, 0, 34]
+}
+
+test "hesitations can pass a repeated letter to a hand that may still hold it" {
+  tab = open_deal(10)
+  tab.click("EASE")
+  wait_for_partners()
+  expect spelled(tab) == "E" and headline(tab) == "Otto hesitated. Your turn."
+  [yours, ines, otto] = bars(tab, "EASE") else panic("three letters are left")
+  expect yours == 100 and ines > 0 and otto > 0
+  expect tab.attribute(css(".ines .letters li", text: "S"), "aria-label") == "{ines}% chance of S"
+  expect tab.attribute(css(".otto .letters li", text: "E"), "aria-label") == "{otto}% chance of E"
 }
 
 test "choosing a word during a partner's turn changes the player's hope, and plays nothing" {
