@@ -7,10 +7,35 @@ import ./seat { Seat }
 import ./words
 
 // A letter that a word still needs, whose turn it would fall on if nobody hesitated, and the chance
-// that they hold it.
+// that they'd still hold it by then. A rack has one tile of a letter, and nobody draws during a
+// word.
 pub data Need { letter: Letter, due: Seat, percent: Int }
 
+// Whether a hand plays its tile for `letter` in the course of these turns.
+pub spec fn uses_up(turns: [Need], seat: Seat, letter: Letter) -> Bool {
+  any need in turns { need.due == seat and need.letter == letter }
+}
+
 pub fn needs(word: Str, own: Rack, board: Board) -> List<Need> {
+  require word.starts_with(board.spelled)
+  claim result.size == word.size - board.spelled.size
+  claim every at, need in result {
+    need.letter == word[board.spelled.size + at]
+      and need.due == if at == 0 { board.mover } else { result[at - 1].due.next() }
+  }
+
+  // A bar is empty if its tile will be gone, and otherwise agrees with the rack or the card.
+  claim every at, need in result {
+    need.percent
+      == if uses_up(result[..at], need.due, need.letter) {
+        0
+      } else if need.due == :you {
+        if own.has(need.letter) { 100 } else { 0 }
+      } else {
+        board.hunches.of(need.due).percent(need.letter)
+      }
+  }
+
   var found = List<Need>(), due = board.mover
   for letter in word.bytes[board.spelled.size..] {
     percent = if due != :you {

@@ -1,3 +1,5 @@
+import ./review
+
 // A scene that starts with chosen racks.
 pub fn scene_with(yours: Str, ines: Str, otto: Str) -> Scene {
   var scene = Scene {
@@ -110,6 +112,24 @@ test "a rack changes only by the letter that's played, until the word ends" {
         kept.all(letter => now.has(letter))
       }
     }
+  }
+}
+
+test "no bar counts on a tile that has gone into the word, or that will have by then" {
+  set_time_limit(120s)
+  deal = each(1..=4)
+  var scene = Scene(deal), whim = random.new(deal)
+  while not scene.board.is_over() {
+    placed = review.latest_letters(scene.turns)[..scene.board.spelled.size]
+    for word in words.within_reach(scene.board.spelled) {
+      var used = placed.map(tile => (tile.seat, tile.letter))
+      for need in hints.needs(word, scene.your_rack(), scene.board) {
+        if used.has((need.due, need.letter)) { expect need.percent == 0 }
+        used.push((need.due, need.letter))
+      }
+    }
+
+    move_carelessly(edit scene, edit whim)
   }
 }
 
