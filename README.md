@@ -11,6 +11,8 @@ It's a web page made of HTML and SVG, written in Stet. Stet's pages are experime
 ## How to play
 Pick the word that you mean, and its next letter is played. Your partners see only the letter. Their cards show how likely they are to hold each letter, going by their choices and hesitations. You can also type a letter to pick its tile, press Esc to put it back, and press `.` to hesitate. The arrow keys step through the replay.
 
+Under each letter of a word is a bar: the chance that the hand due to play that letter still holds it when its turn comes, if nobody hesitates. Nobody draws during a word, so the bar is empty if the word has the same hand play the same letter earlier, as with the last E of EASE. A letter that comes twice but falls to different hands keeps both bars. The cards show what the partners hold now.
+
 The brief left these open:
 - The list has 168 words, made from sixteen letters. A rack is eight different letters, and is filled again after each word.
 - A word earns one applause for each letter, and double if it's the word that its first letter was played for. A word that the scene has had already earns one.
@@ -25,6 +27,7 @@ These are proved for every deal and every way of playing. The proofs are about c
 - **Every letter comes from its player's rack,** and continues the listed word that's recorded as their hope.
 - **Intentions are recorded at the time, and never revised.** Each move adds one turn to the record, with all three hopes and racks from just before it, and nothing changes or removes an earlier turn. That the replay draws this record faithfully is only tested.
 - **A partner's card is never wrong when it's certain.** A letter whose chance is 0% isn't on that rack, and one at 100% is. Drawing the cards is only tested.
+- **No bar promises a tile that the rest of the word will have used up.** Such a bar is empty, and every other bar has the figure from your rack or that partner's card. If the word goes on with nobody hesitating, the hand will have the tile under a full bar, and won't under an empty one. That a partner's card drops to 0% for a tile that they've just played is only tested, and so is drawing the bars.
 
 The rest is only tested: the odds between 0% and 100%, how well the partners guess, dealing, the word list, the applause, the puppet's motions, and all that the page shows and does. Tests turn the music on, but nobody has listened to it.
 

@@ -38,7 +38,9 @@ pub fn needs(word: Str, own: Rack, board: Board) -> List<Need> {
 
   var found = List<Need>(), due = board.mover
   for letter in word.bytes[board.spelled.size..] {
-    percent = if due != :you {
+    percent = if found.any(earlier => earlier.due == due and earlier.letter == letter) {
+      0
+    } else if due != :you {
       board.hunches.of(due).percent(letter)
     } else if own.has(letter) {
       100
