@@ -8,6 +8,10 @@ test "a partner plays its only letter that fits, however poor the word's chances
   expect take_turn(Rack("BDGLMNR"), board_after("W")) == Decision { move: :add('R'), hope: "WREN" }
 }
 
+test "a partner may aim for a word that needs a second tile of its letter" {
+  expect take_turn(Rack("E"), board_after("SW")) == Decision { move: :add('E'), hope: "SWEET" }
+}
+
 test "a word is worth more to a partner who holds the letter for its own next turn" {
   petal = prospect.all_for(:ines, board_after("WREN"))
       .first_where(prospect => prospect.word == "PETAL")
