@@ -1,4 +1,6 @@
+import random
 import ./board { board_after }
+import ./scene { Scene, move_carelessly }
 
 fn prospect_of(word: Str, seat: Seat, board: Board) -> Prospect {
   all_for(seat, board).first_where(prospect => prospect.word == word)
@@ -37,4 +39,43 @@ test "the hand that plays the A of BALLET can't turn it into BALLAD with the sam
     chance_of_each('E', ballet, Rack("A")),
     otto.chance_of('E') + otto_hesitates * you.chance_of('E'),
   )
+}
+
+// The chance that the three racks have `wanted` tiles of a letter between them, as `seat` sees it.
+fn chance_of_enough(letter: Letter, wanted: Size, seat: Seat, own: Rack, board: Board) -> F64 {
+  one = board.hunches.of(seat.next()).chance_of(letter)
+  other = board.hunches.of(seat.next().next()).chance_of(letter)
+  match if own.has(letter) { wanted - 1 } else { wanted } {
+    0 => 1.0
+    1 => one + other - one * other
+    2 => one * other
+    else => 0.0
+  }
+}
+
+test "no letter is likelier to be played than that there's a tile for each place that needs it" (
+  deal: u16,
+) {
+  set_time_limit(120s)
+  var scene = Scene(deal), whim = random.new(deal)
+  while not scene.board.is_over() {
+    for seat in Seat.all {
+      prospects = all_for(seat, scene.board)
+      for prospect in prospects {
+        rest = prospect.word.bytes[scene.board.spelled.size..]
+        for letter in rest {
+          wanted = rest.count(other => other == letter)
+          for own in [Rack(), rack.every_letter] {
+            chance = chance_of_each(letter, prospect, own)
+            enough = chance_of_enough(letter, wanted, seat, own, scene.board)
+
+            // Once there's no other word to turn into, having the tiles is all that it takes.
+            expect is_near(chance, enough) or (prospects.size > 1 and chance < enough)
+          }
+        }
+      }
+    }
+
+    move_carelessly(edit scene, edit whim)
+  }
 }

@@ -17,7 +17,7 @@ pub fn scene_with(yours: Str, ines: Str, otto: Str) -> Scene {
 }
 
 // Takes one turn. The player picks a word at random, and hesitates if they lack its next letter.
-fn move_carelessly(edit scene: Scene, edit whim: random.Rng) {
+pub fn move_carelessly(edit scene: Scene, edit whim: random.Rng) {
   if scene.let_partner_move() { return }
   if whim.choice(words.within_reach(scene.board.spelled)) is some(word) { scene.hope_for(word) }
   if not scene.play_your_letter() { _ = scene.hesitate() }
