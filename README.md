@@ -29,10 +29,10 @@ These are proved for every deal and every way of playing. The proofs are about c
 - **A partner's card is never wrong when it's certain.** A letter whose chance is 0% isn't on that rack, and one at 100% is. Drawing the cards is only tested.
 - **No bar promises a tile that the rest of the word will have used up.** Such a bar is empty, and every other bar has the figure from your rack or that partner's card. If the word goes on with nobody hesitating, the hand will have the tile under a full bar, and won't under an empty one. That a partner's card drops to 0% for a tile that they've just played is only tested, and so is drawing the bars.
 
-The rest is only tested: the odds between 0% and 100%, how well the partners guess, dealing, the word list, the applause, the puppet's motions, and all that the page shows and does. Tests turn the music on, but nobody has listened to it.
+The rest is only tested: the odds between 0% and 100%, how the partners weigh a word and how well they guess, dealing, the word list, the applause, the puppet's motions, and all that the page shows and does. Tests turn the music on, but nobody has listened to it.
 
 ## How the partners think
-There are only 12,870 possible racks, so the public board keeps, for each hand, every rack that's still possible and its odds. After a move it asks of each rack, "Would a partner holding this have done that?" The racks that would are what the cards add up, and the words that they'd have aimed for are what the others take the move to mean. Since you needn't play as a partner would, a rack of yours that disagrees only loses weight. A partner then aims for the word with the best mix of length, chance of being finished, and agreement with the other two.
+There are only 12,870 possible racks, so the public board keeps, for each hand, every rack that's still possible and its odds. After a move it asks of each rack, "Would a partner holding this have done that?" The racks that would are what the cards add up, and the words that they'd have aimed for are what the others take the move to mean. Since you needn't play as a partner would, a rack of yours that disagrees only loses weight. A partner then aims for the word with the best mix of length, chance of being finished, and agreement with the other two. It knows that a tile is played once, so a letter that a word needs twice has to come from two hands. It may still aim for a word such as SORROW, since a hand that has used its O can hesitate and leave the second to another.
 
 ## The code
 All of it is in site/src.

@@ -104,9 +104,9 @@ test "a double click doesn't choose whichever word has moved under the pointer" 
 
 test "a word that the scene has had already is marked" {
   set_time_limit(120s)
-  tab = open_first_deal()
+  tab = open_deal(9)
 
-  // The third word is SAIL, and Otto opens the fourth with another S.
-  play_until(tab, () => tab.count(css(".program .done")) == 3 and spelled(tab) == "S")
-  expect tab.count(css(".repeat")) == 1 and tab.attribute(css(".repeat"), "aria-label") == "SAIL"
+  // The first word is ASTER, and Otto opens the second with another A.
+  play_until(tab, () => tab.count(css(".program .done")) == 1 and spelled(tab) == "A")
+  expect tab.count(css(".repeat")) == 1 and tab.attribute(css(".repeat"), "aria-label") == "ASTER"
 }

@@ -2,11 +2,11 @@
 // alone, and a rack comes into it only at the end, in `value_to`.
 import ./board { Board }
 import ./rack { Letter, Rack }
-import ./seat { Seat }
+import ./seat { BySeat, Seat }
 import ./words
 
-// A letter that a word still needs, with the chance that it gets played if the puppeteer holds it,
-// and if they don't.
+// A letter that a word still needs, with the chance that it gets played each time that it's needed
+// if the puppeteer holds it, and if they don't.
 data Step { letter: Letter, if_held: F64, if_missing: F64 }
 
 pub type Prospect {
@@ -56,40 +56,52 @@ fn worth_of(word: Str, seat: Seat, board: Board) -> F64 {
   sympathy * if board.has_finished(word) { 1.0 } else { F64(word.size) }
 }
 
+// A place in a word: the hand that has the first go at it, the other letters that would fit there,
+// and the tiles that each hand will have used up by then if nobody hesitates.
+data Place { due: Seat, rivals: Rack, used: BySeat<Rack> }
+
 fn steps_to(word: Str, seat: Seat, board: Board) -> List<Step> {
-  var steps = List<Step>(), due = board.mover
+  var places_of = Map<Letter, List<Place>>(), due = board.mover
+  var used = BySeat { you: Rack(), ines: Rack(), otto: Rack() }
   for at in board.spelled.size..word.size {
     letter = word[at]
     rivals = words.followers(word.first_bytes(at)).minus(letter)
-    steps.push(Step {
-      letter,
-      if_held: chance_played(letter, rivals, due, board, seat, 1.0),
-      if_missing: chance_played(letter, rivals, due, board, seat, 0.0),
-    })
-
+    places_of.get_or_insert(letter, []).push(Place { due, rivals, used })
+    used.of(due) = used.of(due).plus(letter)
     due = due.next()
   }
 
-  steps
+  places_of.map((letter, places) => Step {
+    letter,
+    if_held: chance_played(places, chances_held(letter, board, seat, 1.0), board),
+    if_missing: chance_played(places, chances_held(letter, board, seat, 0.0), board),
+  })
 }
 
-// The chance that a letter gets played when `due` is the first to have a go at it. A hand that
-// lacks it has to play a rival letter if it can, so each fork in the list is a risk.
-fn chance_played(
-  letter: Letter,
-  rivals: Rack,
-  due: Seat,
-  board: Board,
-  own_seat: Seat,
-  own_chance: F64,
-) -> F64 {
-  var played = 0.0, still_waiting = 1.0
-  for seat in [due, due.next(), due.next().next()] {
-    hunch = board.hunches.of(seat)
-    held = if seat == own_seat { own_chance } else { hunch.chance_of(letter) }
-    played += still_waiting * held
-    still_waiting *= 1.0 - held
-    for rival in rivals.letters() { still_waiting *= 1.0 - hunch.chance_of(rival) }
+fn chances_held(letter: Letter, board: Board, own_seat: Seat, own_chance: F64) -> BySeat<F64> {
+  var held = BySeat { you: own_chance, ines: own_chance, otto: own_chance }
+  for seat in Seat.all {
+    if seat != own_seat { held.of(seat) = board.hunches.of(seat).chance_of(letter) }
+  }
+
+  held
+}
+
+// The chance that a letter gets played in all of its places, given each hand's chance of holding
+// it. A hand that lacks it has to play a rival letter if it can, so each fork in the list is a
+// risk.
+fn chance_played(places: [Place], held: BySeat<F64>, board: Board) -> F64 {
+  place = places.first() else return 1.0
+  var played = 0.0, still_waiting = 1.0, held_later = held
+  for seat in [place.due, place.due.next(), place.due.next().next()] {
+    // A hand that has had its go either lacked the letter or has played its only tile.
+    held_later.of(seat) = 0.0
+    played += still_waiting * held.of(seat) * chance_played(places[1..], held_later, board)
+    still_waiting *= 1.0 - held.of(seat)
+    for rival in place.rivals.letters() {
+      if place.used.of(seat).has(rival) { continue }
+      still_waiting *= 1.0 - board.hunches.of(seat).chance_of(rival)
+    }
   }
 
   played

@@ -53,10 +53,9 @@ fn chance_of_enough(letter: Letter, wanted: Size, seat: Seat, own: Rack, board: 
   }
 }
 
-test "no letter is likelier to be played than that there's a tile for each place that needs it" (
-  deal: u16,
-) {
+test "no letter is likelier to be played than that there's a tile for each place that needs it" {
   set_time_limit(120s)
+  deal = each(0..12)
   var scene = Scene(deal), whim = random.new(deal)
   while not scene.board.is_over() {
     for seat in Seat.all {

@@ -51,8 +51,8 @@ test "the replay shows the hopes of the time, and not the word that came out" {
     and open_rack(tab, "ines", tiles: ".fits") == ""
 
   tab.type("Turn", "9")
-  expect thoughts(tab) == ["?", "SETTLE", "SORROW"] and spelled(tab) == "S"
-  expect advice(tab) == "You had no word in mind. Ines hoped for SETTLE."
+  expect thoughts(tab) == ["?", "REST", "SORROW"] and spelled(tab) == "S"
+  expect advice(tab) == "You had no word in mind. Ines hoped for REST."
   expect tab.count(css(".keepsake")) == 1
 
   tab.click(css(".program li:first-child button"))
