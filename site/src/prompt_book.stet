@@ -68,7 +68,7 @@ view Row(letter: Letter, limit: Size) {
           aria-label="More words for {rack.name(letter)}"
           on.click={game.lift_tile(letter)}
         >
-          "+{@all.size - limit}"
+          "{@all.size - limit} more"
         </button>
       }
     </div>

@@ -9,10 +9,19 @@ with test_tabs
 test "an empty board offers a few words for each tile, and the rest on request" {
   tab = open_first_deal()
   expect tab.texts(css(".initial")).join("") == "ABGILNPR" and tab.count(css(".word")) == 24
-  expect tab.texts(css(".more")) == ["+9", "+8", "+7", "+1", "+5", "+3", "+7", "+9"]
+  expect tab.texts(css(".more"))
+    == ["9 more", "8 more", "7 more", "1 more", "5 more", "3 more", "7 more", "9 more"]
   tab.click("More words for N")
   expect offered(tab) == ["NAP", "NEST", "NIGHT", "NIMBLE", "NOD", "NOTE"]
   expect advice(tab).starts_with("Which word do you mean by N?")
+}
+
+test "a row ends by saying how many more words it opens" {
+  tab = open_deal(2)
+  more = css("[aria-label='Words for B'] .words > :last-child")
+  expect tab.texts(more) == ["8 more"]
+  tab.click(more)
+  expect offered(tab).join(" ") == "BALLAD BALLET BEAM BED BELL BIRD BLOOM BOAT BOND BRIDE BRIGHT"
 }
 
 test "the bars under a word agree with the player's rack and the partners' cards" {
