@@ -102,7 +102,7 @@ view Legend() {
   <p class="legend">
     "A bar is the chance that the hand due to play a letter will still hold it: "
     for hand in Seat.all { <span class={hand.name}>"{hand.title} "</span> }
-    if game.is_your_turn {
+    if not @playable.letters().is_empty() {
       <br/>"A row's first word is what your partners would take you to mean."
     }
   </p>

@@ -24,6 +24,21 @@ test "a row ends by saying how many more words it opens" {
   expect offered(tab).join(" ") == "BALLAD BALLET BEAM BED BELL BIRD BLOOM BOAT BOND BRIDE BRIGHT"
 }
 
+fn explains_rows(tab: BrowserTab) -> Bool { tab.screen().contains("A row's first word") }
+
+test "a row's first word is explained only while there's a row" {
+  tab = open_first_deal()
+  expect tab.count(css(".choices")) == 8 and explains_rows(tab)
+  tab.click("Tile B")
+  expect tab.count(css(".choices")) == 1 and explains_rows(tab)
+  tab.click("BLOOM")
+  expect tab.count(css(".choices")) == 0 and not explains_rows(tab)
+  wait_for_partners()
+  expect advice(tab).starts_with("None of your letters can follow BLO")
+  expect tab.count(css(".choices")) == 0 and not explains_rows(tab)
+  expect tab.screen().contains("A bar is the chance")
+}
+
 test "the bars under a word agree with the player's rack and the partners' cards" {
   tab = open_first_deal()
   tab.click("Tile N")
