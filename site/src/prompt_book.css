@@ -30,3 +30,6 @@ h3 { margin: 6px 0; color: var(--faint); font: 0.85rem var(--font-sans) }
 .legend span { color: var(--seat); font-weight: 600 }
 
 @media (max-width: 860px) { .word, .more { padding: 8px 5px 9px } .word { font-size: 0.9rem; gap: 1px } .need { min-width: 0.7rem } }
+
+/* On a narrow phone, "8 more" fits beside its row only if it takes two lines. */
+@media (max-width: 400px) { .more { width: min-content; padding: 0; font-size: 0.75rem; line-height: 1.2; white-space: normal } }

@@ -100,7 +100,7 @@ view Word(word: Text) {
 
 view Legend() {
   <p class="legend">
-    "A bar is the chance that the hand due to play a letter will still hold it: "
+    "A bar is the chance that a hand will hold the letter on its turn: "
     for hand in Seat.all { <span class={hand.name}>"{hand.title} "</span> }
     if not @playable.letters().is_empty() {
       <br/>"A row's first word is what your partners would take you to mean."
