@@ -39,8 +39,8 @@ All of it is in site/src.
 
 | Part | Files |
 |-|-|
-| The rules, with their claims | rack, words, seat, board, scene, partner, prospect, hunch |
-| What's worked out from them | review, hints, narration |
+| The rules, with their claims | rack, words, seat, board, scene, partner, prospect, hunch, hints |
+| What's worked out from them | review, narration |
 | Choreography | pose, motion, gestures |
 | State | game, replay, animation, career, music |
 | The stage | stage, theater, puppet, props, keepsakes |
