@@ -17,6 +17,10 @@ pub fn take_turn(own: Rack, board: Board) -> Decision {
     }
   }
 
+  // A partner always comes to a decision. The recursion goes only as deep as a word is long.
+  claim terminates
+  claim never panics except ["deep recursion"]
+
   decide(own, prospect.all_for(board.mover, board))
 }
 

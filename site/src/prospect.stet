@@ -56,26 +56,41 @@ fn worth_of(word: Str, seat: Seat, board: Board) -> F64 {
   sympathy * if board.has_finished(word) { 1.0 } else { F64(word.size) }
 }
 
-// A place in a word: the hand that has the first go at it, the other letters that would fit there,
-// and the tiles that each hand will have used up by then if nobody hesitates.
-data Place { due: Seat, rivals: Rack, used: BySeat<Rack> }
+// A place in a word: its letter, the hand that has the first go at it, the other letters that would
+// fit there, and the tiles that each hand will have used up by then if nobody hesitates.
+data Place { letter: Letter, due: Seat, rivals: Rack, used: BySeat<Rack> }
 
-fn steps_to(word: Str, seat: Seat, board: Board) -> List<Step> {
-  var places_of = Map<Letter, List<Place>>(), due = board.mover
+fn places_left(word: Str, board: Board) -> List<Place> {
+  var places = List<Place>(), due = board.mover
   var used = BySeat { you: Rack(), ines: Rack(), otto: Rack() }
   for at in board.spelled.size..word.size {
     letter = word[at]
     rivals = words.followers(word.first_bytes(at)).minus(letter)
-    places_of.get_or_insert(letter, []).push(Place { due, rivals, used })
+    places.push(Place { letter, due, rivals, used })
     used.of(due) = used.of(due).plus(letter)
     due = due.next()
   }
 
-  places_of.map((letter, places) => Step {
-    letter,
-    if_held: chance_played(places, chances_held(letter, board, seat, 1.0), board),
-    if_missing: chance_played(places, chances_held(letter, board, seat, 0.0), board),
-  })
+  places
+}
+
+// The places aren't grouped in a Map. To the prover a Map can fill up, and then every claim about a
+// scene has to assume that a partner's decision returns.
+fn steps_to(word: Str, seat: Seat, board: Board) -> List<Step> {
+  places = places_left(word, board)
+  var steps = List<Step>()
+  for place in places {
+    letter = place.letter
+    if steps.any(step => step.letter == letter) { continue }
+    alike = places.filter(other => other.letter == letter)
+    steps.push(Step {
+      letter,
+      if_held: chance_played(alike, chances_held(letter, board, seat, 1.0), board),
+      if_missing: chance_played(alike, chances_held(letter, board, seat, 0.0), board),
+    })
+  }
+
+  steps
 }
 
 fn chances_held(letter: Letter, board: Board, own_seat: Seat, own_chance: F64) -> BySeat<F64> {
