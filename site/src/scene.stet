@@ -40,7 +40,7 @@ pub type Scene {
   claim every turn in @turns { is_fair(turn) }
   // No hunch ever loses sight of the true rack.
   claim every seat: Seat { @board.hunches.of(seat).allows(@racks.of(seat)) }
-  claim if @wish is some(word) { words.listed.has(word) }
+  claim if @wish is some(word) { words.is_within_reach(word, @board.spelled) }
   // A turn that has been recorded is never revised or removed.
   claim every method {
     @turns.size >= (old @turns).size and @turns[..(old @turns).size] == old @turns
@@ -48,6 +48,8 @@ pub type Scene {
 
 // The same deal always begins with the same racks.
 pub fn Scene.new(deal: Int) -> Scene {
+  claim result.turns.is_empty() and result.wish is none
+
   var scene = Scene {
     racks: BySeat { you: Rack(), ines: Rack(), otto: Rack() },
     bag: random.new(deal),
@@ -64,6 +66,9 @@ pub fn Scene.is_your_turn(self) -> Bool { not @board.is_over() and @board.mover 
 
 // The player may change their mind at any time, but only to a word that's within reach.
 pub fn Scene.hope_for(edit self, word: Str) {
+  claim @wish == if words.is_within_reach(word, @board.spelled) { some(word) } else { old @wish }
+  claim identical(self, Scene { ..old self, wish: @wish })
+
   if words.listed.has(word) and words.next_letter(word, @board.spelled) is not none { @wish = word }
 }
 
@@ -77,7 +82,7 @@ pub fn Scene.play_your_letter(edit self) -> Bool {
 
   claim result == (old @is_your_turn() and next is some(letter) and old @racks.you.has(letter))
   claim if result {
-    next is some(letter) and has_recorded(self, old self, :add(letter))
+    next is some(letter) and has_made(self, old self, :add(letter))
   } else {
     identical(self, old self)
   }
@@ -92,7 +97,7 @@ pub fn Scene.play_your_letter(edit self) -> Bool {
 
 pub fn Scene.hesitate(edit self) -> Bool {
   claim result == old @is_your_turn()
-  claim if result { has_recorded(self, old self, :hesitate) } else { identical(self, old self) }
+  claim if result { has_made(self, old self, :hesitate) } else { identical(self, old self) }
 
   if not @is_your_turn() { return false }
   @commit(:hesitate)
@@ -103,7 +108,7 @@ pub fn Scene.hesitate(edit self) -> Bool {
 pub fn Scene.let_partner_move(edit self) -> Bool {
   claim result == (not old @board.is_over() and old @board.mover != :you)
   claim if result {
-    has_recorded(self, old self, old @partners_decision().move)
+    has_made(self, old self, old @partners_decision().move)
   } else {
     identical(self, old self)
   }
@@ -144,27 +149,28 @@ spec fn Scene.allows(self, move: Move) -> Bool {
 
 fn Scene.commit(edit self, move: Move) {
   proved require @allows(move)
-  claim has_recorded(self, old self, move)
+  claim has_made(self, old self, move)
 
   var turn = @turn_for(move)
   prove is_fair(turn)
   @racks.of(turn.mover) = move.leaves(@racks.of(turn.mover))
   turn.ending = @board.apply(move)
-  if turn.ending is not none {
+  if turn.ending is none {
+    @wish = wish_at(@board.spelled, @wish)
+  } else {
     @wish = none
     @refill_racks()
   }
 
   @turns.push(turn)
-  @update_wish()
 }
 
-fn Scene.update_wish(edit self) {
-  reachable = words.within_reach(@board.spelled)
-  if @wish is some(word) and not reachable.has(word) { @wish = none }
+fn wish_at(spelled: Str, earlier: Text?) -> Text? {
+  reachable = words.within_reach(spelled)
 
   // With one word left, there's nothing else that the player could be hoping for.
-  if reachable is [only] { @hope_for(only) }
+  if reachable is [only] { return only }
+  if earlier is some(word) and reachable.has(word) { word } else { none }
 }
 
 fn Scene.refill_racks(edit self) {
@@ -184,6 +190,30 @@ fn Scene.give(edit self, seat: Seat, letter: Letter) {
   @board.see_draw(seat)
 }
 
+// All that a move does to a scene.
+spec fn has_made(after: Scene, before: Scene, move: Move) -> Bool {
+  has_recorded(after, before, move) and has_kept_hope(after, before)
+}
+
+spec fn has_ended_word(after: Scene, before: Scene) -> Bool {
+  after.board.endings.size > before.board.endings.size
+}
+
+// Until the word ends, the player's hope is the one that they had, if it's still within reach, or
+// else the only word that's left. Otherwise they have none.
+spec fn has_kept_hope(after: Scene, before: Scene) -> Bool {
+  after.wish
+    == if has_ended_word(after, before) {
+      none
+    } else if before.wish is some(word) and words.is_within_reach(word, after.board.spelled) {
+      before.wish
+    } else if words.within_reach(after.board.spelled) is [only] {
+      some(only)
+    } else {
+      none
+    }
+}
+
 // There's one more turn in the record, and it has the racks and hopes from just before the move.
 spec fn has_recorded(after: Scene, before: Scene, move: Move) -> Bool {
   after.turns.size == before.turns.size + 1
@@ -192,6 +222,7 @@ spec fn has_recorded(after: Scene, before: Scene, move: Move) -> Bool {
     and turn.mover == before.board.mover
     and turn.spelled == before.board.spelled
     and turn.racks == before.racks
+    and turn.hopes.you == before.wish
     and every seat: Seat { turn.hopes.of(seat) == before.hope_of(seat) }
 }
 

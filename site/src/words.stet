@@ -50,8 +50,14 @@ pub fn next_letter(word: Str, spelled: Str) -> Letter? {
   if word.starts_with(spelled) { word.bytes.get(spelled.size) } else { none }
 }
 
+pub spec fn is_within_reach(word: Str, spelled: Str) -> Bool {
+  listed.has(word) and word.size > spelled.size and word.starts_with(spelled)
+}
+
 // The listed words that could still be made from `spelled`.
 pub fn within_reach(spelled: Str) -> List<Text> {
+  claim result == listed.filter(word => word.size > spelled.size and word.starts_with(spelled))
+
   listed.filter(word => next_letter(word, spelled) is not none)
 }
 
