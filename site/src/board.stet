@@ -49,14 +49,30 @@ pub fn Board.has_finished(self, word: Str) -> Bool { @endings.has(:finished(word
 // Everyone sees that a tile is drawn, but not which.
 pub fn Board.see_draw(edit self, seat: Seat) { @hunches.of(seat) = @hunches.of(seat).after_draw() }
 
+// A letter joins the end of the word, which is finished as soon as it's a listed one. A third
+// hesitation in a row drops it. Either way the next word starts from nothing.
+pub spec fn has_advanced(after: Board, before: Board, move: Move, ending: Ending?) -> Bool {
+  letters = if move is :add(letter) { "{before.spelled}{Char(letter)}" } else { before.spelled }
+  is_finished = move != :hesitate and words.listed.has(letters)
+  is_dropped = move == :hesitate and before.hesitations == 2
+  after.mover == before.mover.next()
+    and match ending {
+      some(:finished(word)) => is_finished and word == letters
+      some(:dropped(word)) => is_dropped and word == letters
+      none => not is_finished and not is_dropped
+    }
+    and match ending {
+      some(last) =>
+        after.endings == before.endings + [last] and after.spelled == "" and after.hesitations == 0
+      none => after.endings == before.endings
+        and after.spelled == letters
+        and after.hesitations == if move == :hesitate { before.hesitations + 1 } else { 0 }
+    }
+}
+
 // Makes the mover's move and passes the turn on. Returns how the word ended, if it did.
 pub fn Board.apply(edit self, move: Move) -> Ending? {
-  claim @mover == (old @mover).next()
-  claim (result is :dropped(_)) == (move == :hesitate and old @hesitations == 2)
-  claim match result {
-    some(ending) => @endings == old @endings + [ending] and @spelled.is_empty()
-    none => @endings == old @endings
-  }
+  claim has_advanced(self, old self, move, result)
 
   hunch = @hunches.of(@mover).after_move(move, prospect.all_for(@mover, self), @mover == :you)
   @hunches.of(@mover) = hunch

@@ -166,6 +166,15 @@ fn Scene.commit(edit self, move: Move) {
 }
 
 fn wish_at(spelled: Str, earlier: Text?) -> Text? {
+  claim result
+    == if earlier is some(word) and words.is_within_reach(word, spelled) {
+      earlier
+    } else if words.within_reach(spelled) is [only] {
+      some(only)
+    } else {
+      none
+    }
+
   reachable = words.within_reach(spelled)
 
   // With one word left, there's nothing else that the player could be hoping for.
@@ -174,8 +183,14 @@ fn wish_at(spelled: Str, earlier: Text?) -> Text? {
 }
 
 fn Scene.refill_racks(edit self) {
+  claim keeps_tiles(@racks, old @racks)
+
   for seat in Seat.all {
+    invariant keeps_tiles(@racks, old @racks)
+
     for _ in @racks.of(seat).letters().size..rack.full_size {
+      invariant keeps_tiles(@racks, old @racks)
+
       choices = @racks.of(seat).missing()
       drawn = @bag.weighted(choices.map(words.frequency)) else panic("every letter is in some word")
       @give(seat, choices[drawn])
@@ -185,14 +200,39 @@ fn Scene.refill_racks(edit self) {
 
 fn Scene.give(edit self, seat: Seat, letter: Letter) {
   proved require @racks.of(seat).missing().has(letter)
+  claim keeps_tiles(@racks, old @racks)
 
   @racks.of(seat) = @racks.of(seat).plus(letter)
   @board.see_draw(seat)
 }
 
+spec fn keeps_tiles(after: BySeat<Rack>, before: BySeat<Rack>) -> Bool {
+  every seat: Seat {
+    every letter: Letter {
+      after.of(seat).has(letter) or not before.of(seat).has(letter)
+    }
+  }
+}
+
 // All that a move does to a scene.
 spec fn has_made(after: Scene, before: Scene, move: Move) -> Bool {
-  has_recorded(after, before, move) and has_kept_hope(after, before)
+  has_recorded(after, before, move)
+    and after.turns.last() is some(turn)
+    and board.has_advanced(after.board, before.board, move, turn.ending)
+    and has_moved_tiles(after, before, move)
+    and has_kept_hope(after, before)
+}
+
+// A played tile leaves its rack, and no other does. Nobody draws until the word ends.
+spec fn has_moved_tiles(after: Scene, before: Scene, move: Move) -> Bool {
+  every seat: Seat {
+    every letter: Letter {
+      is_played = seat == before.board.mover and move == :add(letter)
+      is_kept = before.racks.of(seat).has(letter) and not is_played
+      is_held = after.racks.of(seat).has(letter)
+      if has_ended_word(after, before) { is_held or not is_kept } else { is_held == is_kept }
+    }
+  }
 }
 
 spec fn has_ended_word(after: Scene, before: Scene) -> Bool {
