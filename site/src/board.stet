@@ -1,5 +1,5 @@
 // The public play: all that someone in the audience could see. It holds no racks and no hopes.
-import ./hunch { Hunch }
+import ./hunch { Hunch, could_make }
 import ./prospect
 import ./rack { Letter, Rack }
 import ./seat { BySeat, Seat }
@@ -26,28 +26,41 @@ pub fn Move.leaves(self, own: Rack) -> Rack {
 // How an attempt at a word came to an end. A dropped one keeps the letters that it had reached.
 pub type Ending = finished(Text) | dropped(Text)
 
+const none_played = BySeat<Size> { you: 0, ines: 0, otto: 0 }
+
 pub type Board {
   pub readonly mover: Seat = :you,
   pub readonly spelled: Text = "",
   // How many have hesitated since the last letter.
   pub readonly hesitations: Int = 0,
   pub readonly endings: List<Ending> = [],
+  // How many tiles each hand has put into the word, and so will draw when it ends.
+  pub readonly played: BySeat<Size> = none_played,
   // What anyone could work out about each rack from the moves so far.
-  pub readonly hunches: BySeat<Hunch> = BySeat { you: Hunch(), ines: Hunch(), otto: Hunch() },
+  pub readonly hunches: BySeat<Hunch>,
 }
   claim 0 <= @hesitations < 3
+  claim if @spelled.is_empty() { @played == none_played }
   claim every ending in @endings {
     if ending is :finished(word) { words.listed.has(word) }
   }
 
-pub fn Board.new() -> Board { Board {} }
+// The board once the racks have been dealt.
+pub fn Board.new() -> Board {
+  claim result.mover == :you and result.spelled == "" and result.endings.is_empty()
+  claim every seat: Seat {
+    every own: Rack {
+      if own.could_follow(Rack(), rack.full_size) { result.hunches.of(seat).allows(own) }
+    }
+  }
+
+  dealt = Hunch().at_new_word(rack.full_size)
+  Board { hunches: BySeat { you: dealt, ines: dealt, otto: dealt } }
+}
 
 pub fn Board.is_over(self) -> Bool { @endings.size >= words_in_scene }
 
 pub fn Board.has_finished(self, word: Str) -> Bool { @endings.has(:finished(word)) }
-
-// Everyone sees that a tile is drawn, but not which.
-pub fn Board.see_draw(edit self, seat: Seat) { @hunches.of(seat) = @hunches.of(seat).after_draw() }
 
 // A letter joins the end of the word, which is finished as soon as it's a listed one. A third
 // hesitation in a row drops it. Either way the next word starts from nothing.
@@ -73,9 +86,30 @@ pub spec fn has_advanced(after: Board, before: Board, move: Move, ending: Ending
 // Makes the mover's move and passes the turn on. Returns how the word ended, if it did.
 pub fn Board.apply(edit self, move: Move) -> Ending? {
   claim has_advanced(self, old self, move, result)
+  claim every seat: Seat {
+    result is not none or @played.of(seat) == played_after(move, seat, old self)
+  }
+
+  // Whichever rack a hand had, if it could have made the move, its hunch allows what it holds next.
+  claim every seat: Seat {
+    every own: Rack {
+      if could_have_held(own, seat, move, old self) {
+        kept = if seat == old @mover { move.leaves(own) } else { own }
+        draws = played_after(move, seat, old self)
+        if result is none {
+          @hunches.of(seat).allows(kept)
+        } else {
+          every later: Rack {
+            if later.could_follow(kept, draws) { @hunches.of(seat).allows(later) }
+          }
+        }
+      }
+    }
+  }
 
   hunch = @hunches.of(@mover).after_move(move, prospect.all_for(@mover, self), @mover == :you)
   @hunches.of(@mover) = hunch
+  if move != :hesitate { @played.of(@mover) += 1 }
   @mover = @mover.next()
   var ending: Ending? = none
   match move {
@@ -94,8 +128,26 @@ pub fn Board.apply(edit self, move: Move) -> Ending? {
     @endings.push(last)
     @spelled = ""
     @hesitations = 0
-    for seat in Seat.all { @hunches.of(seat).forget_meanings() }
+
+    // Everyone sees how many tiles are drawn, but not which.
+    @hunches = BySeat {
+      you: @hunches.you.at_new_word(@played.you),
+      ines: @hunches.ines.at_new_word(@played.ines),
+      otto: @hunches.otto.at_new_word(@played.otto),
+    }
+
+    @played = none_played
   }
 
   ending
+}
+
+spec fn played_after(move: Move, seat: Seat, before: Board) -> Int {
+  before.played.of(seat) + Int(seat == before.mover and move != :hesitate)
+}
+
+spec fn could_have_held(own: Rack, seat: Seat, move: Move, before: Board) -> Bool {
+  before.hunches.of(seat).allows(own)
+    and (seat != before.mover
+      or could_make(own, move, prospect.all_for(seat, before), seat == :you))
 }

@@ -1,10 +1,6 @@
 // Plays a letter for each character of `moves`, or hesitates for a dot.
 pub fn board_after(moves: Str) -> Board {
   var board = Board()
-  for seat in Seat.all {
-    for _ in 0..rack.full_size { board.see_draw(seat) }
-  }
-
   for letter in moves.bytes {
     _ = board.apply(if letter == '.' { :hesitate } else { :add(letter) })
   }
@@ -32,4 +28,10 @@ test "a letter between hesitations saves the word" {
 test "a scene is seven words, whether they're finished or dropped" {
   expect not board_after("SEANAPW...OWLBEDDEW").is_over()
   expect board_after("SEANAPW...OWLBEDDEWS...").is_over()
+}
+
+test "each hand is seen to draw as many tiles as it played, once the word ends" {
+  board = board_after(each("WRE", "WREN", "WR..."))
+  held = Seat.all.map(seat => rack.alphabet.sum(letter => board.hunches.of(seat).chance_of(letter)))
+  expect held.map(tiles => tiles.round()) == [if board.spelled == "WRE" { 7.0 } else { 8.0 }; 3]
 }

@@ -65,7 +65,7 @@ pub fn Hunch.readings(self, prospects: [Prospect]) -> Map<Text, F64> {
   readings
 }
 
-spec fn could_make(own: Rack, move: Move, prospects: [Prospect], is_player: Bool) -> Bool {
+pub spec fn could_make(own: Rack, move: Move, prospects: [Prospect], is_player: Bool) -> Bool {
   move.is_possible_with(own) and (is_player or partner.decide(own, prospects).move == move)
 }
 
@@ -96,8 +96,63 @@ pub fn Hunch.after_move(self, move: Move, prospects: [Prospect], is_player: Bool
   summed_up(odds, if move == :hesitate { @meanings } else { as_shares(meanings) })
 }
 
-// What's known once the rack's owner has drawn one tile, unseen.
-pub fn Hunch.after_draw(self) -> Hunch {
+// What's known at the start of a word, once the rack's owner has drawn this many tiles, unseen.
+pub fn Hunch.at_new_word(take self, count: Size) -> Hunch {
+  claim allows_draws(result, self, count)
+
+  proof allows_no_draws(self)
+  var hunch = self
+  for done in 0..count {
+    invariant allows_draws(hunch, old self, done)
+
+    next = hunch.after_draw()
+    proof allows_next_draw(next, hunch, old self, done)
+    hunch = next
+  }
+
+  hunch.meanings = Map()
+  hunch
+}
+
+// No rack is lost sight of, whichever tiles it draws.
+pub spec fn allows_draws(after: Hunch, before: Hunch, count: Int) -> Bool {
+  every own: Rack {
+    every later: Rack {
+      if before.allows(own) and later.could_follow(own, count) { after.allows(later) }
+    }
+  }
+}
+
+proof fn allows_no_draws(hunch: Hunch) {
+  claim allows_draws(hunch, hunch, 0)
+
+  prove every own: Rack {
+    every later: Rack {
+      if later.could_follow(own, 0) { later == own }
+    }
+  } by {
+    rack.no_draws(later, own)
+  }
+}
+
+proof fn allows_next_draw(next: Hunch, hunch: Hunch, first: Hunch, done: Int) {
+  require done >= 0 and allows_draws(hunch, first, done)
+  require every own, _ in hunch.odds {
+    every letter in own.missing() { next.allows(own.plus(letter)) }
+  }
+
+  claim allows_draws(next, first, done + 1)
+
+  prove every own: Rack {
+    every later: Rack {
+      if first.allows(own) and later.could_follow(own, done + 1) { next.allows(later) }
+    }
+  } by {
+    rack.has_last_draw(later, own, done)
+  }
+}
+
+fn Hunch.after_draw(self) -> Hunch {
   claim every own, _ in @odds {
     every letter in own.missing() { result.allows(own.plus(letter)) }
   }
@@ -111,7 +166,7 @@ pub fn Hunch.after_draw(self) -> Hunch {
     share_among_draws(edit odds, own, weight)
   }
 
-  summed_up(odds, @meanings)
+  summed_up(odds, Map())
 }
 
 // Shares a rack's odds among the racks that it could become with one more tile.
@@ -125,8 +180,6 @@ fn share_among_draws(edit odds: Map<Rack, F64>, own: Rack, weight: F64) {
     odds.get_or_insert(own.plus(letter), 0.0) += weight * words.frequency(letter) / total
   }
 }
-
-pub fn Hunch.forget_meanings(edit self) { @meanings = Map() }
 
 fn summed_up(take odds: Map<Rack, F64>, take meanings: Map<Text, F64>) -> Hunch {
   claim every own, _ in odds { result.allows(own) }

@@ -30,7 +30,7 @@ spec fn is_fair(turn: Turn) -> Bool {
 }
 
 pub type Scene {
-  pub readonly board: Board = Board(),
+  pub readonly board: Board,
   pub readonly turns: List<Turn> = [],
   // The word that the player has in mind. It's forgotten once it's out of reach.
   pub readonly wish: Text? = none,
@@ -38,6 +38,15 @@ pub type Scene {
   bag: random.Rng,
 }
   claim every turn in @turns { is_fair(turn) }
+  // Each word begins with eight tiles on every rack, and a rack is short by just those it has
+  // played.
+  claim every seat: Seat {
+    if @board.spelled.is_empty() { @racks.of(seat).letters().size == 8 }
+  }
+  claim every seat: Seat {
+    @racks.of(seat).size() + @board.played.of(seat) == rack.full_size
+  }
+  claim every seat: Seat { @racks.of(seat).is_within(rack.every_letter) }
   // No hunch ever loses sight of the true rack.
   claim every seat: Seat { @board.hunches.of(seat).allows(@racks.of(seat)) }
   claim if @wish is some(word) { words.is_within_reach(word, @board.spelled) }
@@ -50,13 +59,9 @@ pub type Scene {
 pub fn Scene.new(deal: Int) -> Scene {
   claim result.turns.is_empty() and result.wish is none
 
-  var scene = Scene {
-    racks: BySeat { you: Rack(), ines: Rack(), otto: Rack() },
-    bag: random.new(deal),
-  }
-
-  scene.refill_racks()
-  scene
+  var bag = random.new(deal)
+  racks = refilled_racks(BySeat { you: Rack(), ines: Rack(), otto: Rack() }, edit bag)
+  Scene { board: Board(), racks, bag }
 }
 
 // The partners' racks are private to this file until they're read back from `turns`.
@@ -154,12 +159,17 @@ fn Scene.commit(edit self, move: Move) {
   var turn = @turn_for(move)
   prove is_fair(turn)
   @racks.of(turn.mover) = move.leaves(@racks.of(turn.mover))
+  prove every seat: Seat {
+    has_played = seat == turn.mover and move != :hesitate
+    @racks.of(seat).size() == (old @racks).of(seat).size() - Int(has_played)
+  }
+
   turn.ending = @board.apply(move)
   if turn.ending is none {
     @wish = wish_at(@board.spelled, @wish)
   } else {
     @wish = none
-    @refill_racks()
+    @racks = refilled_racks(@racks, edit @bag)
   }
 
   @turns.push(turn)
@@ -182,36 +192,39 @@ fn wish_at(spelled: Str, earlier: Text?) -> Text? {
   if earlier is some(word) and reachable.has(word) { word } else { none }
 }
 
-fn Scene.refill_racks(edit self) {
-  claim keeps_tiles(@racks, old @racks)
+fn refilled_racks(racks: BySeat<Rack>, edit bag: random.Rng) -> BySeat<Rack> {
+  proved require every seat: Seat { can_refill(racks.of(seat)) }
+  claim every seat: Seat { is_refill(result.of(seat), racks.of(seat)) }
 
-  for seat in Seat.all {
-    invariant keeps_tiles(@racks, old @racks)
-
-    for _ in @racks.of(seat).letters().size..rack.full_size {
-      invariant keeps_tiles(@racks, old @racks)
-
-      choices = @racks.of(seat).missing()
-      drawn = @bag.weighted(choices.map(words.frequency)) else panic("every letter is in some word")
-      @give(seat, choices[drawn])
-    }
-  }
+  you = refilled(racks.you, edit bag)
+  ines = refilled(racks.ines, edit bag)
+  otto = refilled(racks.otto, edit bag)
+  BySeat { you, ines, otto }
 }
 
-fn Scene.give(edit self, seat: Seat, letter: Letter) {
-  proved require @racks.of(seat).missing().has(letter)
-  claim keeps_tiles(@racks, old @racks)
+fn refilled(own: Rack, edit bag: random.Rng) -> Rack {
+  proved require can_refill(own)
+  claim is_refill(result, own)
 
-  @racks.of(seat) = @racks.of(seat).plus(letter)
-  @board.see_draw(seat)
+  var filled = own
+  for size in own.size()..rack.full_size {
+    invariant filled.could_follow(own, size - own.size())
+
+    choices = filled.missing()
+    drawn = bag.weighted(choices.map(words.frequency)) else panic("every letter is in some word")
+    proof rack.one_more_draw(filled, own, size - own.size(), choices[drawn])
+    filled = filled.plus(choices[drawn])
+  }
+
+  filled
 }
 
-spec fn keeps_tiles(after: BySeat<Rack>, before: BySeat<Rack>) -> Bool {
-  every seat: Seat {
-    every letter: Letter {
-      after.of(seat).has(letter) or not before.of(seat).has(letter)
-    }
-  }
+spec fn can_refill(own: Rack) -> Bool {
+  own.is_within(rack.every_letter) and own.size() <= rack.full_size
+}
+
+spec fn is_refill(full: Rack, own: Rack) -> Bool {
+  full.could_follow(own, rack.full_size - own.size())
 }
 
 // All that a move does to a scene.

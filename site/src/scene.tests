@@ -2,19 +2,15 @@ import ./review
 
 // A scene that starts with chosen racks.
 pub fn scene_with(yours: Str, ines: Str, otto: Str) -> Scene {
-  var scene = Scene {
-    racks: BySeat { you: Rack(), ines: Rack(), otto: Rack() },
-    bag: random.new(1),
-  }
-
-  for seat in Seat.all {
-    for letter in Rack(BySeat { you: yours, ines, otto }.of(seat)).letters() {
-      scene.give(seat, letter)
-    }
-  }
-
-  scene
+  racks = BySeat { you: Rack(yours), ines: Rack(ines), otto: Rack(otto) }
+  expect Seat.all.all(seat => racks.of(seat).size() == 8)
+  Scene { board: Board(), racks, bag: random.new(1) }
 }
+
+// After a W, these can play only the R, or only the H. After WR or WH, the third can play only E.
+const rack_for_wr = "BDGLMNPR"
+const rack_for_wh = "BDGHLMNP"
+const rack_for_e = "BDEGLMNP"
 
 // Takes one turn. The player picks a word at random, and hesitates if they lack its next letter.
 pub fn move_carelessly(edit scene: Scene, edit whim: random.Rng) {
@@ -30,33 +26,34 @@ pub fn careless_scene(deal: Int) -> Scene {
 }
 
 test "three hands spell a word, and each turn records what all three hoped for" {
-  var scene = scene_with("WN", "R", "E")
+  var scene = scene_with("ABDGLNSW", rack_for_wr, rack_for_e)
   scene.hope_for("WREN")
   expect scene.play_your_letter() and scene.let_partner_move() and scene.let_partner_move()
   expect scene.play_your_letter()
   expect scene.board.endings == [:finished("WREN")]
   expect scene.turns.map(turn => turn.spelled) == ["", "W", "WR", "WRE"]
   expect scene.turns[2].hopes == BySeat<Text?> { you: "WREN", ines: "WREN", otto: "WREN" }
-  expect scene.turns[3].racks == BySeat { you: Rack("N"), ines: Rack(), otto: Rack() }
+  expect scene.turns[3].racks
+    == BySeat { you: Rack("ABDGLNS"), ines: Rack("BDGLMNP"), otto: Rack("BDGLMNP") }
   expect scene.wish is none
 }
 
 test "a hope that came to nothing stays in the record" {
-  var scene = scene_with("WS", "R", "E")
+  var scene = scene_with("ABDGLNSW", rack_for_wr, rack_for_e)
   scene.hope_for("WISH")
   expect scene.play_your_letter() and scene.let_partner_move() and scene.let_partner_move()
   expect scene.turns.map(turn => turn.hopes.you) == [some("WISH"), some("WISH"), some("WREN")]
 }
 
 test "the player has no hope from when theirs is out of reach until they name another" {
-  var scene = scene_with("WS", "H", "E")
+  var scene = scene_with("ABDGLNSW", rack_for_wh, rack_for_e)
   scene.hope_for("WISH")
   expect scene.play_your_letter() and scene.let_partner_move() and scene.let_partner_move()
   expect scene.turns.map(turn => turn.hopes.you) == [some("WISH"), some("WISH"), none]
 }
 
 test "the player can't play without a word in mind, without its letter, or out of turn" {
-  var scene = scene_with("WR", "R", "E")
+  var scene = scene_with("ABDGLRSW", rack_for_wr, rack_for_e)
   expect not scene.play_your_letter()
   scene.hope_for("WOLF")
   expect scene.wish is none
