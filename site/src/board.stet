@@ -40,7 +40,7 @@ pub type Board {
   pub readonly hunches: BySeat<Hunch>,
 }
   claim 0 <= @hesitations < 3
-  claim if @spelled.is_empty() { @played == none_played }
+  claim @played.you + @played.ines + @played.otto <= @spelled.size
   claim every ending in @endings {
     if ending is :finished(word) { words.listed.has(word) }
   }
@@ -140,6 +140,13 @@ pub fn Board.apply(edit self, move: Move) -> Ending? {
   }
 
   ending
+}
+
+// The next board, as anyone in the audience could work it out from this one and the move.
+pub fn Board.after(self, move: Move) -> Board {
+  var next = self
+  _ = next.apply(move)
+  next
 }
 
 spec fn played_after(move: Move, seat: Seat, before: Board) -> Int {

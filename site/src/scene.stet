@@ -54,9 +54,27 @@ pub type Scene {
   claim every method {
     @turns.size >= (old @turns).size and @turns[..(old @turns).size] == old @turns
   }
+  // The board holds nothing private. Every deal begins with the same one, and only a move changes
+  // it, in a way that depends on nothing else.
+  claim every method {
+    match @turns[(old @turns).size..] {
+      [] => identical(@board, old @board)
+      [turn] => identical(@board, (old @board).after(turn.move))
+      else => false
+    }
+  }
+  // Any method, even one that's added later, either makes one legal move or changes only the wish.
+  claim every method {
+    if @turns[(old @turns).size..] is [turn] {
+      (old self).allows(turn.move) and has_made(self, old self, turn.move)
+    } else {
+      identical(self, Scene { ..old self, wish: @wish })
+    }
+  }
 
 // The same deal always begins with the same racks.
 pub fn Scene.new(deal: Int) -> Scene {
+  claim identical(result.board, Board())
   claim result.turns.is_empty() and result.wish is none
 
   var bag = random.new(deal)
@@ -143,8 +161,10 @@ fn Scene.turn_for(self, move: Move) -> Turn {
   Turn { mover: @board.mover, spelled: @board.spelled, move, hopes, racks: @racks, ending: none }
 }
 
-// The player may hesitate or play toward their wish, and a partner has to do as it has decided.
+// Until the scene is over, the player may hesitate or play toward their wish, and a partner has to
+// do as it has decided.
 spec fn Scene.allows(self, move: Move) -> Bool {
+  if @board.is_over() { return false }
   if @board.mover != :you { return move == @partners_decision().move }
   :add(letter) = move else return true
   @racks.you.has(letter)

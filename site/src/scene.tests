@@ -141,6 +141,28 @@ test "a partner's move and hope don't depend on what the others hold, or on the 
   expect one.turns.map(turn => turn.hopes.ines) == other.turns.map(turn => turn.hopes.ines)
 }
 
+test "someone who saw only the moves and one partner's rack could have told all that it did" {
+  set_time_limit(120s)
+  deal = each(1..=8)
+  var scene = Scene(deal), whim = random.new(deal), seen = Board()
+  while not scene.board.is_over() {
+    move_carelessly(edit scene, edit whim)
+    turn = scene.turns[scene.turns.size - 1]
+    for seat in [Seat.ines, Seat.otto] {
+      own = turn.racks.of(seat)
+      if seat == turn.mover {
+        expect partner.take_turn(own, seen)
+          == partner.Decision { move: turn.move, hope: turn.hopes.of(seat) }
+      } else {
+        expect partner.hope_while_watching(seat, own, seen) == turn.hopes.of(seat)
+      }
+    }
+
+    seen = seen.after(turn.move)
+    expect scene.board == seen
+  }
+}
+
 test "the odds in a hunch match how often a partner really holds a letter" {
   set_time_limit(120s)
 
