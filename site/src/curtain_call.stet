@@ -33,7 +33,7 @@ pub view CurtainCall() {
           <b>{attempt.label()}</b>
           <span>
             {narration.story_line(attempt.ending)} <small>
-              {narration.describe_meaning(attempt)}
+              {narration.describe_meaning(attempt, game.revealed)}
             </small>
           </span>
           <span class="earned">"+{attempt.applause()}"</span>

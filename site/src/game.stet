@@ -20,7 +20,9 @@ pub var just_ended: Attempt? = none
 // A tile that the player has picked up, and has yet to name a word for.
 pub var lifted: Letter? = none
 
-pub live attempts = review.attempts(@scene.turns)
+pub live plays = @scene.plays()
+pub live revealed = @scene.revealed()
+pub live attempts = review.attempts(@plays)
 pub live is_spelling = @just_ended is none and not @scene.board.is_over()
 pub live is_over = @just_ended is none and @scene.board.is_over()
 pub live is_your_turn = @is_spelling and @scene.board.mover == :you
@@ -78,7 +80,7 @@ pub fn go_on() {
 
 fn show_move() {
   @lifted = none
-  turn = @scene.turns.last() else return
+  turn = @plays.last() else return
   next_motion = motion.for_turn(turn)
   animation.play(next_motion)
   if next_motion is :perform(gesture) { career.learn(gesture) }

@@ -1,13 +1,13 @@
 // The puppet's choreography. Each motion is a few key poses, and the puppet eases between them.
 import ./gestures
 import ./pose { Pose, at }
-import ./scene { Turn }
+import ./record { Play }
 import ./seat { Seat }
 import ./words { Gesture }
 
 pub type Motion = tug(Seat) | waver(Seat) | perform(Gesture) | slump | bow
 
-pub fn for_turn(turn: Turn) -> Motion {
+pub fn for_turn(turn: Play) -> Motion {
   match turn.ending {
     some(:finished(word)) =>
       :perform(words.gesture_of(word) else panic("a finished word is listed"))

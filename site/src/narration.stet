@@ -1,16 +1,17 @@
 // The sentences that describe the play.
-import ./board { Board, Ending }
+import ./board { Board, Ending, Move }
 import ./hints
 import ./rack
+import ./record { Play, Turn }
 import ./review { Attempt }
-import ./scene { Scene, Turn }
+import ./scene { Scene }
 import ./seat { Seat }
 import ./words
 
-pub fn describe_move(turn: Turn) -> Text {
-  match turn.move {
-    :add(letter) => "{turn.mover.title} played {rack.name(letter)}"
-    :hesitate => "{turn.mover.title} hesitated"
+pub fn describe_move(mover: Seat, move: Move) -> Text {
+  match move {
+    :add(letter) => "{mover.title} played {rack.name(letter)}"
+    :hesitate => "{mover.title} hesitated"
   }
 }
 
@@ -36,17 +37,18 @@ pub fn story_line(ending: Ending) -> Text {
   }
 }
 
-pub fn describe_meaning(attempt: Attempt) -> Text {
-  if attempt.is_understood() {
+pub fn describe_meaning(attempt: Attempt, revealed: [Turn]) -> Text {
+  if attempt.is_understood {
     "Just as {opener_name(attempt)} meant."
   } else {
-    "{attempt.opener.title} meant {attempt.meant}."
+    meant = record.first_meant(revealed[..=attempt.last_turn]) else ""
+    "{attempt.opener.title} meant {meant}."
   }
 }
 
 pub fn summary(attempts: [Attempt]) -> Text {
   finished = attempts.count(attempt => attempt.ending is :finished(_))
-  understood = attempts.count(attempt => attempt.is_understood())
+  understood = attempts.count(attempt => attempt.is_understood)
   "{review.applause(attempts)} applause. You finished {finished} of {attempts.size} words, {understood} of them as first meant."
 }
 
@@ -57,7 +59,7 @@ pub fn describe_applause(attempt: Attempt) -> Text {
     "The word is lost, but the racks are filled again."
   } else if attempt.is_repeat {
     "The audience has seen that word already: {earned}."
-  } else if attempt.is_understood() {
+  } else if attempt.is_understood {
     "That's just what {opener} meant, so it counts double: {earned}."
   } else {
     "It isn't what {opener} first meant, but it earns {earned}."
@@ -66,8 +68,8 @@ pub fn describe_applause(attempt: Attempt) -> Text {
 
 pub fn headline(scene: Scene) -> Text {
   now = if scene.is_your_turn() { "Your turn." } else { "{scene.board.mover.title} is thinking…" }
-  if scene.turns.last() is some(turn) and turn.ending is none {
-    "{describe_move(turn)}. {now}"
+  if scene.plays().last() is some(turn) and turn.ending is none {
+    "{describe_move(turn.mover, turn.move)}. {now}"
   } else {
     now
   }
@@ -83,7 +85,7 @@ pub fn advice(scene: Scene, lifted: rack.Letter?) -> Text {
     "None of your letters can follow {board.spelled}, so you have to hesitate."
   } else if board.spelled.is_empty() {
     "Pick the word that you mean. Your partners will see only its first letter."
-  } else if review.latest_letters(scene.turns) is [first, ..] and first.seat != :you {
+  } else if review.latest_letters(scene.plays()) is [first, ..] and first.seat != :you {
     "Pick a word. It counts double if it's the one that {first.seat.title} meant."
   } else {
     "Pick a word to add its next letter to {board.spelled}."
@@ -91,7 +93,7 @@ pub fn advice(scene: Scene, lifted: rack.Letter?) -> Text {
 }
 
 pub fn describe_intention(turn: Turn) -> Text {
-  move = describe_move(turn)
+  move = describe_move(turn.mover, turn.move)
   if turn.hopes.of(turn.mover) is some(word) { "{move}, hoping for {word}." } else { "{move}." }
 }
 
@@ -112,8 +114,8 @@ pub fn describe_company(turn: Turn) -> Text {
     .join(" ")
 }
 
-// What a partner's latest move gave away. This reads only the public parts of a turn.
-pub fn clue(seat: Seat, turns: [Turn], board: Board) -> Text {
+// What a partner's latest move gave away.
+pub fn clue(seat: Seat, turns: [Play], board: Board) -> Text {
   turn = turns.last_where(turn => turn.mover == seat) else return "Hasn't moved yet."
   match turn.move {
     :hesitate =>

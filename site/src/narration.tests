@@ -2,7 +2,7 @@ test "a repeated word is explained as one, even if it was meant" {
   attempt = Attempt {
     ending: :finished("OWL"),
     opener: :ines,
-    meant: "OWL",
+    is_understood: true,
     is_repeat: true,
     first_turn: 0,
     last_turn: 2,
@@ -17,7 +17,7 @@ test "the summary counts neither a dropped word nor one that came out differentl
   meant = Attempt {
     ending: :finished("OWL"),
     opener: :you,
-    meant: "OWL",
+    is_understood: true,
     is_repeat: false,
     first_turn: 0,
     last_turn: 2,
@@ -25,8 +25,8 @@ test "the summary counts neither a dropped word nor one that came out differentl
 
   attempts = [
     meant,
-    Attempt { ..meant, ending: :finished("OAR") },
-    Attempt { ..meant, ending: :dropped("OW") },
+    Attempt { ..meant, ending: :finished("OAR"), is_understood: false },
+    Attempt { ..meant, ending: :dropped("OW"), is_understood: false },
   ]
   expect summary(attempts) == "9 applause. You finished 2 of 3 words, 1 of them as first meant."
 }

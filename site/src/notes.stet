@@ -18,7 +18,7 @@ pub view Notes(seat: Seat) {
     <ul class="letters">
       for letter in rack.alphabet { <Odds letter={letter} hunch={@board.hunches.of(seat)}/> }
     </ul>
-    <p class="clue">{narration.clue(seat, game.scene.turns, @board)}</p>
+    <p class="clue">{narration.clue(seat, game.plays, @board)}</p>
   </section>
 }
 

@@ -1,6 +1,6 @@
 // A rack turned face up for the replay, as it was when the turn was taken.
 import ./rack
-import ./scene { Turn }
+import ./record { Turn }
 import ./seat { Seat }
 import ./words
 

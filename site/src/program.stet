@@ -27,7 +27,7 @@ view Entry(attempt: Attempt, is_replayed: Bool) {
   <li
     class="done"
     class.dropped={attempt.ending is :dropped(_)}
-    class.understood={attempt.is_understood()}
+    class.understood={attempt.is_understood}
     class.replayed={is_replayed}
   >
     <button

@@ -7,12 +7,12 @@ import ./motion
 pub var position: Size? = none
 pub var is_playing = false
 
-pub live turn = if @position is some(at) { game.scene.turns.get(at) } else { none }
+pub live turn = if @position is some(at) { game.revealed.get(at) } else { none }
 
 pub live word_number =
   game.attempts.find_where(attempt => attempt.last_turn >= (@position else 0)) else 0
 
-pub live is_at_end = @position == game.scene.turns.size - 1
+pub live is_at_end = @position == game.plays.size - 1
 
 const reading_time = 1.1
 
@@ -32,7 +32,7 @@ pub fn close() {
 pub fn go_to(at: Int) {
   if @position is none { return }
   @is_playing = false
-  if 0 <= at < game.scene.turns.size and @position != at { show(at) }
+  if 0 <= at < game.plays.size and @position != at { show(at) }
 }
 
 pub fn step(turns: Int) {
@@ -46,15 +46,15 @@ pub fn play_or_pause() {
 
 fn show(at: Size) {
   @position = at
-  animation.play(motion.for_turn(game.scene.turns[at]))
+  animation.play(motion.for_turn(game.plays[at]))
 }
 
 task advance {
   run while @is_playing
 
   while not @is_at_end {
-    shown = @turn else return
-    seconds = motion.seconds(motion.for_turn(shown)) + reading_time
+    shown = @position else return
+    seconds = motion.seconds(motion.for_turn(game.plays[shown])) + reading_time
     await sleep(Duration.from_ms((seconds * 1000.0).to_int_clamped(0, 10_000)))
     if @position is some(at) { show(at + 1) }
   }

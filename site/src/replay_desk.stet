@@ -4,8 +4,8 @@ import icons { Icon }
 import extra/data_table
 import ./game
 import ./narration
+import ./record { Turn }
 import ./replay
-import ./scene { Turn }
 import ./seat { Seat }
 
 pub view ReplayDesk(turn: Turn, position: Size) {
@@ -24,7 +24,7 @@ pub view ReplayDesk(turn: Turn, position: Size) {
 }
 
 view Controls(position: Size) {
-  live count = game.scene.turns.size
+  live count = game.revealed.size
 
   <div class="controls">
     <button
@@ -67,10 +67,10 @@ data Line { position: Int, move: Text, you: Text, ines: Text, otto: Text }
 Line is fields.Fields
 
 fn line_for(position: Size) -> Line {
-  turn = game.scene.turns[position]
+  turn = game.revealed[position]
   Line {
     position,
-    move: narration.describe_move(turn),
+    move: narration.describe_move(turn.mover, turn.move),
     you: turn.hopes.you else "—",
     ines: turn.hopes.ines else "—",
     otto: turn.hopes.otto else "—",
@@ -108,7 +108,7 @@ view Hopes(position: Size) {
     class="hopes"
   >
     view cell(line, field) {
-      mover = game.scene.turns[line.position].mover
+      mover = game.revealed[line.position].mover
 
       if field == "move" {
         <button

@@ -1,7 +1,7 @@
-// What a scene's record adds up to: its words, their applause, and the critic's verdict.
+// What a scene's public play adds up to: its words, their applause, and the critic's verdict.
 import ./board { Ending }
 import ./rack { Letter }
-import ./scene { Turn }
+import ./record { Play }
 import ./seat { Seat }
 import ./words { Gesture }
 
@@ -9,18 +9,16 @@ import ./words { Gesture }
 pub data Attempt {
   ending: Ending,
   opener: Seat,
-  meant: Text,
+  // Whether the word that came out is the one that its first letter was played for.
+  is_understood: Bool,
   is_repeat: Bool,
   first_turn: Size,
   last_turn: Size,
 }
 
-// Whether the word that came out is the one that its first letter was played for.
-pub fn Attempt.is_understood(self) -> Bool { @ending == :finished(@meant) }
-
 pub fn Attempt.applause(self) -> Int {
   :finished(word) = @ending else return 0
-  if @is_repeat { 1 } else if @is_understood() { 2 * word.size } else { word.size }
+  if @is_repeat { 1 } else if @is_understood { 2 * word.size } else { word.size }
 }
 
 pub fn Attempt.label(self) -> Text {
@@ -31,7 +29,7 @@ pub fn Attempt.label(self) -> Text {
 }
 
 // The attempts that have ended so far.
-pub fn attempts(turns: [Turn]) -> List<Attempt> {
+pub fn attempts(turns: [Play]) -> List<Attempt> {
   var found = List<Attempt>(), first_turn: Size = 0
   for last_turn, turn in turns {
     ending = turn.ending else continue
@@ -42,7 +40,7 @@ pub fn attempts(turns: [Turn]) -> List<Attempt> {
     found.push(Attempt {
       ending,
       opener: opening.mover,
-      meant: opening.hopes.of(opening.mover) else "",
+      is_understood: turn.is_as_meant,
       is_repeat: ending is :finished(_) and found.any(earlier => earlier.ending == ending),
       first_turn,
       last_turn,
@@ -55,7 +53,7 @@ pub fn attempts(turns: [Turn]) -> List<Attempt> {
 }
 
 // The gestures that these turns have earned, each of them once.
-pub fn gestures(turns: [Turn]) -> List<Gesture> {
+pub fn gestures(turns: [Play]) -> List<Gesture> {
   Gesture.all.filter(gesture => {
     turns.any(turn => turn.ending is some(:finished(word)) and gesture.words().has(word))
   })
@@ -64,7 +62,7 @@ pub fn gestures(turns: [Turn]) -> List<Gesture> {
 pub data Placed { letter: Letter, seat: Seat }
 
 // The letters of the word that the last of these turns belongs to, and who played each.
-pub fn latest_letters(turns: [Turn]) -> List<Placed> {
+pub fn latest_letters(turns: [Play]) -> List<Placed> {
   var placed = List<Placed>()
   for turn in turns {
     if turn.spelled.is_empty() { placed.clear() }

@@ -1,9 +1,10 @@
 import ./rack { Rack }
+import ./record { Turn }
 import ./seat { BySeat }
 
 // The record of `moves`, in which a dot is a hesitation. Whoever moves hopes for `meant`.
-fn turns_for(moves: Str, meant: Str, ending: Ending) -> List<Turn> {
-  List.filled_by(moves.size, at => {
+fn turns_for(moves: Str, meant: Str, ending: Ending) -> List<Play> {
+  turns = List.filled_by(moves.size, at => {
     mover = Seat.all[at % 3]
     var hopes = BySeat<Text?> { you: none, ines: none, otto: none }
     hopes.of(mover) = meant
@@ -16,6 +17,8 @@ fn turns_for(moves: Str, meant: Str, ending: Ending) -> List<Turn> {
       ending: if at == moves.size - 1 { some(ending) } else { none },
     }
   })
+
+  record.in_public(turns)
 }
 
 test "a word earns one for each letter, doubled if its opener meant it, and only one if it's a repeat" {

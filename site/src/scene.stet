@@ -4,18 +4,9 @@ import ./board { Board, Ending, Move }
 import ./hints
 import ./partner
 import ./rack { Letter, Rack }
+import ./record { Play, Turn }
 import ./seat { BySeat, Seat }
 import ./words
-
-// One turn, with the letters, racks and hopes as they stood when the mover decided.
-pub data Turn {
-  mover: Seat,
-  spelled: Text,
-  move: Move,
-  hopes: BySeat<Text?>,
-  racks: BySeat<Rack>,
-  ending: Ending?,
-}
 
 // A letter comes from the mover's own rack, and continues the listed word that they hoped for. A
 // partner hesitates only when it's stuck, though the player is free to.
@@ -31,9 +22,9 @@ spec fn is_fair(turn: Turn) -> Bool {
 
 pub type Scene {
   pub readonly board: Board,
-  pub readonly turns: List<Turn> = [],
   // The word that the player has in mind. It's forgotten once it's out of reach.
   pub readonly wish: Text? = none,
+  turns: List<Turn> = [],
   racks: BySeat<Rack>,
   bag: random.Rng,
 }
@@ -82,8 +73,22 @@ pub fn Scene.new(deal: Int) -> Scene {
   Scene { board: Board(), racks, bag }
 }
 
-// The partners' racks are private to this file until they're read back from `turns`.
+// The partners' racks and hopes are private to this file. These three functions are all that the
+// page can learn of the racks and the record.
 pub fn Scene.your_rack(self) -> Rack { @racks.you }
+
+pub fn Scene.plays(self) -> List<Play> {
+  claim record.is_public_part(result, @turns)
+
+  record.in_public(@turns)
+}
+
+// The whole record, for the replay. It's empty until the scene is over.
+pub fn Scene.revealed(self) -> List<Turn> {
+  claim if @board.endings.size < 7 { result.is_empty() } else { result == @turns }
+
+  if @board.is_over() { @turns } else { [] }
+}
 
 pub fn Scene.is_your_turn(self) -> Bool { not @board.is_over() and @board.mover == :you }
 
@@ -306,6 +311,16 @@ pub proof fn partners_cannot_peek(one: Scene, other: Scene, seat: Seat) {
   require one.racks.of(seat) == other.racks.of(seat)
   claim one.hope_of(seat) == other.hope_of(seat)
   claim if one.board.mover == seat { one.partners_decision() == other.partners_decision() }
+}
+
+// Until the scene is over, what the page can read is the same whatever the partners hold and hope
+// for, so long as the audience has seen the same play.
+pub proof fn page_cannot_peek(one: Scene, other: Scene, seen: [Play]) {
+  require not one.board.is_over() and not other.board.is_over()
+  require record.is_public_part(seen, one.turns) and record.is_public_part(seen, other.turns)
+  require one.racks.you == other.racks.you
+  claim one.plays() == other.plays()
+  claim one.revealed() == other.revealed() and one.your_rack() == other.your_rack()
 }
 
 // What a partner's card says for certain about a rack is true.

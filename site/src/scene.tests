@@ -66,6 +66,16 @@ test "the player can't play without a word in mind, without its letter, or out o
   expect scene.wish == "WREN" and scene.turns.size == 1
 }
 
+test "the record is kept back until the last word has ended" {
+  var scene = Scene(5), whim = random.new(5)
+  while not scene.board.is_over() {
+    expect scene.revealed().is_empty()
+    move_carelessly(edit scene, edit whim)
+  }
+
+  expect scene.revealed() == scene.turns and scene.plays().size == scene.turns.size
+}
+
 test "nobody moves once the scene is over" {
   var scene = careless_scene(5)
   expect not scene.let_partner_move() and not scene.hesitate() and not scene.play_your_letter()
@@ -117,7 +127,7 @@ test "no bar counts on a tile that has gone into the word, or that will have by 
   deal = each(1..=4)
   var scene = Scene(deal), whim = random.new(deal)
   while not scene.board.is_over() {
-    placed = review.latest_letters(scene.turns)[..scene.board.spelled.size]
+    placed = review.latest_letters(scene.plays())[..scene.board.spelled.size]
     for word in words.within_reach(scene.board.spelled) {
       var used = placed.map(tile => (tile.seat, tile.letter))
       for need in hints.needs(word, scene.your_rack(), scene.board) {

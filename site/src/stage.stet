@@ -13,7 +13,7 @@ import ./theater { Theater }
 import ./words { Gesture }
 
 // The turns that the stage shows the outcome of. A replay leaves out those that it hasn't reached.
-live turn_count = if replay.position is some(at) { at + 1 } else { game.scene.turns.size }
+live turn_count = if replay.position is some(at) { at + 1 } else { game.plays.size }
 
 live is_blank =
   replay.turn is none and game.just_ended is none and game.scene.board.spelled.is_empty()
@@ -21,7 +21,7 @@ live is_blank =
 live placed = if @is_blank {
   List<Placed>()
 } else {
-  review.latest_letters(game.scene.turns[..@turn_count])
+  review.latest_letters(game.plays[..@turn_count])
 }
 
 live due: Seat? = if game.is_spelling { game.scene.board.mover } else { none }
@@ -41,7 +41,7 @@ pub view Stage() {
       }
     }
   >
-    <Scenery earned={review.gestures(game.scene.turns[..@turn_count])}/>
+    <Scenery earned={review.gestures(game.plays[..@turn_count])}/>
     <Marionette/>
     view front() {
       if replay.turn is some(turn) {

@@ -1,0 +1,58 @@
+// The record of a scene's turns, and the part of it that everyone may see while the scene is on.
+import ./board { Ending, Move }
+import ./rack { Rack }
+import ./seat { BySeat, Seat }
+
+// One turn, with the letters, racks and hopes as they stood when the mover decided.
+pub data Turn {
+  mover: Seat,
+  spelled: Text,
+  move: Move,
+  hopes: BySeat<Text?>,
+  racks: BySeat<Rack>,
+  ending: Ending?,
+}
+
+// A turn as the audience saw it. All that it tells of anyone's hope is whether a word that it
+// finished was the one that was first meant, which the applause depends on.
+pub data Play { mover: Seat, spelled: Text, move: Move, ending: Ending?, is_as_meant: Bool }
+
+pub fn in_public(turns: [Turn]) -> List<Play> {
+  claim is_public_part(result, turns)
+
+  List.filled_by(turns.size, at => {
+    Turn { mover, spelled, move, ending, .. } = turns[at]
+    is_as_meant = ending is some(:finished(word)) and first_meant(turns[..=at]) == word
+    Play { mover, spelled, move, ending, is_as_meant }
+  })
+}
+
+// The word that the latest first letter was played for. The player may hesitate before any letter
+// is down, and then the next hand opens.
+pub fn first_meant(turns: [Turn]) -> Text? {
+  claim every word: Text { (result == word) == was_opened_for(word, turns) }
+
+  opening = try turns.last_where(turn => turn.spelled.is_empty())
+  opening.hopes.of(opening.mover)
+}
+
+pub spec fn is_public_part(plays: [Play], turns: [Turn]) -> Bool {
+  plays.size == turns.size and every at, turn in turns {
+    plays[at] == Play {
+      mover: turn.mover,
+      spelled: turn.spelled,
+      move: turn.move,
+      ending: turn.ending,
+      is_as_meant: turn.ending is some(:finished(word)) and was_opened_for(word, turns[..=at]),
+    }
+  }
+}
+
+// Whoever last moved on an empty board was hoping for `word`.
+spec fn was_opened_for(word: Str, turns: [Turn]) -> Bool {
+  any at, turn in turns {
+    turn.spelled == ""
+      and turn.hopes.of(turn.mover) == word
+      and every later in at + 1..turns.size { turns[later].spelled != "" }
+  }
+}
