@@ -17,6 +17,12 @@ pub data Attempt {
 }
 
 pub fn Attempt.applause(self) -> Int {
+  // No word costs the troupe applause, and only a dropped one goes unrewarded.
+  claim match @ending {
+    :finished(word) => word == "" or 1 <= result <= 2 * word.size
+    :dropped(_) => result == 0
+  }
+
   :finished(word) = @ending else return 0
   if @is_repeat { 1 } else if @is_understood { 2 * word.size } else { word.size }
 }
@@ -28,10 +34,59 @@ pub fn Attempt.label(self) -> Text {
   }
 }
 
+// What a turn earns. Finishing a word earns one for each letter, and double if it's the word that
+// was first meant, but only one if the scene has had it already.
+spec fn earned_at(at: Int, turns: [Play]) -> Int {
+  require 0 <= at < turns.size
+
+  some(:finished(word)) = turns[at].ending else return 0
+  if any earlier in 0..at { turns[earlier].ending == turns[at].ending } { return 1 }
+  if turns[at].is_as_meant { 2 * word.size } else { word.size }
+}
+
+spec fn earned_before(end: Int, turns: [Play]) -> Int {
+  require 0 <= end <= turns.size
+
+  if end == 0 { 0 } else { earned_before(end - 1, turns) + earned_at(end - 1, turns) }
+}
+
+// An attempt runs to the first ending that it comes to, and earns what that turn does.
+spec fn is_true_of(attempt: Attempt, turns: [Play]) -> Bool {
+  attempt.first_turn <= attempt.last_turn < turns.size
+    and turns[attempt.last_turn].ending == attempt.ending
+    and turns[attempt.last_turn].is_as_meant == attempt.is_understood
+    and attempt.applause() == earned_at(attempt.last_turn, turns)
+    and every at in attempt.first_turn..attempt.last_turn { turns[at].ending is none }
+}
+
+spec fn turn_after(attempts: [Attempt]) -> Int {
+  if attempts.last() is some(attempt) { attempt.last_turn + 1 } else { 0 }
+}
+
 // The attempts that have ended so far.
 pub fn attempts(turns: [Play]) -> List<Attempt> {
+  claim every attempt in result { is_true_of(attempt, turns) }
+
+  // No word is left out or counted twice.
+  claim every number, attempt in result { attempt.first_turn == turn_after(result[..number]) }
+  claim every at in turn_after(result)..turns.size { turns[at].ending is none }
+  claim if applause(result) returns total { total == earned_before(turns.size, turns) }
+
   var found = List<Attempt>(), first_turn: Size = 0
   for last_turn, turn in turns {
+    invariant first_turn == turn_after(found) and first_turn <= last_turn
+    invariant every attempt in found {
+      is_true_of(attempt, turns) and attempt.last_turn < first_turn
+    }
+
+    invariant every number, attempt in found { attempt.first_turn == turn_after(found[..number]) }
+    invariant every at in first_turn..last_turn { turns[at].ending is none }
+    invariant every at in 0..last_turn {
+      if turns[at].ending is some(earlier) { found.any(attempt => attempt.ending == earlier) }
+    }
+
+    invariant found.sum(attempt => attempt.applause()) == earned_before(last_turn, turns)
+
     ending = turn.ending else continue
 
     // The player may hesitate before any letter is down, and then the next hand opens.

@@ -3,8 +3,8 @@ import ./record { Turn }
 import ./seat { BySeat }
 
 // The record of `moves`, in which a dot is a hesitation. Whoever moves hopes for `meant`.
-fn turns_for(moves: Str, meant: Str, ending: Ending) -> List<Play> {
-  turns = List.filled_by(moves.size, at => {
+fn record_of(moves: Str, meant: Str, ending: Ending) -> List<Turn> {
+  List.filled_by(moves.size, at => {
     mover = Seat.all[at % 3]
     var hopes = BySeat<Text?> { you: none, ines: none, otto: none }
     hopes.of(mover) = meant
@@ -17,8 +17,10 @@ fn turns_for(moves: Str, meant: Str, ending: Ending) -> List<Play> {
       ending: if at == moves.size - 1 { some(ending) } else { none },
     }
   })
+}
 
-  record.in_public(turns)
+fn turns_for(moves: Str, meant: Str, ending: Ending) -> List<Play> {
+  record.in_public(record_of(moves, meant, ending))
 }
 
 test "a word earns one for each letter, doubled if its opener meant it, and only one if it's a repeat" {
@@ -40,8 +42,24 @@ test "if the player hesitates over an empty board, the next hand is the opener" 
   expect found.map(attempt => (attempt.opener, attempt.applause())) == [(:ines, 6)]
 }
 
+test "the word that was meant is the opener's at its first letter, whatever anyone hoped later" {
+  var turns = record_of("WREN", "WREN", :finished("WREN"))
+  turns[0].hopes = BySeat<Text?> { you: "WISH", ines: "WREN", otto: "WREN" }
+  expect applause(attempts(record.in_public(turns))) == 4 and record.first_meant(turns) == "WISH"
+}
+
+test "a dropped word isn't a repeat, and doesn't make one of the word that it was going to be" {
+  dropped = turns_for("OW...", "OWL", :dropped("OW"))
+  found = attempts(dropped + dropped + turns_for("OWL", "OWL", :finished("OWL")))
+  expect found.map(attempt => (attempt.is_repeat, attempt.applause()))
+    == [(false, 0), (false, 0), (false, 6)]
+}
+
 test "a word that's still being spelled isn't counted" {
   expect attempts(turns_for("OWL", "OWL", :finished("OWL"))[..2]).is_empty()
 }
 
+expect verdict(25) == "A polite ripple" and verdict(37) == "A polite ripple"
+expect verdict(38) == "Warm applause" and verdict(49) == "Warm applause"
+expect verdict(50) == "A standing ovation" and verdict(61) == "A standing ovation"
 expect verdict(24) == "A tangle of strings" and verdict(62) == "Three hands, one mind"
