@@ -33,14 +33,15 @@ pub fn spell_bloom(tab: BrowserTab) {
   wait_for_partners()
 }
 
-// Takes the first word on offer at each turn, or hesitates if there's none.
+// Takes the first word on offer, or hesitates if there's none.
+pub fn take_first_offer(tab: BrowserTab) {
+  first = tab.texts(css(".choices .word")).first()?.replace(" ", "")
+  tab.click(first else "Hesitate")
+}
+
 pub fn play_until(tab: BrowserTab, is_done: fn() -> Bool) {
   while not is_done() {
-    if headline(tab).ends_with("Your turn.") {
-      first = tab.texts(css(".choices .word")).first()?.replace(" ", "")
-      tab.click(first else "Hesitate")
-    }
-
+    if headline(tab).ends_with("Your turn.") { take_first_offer(tab) }
     wait(1.5s)
   }
 }

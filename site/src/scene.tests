@@ -7,6 +7,8 @@ pub fn scene_with(yours: Str, ines: Str, otto: Str) -> Scene {
   Scene { board: Board(), racks, bag: random.new(1) }
 }
 
+pub fn dealt_letters(deal: Int, seat: Seat) -> List<Letter> { Scene(deal).racks.of(seat).letters() }
+
 // After a W, these can play only the R, or only the H. After WR or WH, the third can play only E.
 const rack_for_wr = "BDGLMNPR"
 const rack_for_wh = "BDGHLMNP"
