@@ -90,6 +90,9 @@ pub fn Board.apply(edit self, move: Move) -> Ending? {
     result is not none or @played.of(seat) == played_after(move, seat, old self)
   }
 
+  // The mover's card shows that the tile is gone.
+  claim if result is none and move is :add(letter) { @hunches.of(old @mover).percent(letter) == 0 }
+
   // Whichever rack a hand had, if it could have made the move, its hunch allows what it holds next.
   claim every seat: Seat {
     every own: Rack {

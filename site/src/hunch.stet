@@ -75,12 +75,18 @@ pub fn Hunch.after_move(self, move: Move, prospects: [Prospect], is_player: Bool
     if could_make(own, move, prospects, is_player) { result.allows(move.leaves(own)) }
   }
 
+  claim if move is :add(letter) { result.rules_out(letter) }
+
   var odds = Map<Rack, F64>(), meanings = Map<Text, F64>()
   for own, weight in @odds {
     invariant every done, _ in @odds {
       if not _rest.has(done) and could_make(done, move, prospects, is_player) {
         odds.has(move.leaves(done))
       }
+    }
+
+    invariant if move is :add(letter) {
+      every left, _ in odds { not left.has(letter) }
     }
 
     if not move.is_possible_with(own) { continue }
@@ -183,10 +189,19 @@ fn share_among_draws(edit odds: Map<Rack, F64>, own: Rack, weight: F64) {
 
 fn summed_up(take odds: Map<Rack, F64>, take meanings: Map<Text, F64>) -> Hunch {
   claim every own, _ in odds { result.allows(own) }
+  claim every letter: Letter {
+    result.rules_out(letter) == every own, _ in odds { not own.has(letter) }
+  }
 
   total = odds.values().sum()
   var chances = [0.0; 256], held_by_any = Rack(), held_by_all = rack.every_letter
   for own, weight in odds {
+    invariant every letter: Letter {
+      if held_by_any.has(letter) {
+        any other, _ in odds { other.has(letter) }
+      }
+    }
+
     held_by_any = held_by_any.union(own)
     held_by_all = held_by_all.shared_with(own)
     for letter in rack.alphabet {

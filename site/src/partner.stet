@@ -6,8 +6,15 @@ import ./rack { Rack }
 import ./seat { Seat }
 import ./words
 
-// The hope is none only if no listed word is within reach.
 pub data Decision { move: Move, hope: Text? }
+
+// A hope is a listed word that's within reach, and is none only if there's no such word.
+pub spec fn is_real_hope(hope: Text?, board: Board) -> Bool {
+  match hope {
+    some(word) => words.is_within_reach(word, board.spelled)
+    none => every word in words.listed { not words.is_within_reach(word, board.spelled) }
+  }
+}
 
 pub fn take_turn(own: Rack, board: Board) -> Decision {
   claim (result.move == :hesitate) == words.is_stuck(own, board.spelled)
@@ -16,6 +23,8 @@ pub fn take_turn(own: Rack, board: Board) -> Decision {
       result.hope == word and words.next_letter(word, board.spelled) == letter
     }
   }
+
+  claim is_real_hope(result.hope, board)
 
   // A partner always comes to a decision. The recursion goes only as deep as a word is long.
   claim terminates
@@ -26,6 +35,8 @@ pub fn take_turn(own: Rack, board: Board) -> Decision {
 
 // The word that a partner hopes for while someone else takes a turn.
 pub fn hope_while_watching(seat: Seat, own: Rack, board: Board) -> Text? {
+  claim is_real_hope(result, board)
+
   favorite(own, prospect.all_for(seat, board))
 }
 

@@ -41,7 +41,11 @@ pub fn Rack.minus(self, letter: Letter) -> Rack {
   Rack { bits: @bits & ~bit(letter) }
 }
 
-pub fn Rack.union(self, other: Rack) -> Rack { Rack { bits: @bits | other.bits } }
+pub fn Rack.union(self, other: Rack) -> Rack {
+  claim every letter: Letter { result.has(letter) == (@has(letter) or other.has(letter)) }
+
+  Rack { bits: @bits | other.bits }
+}
 
 pub fn Rack.shared_with(self, other: Rack) -> Rack { Rack { bits: @bits & other.bits } }
 

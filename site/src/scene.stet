@@ -20,6 +20,18 @@ spec fn is_fair(turn: Turn) -> Bool {
   }
 }
 
+// Each hope was a listed word that was within reach at the time. Only the player can be without
+// one.
+spec fn has_real_hopes(turn: Turn) -> Bool {
+  every seat: Seat {
+    if turn.hopes.of(seat) is some(word) {
+      words.is_within_reach(word, turn.spelled)
+    } else {
+      seat == :you
+    }
+  }
+}
+
 pub type Scene {
   pub readonly board: Board,
   // The word that the player has in mind. It's forgotten once it's out of reach.
@@ -28,7 +40,10 @@ pub type Scene {
   racks: BySeat<Rack>,
   bag: random.Rng,
 }
-  claim every turn in @turns { is_fair(turn) }
+  claim every turn in @turns { is_fair(turn) and has_real_hopes(turn) }
+  // The word so far can always be finished, and there are never more than seven.
+  claim any word in words.listed { words.is_within_reach(word, @board.spelled) }
+  claim @board.endings.size <= 7
   // Each word begins with eight tiles on every rack, and a rack is short by just those it has
   // played.
   claim every seat: Seat {
@@ -182,7 +197,7 @@ fn Scene.commit(edit self, move: Move) {
   claim has_made(self, old self, move)
 
   var turn = @turn_for(move)
-  prove is_fair(turn)
+  prove is_fair(turn) and has_real_hopes(turn)
   @racks.of(turn.mover) = move.leaves(@racks.of(turn.mover))
   prove every seat: Seat {
     has_played = seat == turn.mover and move != :hesitate
