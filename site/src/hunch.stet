@@ -109,6 +109,7 @@ pub fn Hunch.at_new_word(take self, count: Size) -> Hunch {
   proof allows_no_draws(self)
   var hunch = self
   for done in 0..count {
+    // The hunch allows every rack that the draws so far could have made.
     invariant allows_draws(hunch, old self, done)
 
     next = hunch.after_draw()

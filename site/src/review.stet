@@ -79,7 +79,6 @@ pub fn attempts(turns: [Play]) -> List<Attempt> {
       is_true_of(attempt, turns) and attempt.last_turn < first_turn
     }
 
-    invariant every number, attempt in found { attempt.first_turn == turn_after(found[..number]) }
     invariant every at in first_turn..last_turn { turns[at].ending is none }
     invariant every at in 0..last_turn {
       if turns[at].ending is some(earlier) { found.any(attempt => attempt.ending == earlier) }

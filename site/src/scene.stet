@@ -248,6 +248,7 @@ fn refilled(own: Rack, edit bag: random.Rng) -> Rack {
 
   var filled = own
   for size in own.size()..rack.full_size {
+    // The rack has kept its tiles, and gained one new letter on each pass.
     invariant filled.could_follow(own, size - own.size())
 
     choices = filled.missing()
