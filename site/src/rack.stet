@@ -54,6 +54,8 @@ pub fn Rack.is_within(self, other: Rack) -> Bool {
     if result and @has(letter) { other.has(letter) }
   }
 
+  claim result == (@union(other) == other)
+
   @bits & ~other.bits == 0
 }
 
