@@ -3,10 +3,11 @@ A word game for one person and two silent computer partners, Ines and Otto. The 
 
 It's a web page made of HTML and SVG, written in Stet. Stet's pages are experimental, and this one has been tried only in Chromium.
 
-    stet run --watch    # serves it at http://127.0.0.1:8080
+    stet run --watch     # serves it at http://127.0.0.1:8080
     stet test
+    stet test --scripts  # also checks that no proof rests on an assumption
     stet prove
-    stet release        # writes the site to site/dist
+    stet release         # writes the site to site/dist
 
 ## How to play
 Pick the word that you mean, and its next letter is played. Your partners see only the letter. Their cards show how likely they are to hold each letter, going by their choices and hesitations. You can also type a letter to pick its tile, press Esc to put it back, and press `.` to hesitate. The arrow keys step through the replay.
@@ -17,19 +18,34 @@ The brief left these open:
 - The list has 168 words, made from sixteen letters. A rack is eight different letters, and is filled again after each word.
 - A word earns one applause for each letter, and double if it's the word that its first letter was played for. A word that the scene has had already earns one.
 - You may hesitate whenever you like. Three hesitations in a row drop the word, and it counts as one of the seven.
-- Your hope is the word that you last picked, for as long as it's within reach, or else the only word that's left. When there's neither, the replay says that you had no word in mind.
+- Your hope is the word that you last picked, for as long as it's within reach, or else the only word that's left. It's forgotten when the word ends. When you have none, the replay says that you had no word in mind.
 - The browser keeps your best score and the gestures that you've seen. It doesn't keep a scene, so a reload starts a new one. An address such as `/?deal=1` always starts with the same racks.
 
 ## The rules that it keeps
-These are proved for every deal and every way of playing. The proofs are about calls that return, so they don't rule out a panic.
-- **Partners decide from their own racks and the public play alone.** Two scenes with the same public board give a partner with the same rack the same move and the same hope, whatever the other racks, the undrawn tiles and your hope may be. That the board holds nothing private isn't a claim. It follows from the board being told only of moves, and that a tile was drawn.
-- **A partner hesitates when none of its letters can continue a listed word, and only then.**
+### What's proved, and where each proof stops
+These are proved for every deal and every way of playing.
+- **Partners decide from their own racks and the public play alone.** Two scenes with the same public board give a partner with the same rack the same move and the same hope, whatever the other racks, the undrawn tiles and your hope may be.
+- **The board holds nothing private.** Every deal begins with the same board. Only a move changes it, and the next board depends on just the last one and that move.
+- **A partner hesitates when none of its letters can continue a listed word, and only then.** It always comes to a decision, if it has the memory and the stack.
 - **Every letter comes from its player's rack,** and continues the listed word that's recorded as their hope.
-- **Intentions are recorded at the time, and never revised.** Each move adds one turn to the record, with all three hopes and racks from just before it, and nothing changes or removes an earlier turn. That the replay draws this record faithfully is only tested.
-- **A partner's card is never wrong when it's certain.** A letter whose chance is 0% isn't on that rack, and one at 100% is. Drawing the cards is only tested.
-- **No bar promises a tile that the rest of the word will have used up.** Such a bar is empty, and every other bar has the figure from your rack or that partner's card. If the word goes on with nobody hesitating, the hand will have the tile under a full bar, and won't under an empty one. That a partner's card drops to 0% for a tile that they've just played is only tested, and so is drawing the bars.
+- **Intentions are recorded at the time, and never revised.** Each move adds one turn to the record, with all three hopes and racks from just before it, and nothing changes or removes an earlier turn. Each hope was a listed word that was still within reach, and a partner always has one. That the replay draws this record faithfully is only tested.
+- **A scene keeps the partners' racks and hopes from the page until it's over.** Until then, the record that it gives out is empty. Its list of plays has only what the audience saw, and whether each finished word was the one that was first meant, which the applause depends on. After the seventh word it gives out the whole record. No claim stops someone from adding another way to read them, so that the page shows none is only tested.
+- **Your hope follows the rule above.** Picking a word that's within reach makes it your hope and changes nothing else, and picking any other does nothing. After a move, it's the same word if that's still within reach, or else the only word that's left, or else none. The end of a word clears it. Which word a click or a key picks is only tested.
+- **A played tile leaves its rack and joins the end of the word.** No other tile moves until the word ends, which it does as soon as it's a listed word, or at the third hesitation in a row. A scene has at most seven words, and nobody moves after the last.
+- **Every word begins with eight different letters on each rack,** which keeps the tiles that it didn't play. Which tiles are drawn is only tested.
+- **A word earns what the rule above says,** and a dropped word earns nothing. The total counts each word once. Drawing the figures, the verdict and your best score are only tested.
+- **A partner's card is never wrong when it's certain.** A letter whose chance is 0% isn't on that rack, and one at 100% is. A tile that they've just played is at 0%, unless it ended the word. Drawing the cards is only tested.
+- **No bar promises a tile that the rest of the word will have used up.** Such a bar is empty, and every other bar has the figure from your rack or that partner's card. If the word goes on with nobody hesitating, the hand will have the tile under a full bar, and won't under an empty one. Drawing the bars is only tested.
 
-The rest is only tested: the odds between 0% and 100%, how the partners weigh a word and how well they guess, dealing, the word list, the applause, the puppet's motions, and all that the page shows and does. Tests turn the music on, but nobody has listened to it.
+What's proved about how a scene changes covers every method of `Scene`, even one that's added later. It wouldn't cover a plain function in scene.stet that went around them, or a page that swapped one scene for another. Apart from a partner's decision, the proofs are about calls that return, so they don't rule out a panic. None has to assume that the code in a claim returns, and test/nothing_assumed.sh fails if one comes to.
+
+### What's only tested
+- **The replay** is compared with the record at every turn of three scenes, as it runs, going backward, and after jumps. That covers its sentences, thoughts, racks and table.
+- **The page gives nothing away.** Three pairs of deals, in which you hold the same tiles and the partners don't, are played side by side for two words or so. The text is compared after every move. Each element's class, style, transform and labels are compared once a round, and at the end of each word.
+- The odds between 0% and 100%, how the partners weigh a word and how well they guess, the word list, the puppet's motions, and all else that the page shows and does. Tests turn the music on, but nobody has listened to it.
+
+### What's checked as it runs
+Some indexes and sums are, such as the replay's place in the record. So is that a tile can be drawn, and that a finished word has a gesture. `stet check -v` lists them.
 
 ## How the partners think
 There are only 12,870 possible racks, so the public board keeps, for each hand, every rack that's still possible and its odds. After a move it asks of each rack, "Would a partner holding this have done that?" The racks that would are what the cards add up, and the words that they'd have aimed for are what the others take the move to mean. Since you needn't play as a partner would, a rack of yours that disagrees only loses weight. A partner then aims for the word with the best mix of length, chance of being finished, and agreement with the other two. It knows that a tile is played once, so a letter that a word needs twice has to come from two hands. It may still aim for a word such as SORROW, since a hand that has used its O can hesitate and leave the second to another.
@@ -39,8 +55,8 @@ All of it is in site/src.
 
 | Part | Files |
 |-|-|
-| The rules, with their claims | rack, words, seat, board, scene, partner, prospect, hunch, hints |
-| What's worked out from them | review, narration |
+| The rules, with their claims | rack, words, seat, board, scene, record, partner, prospect, hunch, hints, review |
+| What's said about them | narration |
 | Choreography | pose, motion, gestures |
 | State | game, replay, animation, career, music |
 | The stage | stage, theater, puppet, props, keepsakes |
