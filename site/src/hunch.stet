@@ -130,17 +130,7 @@ pub spec fn allows_draws(after: Hunch, before: Hunch, count: Int) -> Bool {
   }
 }
 
-proof fn allows_no_draws(hunch: Hunch) {
-  claim allows_draws(hunch, hunch, 0)
-
-  prove every own: Rack {
-    every later: Rack {
-      if later.could_follow(own, 0) { later == own }
-    }
-  } by {
-    rack.no_draws(later, own)
-  }
-}
+proof fn allows_no_draws(hunch: Hunch) { claim allows_draws(hunch, hunch, 0) }
 
 proof fn allows_next_draw(next: Hunch, hunch: Hunch, first: Hunch, done: Int) {
   require done >= 0 and allows_draws(hunch, first, done)

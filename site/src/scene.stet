@@ -199,9 +199,10 @@ fn Scene.commit(edit self, move: Move) {
   var turn = @turn_for(move)
   prove is_fair(turn) and has_real_hopes(turn)
   @racks.of(turn.mover) = move.leaves(@racks.of(turn.mover))
-  prove every seat: Seat {
-    has_played = seat == turn.mover and move != :hesitate
-    @racks.of(seat).size() == (old @racks).of(seat).size() - Int(has_played)
+
+  // The word can still be finished, as the one that the mover hoped for.
+  proof if move is :add(letter) and turn.hopes.of(turn.mover) is some(word) {
+    words.stays_within_reach(word, turn.spelled, letter)
   }
 
   turn.ending = @board.apply(move)

@@ -54,6 +54,12 @@ pub spec fn is_within_reach(word: Str, spelled: Str) -> Bool {
   listed.has(word) and word.size > spelled.size and word.starts_with(spelled)
 }
 
+// A letter toward a word either finishes a listed one, or leaves that word within reach.
+pub proof fn stays_within_reach(word: Str, spelled: Str, letter: Letter) {
+  require listed.has(word) and next_letter(word, spelled) == letter and letter is 'A'..='Z'
+  claim listed.has("{spelled}{Char(letter)}") or is_within_reach(word, "{spelled}{Char(letter)}")
+}
+
 // The listed words that could still be made from `spelled`.
 pub fn within_reach(spelled: Str) -> List<Text> {
   claim result == listed.filter(word => word.size > spelled.size and word.starts_with(spelled))
