@@ -1,4 +1,6 @@
+import random
 import ./board { board_after }
+import ./scene { Scene, move_carelessly }
 
 test "each letter of a word falls to the next hand round" {
   board = board_after("W.")
@@ -35,4 +37,37 @@ test "a letter that no partner would have opened with is still taken to mean its
 test "a row's first word isn't one that only a hand without the letter would hope for" {
   (moves, letter) = each(("BA..L.", u8('L')), (".SL.E.", u8('E')))
   expect starts_with_likeliest(guesses_at_row(letter, board_after(moves)))
+}
+
+// Each row is ranked by the very odds that the partners give its words once its letter is played.
+fn expect_rows_agree(own: Rack, board: Board) {
+  readings = board.hunches.you.readings(prospect.all_for(:you, board))
+  for letter in own.letters() {
+    row = words.continued_by(board.spelled, letter)
+
+    // With one word there's nothing to rank, and finishing it would clear the meanings.
+    if row.size < 2 or board.hunches.you.rules_out(letter) { continue }
+    expect starts_with_likeliest(guesses_at_row(letter, board))
+    total = row.sum(word => readings.get(word) else 0.0)
+    hunch = board.after(:add(letter)).hunches.you
+    for word in row {
+      expect ((readings.get(word) else 0.0) / total - hunch.chance_meant(word)).abs() < 0.000001
+    }
+  }
+}
+
+test "the rows agree with the partners at each of the player's turns in a scene" {
+  set_time_limit(120s)
+  deal = each(1..=4)
+  var scene = Scene(deal), whim = random.new(deal)
+  while not scene.board.is_over() {
+    if scene.is_your_turn() { expect_rows_agree(scene.your_rack(), scene.board) }
+    move_carelessly(edit scene, edit whim)
+  }
+}
+
+// A scene seldom gives the player a choice of words for a later letter.
+test "the rows agree with the partners after any first letter" {
+  set_time_limit(120s)
+  expect_rows_agree(rack.every_letter, board_after("{Char(rack.alphabet[each(0..16)])}.."))
 }
