@@ -53,16 +53,38 @@ pub fn Hunch.percent(self, letter: Letter) -> Int {
 
 pub fn Hunch.chance_meant(self, word: Str) -> F64 { @meanings.get(word) else 0.0 }
 
-// For each word, the odds of the racks that would aim for it next.
+// For each word, the odds that would be put on it if its next letter were played.
 pub fn Hunch.readings(self, prospects: [Prospect]) -> Map<Text, F64> {
-  var readings = Map<Text, F64>()
-  for own, weight in @odds {
-    if partner.decide(own, prospects).hope is some(word) {
-      readings.get_or_insert(word, 0.0) += weight
+  var readings = @aims(prospects)
+  for letter in rack.alphabet {
+    if prospects.any(prospect => prospect.next == letter and readings.has(prospect.word)) {
+      continue
     }
+
+    for word, weight in @aims_with(letter, prospects) { readings[word] = weight }
   }
 
   readings
+}
+
+// For each word, the odds of the racks that would play toward it. A rack that would hesitate has a
+// hope too, but no letter could be a sign of that.
+fn Hunch.aims(self, prospects: [Prospect]) -> Map<Text, F64> {
+  var aims = Map<Text, F64>()
+  for own, weight in @odds {
+    decision = partner.decide(own, prospects)
+    if decision.move != :hesitate and decision.hope is some(word) {
+      aims.get_or_insert(word, 0.0) += weight
+    }
+  }
+
+  aims
+}
+
+// The player may choose a letter that no partner would, whatever it held. That's taken to mean what
+// a partner would mean by it, if it had no other.
+fn Hunch.aims_with(self, letter: Letter, prospects: [Prospect]) -> Map<Text, F64> {
+  @aims(prospects.filter(prospect => prospect.next == letter))
 }
 
 pub spec fn could_make(own: Rack, move: Move, prospects: [Prospect], is_player: Bool) -> Bool {
@@ -99,6 +121,7 @@ pub fn Hunch.after_move(self, move: Move, prospects: [Prospect], is_player: Bool
     }
   }
 
+  if meanings.is_empty() and move is :add(letter) { meanings = @aims_with(letter, prospects) }
   summed_up(odds, if move == :hesitate { @meanings } else { as_shares(meanings) })
 }
 
