@@ -33,3 +33,17 @@ test "the gauges of a full rack add up to eight letters" {
   // Each of the sixteen figures is rounded.
   expect (total - 800).abs() <= 8
 }
+
+test "the keyboard can read the figures that the pointer can" {
+  set_time_limit(120s)
+  tab = open_first_deal()
+  tab.hover(css(".ines .letters li", text: "E"))
+  wait(1s)
+  expect tab.texts(css("[role=tooltip]")) == ["79% chance of E"]
+
+  tab.hover(css("h1"))
+  tab.focus("Music")
+  tab.press("tab")
+  wait(1s)
+  expect tab.texts(css("[role=tooltip]")).join("").contains("E 79%")
+}
