@@ -1,5 +1,5 @@
 import test_tabs { css, wait }
-import ./helpers { open_first_deal, wait_for_partners }
+import ./helpers { open_first_deal, play_to_the_end, wait_for_partners }
 
 with test_tabs
 
@@ -46,4 +46,15 @@ test "the keyboard can read the figures that the pointer can" {
   tab.press("tab")
   wait(1s)
   expect tab.texts(css("[role=tooltip]")).join("").contains("E 79%")
+}
+
+test "whatever has a tooltip can take the focus, or is inside something else that has one and can" {
+  set_time_limit(120s)
+  out_of_reach = css("[data-tip]:not(button, [tabindex='0'], [data-tip][tabindex='0'] *)")
+  tab = open_first_deal()
+  expect tab.count(css("[data-tip]")) > 0 and tab.count(out_of_reach) == 0
+  play_to_the_end(tab)
+  expect tab.count(out_of_reach) == 0
+  tab.click("Watch the replay")
+  expect tab.count(out_of_reach) == 0
 }
