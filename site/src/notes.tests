@@ -58,3 +58,13 @@ test "whatever has a tooltip can take the focus, or is inside something else tha
   tab.click("Watch the replay")
   expect tab.count(out_of_reach) == 0
 }
+
+test "a letter under the pointer isn't still called likely once it's been played" {
+  tab = open_first_deal()
+  tab.click("Tile P")
+  tab.click("PLANET")
+  tab.hover(css(".ines .letters li", text: "L"))
+  wait_for_partners()
+  expect tab.attribute(css(".ines .letters li", text: "L"), "aria-label") == "Has no L"
+  expect tab.texts(css("[role=tooltip]")).all(tip => tip == "Has no L")
+}
