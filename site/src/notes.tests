@@ -1,5 +1,6 @@
 import test_tabs { css, wait }
-import ./helpers { open_first_deal, play_to_the_end, wait_for_partners }
+import ./helpers { open_deal, open_first_deal, play_to_the_end, wait_for_partners }
+import ./scene { Scene }
 
 with test_tabs
 
@@ -67,4 +68,34 @@ test "a letter under the pointer isn't still called likely once it's been played
   wait_for_partners()
   expect tab.attribute(css(".ines .letters li", text: "L"), "aria-label") == "Has no L"
   expect tab.texts(css("[role=tooltip]")).all(tip => tip == "Has no L")
+}
+
+// The same scene is played off the page, with the player taking the first word that they can.
+test "after every move, each card shows the board's figures, and nothing else gives any" {
+  set_time_limit(120s)
+  deal = each(2, 3)
+  tab = open_deal(deal)
+  var scene = Scene(deal)
+  while not scene.board.is_over() {
+    if scene.let_partner_move() {
+      tab.hover(css(".ines .letters li:first-child"))
+      wait(1.45s)
+    } else if tab.texts(css(".choices .word")).first()?.replace(" ", "") is some(word) {
+      tab.click(word)
+      scene.hope_for(word)
+      expect scene.play_your_letter()
+    } else {
+      tab.click("Hesitate")
+      expect scene.hesitate()
+    }
+
+    for partner in seat.partners {
+      hunch = scene.board.hunches.of(partner)
+      expect tab.texts(css(".{partner.name} .letters .figure"))
+        == rack.alphabet.map(letter => "{hunch.percent(letter)}")
+    }
+
+    expect tab.count(css("[role=tooltip]")) == 0
+    if scene.plays().last()?.ending is not none { tab.click("Go on") }
+  }
 }
