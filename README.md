@@ -62,4 +62,4 @@ All of it is in site/src.
 | The stage | stage, theater, puppet, props, keepsakes |
 | The rest of the page | app, masthead, guides, program, notes, desk, prompt_book, curtain_call, replay_desk, open_rack |
 
-It uses Stet's look, dialog, tooltips, icons and data_table. It leaves out widgets/shortcuts, since the keys are the tiles on the rack and not a list of commands, and widgets/tabs, since the row of words above the stage already picks a word in the replay.
+It uses Stet's look, dialog, icons and data_table. It leaves out widgets/tooltips, since an open tooltip wouldn't follow a card's figures as they change, widgets/shortcuts, since the keys are the tiles on the rack and not a list of commands, and widgets/tabs, since the row of words above the stage already picks a word in the replay.

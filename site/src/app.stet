@@ -1,4 +1,3 @@
-import widgets/tooltips
 import ./curtain_call { CurtainCall }
 import ./desk { Desk }
 import ./game
@@ -27,7 +26,6 @@ view Page() {
       </div>
       if game.is_over { <CurtainCall/> } else { <Desk/> }
     }
-    <tooltips.Tooltips/>
   </main>
 }
 

@@ -14,7 +14,7 @@ pub view Notes(seat: Seat) {
     class.moving={@is_moving}
     aria-label="What you know of {seat.title}"
   >
-    <h2>{seat.title} <small>" · chance of holding each letter"</small></h2>
+    <h2>{seat.title} <small>" · % chance of holding each letter"</small></h2>
     <ul class="letters">
       for letter in rack.alphabet { <Odds letter={letter} hunch={@board.hunches.of(seat)}/> }
     </ul>
@@ -24,14 +24,15 @@ pub view Notes(seat: Seat) {
 
 view Odds(letter: Letter, hunch: Hunch) {
   live percent = hunch.percent(letter)
-  live tip = match @percent {
+  live label = match @percent {
     0 => "Has no {rack.name(letter)}"
     100 => "Surely has {rack.name(letter)}"
     else => "{@percent}% chance of {rack.name(letter)}"
   }
 
-  <li class.lacked={@percent == 0} class.held={@percent == 100} aria-label={@tip} data-tip={@tip}>
+  <li class.lacked={@percent == 0} class.held={@percent == 100} aria-label={@label}>
     <span class="gauge"><span style.height="{@percent}%"></span></span>
-    {rack.name(letter)}
+    <span class="figure">"{@percent}"</span>
+    <span class="letter">{rack.name(letter)}</span>
   </li>
 }

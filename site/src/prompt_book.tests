@@ -43,7 +43,7 @@ test "the bars under a word agree with the player's rack and the partners' cards
   tab = open_first_deal()
   tab.click("Tile N")
   bar = css("[aria-label=NIGHT] .need:nth-child(3).ines .meter span")
-  card = tab.attribute(css(".ines .letters li", text: "I"), "aria-label") else ""
+  card = tab.attribute(css(".ines .letters li", showing: "I"), "aria-label") else ""
   expect tab.attribute(bar, "style") == "width: {card.cut(' ').0};"
   expect tab.attribute(css("[aria-label=NIGHT] .need:nth-child(2).you .meter span"), "style")
     == "width: 100%;"
@@ -81,7 +81,7 @@ test "a letter that comes twice but falls to different hands keeps both bars" {
 test "a partner's card shows what they hold now, though the word will use it up" {
   tab = open_deal(7)
   tab.click("SORROW")
-  expect tab.attribute(css(".ines .letters li", text: "O"), "aria-label") == "63% chance of O"
+  expect tab.attribute(css(".ines .letters li", showing: "O"), "aria-label") == "63% chance of O"
   expect bars(tab, "SORROW") == [63, 68, 100, 0, 34]
 }
 
@@ -92,8 +92,10 @@ test "hesitations can pass a repeated letter to a hand that may still hold it" {
   expect spelled(tab) == "E" and headline(tab) == "Otto hesitated. Your turn."
   [yours, ines, otto] = bars(tab, "EASE") else panic("three letters are left")
   expect yours == 100 and ines > 0 and otto > 0
-  expect tab.attribute(css(".ines .letters li", text: "S"), "aria-label") == "{ines}% chance of S"
-  expect tab.attribute(css(".otto .letters li", text: "E"), "aria-label") == "{otto}% chance of E"
+  expect tab.attribute(css(".ines .letters li", showing: "S"), "aria-label")
+    == "{ines}% chance of S"
+  expect tab.attribute(css(".otto .letters li", showing: "E"), "aria-label")
+    == "{otto}% chance of E"
 }
 
 test "choosing a word during a partner's turn changes the player's hope, and plays nothing" {
