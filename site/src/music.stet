@@ -7,6 +7,10 @@ pub var is_on = false
 // A browser allows sound only after a click or a key press, so this is made when it's turned on.
 var audio: AudioContext? = none
 
+// A tune's notes are all handed to the browser as it begins, so silence takes more than not
+// ringing.
+tested claim @is_on or @audio is none
+
 pub fn toggle() {
   @is_on = not @is_on
   if @audio is none and window.supports("AudioContext") { @audio = AudioContext() }

@@ -16,3 +16,15 @@ test "the music starts off, and the scene plays on once it's turned on" with tes
   spell_bloom(tab)
   expect tab.attribute("Music", "aria-pressed") == "true" and spelled(tab) == "BLOOM"
 }
+
+// A test can't listen, so it's the claim in music.stet that fails if the tune could go on.
+test "the music can be turned off in the middle of a tune, and on again" with test_tabs {
+  set_time_limit(120s)
+  tab = open_first_deal()
+  tab.click("Music")
+  spell_bloom(tab)
+  for pressed in ["false", "true"] {
+    tab.click("Music")
+    expect tab.attribute("Music", "aria-pressed") == pressed
+  }
+}
