@@ -42,7 +42,7 @@ What's proved about how a scene changes covers every method of `Scene`, even one
 ### What's only tested
 - **The replay** is compared with the record at every turn of three scenes, as it runs, going backward, and after jumps. That covers its sentences, thoughts, racks and table.
 - **The page gives nothing away.** Three pairs of deals, in which you hold the same tiles and the partners don't, are played side by side for two words or so. The text is compared after every move. Each element's class, style, transform and labels are compared once a round, and at the end of each word.
-- The odds between 0% and 100%, how the partners weigh a word and how well they guess, the word list, the puppet's motions, and all else that the page shows and does. Tests turn the music on, but nobody has listened to it.
+- The odds between 0% and 100%, how the partners weigh a word and how well they guess, the word list, the puppet's motions, and all else that the page shows and does. Tests turn the music on and off, but can't hear it. Its level was measured by hand in Chromium, and nobody has listened to it.
 
 ### What's checked as it runs
 Some indexes and sums are, such as the replay's place in the record. So is that a tile can be drawn, and that a finished word has a gesture. `stet check -v` lists them.

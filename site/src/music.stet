@@ -13,8 +13,15 @@ tested claim @is_on or @audio is none
 
 pub fn toggle() {
   @is_on = not @is_on
-  if @audio is none and window.supports("AudioContext") { @audio = AudioContext() }
+  if @audio.take() is some(context) { silence(context) }
+  if @is_on and window.supports("AudioContext") { @audio = AudioContext() }
   accompany(:tug(:you))
+}
+
+action silence(context: AudioContext) {
+  overlap if running
+
+  await context.close()
 }
 
 // A tune has a character for each beat: a digit for a step of the scale, or a space for a rest.
