@@ -34,7 +34,7 @@ These are proved for every deal and every way of playing.
 - **A played tile leaves its rack and joins the end of the word.** No other tile moves until the word ends, which it does as soon as it's a listed word, or at the third hesitation in a row. A scene has at most seven words, and nobody moves after the last.
 - **Every word begins with eight different letters on each rack,** which keeps the tiles that it didn't play. Which tiles are drawn is only tested.
 - **A word earns what the rule above says,** and a dropped word earns nothing. The total counts each word once. Drawing the figures, the verdict and your best score are only tested.
-- **A partner's card is never wrong when it's certain.** A letter whose chance is 0% isn't on that rack, and one at 100% is. A tile that they've just played is at 0%, unless it ended the word. Drawing the cards is only tested.
+- **A partner's card is never wrong when it's certain.** A letter whose chance is 0% isn't on that rack, and one at 100% is. A tile that they've just played is at 0%, and after they hesitate so is every letter that would have fitted, unless that move ended the word. Drawing the cards is only tested.
 - **No bar promises a tile that the rest of the word will have used up.** Such a bar is empty, and every other bar has the figure from your rack or that partner's card. If the word goes on with nobody hesitating, the hand will have the tile under a full bar, and won't under an empty one. Drawing the bars is only tested.
 
 What's proved about how a scene changes covers every method of `Scene`, even one that's added later. It wouldn't cover a plain function in scene.stet that went around them, or a page that swapped one scene for another. Apart from a partner's decision, the proofs are about calls that return, so they don't rule out a panic. None has to assume that the code in a claim returns, and test/nothing_assumed.sh fails if one comes to.

@@ -93,6 +93,16 @@ pub fn Board.apply(edit self, move: Move) -> Ending? {
   // The mover's card shows that the tile is gone.
   claim if result is none and move is :add(letter) { @hunches.of(old @mover).percent(letter) == 0 }
 
+  // A partner's hesitation shows on its card too, which rules out every letter that would have
+  // fitted.
+  claim if result is none and move == :hesitate and old @mover != :you {
+    every word in words.listed {
+      if words.next_letter(word, old @spelled) is some(letter) {
+        @hunches.of(old @mover).percent(letter) == 0
+      }
+    }
+  }
+
   // Whichever rack a hand had, if it could have made the move, its hunch allows what it holds next.
   claim every seat: Seat {
     every own: Rack {

@@ -98,6 +98,9 @@ pub fn Hunch.after_move(self, move: Move, prospects: [Prospect], is_player: Bool
   }
 
   claim if move is :add(letter) { result.rules_out(letter) }
+  claim if move == :hesitate and not is_player {
+    every prospect in prospects { result.rules_out(prospect.next) }
+  }
 
   var odds = Map<Rack, F64>(), meanings = Map<Text, F64>()
   for own, weight in @odds {
@@ -109,6 +112,12 @@ pub fn Hunch.after_move(self, move: Move, prospects: [Prospect], is_player: Bool
 
     invariant if move is :add(letter) {
       every left, _ in odds { not left.has(letter) }
+    }
+
+    invariant if move == :hesitate and not is_player {
+      every left, _ in odds {
+        every prospect in prospects { not left.has(prospect.next) }
+      }
     }
 
     if not move.is_possible_with(own) { continue }
