@@ -45,7 +45,7 @@ What's proved about how a scene changes covers every method of `Scene`, even one
 - The odds between 0% and 100%, how the partners weigh a word and how well they guess, the word list, the puppet's motions, and all else that the page shows and does. Tests turn the music on and off, but can't hear it. Its level was measured by hand in Chromium, and nobody has listened to it.
 
 ### What's checked as it runs
-Some indexes and sums are, such as the replay's place in the record. So is that a tile can be drawn, and that a finished word has a gesture. `stet check -v` lists them.
+Some indexes and sums are, such as the replay's place in the record. So is that a tile can be drawn, that a finished word has a gesture, and that its first letter was played for some word. `stet check -v` lists them.
 
 ## How the partners think
 There are only 12,870 possible racks, so the public board keeps, for each hand, every rack that's still possible and its odds. After a move it asks of each rack, "Would a partner holding this have done that?" The racks that would are what the cards add up, and the words that they'd have aimed for are what the others take the move to mean. Since you needn't play as a partner would, a rack of yours that disagrees only loses weight, and a letter that no partner would have chosen is taken to mean what a partner would mean by it if it had no other. A partner then aims for the word with the best mix of length, chance of being finished, and agreement with the other two. It knows that a tile is played once, so a letter that a word needs twice has to come from two hands. It may still aim for a word such as SORROW, since a hand that has used its O can hesitate and leave the second to another.

@@ -80,7 +80,7 @@ pub fn go_on() {
 
 fn show_move() {
   @lifted = none
-  turn = @plays.last() else return
+  turn = @plays.last() else panic("a move has just been made")
   next_motion = motion.for_turn(turn)
   animation.play(next_motion)
   if next_motion is :perform(gesture) { career.learn(gesture) }

@@ -41,7 +41,8 @@ pub fn describe_meaning(attempt: Attempt, revealed: [Turn]) -> Text {
   if attempt.is_understood {
     "Just as {opener_name(attempt)} meant."
   } else {
-    meant = record.first_meant(revealed[..=attempt.last_turn]) else ""
+    meant =
+      record.first_meant(revealed[..=attempt.last_turn]) else panic("a first letter has a hope")
     "{attempt.opener.title} meant {meant}."
   }
 }
