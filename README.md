@@ -9,8 +9,13 @@ It's a web page made of HTML and SVG, written in Stet. Stet's pages are experime
     stet prove
     stet release         # writes the site to site/dist
 
+## Questions for the owner
+- **Should a scene survive a reload?** Today a reload, or a phone's closing the tab, loses the scene and its replay without warning. So does "New scene", even if the replay hasn't been watched. The browser could keep the deal and the moves, and play them back.
+- **May a partner's hope be confirmed before the scene is over?** Today each finished word is announced as the one that its opener meant or not, since that doubles its applause. It's shown for a repeated word too, which earns one either way. The doubling could be kept for the curtain call.
+- **Should the replay give you a hope that you never picked?** Today, once only one word is left, that becomes your hope, on the page and in the record. The replay could say that you had no word in mind.
+
 ## How to play
-Pick the word that you mean, and its next letter is played. Your partners see only the letter. Their cards show how likely they are to hold each letter, going by their choices and hesitations. You can also type a letter to pick its tile, press Esc to put it back, and press `.` to hesitate. The arrow keys step through the replay.
+Pick the word that you mean, and its next letter is played. Your partners see only the letter. The words come in a row for each letter, and a row's first word is the one that your partners would think likeliest, though they may lack its letters or prefer another. Their cards show how likely they are to hold each letter, going by their choices and hesitations. You can also type a letter to pick its tile, press Esc to put it back, and press `.` to hesitate. The arrow keys step through the replay.
 
 Under each letter of a word is a bar: the chance that the hand due to play that letter still holds it when its turn comes, if nobody hesitates. Nobody draws during a word, so the bar is empty if the word has the same hand play the same letter earlier, as with the last E of EASE. A letter that comes twice but falls to different hands keeps both bars. The cards show what the partners hold now.
 
@@ -42,7 +47,9 @@ What's proved about how a scene changes covers every method of `Scene`, even one
 ### What's only tested
 - **The replay** is compared with the record at every turn of three scenes, as it runs, going backward, and after jumps. That covers its sentences, thoughts, racks and table.
 - **The page gives nothing away.** Three pairs of deals, in which you hold the same tiles and the partners don't, are played side by side for two words or so. The text is compared after every move. Each element's class, style, transform and labels are compared once a round, and at the end of each word.
-- The odds between 0% and 100%, how the partners weigh a word and how well they guess, the word list, the puppet's motions, and all else that the page shows and does. Tests turn the music on and off, but can't hear it. Its level was measured by hand in Chromium, and nobody has listened to it.
+- **The figures on the cards** are compared with the board after every move of two scenes.
+- **A row's first word** is compared with what the partners then take its letter to mean, in four scenes and after each first letter.
+- Whose turn it is, the odds between 0% and 100%, how the partners weigh a word and how well they guess, the word list, the puppet's motions, and all else that the page shows and does. Tests turn the music on and off, but can't hear it. Its level was measured by hand in Chromium, and nobody has listened to it.
 
 ### What's checked as it runs
 Some indexes and sums are, such as the replay's place in the record. So is that a tile can be drawn, that a finished word has a gesture, and that its first letter was played for some word. `stet check -v` lists them.
