@@ -9,11 +9,6 @@ It's a web page made of HTML and SVG, written in Stet. Stet's pages are experime
     stet prove
     stet release         # writes the site to site/dist
 
-## Questions for the owner
-- **Should a scene survive a reload?** Today a reload, or a phone's closing the tab, loses the scene and its replay without warning. So does "New scene", even if the replay hasn't been watched. The browser could keep the deal and the moves, and play them back.
-- **May a partner's hope be confirmed before the scene is over?** Today each finished word is announced as the one that its opener meant or not, since that doubles its applause. It's shown for a repeated word too, which earns one either way. The doubling could be kept for the curtain call.
-- **Should the replay give you a hope that you never picked?** Today, once only one word is left, that becomes your hope, on the page and in the record. The replay could say that you had no word in mind.
-
 ## How to play
 Pick the word that you mean, and its next letter is played. Your partners see only the letter. The words come in a row for each letter, and a row's first word is the one that your partners would think likeliest, though they may lack its letters or prefer another. Their cards show how likely they are to hold each letter, going by their choices and hesitations. You can also type a letter to pick its tile, press Esc to put it back, and press `.` to hesitate. The arrow keys step through the replay.
 
@@ -21,10 +16,18 @@ Under each letter of a word is a bar: the chance that the hand due to play that 
 
 The brief left these open:
 - The list has 168 words, made from sixteen letters. A rack is eight different letters, and is filled again after each word.
-- A word earns one applause for each letter, and double if it's the word that its first letter was played for. A word that the scene has had already earns one.
+- A word earns one applause for each letter, and double if it's the word that its first letter was played for. A word that the scene has had already earns one. The page says at once whether a finished word was the one first meant, even for a repeat.
 - You may hesitate whenever you like. Three hesitations in a row drop the word, and it counts as one of the seven.
-- Your hope is the word that you last picked, for as long as it's within reach, or else the only word that's left. It's forgotten when the word ends. When you have none, the replay says that you had no word in mind.
-- The browser keeps your best score and the gestures that you've seen. It doesn't keep a scene, so a reload starts a new one. An address such as `/?deal=1` always starts with the same racks.
+- Your hope is the word that you last picked, for as long as it's within reach, or else the only word that's left. That goes in the record too, though you never picked it, since the page showed it as your hope at the time. It's forgotten when the word ends. When you have none, the replay says that you had no word in mind.
+- The browser keeps your best score and the gestures that you've seen.
+
+## Coming back to a scene
+- **The browser keeps one scene,** up to date after every move and every pick of a word. Opening the page with no deal in its address brings it back, and a partner who was thinking goes on to move. A scene that's over comes back at its curtain call, with its whole replay. A lifted tile, the pause after a word and the place in the replay don't come back.
+- **A link** such as `/?deal=1` always starts that deal from the beginning. It replaces the kept scene only at your first move, which also takes the deal out of the address. Any other scene is kept as soon as it's dealt.
+- **"New scene"** is at the top of the page during a scene. Once a move has been made it asks first, and meanwhile no key plays a move, though a partner who was thinking still does. At the curtain call it acts at once.
+- **Two tabs** each play their own scene, but the browser keeps only the one that changed last. So reloading the other tab brings up that one, and loses its own.
+- **A scene that can't be brought back exactly,** because it's unreadable or because this version of the page would give it other racks, moves or hopes, is replaced by a new one. A sentence says so until your first move. Your best score and gestures stay.
+- **If the browser won't save,** play goes on. A link's deal then stays in the address, so a reload starts it again. Without a link, a reload brings back whatever was last saved.
 
 ## The rules that it keeps
 ### What's proved, and where each proof stops
@@ -42,7 +45,7 @@ These are proved for every deal and every way of playing.
 - **A partner's card is never wrong when it's certain.** A letter whose chance is 0% isn't on that rack, and one at 100% is. A tile that they've just played is at 0%, and after they hesitate so is every letter that would have fitted, unless that move ended the word. Drawing the cards is only tested.
 - **No bar promises a tile that the rest of the word will have used up.** Such a bar is empty, and every other bar has the figure from your rack or that partner's card. If the word goes on with nobody hesitating, the hand will have the tile under a full bar, and won't under an empty one. Drawing the bars is only tested.
 
-What's proved about how a scene changes covers every method of `Scene`, even one that's added later. It wouldn't cover a plain function in scene.stet that went around them, or a page that swapped one scene for another. Apart from a partner's decision, the proofs are about calls that return, so they don't rule out a panic. None has to assume that the code in a claim returns, and test/nothing_assumed.sh fails if one comes to.
+What's proved about how a scene changes covers every method of `Scene`, even one that's added later. It wouldn't cover a page that swapped one scene for another, or a plain function in scene.stet that went around them. For such a function, the test of the replay is enough. Apart from a partner's decision, the proofs are about calls that return, so they don't rule out a panic. None has to assume that the code in a claim returns, and test/nothing_assumed.sh fails if one comes to.
 
 ### What's only tested
 - **The replay** is compared with the record at every turn of three scenes, as it runs, going backward, and after jumps. That covers its sentences, thoughts, racks and table.
