@@ -1,6 +1,7 @@
 // A whole scene: the public board, the three hidden racks, and the record of every turn.
 import random
 import ./board { Board, Ending, Move }
+import ./fingerprint
 import ./hints
 import ./partner
 import ./rack { Letter, Rack }
@@ -88,7 +89,7 @@ pub fn Scene.new(deal: Int) -> Scene {
   Scene { board: Board(), racks, bag }
 }
 
-// The partners' racks and hopes are private to this file. These three functions are all that the
+// The partners' racks and hopes are private to this file. These four functions are all that the
 // page can learn of the racks and the record.
 pub fn Scene.your_rack(self) -> Rack { @racks.you }
 
@@ -104,6 +105,9 @@ pub fn Scene.revealed(self) -> List<Turn> {
 
   if @board.is_over() { @turns } else { [] }
 }
+
+// This is only for telling whether a scene has come back as it was, and is never shown.
+pub fn Scene.fingerprint(self) -> Text { fingerprint.of(@turns, @racks, @wish) }
 
 pub fn Scene.is_your_turn(self) -> Bool { not @board.is_over() and @board.mover == :you }
 

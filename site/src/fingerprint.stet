@@ -1,0 +1,27 @@
+// A short text that tells one scene from another, without spelling out anyone's rack or hope.
+// Browsers keep it, so a change to how it's worked out loses every scene that they've kept.
+import fnv
+import ./rack { Rack }
+import ./record { Turn }
+import ./seat { BySeat, Seat }
+
+pub fn of(turns: [Turn], racks: BySeat<Rack>, wish: Text?) -> Text {
+  lines = turns.map(turn_line) + ["{tiles(racks)} {wish else "-"}"]
+  fnv.hash_64(lines.join("\n")).hex(16)
+}
+
+fn turn_line(turn: Turn) -> Text {
+  move = if turn.move is :add(letter) { rack.name(letter) } else { "-" }
+  hopes = Seat.all.map(seat => Text(turn.hopes.of(seat) else "-")).join(" ")
+  ending = match turn.ending {
+    some(:finished(_)) => "finished"
+    some(:dropped(_)) => "dropped"
+    none => "-"
+  }
+
+  "{turn.mover.name} {turn.spelled} {move} {ending} {tiles(turn.racks)} {hopes}"
+}
+
+fn tiles(racks: BySeat<Rack>) -> Text {
+  Seat.all.map(seat => racks.of(seat).letters().map(rack.name).join("")).join(" ")
+}

@@ -1,0 +1,63 @@
+import random
+import ./words
+
+// This is deal 1 at BLO. The player meant BLOOM, and picked BIRD while Ines was thinking.
+const kept_at_blo = `{"deal":1,"steps":[{"pick":"BLOOM"},"play",{"pick":"BIRD"},"partner","partner"],"fingerprint":"488ae9d06d9a3d9e"}`
+
+// If this fails, the scenes that people's browsers are keeping may no longer come back.
+test "a scene that this page kept on an earlier visit comes back" {
+  history = from_text(kept_at_blo) else panic("it wasn't brought back")
+  expect history.scene.board.spelled == "BLO" and history.scene.wish == "BLOOM"
+  expect history.to_text() == kept_at_blo
+}
+
+test "text that isn't a kept scene is refused" {
+  expect from_text(each("", "nonsense", "null", "[]", `{"deal":1}`, kept_at_blo[..60])) is none
+}
+
+test "steps that the scene doesn't allow, or that lead to another scene, are refused" {
+  (part, other) = each(
+    (`"deal":1`, `"deal":2`),
+    (`"play"`, `"partner"`),
+    (`"BIRD"`, `"WOLF"`),
+    (`"partner"]`, `"partner","partner"]`),
+    (`,"partner"]`, `]`),
+    // These two make the same moves, and change only a hope.
+    (`"BLOOM"`, `"BELL"`),
+    (`{"pick":"BIRD"},`, ""),
+  )
+  expect kept_at_blo.contains(part) and from_text(kept_at_blo.replace(part, other)) is none
+}
+
+test "a step that's refused isn't kept" {
+  var history = History(1)
+  for step in [Step.play, :partner, :pick("WOLF")] { expect not history.add(step) }
+
+  expect history.to_text() == History(1).to_text()
+}
+
+// The player may pick a word at any time, whether or not they can play it, and may hesitate.
+fn whimsical_step(scene: Scene, edit whim: random.Rng) -> Step {
+  if whim.chance(0.4) and whim.choice(words.within_reach(scene.board.spelled)) is some(word) {
+    return :pick(word)
+  }
+
+  if not scene.is_your_turn() { :partner } else if whim.chance(0.8) { :play } else { :hesitate }
+}
+
+test "a scene that's brought back now and then stays the same as one that never left" {
+  set_time_limit(5m)
+  deal = each(2, 3, 4)
+  var stayed = Scene(deal), history = History(deal), whim = random.new(deal)
+  while not stayed.board.is_over() {
+    step = whimsical_step(stayed, edit whim)
+    expect history.add(step) == take_step(edit stayed, step)
+    if whim.chance(0.04) or stayed.board.is_over() {
+      history = from_text(history.to_text()) else panic("it wasn't brought back")
+    }
+
+    expect history.scene.board == stayed.board and history.scene.wish == stayed.wish
+  }
+
+  expect history.scene.revealed() == stayed.revealed()
+}
