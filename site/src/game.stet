@@ -1,18 +1,18 @@
-// The state of the scene that's being played, and its pace.
+// The state of the scene that's being played, its pace, and the copy that the browser keeps.
 import router
 import ./animation
 import ./career
+import ./history { History }
 import ./motion
 import ./rack { Letter }
 import ./review { Attempt }
-import ./scene { Scene }
 import ./words
 
 const thinking_time = 1.4s
 const time_between_words = 4.6s
+const storage_key = "scene"
 
-pub var deal: Int = deal_in_address() else random_deal()
-pub var scene = Scene(@deal)
+var current = open_scene()
 
 // The word that has just ended. Nobody moves while the puppet acts it out.
 pub var just_ended: Attempt? = none
@@ -20,6 +20,8 @@ pub var just_ended: Attempt? = none
 // A tile that the player has picked up, and has yet to name a word for.
 pub var lifted: Letter? = none
 
+pub live deal = @current.deal
+pub live scene = @current.scene
 pub live plays = @scene.plays()
 pub live revealed = @scene.revealed()
 pub live attempts = review.attempts(@plays)
@@ -31,11 +33,40 @@ fn deal_in_address() -> Int? { (try router.query("deal")).to_int() }
 
 fn random_deal() -> Int { Random.below(1_000_000) }
 
+// The kept scene is read only as the page opens, so another tab's play never disturbs this one's.
+fn open_scene() -> History {
+  if deal_in_address() is some(deal) { return History(deal) }
+  if Storage.get(:local, storage_key) is some(text) and history.from_text(text) is some(kept) {
+    return kept
+  }
+
+  dealt = History(random_deal())
+  _ = save(dealt)
+  dealt
+}
+
+// Returns false if the browser wouldn't save it.
+fn save(latest: History) -> Bool { Storage.set(:local, storage_key, latest.to_text()) }
+
+// Every move and every pick goes through here. Returns false if the scene doesn't allow it.
+fn take_step(step: history.Step) -> Bool {
+  if not @current.add(step) { return false }
+
+  // A deal that came from a link replaces the kept scene only once a move has been made in it.
+  if deal_in_address() is none {
+    _ = save(@current)
+  } else if not @plays.is_empty() and save(@current) {
+    router.replace("/")
+  }
+
+  true
+}
+
 pub fn start_new_scene() {
   // Otherwise a reload would go back to a deal that came from a link.
   if deal_in_address() is not none { router.replace("/") }
-  @deal = random_deal()
-  @scene = Scene(@deal)
+  @current = History(random_deal())
+  _ = save(@current)
   @just_ended = none
   @lifted = none
   animation.rest()
@@ -43,9 +74,7 @@ pub fn start_new_scene() {
 
 // Makes `word` the player's hope, and plays its next letter if they can.
 pub fn choose_word(word: Str) {
-  if not @is_spelling { return }
-  @scene.hope_for(word)
-  if @scene.wish == word and @scene.play_your_letter() { show_move() }
+  if @is_spelling and take_step(:pick(word)) and take_step(:play) { show_move() }
 }
 
 // Plays a tile if it's clear which word it's meant for, and otherwise lifts it or puts it back.
@@ -68,7 +97,7 @@ pub fn lift_tile(letter: Letter) { @lifted = letter }
 pub fn put_tile_back() { @lifted = none }
 
 pub fn hesitate() {
-  if @is_your_turn and @scene.hesitate() { show_move() }
+  if @is_your_turn and take_step(:hesitate) { show_move() }
 }
 
 // Ends the pause after a word.
@@ -93,7 +122,7 @@ task move_partners {
 
   loop {
     await sleep(thinking_time)
-    if @scene.let_partner_move() { show_move() }
+    if take_step(:partner) { show_move() }
   }
 }
 

@@ -24,11 +24,16 @@ pub fn offered(tab: BrowserTab) -> List<Text> {
   tab.texts(css(".word")).map(word => word.replace(" ", "")).sorted()
 }
 
-// The turns are B, L, O, the player's hesitation, O and M.
-pub fn spell_bloom(tab: BrowserTab) {
+// In deal 1, the player means BLOOM by B, and the partners add L and O.
+pub fn spell_blo(tab: BrowserTab) {
   tab.click("Tile B")
   tab.click("BLOOM")
   wait_for_partners()
+}
+
+// The turns are B, L, O, the player's hesitation, O and M.
+pub fn spell_bloom(tab: BrowserTab) {
+  spell_blo(tab)
   tab.click("Hesitate")
   wait_for_partners()
 }

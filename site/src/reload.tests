@@ -1,0 +1,156 @@
+import test_tabs { BrowserTab, css, open_tab, wait }
+import ./helpers {
+  advice, headline, open_deal, open_first_deal, play_to_the_end, spell_blo, spell_bloom, spelled,
+  take_first_offer, wait_for_partners, your_rack,
+}
+
+with test_tabs
+
+fn wish(tab: BrowserTab) -> Text { tab.texts(css(".wish")).join("") }
+
+test "a reload brings back the letters, the turn, the rack, the hope and the cards" {
+  tab = open_first_deal()
+  spell_blo(tab)
+  (figures, screen) = (tab.texts(css(".figure")), tab.screen())
+  tab.reload()
+  expect headline(tab) == "Otto played O. Your turn." and spelled(tab) == "BLO"
+  expect your_rack(tab) == "AGILNPR" and wish(tab) == "You hope for BLOOM"
+  expect figures.size == 32 and tab.texts(css(".figure")) == figures
+  expect tab.screen() == screen
+}
+
+test "the hesitations so far come back" {
+  tab = open_first_deal()
+  tab.click("Tile P")
+  tab.click("PLANET")
+  wait_for_partners()
+  tab.click("Hesitate")
+  wait(1.5s)
+  tab.reload()
+  expect tab.is_visible("One more drops the word")
+  wait(1.5s)
+  expect headline(tab) == "All three hesitated at PLA, and the strings go slack."
+}
+
+test "a word that was picked and never played comes back, and is in the replay" {
+  set_time_limit(120s)
+  tab = open_first_deal()
+  tab.click("Tile B")
+  tab.click("BLOOM")
+  tab.click("BIRD")
+  tab.reload()
+  expect wish(tab) == "You hope for BIRD" and headline(tab) == "You played B. Ines is thinking…"
+  wait(1.5s)
+  expect headline(tab) == "Ines played L. Otto is thinking…"
+
+  play_to_the_end(tab)
+  tab.reload()
+  tab.click("Watch the replay")
+  expect tab.texts(css(".thought.you")) == ["BLOOM"]
+  tab.click("Next turn")
+  expect tab.texts(css(".thought")) == ["BIRD", "BLOOM", "BRIDE"]
+  tab.click("Next turn")
+  expect tab.texts(css(".thought.you")) == ["BLOOM"]
+}
+
+test "a word that was being performed comes back ended, and is counted once" {
+  tab = open_first_deal()
+  spell_bloom(tab)
+  expect headline(tab) == "BLOOM! The puppet stoops to smell a rose."
+  tab.reload()
+  expect tab.texts(css(".program li")) == ["BLOOM +10", "2", "3", "4", "5", "6", "7"]
+  expect tab.texts(css(".total")) == ["10 applause"] and tab.count(css(".keepsake")) == 1
+  expect spelled(tab) == "" and your_rack(tab) == "AGHILNPR" and headline(tab) == "Your turn."
+}
+
+// The table of hopes for each word, and the racks as it began.
+fn replayed(tab: BrowserTab) -> List<Text> {
+  tab.click("Watch the replay")
+  var lines = List<Text>()
+  for number in 1..=7 {
+    tab.click(css(".program li:nth-child({number}) button"))
+    lines.extend(tab.texts(css(".hopes .row-link, .hopes .hope, .partner li")))
+  }
+
+  lines
+}
+
+test "a scene that's reloaded after every move ends as one that never is" {
+  set_time_limit(5m)
+  steady = open_tab("/?deal=1", browser: "steady")
+  steady.set_frame_rate(4)
+  spell_bloom(steady)
+  play_to_the_end(steady)
+
+  tab = open_first_deal()
+  spell_bloom(tab)
+  tab.reload()
+  while tab.count(css(".story")) == 0 {
+    if headline(tab).ends_with("Your turn.") { take_first_offer(tab) } else { wait(1.5s) }
+    tab.reload()
+  }
+
+  summary = "50 applause. You finished 6 of 7 words, 4 of them as first meant."
+  expect advice(tab) == summary and tab.screen() == steady.screen()
+  expect replayed(tab) == replayed(steady)
+
+  tab.reload()
+  expect advice(tab) == summary and tab.count(css(".thought")) == 0
+  tab.click("Share this deal")
+  expect (tab.copied() else "").ends_with("/?deal=1")
+
+  tab.click("New scene")
+  dealt = your_rack(tab)
+  tab.reload()
+  expect spelled(tab) == "" and tab.texts(css(".total")) == ["0 applause"]
+  expect dealt.size == 8 and your_rack(tab) == dealt
+}
+
+test "the scene of a first visit is kept as soon as it's dealt" {
+  tab = open_tab("/")
+  (dealt, kept) = (your_rack(tab), tab.stored(:local, "scene"))
+  tab.reload()
+  expect your_rack(tab) == dealt and kept is not none and tab.stored(:local, "scene") == kept
+}
+
+test "a link starts its deal afresh, and replaces the kept scene only at the first move" {
+  tab = open_first_deal()
+  spell_blo(tab)
+  tab.visit("/?deal=2")
+  expect spelled(tab) == "" and your_rack(tab) == "BDEGNOPR"
+  tab.click("Tile B")
+  expect tab.address() == "/?deal=2"
+  tab.visit("/")
+  expect spelled(tab) == "BLO"
+  tab.visit("/?deal=1")
+  expect spelled(tab) == "" and your_rack(tab) == "ABGILNPR"
+
+  tab.click("Hesitate")
+  expect tab.address() == "/"
+  tab.reload()
+  expect headline(tab) == "You hesitated. Ines is thinking…" and spelled(tab) == ""
+}
+
+test "two tabs each play their own scene, and the one that changed last is kept whole" {
+  (one, other) = (open_first_deal(), open_first_deal())
+  spell_blo(one)
+  other.click("Tile P")
+  other.click("PLANET")
+  wait_for_partners()
+  expect spelled(one) == "BLO" and spelled(other) == "PLA"
+  third = open_tab("/")
+  expect spelled(third) == "PLA" and your_rack(third) == "ABGILNR"
+
+  one.click("Hesitate")
+  third.reload()
+  expect spelled(third) == "BLO" and your_rack(third) == "AGILNPR" and spelled(other) == "PLA"
+}
+
+test "two tabs whose partners move at the same time leave one whole scene" {
+  (one, other) = (open_first_deal(), open_deal(2))
+  take_first_offer(one)
+  take_first_offer(other)
+  wait_for_partners()
+  expect one.screen() != other.screen()
+  expect [one.screen(), other.screen()].has(open_tab("/").screen())
+}
