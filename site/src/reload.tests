@@ -75,12 +75,19 @@ fn replayed(tab: BrowserTab) -> List<Text> {
   lines
 }
 
+const summary = "50 applause. You finished 6 of 7 words, 4 of them as first meant."
+
+// Plays deal 1 to its curtain call, without a reload.
+fn play_through(tab: BrowserTab) {
+  spell_bloom(tab)
+  play_to_the_end(tab)
+}
+
 test "a scene that's reloaded after every move ends as one that never is" {
   set_time_limit(5m)
   steady = open_tab("/?deal=1", browser: "steady")
   steady.set_frame_rate(4)
-  spell_bloom(steady)
-  play_to_the_end(steady)
+  play_through(steady)
 
   tab = open_first_deal()
   spell_bloom(tab)
@@ -90,12 +97,21 @@ test "a scene that's reloaded after every move ends as one that never is" {
     tab.reload()
   }
 
-  summary = "50 applause. You finished 6 of 7 words, 4 of them as first meant."
   expect advice(tab) == summary and tab.screen() == steady.screen()
-  expect replayed(tab) == replayed(steady)
 
+  // What's kept has the fingerprint of every rack, hope and move.
+  expect tab.stored(:local, "scene") == steady.stored(:local, "scene")
+}
+
+test "a reload during the replay gives the curtain call, with the same replay and the same link" {
+  set_time_limit(5m)
+  tab = open_first_deal()
+  play_through(tab)
+  before = replayed(tab)
   tab.reload()
   expect advice(tab) == summary and tab.count(css(".thought")) == 0
+  expect replayed(tab) == before and before.has("You played B")
+  tab.click("Back to the curtain call")
   tab.click("Share this deal")
   expect (tab.copied() else "").ends_with("/?deal=1")
 
