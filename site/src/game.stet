@@ -12,7 +12,14 @@ const thinking_time = 1.4s
 const time_between_words = 4.6s
 const storage_key = "scene"
 
-var current = open_scene()
+// The scene that the page opens with, and whether it's in place of one that couldn't come back.
+data Opening { history: History, has_lost_scene: Bool = false }
+
+var opening = open_scene()
+var current = @opening.history
+
+// This is true only until the first move, or another deal.
+pub var has_lost_scene = @opening.has_lost_scene
 
 // The word that has just ended. Nobody moves while the puppet acts it out.
 pub var just_ended: Attempt? = none
@@ -34,15 +41,16 @@ fn deal_in_address() -> Int? { (try router.query("deal")).to_int() }
 fn random_deal() -> Int { Random.below(1_000_000) }
 
 // The kept scene is read only as the page opens, so another tab's play never disturbs this one's.
-fn open_scene() -> History {
-  if deal_in_address() is some(deal) { return History(deal) }
-  if Storage.get(:local, storage_key) is some(text) and history.from_text(text) is some(kept) {
-    return kept
+fn open_scene() -> Opening {
+  if deal_in_address() is some(deal) { return Opening { history: History(deal) } }
+  kept = Storage.get(:local, storage_key)
+  if kept is some(text) and history.from_text(text) is some(brought_back) {
+    return Opening { history: brought_back }
   }
 
   dealt = History(random_deal())
   _ = save(dealt)
-  dealt
+  Opening { history: dealt, has_lost_scene: kept is not none }
 }
 
 // Returns false if the browser wouldn't save it.
@@ -67,6 +75,7 @@ pub fn start_new_scene() {
   if deal_in_address() is not none { router.replace("/") }
   @current = History(random_deal())
   _ = save(@current)
+  @has_lost_scene = false
   @just_ended = none
   @lifted = none
   animation.rest()
@@ -108,6 +117,7 @@ pub fn go_on() {
 }
 
 fn show_move() {
+  @has_lost_scene = false
   @lifted = none
   turn = @plays.last() else panic("a move has just been made")
   next_motion = motion.for_turn(turn)

@@ -1,4 +1,4 @@
-import test_tabs { BrowserTab, css, open_tab, wait }
+import test_tabs { BrowserTab, css, open_blank_tab, open_tab, role, wait }
 import ./helpers {
   advice, headline, open_deal, open_first_deal, play_to_the_end, spell_blo, spell_bloom, spelled,
   take_first_offer, wait_for_partners, your_rack,
@@ -169,4 +169,70 @@ test "two tabs whose partners move at the same time leave one whole scene" {
   wait_for_partners()
   expect one.screen() != other.screen()
   expect [one.screen(), other.screen()].has(open_tab("/").screen())
+}
+
+const apology = "Your last scene couldn't be brought back, so this is a new one."
+
+test "nonsense in place of the kept scene gives a new one, and the best score and gestures stay" {
+  set_time_limit(120s)
+  tab = open_first_deal()
+  play_through(tab)
+  tab.store(:local, "scene", "nonsense")
+  tab.reload()
+  expect tab.texts(role(:alert)) == [apology] and headline(tab) == "Your turn."
+  expect spelled(tab) == "" and tab.texts(css(".total")) == ["0 applause"]
+  expect (tab.stored(:local, "career") else "").contains(`"best_applause":50,`)
+  tab.click("Word list")
+  expect tab.texts(css(".known h3")).has("The rose · performed")
+  tab.click("Close")
+
+  // The new scene is kept, so there's nothing to say the next time.
+  dealt = your_rack(tab)
+  tab.reload()
+  expect your_rack(tab) == dealt and not tab.is_visible(apology)
+}
+
+test "a scene whose steps now give other hopes is replaced, and that's said until the first move" {
+  tab = open_first_deal()
+  spell_blo(tab)
+  tab.store(:local, "scene", tab.stored(:local, "scene")?.replace("BLOOM", "BELL"))
+
+  // A link doesn't ask for the kept scene.
+  tab.visit("/?deal=2")
+  expect not tab.is_visible(apology)
+  tab.visit("/")
+  expect tab.is_visible(apology) and spelled(tab) == ""
+  take_first_offer(tab)
+  expect not tab.is_visible(apology)
+}
+
+test "a browser that has only the best score and gestures from an earlier page has lost nothing" {
+  tab = open_blank_tab()
+  career = `{"best_applause":70,"repertoire":["moon"]}`
+  tab.store(:local, "career", career)
+  tab.visit("/")
+  expect not tab.is_visible(apology) and tab.stored(:local, "career") == career
+  tab.click("Word list")
+  expect tab.texts(css(".known h3")) == ["The moon · performed"]
+}
+
+test "if the browser won't save, play goes on, and a link stays in the address until it will" {
+  tab = open_first_deal()
+  tab.set_storage_full(true)
+  spell_blo(tab)
+  expect headline(tab) == "Otto played O. Your turn." and tab.texts(role(:alert)).is_empty()
+  expect tab.address() == "/?deal=1" and tab.stored(:local, "scene") is none
+
+  tab.set_storage_full(false)
+  tab.click("Hesitate")
+  tab.reload()
+  expect spelled(tab) == "BLO" and headline(tab) == "You hesitated. Ines is thinking…"
+}
+
+test "a first visit can be played in a browser that won't save" {
+  tab = open_blank_tab()
+  tab.set_storage_full(true)
+  tab.visit("/")
+  take_first_offer(tab)
+  expect spelled(tab).size == 1 and tab.texts(role(:alert)).is_empty()
 }
