@@ -1,5 +1,6 @@
 // The state of the scene that's being played, its pace, and the copy that the browser keeps.
 import router
+import widgets/dialog
 import ./animation
 import ./career
 import ./history { History }
@@ -68,6 +69,20 @@ fn take_step(step: history.Step) -> Bool {
   }
 
   true
+}
+
+// Deals a new scene in the middle of one, though it asks first once a move has been made.
+pub action leave_scene() {
+  skip if running
+
+  is_sure = @plays.is_empty() or await dialog.confirm(
+    "Leave this scene for a new one?",
+    detail: "You won't be able to come back to it, or to watch its replay.",
+    accept: "Start a new scene",
+    decline: "Keep playing",
+    is_destructive: true,
+  )
+  if is_sure { start_new_scene() }
 }
 
 pub fn start_new_scene() {

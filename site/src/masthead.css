@@ -3,6 +3,6 @@ hgroup { flex: 1; display: flex; flex-wrap: wrap; align-items: baseline; gap: 0 
 h1 { font-size: 1.6rem; white-space: nowrap }
 hgroup p { margin: 0; color: var(--faint); font: italic 1rem var(--font-heading) }
 
-@media (max-width: 1040px) { hgroup p { display: none } }
+@media (max-width: 1130px) { hgroup p { display: none } }
 @media (max-width: 860px) { h1 { font-size: 1.15rem } }
-@media (max-width: 480px) { hgroup { flex-basis: 100%; justify-content: center } .masthead { justify-content: center } }
+@media (max-width: 620px) { hgroup { flex-basis: 100%; justify-content: center } .masthead { justify-content: center } }
