@@ -9,7 +9,9 @@ import ./words
 pub view Desk() {
   <section class="panel desk you" aria-label="Your place" tabindex="-1">
     if game.has_lost_scene {
-      <p class="alert" role="alert">"Your last scene couldn't be brought back, so this is a new one."</p>
+      <p class="alert" role="alert">
+        "Your last scene couldn't be brought back, so this is a new one."
+      </p>
     }
     <div class="cue" role="status">
       if game.just_ended is some(attempt) {

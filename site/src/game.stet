@@ -75,13 +75,14 @@ fn take_step(step: history.Step) -> Bool {
 pub action leave_scene() {
   skip if running
 
-  is_sure = @plays.is_empty() or await dialog.confirm(
-    "Leave this scene for a new one?",
-    detail: "You won't be able to come back to it, or to watch its replay.",
-    accept: "Start a new scene",
-    decline: "Keep playing",
-    is_destructive: true,
-  )
+  is_sure = @plays.is_empty()
+    or await dialog.confirm(
+      "Leave this scene for a new one?",
+      detail: "You won't be able to come back to it, or to watch its replay.",
+      accept: "Start a new scene",
+      decline: "Keep playing",
+      is_destructive: true,
+    )
   if is_sure { start_new_scene() }
 }
 
