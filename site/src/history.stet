@@ -7,15 +7,30 @@ pub type Step = pick(Text) | play | hesitate | partner
 Step is Json
 
 pub type History { pub readonly deal: Int, pub readonly scene: Scene, steps: List<Step> = [] }
+  // Every history begins complete, and stays so. As a plain claim on the type, this would have to
+  // assume that dealing and moving never panic.
+  claim every method {
+    if is_complete(old self) { is_complete(self) }
+  }
 
 // The fingerprint shows whether the steps still lead to the scene that they did at the time.
 data Kept { deal: Int, steps: List<Step>, fingerprint: Text }
 Kept is Json { is_saved = true }
 
-pub fn History.new(deal: Int) -> History { History { deal, scene: Scene(deal) } }
+pub fn History.new(deal: Int) -> History {
+  claim is_complete(result) and result.deal == deal and result.steps.is_empty()
+
+  History { deal, scene: Scene(deal) }
+}
 
 // Returns false, and changes nothing, if the scene doesn't allow the step.
 pub fn History.add(edit self, step: Step) -> Bool {
+  claim @deal == old @deal
+  claim if result { @steps == old @steps + [step] } else { identical(self, old self) }
+  claim if next_scene(old @scene, step) returns next {
+    if result { identical(next, some(@scene)) } else { next is none }
+  }
+
   if not take_step(edit @scene, step) { return false }
   @steps.push(step)
   true
@@ -39,11 +54,67 @@ pub fn History.to_text(self) -> Text {
 
 // Returns none if the scene can't be brought back exactly.
 pub fn from_text(text: Str) -> History? {
+  // Whatever the text says, it can only give a scene that could have been played from its deal.
+  claim if result is some(history) { is_complete(history) }
+
   kept = try json.try_decode<Kept>(text)
-  var history = History(kept.deal)
-  for step in kept.steps {
-    if not history.add(step) { return none }
+  history = try retraced(kept.deal, kept.steps)
+  if history.scene.fingerprint() == kept.fingerprint { history } else { none }
+}
+
+fn retraced(deal: Int, steps: [Step]) -> History? {
+  claim match result {
+    some(history) => is_complete(history) and history.deal == deal and history.steps == steps
+    none => scene_after(deal, steps) is none
   }
 
-  if history.scene.fingerprint() == kept.fingerprint { history } else { none }
+  var history = History(deal)
+  for at, step in steps {
+    invariant is_complete(history) and history.deal == deal and history.steps == steps[..at]
+
+    if not history.add(step) {
+      proof stays_refused(deal, steps, at + 1)
+      return none
+    }
+  }
+
+  history
+}
+
+// Nothing has happened to the scene that the steps leave out.
+spec fn is_complete(history: History) -> Bool {
+  identical(scene_after(history.deal, history.steps), some(history.scene))
+}
+
+// The scene that these steps lead to, or none if it doesn't allow one of them.
+spec fn scene_after(deal: Int, steps: [Step]) -> Scene? {
+  if steps.last() is some(last) {
+    before = try scene_after(deal, steps[..steps.size - 1])
+    if next_scene(before, last) returns some(after) { return after }
+  } else if Scene.new(deal) returns dealt {
+    return dealt
+  }
+
+  none
+}
+
+// A claim can't call a function that edits its argument, so it calls this.
+fn next_scene(take scene: Scene, step: Step) -> Scene? {
+  if take_step(edit scene, step) { scene } else { none }
+}
+
+proof fn stays_refused(deal: Int, steps: [Step], count: Size) {
+  require count <= steps.size and scene_after(deal, steps[..count]) is none
+  claim scene_after(deal, steps) is none
+
+  if count < steps.size { stays_refused(deal, steps[..steps.size - 1], count) }
+}
+
+// What's kept always comes back, and is the same in every part: the board, the racks, the undrawn
+// tiles, the player's hope and the record.
+pub proof fn reloading_changes_nothing(history: History) {
+  require is_complete(history)
+  claim if history.to_text() returns text {
+    if from_text(text) returns brought_back { identical(brought_back, some(history)) }
+  }
 }
