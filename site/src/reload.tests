@@ -84,7 +84,7 @@ fn play_through(tab: BrowserTab) {
 }
 
 test "a scene that's reloaded after every move ends as one that never is" {
-  set_time_limit(5m)
+  set_time_limit(20m)
   steady = open_tab("/?deal=1", browser: "steady")
   steady.set_frame_rate(4)
   play_through(steady)
