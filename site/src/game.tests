@@ -73,4 +73,10 @@ test "during a scene, the page is the same whatever the partners hold and hope f
 
   expect tabs[0].texts(css(".program .done span")) == twins.words
     and spelled(tabs[0]) == twins.spelled
+
+  // A scene that has come back gives nothing away either.
+  before = shown(tabs[0])
+  for tab in tabs { tab.reload() }
+  expect_alike(tabs[0], tabs[1])
+  expect shown(tabs[0]) == before and elements(tabs[0]) == elements(tabs[1])
 }
