@@ -27,7 +27,9 @@ The brief left these open:
 - **"New scene"** is at the top of the page during a scene. Once a move has been made it asks first, and meanwhile no key plays a move, though a partner who was thinking still does. At the curtain call it acts at once.
 - **Two tabs** each play their own scene, but the browser keeps only the one that changed last. So reloading the other tab brings up that one, and loses its own.
 - **A scene that can't be brought back exactly,** because it's unreadable or because this version of the page would give it other racks, moves or hopes, is replaced by a new one. A sentence says so until your first move. Your best score and gestures stay.
-- **If the browser won't save,** play goes on. A link's deal then stays in the address, so a reload starts it again. Without a link, a reload brings back whatever was last saved.
+- **If the browser won't save,** play goes on. A link's deal then stays in the address, so a reload starts it again. Without a link, a reload brings back whatever was last saved. A browser that crashes may also lose its last minute of saves.
+
+What's kept is the deal, the picks and moves in order, and a 64-bit fingerprint of every rack, hope and move. The page takes those steps again as it opens, which for a whole scene adds about 0.7 s in Chromium on a desktop, and accepts the result only if its fingerprint is the same. So a change to the word list, the draws or how the partners think will lose most kept scenes.
 
 ## The rules that it keeps
 ### What's proved, and where each proof stops
@@ -37,21 +39,24 @@ These are proved for every deal and every way of playing.
 - **A partner hesitates when none of its letters can continue a listed word, and only then.** It always comes to a decision, if it has the memory and the stack.
 - **Every letter comes from its player's rack,** and continues the listed word that's recorded as their hope.
 - **Intentions are recorded at the time, and never revised.** Each move adds one turn to the record, with all three hopes and racks from just before it, and nothing changes or removes an earlier turn. Each hope was a listed word that was still within reach, and a partner always has one. That the replay draws this record faithfully is only tested.
-- **A scene keeps the partners' racks and hopes from the page until it's over.** Until then, the record that it gives out is empty. Its list of plays has only what the audience saw, and whether each finished word was the one that was first meant, which the applause depends on. After the seventh word it gives out the whole record. No claim stops someone from adding another way to read them, so that the page shows none is only tested.
+- **A scene keeps the partners' racks and hopes from the page until it's over.** Until then, the record that it gives out is empty. Its list of plays has only what the audience saw, and whether each finished word was the one that was first meant, which the applause depends on. After the seventh word it gives out the whole record. The claims leave out its fingerprint, which depends on the racks and hopes and goes only to the browser's storage. No claim stops someone from adding another way to read them, so that the page shows none is only tested.
 - **Your hope follows the rule above.** Picking a word that's within reach makes it your hope and changes nothing else, and picking any other does nothing. After a move, it's the same word if that's still within reach, or else the only word that's left, or else none. The end of a word clears it. Which word a click or a key picks is only tested.
 - **A played tile leaves its rack and joins the end of the word.** No other tile moves until the word ends, which it does as soon as it's a listed word, or at the third hesitation in a row. A scene has at most seven words, and nobody moves after the last.
 - **Every word begins with eight different letters on each rack,** which keeps the tiles that it didn't play. Which tiles are drawn is only tested.
 - **A word earns what the rule above says,** and a dropped word earns nothing. The total counts each word once. Drawing the figures, the verdict and your best score are only tested.
 - **A partner's card is never wrong when it's certain.** A letter whose chance is 0% isn't on that rack, and one at 100% is. A tile that they've just played is at 0%, and after they hesitate so is every letter that would have fitted, unless that move ended the word. Drawing the cards is only tested.
 - **No bar promises a tile that the rest of the word will have used up.** Such a bar is empty, and every other bar has the figure from your rack or that partner's card. If the word goes on with nobody hesitating, the hand will have the tile under a full bar, and won't under an empty one. Drawing the bars is only tested.
+- **A scene that's written down always reads back the same in every part,** at any point in it and however often: the deal, the board, the racks, the undrawn tiles, your hope and the record. That the page saves it after each step, and opens the right one, is only tested.
+- **A scene that comes back keeps all of these rules,** whatever the kept text says, since it can only be one that was played from its deal a step at a time. That another scene than the kept one is refused rests on the fingerprint, which is only tested.
 
 What's proved about how a scene changes covers every method of `Scene`, even one that's added later. It wouldn't cover a page that swapped one scene for another, or a plain function in scene.stet that went around them. For such a function, the test of the replay is enough. Apart from a partner's decision, the proofs are about calls that return, so they don't rule out a panic. None has to assume that the code in a claim returns, and test/nothing_assumed.sh fails if one comes to.
 
 ### What's only tested
 - **The replay** is compared with the record at every turn of three scenes, as it runs, going backward, and after jumps. That covers its sentences, thoughts, racks and table.
-- **The page gives nothing away.** Three pairs of deals, in which you hold the same tiles and the partners don't, are played side by side for two words or so. The text is compared after every move. Each element's class, style, transform and labels are compared once a round, and at the end of each word.
+- **The page gives nothing away.** Three pairs of deals, in which you hold the same tiles and the partners don't, are played side by side for two words or so. The text is compared after every move. Each element's class, style, transform and labels are compared once a round, at the end of each word, and after a reload.
 - **The figures on the cards** are compared with the board after every move of two scenes.
 - **A row's first word** is compared with what the partners then take its letter to mean, in four scenes and after each first letter.
+- **Reloading the page.** One scene is reloaded after every move from its first word's end, and compared with one that never is. Links, two tabs, "New scene", a kept scene that's damaged and a browser that won't save each have tests. There's no later version of the page to try, so kept steps are altered in its place.
 - Whose turn it is, the odds between 0% and 100%, how the partners weigh a word and how well they guess, the word list, the puppet's motions, and all else that the page shows and does. Tests turn the music on and off, but can't hear it. Its level was measured by hand in Chromium, and nobody has listened to it.
 
 ### What's checked as it runs
@@ -66,10 +71,11 @@ All of it is in site/src.
 | Part | Files |
 |-|-|
 | The rules, with their claims | rack, words, seat, board, scene, record, partner, prospect, hunch, hints, review |
+| Writing a scene down, and bringing it back | history, fingerprint |
 | What's said about them | narration |
 | Choreography | pose, motion, gestures |
 | State | game, replay, animation, career, music |
 | The stage | stage, theater, puppet, props, keepsakes |
 | The rest of the page | app, masthead, guides, program, notes, desk, prompt_book, curtain_call, replay_desk, open_rack |
 
-It uses Stet's look, dialog, icons and data_table. It leaves out widgets/tooltips, since an open tooltip wouldn't follow a card's figures as they change, widgets/shortcuts, since the keys are the tiles on the rack and not a list of commands, and widgets/tabs, since the row of words above the stage already picks a word in the replay.
+It uses Stet's look, dialog, icons and data_table. It leaves out storage.slot for the scene, since a slot follows other tabs and each has to play its own, widgets/tooltips, since an open tooltip wouldn't follow a card's figures as they change, widgets/shortcuts, since the keys are the tiles on the rack and not a list of commands, and widgets/tabs, since the row of words above the stage already picks a word in the replay.
