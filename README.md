@@ -1,5 +1,5 @@
 # Three Hands, One Puppet
-A word game for one person and two silent computer partners, Ines and Otto. The three of you take turns adding a letter from hidden racks, and each finished word lets a marionette perform a gesture. After seven words, a replay shows what each of you was hoping for at every turn.
+A word game for one person and two silent computer partners, Ines and Otto. The three of you take turns adding a letter from hidden racks, and each finished word lets a marionette perform a gesture. The audience asks you, and you alone, for three of those gestures. After seven words, or eight if you earn an encore, a replay shows what each of you was hoping for at every turn.
 
 It's a web page made of HTML and SVG, written in Stet. Stet's pages are experimental, and this one has been tried only in Chromium.
 
@@ -10,19 +10,30 @@ It's a web page made of HTML and SVG, written in Stet. Stet's pages are experime
     stet release         # writes the site to site/dist
 
 ## How to play
-Pick the word that you mean, and its next letter is played. Your partners see only the letter. The words come in a row for each letter, and a row's first word is the one that your partners would think likeliest, though they may lack its letters or prefer another. Their cards show how likely they are to hold each letter, going by their choices and hesitations. You can also type a letter to pick its tile, press Esc to put it back, and press `.` to hesitate. The arrow keys step through the replay.
+Pick the word that you mean, and its next letter is played. Your partners see only the letter. The words come in a row for each letter, and a row's first word is the one that your partners would think likeliest, though they may lack its letters or prefer another. Their cards show how likely they are to hold each letter, going by their choices and hesitations. You can also type a letter to pick its tile, press Esc to put it back, press `?` to play a blank, and press `.` to hesitate. The arrow keys step through the replay.
 
 Under each letter of a word is a bar: the chance that the hand due to play that letter still holds it when its turn comes, if nobody hesitates. Nobody draws during a word, so the bar is empty if the word has the same hand play the same letter earlier, as with the last E of EASE. A letter that comes twice but falls to different hands keeps both bars. The cards show what the partners hold now.
 
-The brief left these open:
+### Requests, blanks and the encore
+- **The audience asks you for three different gestures,** and your partners never know which. The 220 sets of three are numbered from 0 in dictionary order, going by the Word list's order of gestures, and a deal gets the set at its remainder by 220, which is never negative.
+- **The first finished word with a requested gesture meets that request,** whoever opened or finished it. It earns 10 more applause, never doubled, and one blank.
+- **A word that would meet an open request is tagged with its gesture,** and the Word list marks that gesture. A row keeps its first word, and its tagged words come next. An empty board still shows three words to a row.
+- **You start with one blank.** On your turn, if the word has begun and your hope's next letter isn't on your rack, a button or `?` plays a blank as that letter. Picking a word never spends one. It counts as that letter, but it's apart from your eight tiles, so you draw nothing for it, and the bars ignore the blanks in your hand. Unused blanks earn nothing, and end with the scene.
+- **Your partners see that it's a blank,** so they learn that you lack the letter. They have none, and don't know how many you have.
+- **Meeting all three requests within seven words earns an encore:** an eighth word, played and scored like any other. It's announced as soon as the third is met. The curtain call, the best score and the replay wait for it, and there's never a ninth.
+- **The verdicts** change at 35, 50, 65 and 80 applause.
+- **The replay** shows the requests and your blanks as they stood just before each move.
+
+### What the brief left open
 - The list has 168 words, made from sixteen letters. A rack is eight different letters, and is filled again after each word.
 - A word earns one applause for each letter, and double if it's the word that its first letter was played for. A word that the scene has had already earns one. The page says at once whether a finished word was the one first meant, even for a repeat.
-- You may hesitate whenever you like. Three hesitations in a row drop the word, and it counts as one of the seven.
+- You may hesitate whenever you like. Three hesitations in a row drop the word, and it counts as one of the scene's words.
 - Your hope is the word that you last picked, for as long as it's within reach, or else the only word that's left. That goes in the record too, though you never picked it, since the page showed it as your hope at the time. It's forgotten when the word ends. When you have none, the replay says that you had no word in mind.
 - The browser keeps your best score and the gestures that you've seen.
 
 ## Coming back to a scene
 - **The browser keeps one scene,** up to date after every move and every pick of a word. Opening the page with no deal in its address brings it back, and a partner who was thinking goes on to move. A scene that's over comes back at its curtain call, with its whole replay. A lifted tile, the pause after a word and the place in the replay don't come back.
+- **A scene that was kept before there were requests** comes back and ends under the rules that it began with: no requests, blanks or encore, and verdicts that change at 25, 38, 50 and 62. That holds even if no move was made in it. The next scene has the new rules, and so does a link to its deal.
 - **A link** such as `/?deal=1` always starts that deal from the beginning. It replaces the kept scene only at your first move, which also takes the deal out of the address. Any other scene is kept as soon as it's dealt.
 - **"New scene"** is at the top of the page during a scene. Once a move has been made it asks first, and meanwhile no key plays a move, though a partner who was thinking still does. At the curtain call it acts at once.
 - **Two tabs** each play their own scene, but the browser keeps only the one that changed last. So reloading the other tab brings up that one, and loses its own.
