@@ -26,10 +26,10 @@ main {
   display: grid;
   grid-template:
     "header header" auto
-    "program program" auto
+    "program tally" auto
     "stage desk" auto
     "partners desk" 1fr
-    / minmax(0, max(34rem, (100dvh - 15.5rem) * 1.6)) clamp(27.5rem, 36vw, 30rem);
+    / minmax(0, max(34rem, (100dvh - 16.5rem) * 1.6)) clamp(27.5rem, 36vw, 30rem);
   justify-content: center;
   gap: 12px 18px;
   padding: 10px 20px 14px;
@@ -53,7 +53,7 @@ main {
 .cue { min-height: 3.1rem; flex: none }
 
 @media (max-width: 860px) {
-  main { grid-template: "header" "stage" "desk" "partners" "program" / minmax(0, 1fr); gap: 8px; padding: 8px 10px 16px }
+  main { grid-template: "header" "stage" "tally" "desk" "partners" "program" / minmax(0, 1fr); gap: 8px; padding: 8px 10px 16px }
   .panel { padding: 8px 10px }
   .partners, .partners.three { grid-template-columns: 1fr; gap: 6px }
   .partner { gap: 2px }

@@ -9,11 +9,13 @@ import ./replay
 import ./replay_desk { ReplayDesk }
 import ./seat { Seat }
 import ./stage { Stage }
+import ./tally { Tally }
 
 view Page() {
   <main class="dark" on.keydown={press_key(event)}>
     <Masthead/>
     <Program/>
+    <Tally/>
     <div class="stage"><Stage/></div>
     if replay.turn is some(turn) and replay.position is some(position) {
       <div class="partners three">

@@ -110,7 +110,8 @@ test "three hesitations in a row drop the word, after a warning" {
   expect tab.is_visible("One more drops the word")
   wait(1.4s)
   expect headline(tab) == "All three hesitated at PLA, and the strings go slack."
-  expect tab.texts(css(".program .dropped")) == ["PLA… +0"] and tab.count(css(".keepsake")) == 0
+  expect tab.texts(css(".program .dropped")) == ["PLA… +0"]
+    and tab.count(css(".stage .keepsake")) == 0
 }
 
 test "the page fits a phone, with the stage and the rack on its first screen" {

@@ -17,7 +17,7 @@ test "the curtain call adds up the scene, and a new scene starts from nothing" {
 
   // The dropped word earns no gesture.
   expect tab.is_visible("Your best is 41 applause. The puppet knows 6 of its 12 gestures.")
-  expect tab.count(css(".keepsake")) == 6
+  expect tab.count(css(".stage .keepsake")) == 6
 
   tab.click("Share this deal")
   expect (tab.copied() else "").ends_with("/?deal=1")
@@ -25,7 +25,7 @@ test "the curtain call adds up the scene, and a new scene starts from nothing" {
   tab.click("New scene")
   wait(5s)
   expect headline(tab) == "Your turn." and your_rack(tab).size == 8 and tab.address() == "/"
-  expect tab.texts(css(".total")) == ["0 applause"] and tab.count(css(".keepsake")) == 0
+  expect tab.texts(css(".total")) == ["0 applause"] and tab.count(css(".stage .keepsake")) == 0
 }
 
 test "a gesture that two words earn is counted once" {
@@ -36,7 +36,7 @@ test "a gesture that two words earn is counted once" {
 
   // LEAP and AGILE earn the same gesture.
   expect tab.is_visible("Your best is 31 applause. The puppet knows 6 of its 12 gestures.")
-  expect tab.count(css(".keepsake")) == 6
+  expect tab.count(css(".stage .keepsake")) == 6
 }
 
 test "a better score from an earlier visit is kept, and so are its gestures" {

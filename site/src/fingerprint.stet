@@ -4,9 +4,12 @@ import fnv
 import ./rack { Rack }
 import ./record { Turn }
 import ./seat { BySeat, Seat }
+import ./words { Gesture }
 
-pub fn of(turns: [Turn], racks: BySeat<Rack>, wish: Text?) -> Text {
-  lines = turns.map(turn_line) + ["{tiles(racks)} {wish else "-"}"]
+pub fn of(turns: [Turn], racks: BySeat<Rack>, wish: Text?, asked: [Gesture]) -> Text {
+  lines = turns.map(turn_line)
+    + ["{tiles(racks)} {wish else "-"}"]
+    + asked.map(gesture => Text(gesture.name))
   fnv.hash_64(lines.join("\n")).hex(16)
 }
 

@@ -10,7 +10,7 @@ const opening = Turn {
 }
 
 // A later version of the page could differ from this one in any one of these.
-test "another move, ending, hope or rack gives another fingerprint" {
+test "another move, ending, hope, rack or request gives another fingerprint" {
   var turns: List<Turn> = [
     opening,
     Turn { ..opening, mover: :otto },
@@ -20,15 +20,20 @@ test "another move, ending, hope or rack gives another fingerprint" {
     Turn { ..opening, ending: :finished("BL") },
     Turn { ..opening, ending: :dropped("BL") },
   ]
-  var found: List<Text> = [of([], dealt, none), of([opening], dealt, "BLOOM")]
+  var found: List<Text> = [
+    of([], dealt, none, []),
+    of([opening], dealt, "BLOOM", []),
+    of([opening], dealt, none, [:moon, :rose, :rain]),
+    of([opening], dealt, none, [:moon, :rose, :bird]),
+  ]
   for seat in Seat.all {
     var racks = dealt, hopes = opening.hopes
     racks.of(seat) = Rack("ABDEGHIL")
     hopes.of(seat) = "BELL"
     turns.extend([Turn { ..opening, racks }, Turn { ..opening, hopes }])
-    found.push(of([opening], racks, none))
+    found.push(of([opening], racks, none, []))
   }
 
-  found.extend(turns.map(turn => of([turn], dealt, none)))
-  expect Set.of(found).size == 18
+  found.extend(turns.map(turn => of([turn], dealt, none, [])))
+  expect Set.of(found).size == 20
 }

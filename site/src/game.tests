@@ -32,16 +32,16 @@ fn expect_alike(one: BrowserTab, other: BrowserTab) {
   expect one.count(css("*")) == other.count(css("*"))
 }
 
-// Two deals that give the player the same tiles, and lead to the same play for this many turns.
+// Two deals that give the player the same tiles and requests, and lead to the same play for this
+// many turns.
 data Twins { one: Int, other: Int, turns: Int, words: List<Text>, spelled: Text }
 
 // These were found by a search. Between them, each of the sixteen letters is held by Ines in just
-// one twin at some point, and likewise by Otto. Their hopes differ too, as Ines hesitates over
-// BRI, and in what Otto means by the G of GALE.
+// one twin at some point, and likewise by Otto. In each pair their hopes differ too.
 const all_twins: List<Twins> = [
-  Twins { one: 125_200, other: 951_359, turns: 10, words: ["ASTER", "GALE"], spelled: "A" },
-  Twins { one: 182_846, other: 431_092, turns: 13, words: ["ADORE", "BRIDE"], spelled: "" },
-  Twins { one: 405_814, other: 985_513, turns: 16, words: ["AROMA", "EASE"], spelled: "PILLO" },
+  Twins { one: 606_990, other: 858_450, turns: 13, words: ["EASE", "ADORE"], spelled: "B" },
+  Twins { one: 49_726, other: 874_066, turns: 13, words: ["DOTE", "HEA…"], spelled: "GE" },
+  Twins { one: 491_824, other: 1_163_704, turns: 13, words: ["ADORE", "EAS…"], spelled: "G" },
 ]
 
 test "during a scene, the page is the same whatever the partners hold and hope for" {

@@ -9,8 +9,8 @@ li { margin: 0 }
 
 .gestures { display: grid; grid-template-columns: repeat(auto-fill, minmax(17rem, 1fr)); gap: 14px; margin: 14px 0 0; padding: 0; list-style: none }
 .gestures li { display: grid; grid-template-columns: 60px 1fr; align-items: start; gap: 10px }
-.gestures svg { width: 60px; border-radius: 8px; background: #2f2a5c; filter: saturate(0.3); opacity: 0.5 }
-.gestures .known svg { filter: none; opacity: 1 }
+.picture { filter: saturate(0.3); opacity: 0.5 }
+.known .picture { filter: none; opacity: 1 }
 .gestures h3 { font: 700 1.05rem var(--font-heading) }
 .gestures h3 small { color: var(--gold); font: 0.8rem var(--font-sans) }
 .gestures p { color: var(--faint); font-size: 0.88rem; line-height: 1.35 }

@@ -1,8 +1,7 @@
 // The two things to look up during a scene: how to play, and the whole word list.
 import widgets/dialog
 import ./career
-import ./keepsakes { Keepsake }
-import ./pose { Point, at }
+import ./keepsakes { Thumbnail }
 import ./words { Gesture }
 
 pub view HowToPlay(on.close) {
@@ -73,9 +72,7 @@ view Group(gesture: Gesture) {
   live is_known = career.repertoire.has(gesture)
 
   <li class.known={@is_known}>
-    <svg viewBox="-54 -54 108 108" aria-hidden="true">
-      <Keepsake gesture={gesture} place={centered(gesture)}/>
-    </svg>
+    <span class="picture"><Thumbnail gesture={gesture}/></span>
     <div>
       <h3>
         {gesture.title} if @is_known { <small>" · performed"</small> }
@@ -83,12 +80,4 @@ view Group(gesture: Gesture) {
       <p>{gesture.words().map(word => word.lower_ascii()).join(", ")}</p>
     </div>
   </li>
-}
-
-// Where to put a keepsake so that it's in the middle of its thumbnail.
-table centered(gesture: Gesture) -> Point {
-  :rose or :bird or :leap or :boat or :heart or :song => at(0.0, 16.0)
-  :lantern                          => at(0.0, -26.0)
-  :twirl                            => at(-228.0, -4.0)
-  :moon or :rain or :sleep or :tear => at(0.0, 0.0)
 }

@@ -1,14 +1,23 @@
 import random
 import ./words
 
-// This is deal 1 at BLO. The player meant BLOOM, and picked BIRD while Ines was thinking.
-const kept_at_blo = `{"deal":1,"steps":[{"pick":"BLOOM"},"play",{"pick":"BIRD"},"partner","partner"],"fingerprint":"488ae9d06d9a3d9e"}`
+// These are deal 1 at BLO. The player meant BLOOM, and picked BIRD while Ines was thinking.
+const kept_at_blo = `{"deal":1,"rules":"with_requests","steps":[{"pick":"BLOOM"},"play",{"pick":"BIRD"},"partner","partner"],"fingerprint":"b9a800e6942ac91a"}`
+const kept_before_requests = `{"deal":1,"steps":[{"pick":"BLOOM"},"play",{"pick":"BIRD"},"partner","partner"],"fingerprint":"488ae9d06d9a3d9e"}`
 
 // If this fails, the scenes that people's browsers are keeping may no longer come back.
 test "a scene that this page kept on an earlier visit comes back" {
   history = from_text(kept_at_blo) else panic("it wasn't brought back")
   expect history.scene.board.spelled == "BLO" and history.scene.wish == "BLOOM"
   expect history.to_text() == kept_at_blo
+}
+
+test "a scene that was kept before there were requests has none, however often it comes back" {
+  history = from_text(kept_before_requests) else panic("it wasn't brought back")
+  expect history.scene.board.spelled == "BLO" and history.scene.wish == "BLOOM"
+  expect history.rules == :original and history.scene.standing.asked.is_empty()
+  expect history.to_text() == kept_before_requests.replace(`"steps"`, `"rules":"original","steps"`)
+  expect from_text(history.to_text())?.rules == :original
 }
 
 test "text that isn't a kept scene is refused" {
@@ -22,6 +31,9 @@ test "steps that the scene doesn't allow, or that lead to another scene, are ref
     (`"BIRD"`, `"WOLF"`),
     (`"partner"]`, `"partner","partner"]`),
     (`,"partner"]`, `]`),
+    // These two have the same racks, and change only the requests.
+    (`"with_requests"`, `"original"`),
+    (`"rules":"with_requests",`, ""),
     // These two make the same moves, and change only a hope.
     (`"BLOOM"`, `"BELL"`),
     (`{"pick":"BIRD"},`, ""),

@@ -1,3 +1,4 @@
+.thumbnail { display: block; width: 100%; border-radius: 14%; background: #2f2a5c }
 .line { fill: none; stroke-linecap: round }
 .line:not([stroke-width]) { stroke-width: 1.5 }
 .flag { fill: var(--seat) }

@@ -38,6 +38,20 @@ pub view Keepsake(gesture: Gesture, place: Point) {
   </g>
 }
 
+pub view Thumbnail(gesture: Gesture) {
+  <svg class="thumbnail" viewBox="-54 -54 108 108" aria-hidden="true">
+    <Keepsake gesture={gesture} place={centered(gesture)}/>
+  </svg>
+}
+
+// Where to put a keepsake so that it's in the middle of its thumbnail.
+table centered(gesture: Gesture) -> Point {
+  :rose or :bird or :leap or :boat or :heart or :song => at(0.0, 16.0)
+  :lantern                          => at(0.0, -26.0)
+  :twirl                            => at(-228.0, -4.0)
+  :moon or :rain or :sleep or :tear => at(0.0, 0.0)
+}
+
 view Moon() {
   <circle r="72" fill="url(#glow)"/>
   <path fill="#fff1c4" d="M 6 -30 a 31 31 0 1 1 -33 45 a 29 29 0 0 0 33 -45 Z"/>

@@ -64,7 +64,7 @@ test "nothing of a scene that was left happens in the next" {
 
   tab.click("New scene")
   tab.click("Start a new scene")
-  expect headline(tab) == "Your turn." and tab.count(css(".keepsake")) == 0
+  expect headline(tab) == "Your turn." and tab.count(css(".stage .keepsake")) == 0
   wait(10s)
   expect headline(tab) == "Your turn." and tab.texts(css(".total")) == ["0 applause"]
 }

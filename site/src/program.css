@@ -1,11 +1,12 @@
-.program { grid-area: program; display: flex; align-items: center; gap: 16px }
-ol { flex: 1; display: grid; grid-template-columns: repeat(7, 1fr); gap: 6px; margin: 0; padding: 0; list-style: none }
+.program { grid-area: program; display: flex; align-items: center }
+ol { flex: 1; display: grid; grid-template-columns: repeat(auto-fit, minmax(5.2rem, 1fr)); gap: 4px 6px; margin: 0; padding: 0; list-style: none }
 li {
   margin: 0;
   padding: 3px 0;
   border: 1px dashed var(--line);
   border-radius: 999px;
   color: var(--faint);
+  font-size: 0.85rem;
   text-align: center;
   white-space: nowrap;
 }
@@ -18,11 +19,5 @@ li small { color: inherit }
 .replayed { outline: 2px solid var(--ink); outline-offset: 2px }
 li button { display: block; width: 100%; min-height: 0; padding: 0; border-radius: inherit; color: inherit; opacity: 1; text-align: center }
 li button:disabled { cursor: default }
-.total { min-width: 7rem; color: var(--faint); text-align: end; white-space: nowrap }
-.total b { color: var(--gold); font: 700 1.5rem/1 var(--font-heading) }
 
-@media (max-width: 860px) {
-  .program { flex-direction: column-reverse; align-items: stretch; gap: 6px }
-  ol { grid-template-columns: repeat(auto-fill, minmax(6.5rem, 1fr)); font-size: 0.8rem }
-  .total { text-align: start }
-}
+@media (max-width: 860px) { ol { grid-template-columns: repeat(auto-fill, minmax(6.5rem, 1fr)) } }

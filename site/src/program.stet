@@ -1,4 +1,4 @@
-// The scene's seven words, and the applause that they've earned.
+// The scene's words, and the applause that each has earned.
 import ./board
 import ./game
 import ./replay
@@ -18,7 +18,6 @@ pub view Program() {
         }
       }
     </ol>
-    <p class="total"><b>"{review.applause(game.attempts)}"</b>" applause"</p>
   </div>
 }
 

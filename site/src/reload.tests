@@ -59,7 +59,7 @@ test "a word that was being performed comes back ended, and is counted once" {
   expect headline(tab) == "BLOOM! The puppet stoops to smell a rose."
   tab.reload()
   expect tab.texts(css(".program li")) == ["BLOOM +10", "2", "3", "4", "5", "6", "7"]
-  expect tab.texts(css(".total")) == ["10 applause"] and tab.count(css(".keepsake")) == 1
+  expect tab.texts(css(".total")) == ["10 applause"] and tab.count(css(".stage .keepsake")) == 1
   expect spelled(tab) == "" and your_rack(tab) == "AGHILNPR" and headline(tab) == "Your turn."
 }
 

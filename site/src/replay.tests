@@ -27,7 +27,7 @@ test "the replay shows the hopes of the time, and not the word that came out" {
   tab = open_replay()
   expect headline(tab) == "You played P, hoping for PETAL."
   expect thoughts(tab) == ["PETAL", "ASTER", "AROMA"] and spelled(tab) == "P"
-  expect tab.count(css(".keepsake")) == 0
+  expect tab.count(css(".stage .keepsake")) == 0
 
   tab.click("Next turn")
   expect headline(tab) == "Ines played L, hoping for PLANET."
@@ -53,7 +53,7 @@ test "the replay shows the hopes of the time, and not the word that came out" {
   tab.type("Turn", "9")
   expect thoughts(tab) == ["?", "REST", "SORROW"] and spelled(tab) == "S"
   expect advice(tab) == "You had no word in mind. Ines hoped for REST."
-  expect tab.count(css(".keepsake")) == 1
+  expect tab.count(css(".stage .keepsake")) == 1
 
   tab.click(css(".program li:first-child button"))
   expect thoughts(tab) == ["PETAL", "ASTER", "AROMA"]

@@ -6,6 +6,7 @@ import ./hints
 import ./partner
 import ./rack { Letter, Rack }
 import ./record { Play, Turn }
+import ./requests { Rules, Standing }
 import ./seat { BySeat, Seat }
 import ./words
 
@@ -37,6 +38,7 @@ pub type Scene {
   pub readonly board: Board,
   // The word that the player has in mind. It's forgotten once it's out of reach.
   pub readonly wish: Text? = none,
+  pub readonly standing: Standing,
   turns: List<Turn> = [],
   racks: BySeat<Rack>,
   bag: random.Rng,
@@ -80,13 +82,13 @@ pub type Scene {
   }
 
 // The same deal always begins with the same racks.
-pub fn Scene.new(deal: Int) -> Scene {
+pub fn Scene.new(deal: Int, rules: Rules = :with_requests) -> Scene {
   claim identical(result.board, Board())
   claim result.turns.is_empty() and result.wish is none
 
   var bag = random.new(deal)
   racks = refilled_racks(BySeat { you: Rack(), ines: Rack(), otto: Rack() }, edit bag)
-  Scene { board: Board(), racks, bag }
+  Scene { board: Board(), standing: Standing(deal, rules), racks, bag }
 }
 
 // The partners' racks and hopes are private to this file. These four functions are all that the
@@ -107,7 +109,7 @@ pub fn Scene.revealed(self) -> List<Turn> {
 }
 
 // This is only for telling whether a scene has come back as it was, and is never shown.
-pub fn Scene.fingerprint(self) -> Text { fingerprint.of(@turns, @racks, @wish) }
+pub fn Scene.fingerprint(self) -> Text { fingerprint.of(@turns, @racks, @wish, @standing.asked) }
 
 pub fn Scene.is_your_turn(self) -> Bool { not @board.is_over() and @board.mover == :you }
 

@@ -4,7 +4,7 @@ import ./review
 pub fn scene_with(yours: Str, ines: Str, otto: Str) -> Scene {
   racks = BySeat { you: Rack(yours), ines: Rack(ines), otto: Rack(otto) }
   expect Seat.all.all(seat => racks.of(seat).size() == 8)
-  Scene { board: Board(), racks, bag: random.new(1) }
+  Scene { board: Board(), standing: Standing(1, :with_requests), racks, bag: random.new(1) }
 }
 
 pub fn dealt_letters(deal: Int, seat: Seat) -> List<Letter> { Scene(deal).racks.of(seat).letters() }

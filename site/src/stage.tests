@@ -15,9 +15,9 @@ test "a finished word moves the puppet, which then comes back to rest" {
 
 test "a gesture leaves its keepsake on the stage" {
   tab = open_first_deal()
-  expect tab.count(css(".keepsake")) == 0
+  expect tab.count(css(".stage .keepsake")) == 0
   spell_bloom(tab)
-  expect tab.attribute(css(".keepsake"), "data-gesture") == "rose"
+  expect tab.attribute(css(".stage .keepsake"), "data-gesture") == "rose"
   wait(6s)
-  expect tab.attribute(css(".keepsake"), "data-gesture") == "rose"
+  expect tab.attribute(css(".stage .keepsake"), "data-gesture") == "rose"
 }
