@@ -24,8 +24,8 @@ test "a word that the player meant counts double, and the racks are filled for t
   spell_bloom(tab)
   expect headline(tab) == "BLOOM! The puppet stoops to smell a rose." and spelled(tab) == "BLOOM"
   expect advice(tab) == "That's just what you meant, so it counts double: 10 applause."
-  expect tab.texts(css(".program li")) == ["BLOOM +10", "2", "3", "4", "5", "6", "7"]
-  expect tab.texts(css(".total")) == ["10 applause"]
+  expect tab.texts(css(".program li")) == ["BLOOM +20", "2", "3", "4", "5", "6", "7"]
+  expect tab.texts(css(".total")) == ["20 applause"]
   wait(5s)
   expect spelled(tab) == "" and your_rack(tab) == "AGHILNPR" and headline(tab) == "Your turn."
 }
@@ -89,7 +89,7 @@ test "the pause after a word can be cut short, and a partner then takes just one
   wait_for_partners()
   tab.click("Hesitate")
   wait(1.5s)
-  expect spelled(tab) == "GROW" and tab.texts(css(".applause b")) == ["+4"]
+  expect spelled(tab) == "GROW" and tab.texts(css(".applause b")) == ["+14"]
   tab.click("Go on")
   expect headline(tab) == "Otto is thinking…" and spelled(tab) == ""
   wait(10s)

@@ -4,6 +4,7 @@ li { display: grid; grid-template-columns: 6rem 1fr auto; align-items: baseline;
 li + li { border-top: 1px solid var(--line) }
 li b { font: 700 1.05rem var(--font-heading); letter-spacing: 0.06em }
 li small { display: block; color: var(--faint) }
+.reward { display: block; color: var(--gold); font-size: 0.8rem }
 .earned { color: var(--gold) }
 .dropped, .dropped .earned { color: var(--faint) }
 .career { color: var(--faint); font-size: 0.85rem; overflow-wrap: anywhere }

@@ -24,7 +24,7 @@ pub view CurtainCall() {
 
   <section class="panel desk" aria-label="Curtain call">
     <div class="cue" role="status">
-      <h2>{review.verdict(@applause)}</h2>
+      <h2>{review.verdict(game.rules, @applause)}</h2>
       <p>{narration.summary(game.attempts)}</p>
     </div>
     <ol class="story">
@@ -35,6 +35,9 @@ pub view CurtainCall() {
             {narration.story_line(attempt.ending)} <small>
               {narration.describe_meaning(attempt, game.revealed)}
             </small>
+            if attempt.request_met is some(gesture) {
+              <span class="reward">{narration.describe_request_met(gesture)}</span>
+            }
           </span>
           <span class="earned">"+{attempt.applause()}"</span>
         </li>

@@ -8,15 +8,15 @@ test "the curtain call adds up the scene, and a new scene starts from nothing" {
   tab = open_first_deal()
   play_to_the_end(tab)
   expect tab.texts(css(".story b")) == ["ASTRAL", "MEET", "DART", "SHORE", "WEEP", "GOLD", "NE…"]
-  expect tab.texts(css(".story .earned")) == ["+12", "+8", "+4", "+5", "+4", "+8", "+0"]
+  expect tab.texts(css(".story .earned")) == ["+22", "+8", "+4", "+5", "+4", "+8", "+0"]
   expect tab.has_text(css(".story li:nth-child(4)"), "The puppet waves a paper boat out to sea.")
   expect tab.texts(css(".story small"))[1..3] == ["Just as Ines meant.", "Otto meant DROWSE."]
   expect tab.texts(css(".program .understood span")) == ["ASTRAL", "MEET", "GOLD"]
   expect headline(tab) == "Warm applause"
-  expect advice(tab) == "41 applause. You finished 6 of 7 words, 3 of them as first meant."
+  expect advice(tab) == "51 applause. You finished 6 of 7 words, 3 of them as first meant."
 
   // The dropped word earns no gesture.
-  expect tab.is_visible("Your best is 41 applause. The puppet knows 6 of its 12 gestures.")
+  expect tab.is_visible("Your best is 51 applause. The puppet knows 6 of its 12 gestures.")
   expect tab.count(css(".stage .keepsake")) == 6
 
   tab.click("Share this deal")
@@ -35,7 +35,7 @@ test "a gesture that two words earn is counted once" {
   expect tab.texts(css(".story b")) == ["ASTER", "ADORE", "LEAP", "SETTLE", "SEA", "DEW", "AGILE"]
 
   // LEAP and AGILE earn the same gesture.
-  expect tab.is_visible("Your best is 31 applause. The puppet knows 6 of its 12 gestures.")
+  expect tab.is_visible("Your best is 51 applause. The puppet knows 6 of its 12 gestures.")
   expect tab.count(css(".stage .keepsake")) == 6
 }
 

@@ -17,6 +17,9 @@ pub view Desk() {
       if game.just_ended is some(attempt) {
         <h2>{narration.describe_ending(attempt.ending)}</h2>
         <p>{narration.describe_applause(attempt)}</p>
+        if attempt.request_met is some(gesture) {
+          <strong class="reward">{narration.describe_request_met(gesture)}</strong>
+        }
       } else {
         <h2>{narration.headline(game.scene)}</h2>
         <p>{narration.advice(game.scene, game.lifted)}</p>

@@ -1,3 +1,5 @@
+import ./requests { Standing }
+
 const dealt = BySeat { you: Rack("ABGILNPR"), ines: Rack("HLMORSTW"), otto: Rack("ADEIMOPR") }
 
 const opening = Turn {
@@ -6,6 +8,7 @@ const opening = Turn {
   move: :add('L'),
   hopes: BySeat<Text?> { you: "BIRD", ines: "BLOOM", otto: "BRIDE" },
   racks: dealt,
+  standing: Standing(1, :original),
   ending: none,
 }
 

@@ -29,6 +29,7 @@ pub var just_ended: Attempt? = none
 pub var lifted: Letter? = none
 
 pub live deal = @current.deal
+pub live rules = @current.rules
 pub live scene = @current.scene
 pub live plays = @scene.plays()
 pub live revealed = @scene.revealed()

@@ -1,4 +1,4 @@
-import test_tabs { BrowserTab, css, open_tab, wait }
+import test_tabs { BrowserTab, css, open_blank_tab, open_tab, wait }
 
 pub fn open_deal(deal: Int) -> BrowserTab {
   tab = open_tab("/?deal={deal}")
@@ -9,6 +9,18 @@ pub fn open_deal(deal: Int) -> BrowserTab {
 // In deal 1, the player holds ABGILNPR, Ines holds HLMORSTW, and Otto holds ADEIMOPR.
 pub fn open_first_deal() -> BrowserTab { open_deal(1) }
 
+pub fn open_kept(text: Str) -> BrowserTab {
+  tab = open_blank_tab()
+  tab.store(:local, "scene", text)
+  tab.visit("/")
+  tab.set_frame_rate(4)
+  tab
+}
+
+// The page kept this before there were requests. It's deal 78, played to its end by taking the
+// first offer, and its words have all three gestures that the deal now asks for.
+pub const finished_before_requests = `{"deal":78,"steps":[{"pick":"ASTRAL"},"play","partner","partner",{"pick":"ASTRAL"},"play","partner","partner","hesitate","partner","partner",{"pick":"BLOOM"},"play","partner","partner","hesitate","partner","partner",{"pick":"DEAR"},"play","partner","partner",{"pick":"DEAR"},"play","partner","partner",{"pick":"BRIDE"},"play","partner","partner",{"pick":"ASTER"},"play","partner","partner",{"pick":"AGILE"},"play","partner","partner",{"pick":"AGILE"},"play","partner","partner",{"pick":"THORN"},"play","partner","partner",{"pick":"DAWN"},"play","partner","partner",{"pick":"DAWN"},"play"],"fingerprint":"de088c8c6f62ba65"}`
+
 pub fn wait_for_partners() { wait(2.9s) }
 
 pub fn headline(tab: BrowserTab) -> Text { tab.texts(css(".cue h2")).join("") }
@@ -18,6 +30,8 @@ pub fn advice(tab: BrowserTab) -> Text { tab.texts(css(".cue p")).join("") }
 pub fn spelled(tab: BrowserTab) -> Text { tab.texts(css(".placed text")).join("") }
 
 pub fn your_rack(tab: BrowserTab) -> Text { tab.texts(css(".rack .tile")).join("") }
+
+pub fn requests(tab: BrowserTab) -> List<Text> { tab.texts(css(".requests li")) }
 
 // The words in the prompt book, in alphabetical order. Each letter is in a box of its own.
 pub fn offered(tab: BrowserTab) -> List<Text> {

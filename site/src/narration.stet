@@ -6,7 +6,7 @@ import ./record { Play, Turn }
 import ./review { Attempt }
 import ./scene { Scene }
 import ./seat { Seat }
-import ./words
+import ./words { Gesture }
 
 pub fn describe_move(mover: Seat, move: Move) -> Text {
   match move {
@@ -54,7 +54,7 @@ pub fn summary(attempts: [Attempt]) -> Text {
 }
 
 pub fn describe_applause(attempt: Attempt) -> Text {
-  earned = "{attempt.applause()} applause"
+  earned = "{attempt.applause_for_word()} applause"
   opener = opener_name(attempt)
   if attempt.ending is :dropped(_) {
     "The word is lost, but the racks are filled again."
@@ -65,6 +65,10 @@ pub fn describe_applause(attempt: Attempt) -> Text {
   } else {
     "It isn't what {opener} first meant, but it earns {earned}."
   }
+}
+
+pub fn describe_request_met(gesture: Gesture) -> Text {
+  "It meets the request for {gesture.title.lower_ascii()}: {review.request_bonus} more applause."
 }
 
 pub fn headline(scene: Scene) -> Text {

@@ -4,6 +4,7 @@ test "a repeated word is explained as one, even if it was meant" {
     opener: :ines,
     is_understood: true,
     is_repeat: true,
+    request_met: none,
     first_turn: 0,
     last_turn: 2,
   }
@@ -19,6 +20,7 @@ test "the summary counts neither a dropped word nor one that came out differentl
     opener: :you,
     is_understood: true,
     is_repeat: false,
+    request_met: none,
     first_turn: 0,
     last_turn: 2,
   }

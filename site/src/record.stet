@@ -1,29 +1,39 @@
 // The record of a scene's turns, and the part of it that everyone may see while the scene is on.
 import ./board { Ending, Move }
 import ./rack { Rack }
+import ./requests { Standing }
 import ./seat { BySeat, Seat }
+import ./words { Gesture }
 
-// One turn, with the letters, racks and hopes as they stood when the mover decided.
+// One turn, with the letters, racks, hopes and requests as they stood when the mover decided.
 pub data Turn {
   mover: Seat,
   spelled: Text,
   move: Move,
   hopes: BySeat<Text?>,
   racks: BySeat<Rack>,
+  standing: Standing,
   ending: Ending?,
 }
 
 // A turn as the audience saw it. All that it tells of anyone's hope is whether a word that it
 // finished was the one that was first meant, which the applause depends on.
-pub data Play { mover: Seat, spelled: Text, move: Move, ending: Ending?, is_as_meant: Bool }
+pub data Play {
+  mover: Seat,
+  spelled: Text,
+  move: Move,
+  ending: Ending?,
+  is_as_meant: Bool,
+  request_met: Gesture?,
+}
 
 pub fn in_public(turns: [Turn]) -> List<Play> {
   claim is_public_part(result, turns)
 
   List.filled_by(turns.size, at => {
-    Turn { mover, spelled, move, ending, .. } = turns[at]
+    Turn { mover, spelled, move, standing, ending, .. } = turns[at]
     is_as_meant = ending is some(:finished(word)) and first_meant(turns[..=at]) == word
-    Play { mover, spelled, move, ending, is_as_meant }
+    Play { mover, spelled, move, ending, is_as_meant, request_met: standing.met_by(ending) }
   })
 }
 
@@ -44,6 +54,7 @@ pub spec fn is_public_part(plays: [Play], turns: [Turn]) -> Bool {
       move: turn.move,
       ending: turn.ending,
       is_as_meant: turn.ending is some(:finished(word)) and was_opened_for(word, turns[..=at]),
+      request_met: turn.standing.met_by(turn.ending),
     }
   }
 }

@@ -1,7 +1,8 @@
 import test_tabs { BrowserTab, css, open_blank_tab, open_tab, role, wait }
 import ./helpers {
-  advice, headline, open_deal, open_first_deal, play_to_the_end, spell_blo, spell_bloom, spelled,
-  take_first_offer, wait_for_partners, your_rack,
+  advice, finished_before_requests, headline, open_deal, open_first_deal, open_kept,
+  play_to_the_end, requests, spell_blo, spell_bloom, spelled, take_first_offer, wait_for_partners,
+  your_rack,
 }
 
 with test_tabs
@@ -58,8 +59,8 @@ test "a word that was being performed comes back ended, and is counted once" {
   spell_bloom(tab)
   expect headline(tab) == "BLOOM! The puppet stoops to smell a rose."
   tab.reload()
-  expect tab.texts(css(".program li")) == ["BLOOM +10", "2", "3", "4", "5", "6", "7"]
-  expect tab.texts(css(".total")) == ["10 applause"] and tab.count(css(".stage .keepsake")) == 1
+  expect tab.texts(css(".program li")) == ["BLOOM +20", "2", "3", "4", "5", "6", "7"]
+  expect tab.texts(css(".total")) == ["20 applause"] and tab.count(css(".stage .keepsake")) == 1
   expect spelled(tab) == "" and your_rack(tab) == "AGHILNPR" and headline(tab) == "Your turn."
 }
 
@@ -75,7 +76,7 @@ fn replayed(tab: BrowserTab) -> List<Text> {
   lines
 }
 
-const summary = "50 applause. You finished 6 of 7 words, 4 of them as first meant."
+const summary = "70 applause. You finished 6 of 7 words, 4 of them as first meant."
 
 // Plays deal 1 to its curtain call, without a reload.
 fn play_through(tab: BrowserTab) {
@@ -181,7 +182,7 @@ test "nonsense in place of the kept scene gives a new one, and the best score an
   tab.reload()
   expect tab.texts(role(:alert)) == [apology] and headline(tab) == "Your turn."
   expect spelled(tab) == "" and tab.texts(css(".total")) == ["0 applause"]
-  expect (tab.stored(:local, "career") else "").contains(`"best_applause":50,`)
+  expect (tab.stored(:local, "career") else "").contains(`"best_applause":70,`)
   tab.click("Word list")
   expect tab.texts(css(".known h3")).has("The rose · performed")
   tab.click("Close")
@@ -214,6 +215,29 @@ test "a browser that has only the best score and gestures from an earlier page h
   expect not tab.is_visible(apology) and tab.stored(:local, "career") == career
   tab.click("Word list")
   expect tab.texts(css(".known h3")) == ["The moon · performed"]
+}
+
+test "a scene that was kept before there were requests ends under the rules that it began with" {
+  set_time_limit(120s)
+  tab = open_kept(
+    `{"deal":1,"steps":[{"pick":"BLOOM"},"play","partner","partner"],"fingerprint":"00871b9d76df2c44"}`
+  )
+  expect spelled(tab) == "BLO" and requests(tab).is_empty() and not tab.is_visible(apology)
+  tab.click("Hesitate")
+  tab.reload()
+  play_to_the_end(tab)
+  expect headline(tab) == "A standing ovation" and advice(tab).starts_with("50 applause.")
+  expect requests(tab).is_empty() and tab.count(css(".reward")) == 0
+
+  tab.click("New scene")
+  expect requests(tab).size == 3
+}
+
+test "a scene that was finished before there were requests keeps its applause and its verdict" {
+  set_time_limit(120s)
+  tab = open_kept(finished_before_requests)
+  expect headline(tab) == "A standing ovation" and requests(tab).is_empty()
+  expect advice(tab) == "53 applause. You finished 7 of 7 words, 4 of them as first meant."
 }
 
 test "if the browser won't save, play goes on, and a link stays in the address until it will" {

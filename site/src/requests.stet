@@ -1,5 +1,6 @@
 // What the audience has asked of the player. None of it is on the board, so no partner knows it.
 import json { Json }
+import ./board { Ending }
 import ./words { Gesture }
 
 // A scene that a browser kept before there were requests is played out under the original rules.
@@ -21,11 +22,33 @@ fn sets_of_three() -> List<List<Gesture>> {
 }
 
 // Where the player stands with the audience.
-pub type Standing { pub readonly asked: List<Gesture> = [] }
+pub type Standing { pub readonly asked: List<Gesture> = [], pub readonly met: List<Gesture> = [] }
 
 pub fn Standing.new(deal: Int, rules: Rules) -> Standing {
   match rules {
     :original => Standing {}
     :with_requests => Standing { asked: all_sets[deal.floor_mod(all_sets.size)] }
   }
+}
+
+pub fn Standing.is_open(self, gesture: Gesture) -> Bool {
+  @asked.has(gesture) and not @met.has(gesture)
+}
+
+// The open request that `word` would meet.
+pub fn Standing.request_for(self, word: Str) -> Gesture? {
+  gesture = try words.gesture_of(word)
+  if @is_open(gesture) { gesture } else { none }
+}
+
+// The request that's met by a turn with this ending.
+pub fn Standing.met_by(self, ending: Ending?) -> Gesture? {
+  some(:finished(word)) = ending else return none
+  @request_for(word)
+}
+
+pub fn Standing.after(take self, ending: Ending?) -> Standing {
+  var next = self
+  if @met_by(ending) is some(gesture) { next.met.push(gesture) }
+  next
 }

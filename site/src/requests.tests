@@ -19,3 +19,15 @@ test "the deals from 0 to 219 ask for every set of three, in dictionary order" {
 test "any deal asks for the set at its remainder" (deal: Int) {
   expect asked_in(deal) == asked_in((deal % 220 + 220) % 220)
 }
+
+test "only the first finished word with a requested gesture meets that request" {
+  dealt = Standing(1, :with_requests)
+  expect dealt.met_by(:finished("BLOOM")) == :rose
+  expect [none, some(Ending.dropped("BLOO")), :finished("PIER")].all(
+    ending => dealt.met_by(ending) is none and dealt.after(ending) == dealt
+  )
+
+  later = dealt.after(:finished("BLOOM"))
+  expect later.asked.filter(gesture => later.is_open(gesture)) == [:moon, :rain]
+  expect later.met_by(:finished("GROW")) is none and later.after(:finished("GROW")) == later
+}

@@ -2,8 +2,11 @@
 import ./board { Ending }
 import ./rack { Letter }
 import ./record { Play }
+import ./requests { Rules }
 import ./seat { Seat }
 import ./words { Gesture }
+
+pub const request_bonus = 10
 
 // One attempt at a word, which took the turns from `first_turn` to `last_turn`.
 pub data Attempt {
@@ -12,11 +15,16 @@ pub data Attempt {
   // Whether the word that came out is the one that its first letter was played for.
   is_understood: Bool,
   is_repeat: Bool,
+  request_met: Gesture?,
   first_turn: Size,
   last_turn: Size,
 }
 
 pub fn Attempt.applause(self) -> Int {
+  @applause_for_word() + if @request_met is none { 0 } else { request_bonus }
+}
+
+pub fn Attempt.applause_for_word(self) -> Int {
   // No word costs the troupe applause, and only a dropped one goes unrewarded.
   claim match @ending {
     :finished(word) => word == "" or 1 <= result <= 2 * word.size
@@ -35,13 +43,16 @@ pub fn Attempt.label(self) -> Text {
 }
 
 // What a turn earns. Finishing a word earns one for each letter, and double if it's the word that
-// was first meant, but only one if the scene has had it already.
+// was first meant, but only one if the scene has had it already. Meeting a request earns ten
+// more, which is never doubled.
 spec fn earned_at(at: Int, turns: [Play]) -> Int {
   require 0 <= at < turns.size
 
-  some(:finished(word)) = turns[at].ending else return 0
-  if any earlier in 0..at { turns[earlier].ending == turns[at].ending } { return 1 }
-  if turns[at].is_as_meant { 2 * word.size } else { word.size }
+  ending = turns[at].ending else return 0
+  bonus = if turns[at].request_met is none { 0 } else { 10 }
+  :finished(word) = ending else return bonus
+  if any earlier in 0..at { turns[earlier].ending == turns[at].ending } { return 1 + bonus }
+  bonus + if turns[at].is_as_meant { 2 * word.size } else { word.size }
 }
 
 spec fn earned_before(end: Int, turns: [Play]) -> Int {
@@ -55,6 +66,7 @@ spec fn is_true_of(attempt: Attempt, turns: [Play]) -> Bool {
   attempt.first_turn <= attempt.last_turn < turns.size
     and turns[attempt.last_turn].ending == attempt.ending
     and turns[attempt.last_turn].is_as_meant == attempt.is_understood
+    and turns[attempt.last_turn].request_met == attempt.request_met
     and attempt.applause() == earned_at(attempt.last_turn, turns)
     and every at in attempt.first_turn..attempt.last_turn { turns[at].ending is none }
 }
@@ -96,6 +108,7 @@ pub fn attempts(turns: [Play]) -> List<Attempt> {
       opener: opening.mover,
       is_understood: turn.is_as_meant,
       is_repeat: ending is :finished(_) and found.any(earlier => earlier.ending == ending),
+      request_met: turn.request_met,
       first_turn,
       last_turn,
     })
@@ -130,10 +143,14 @@ pub fn spelling(placed: [Placed]) -> Text { placed.map(tile => rack.name(tile.le
 
 pub fn applause(attempts: [Attempt]) -> Int { attempts.sum(attempt => attempt.applause()) }
 
-pub table verdict(applause: Int) -> Str {
-  0..=24  => "A tangle of strings"
-  25..=37 => "A polite ripple"
-  38..=49 => "Warm applause"
-  50..=61 => "A standing ovation"
-  else    => "Three hands, one mind"
+pub table verdict(rules: Rules, applause: Int) -> Str {
+  :with_requests | 0..=34  => "A tangle of strings"
+  :with_requests | 35..=49 => "A polite ripple"
+  :with_requests | 50..=64 => "Warm applause"
+  :with_requests | 65..=79 => "A standing ovation"
+  :original      | 0..=24  => "A tangle of strings"
+  :original      | 25..=37 => "A polite ripple"
+  :original      | 38..=49 => "Warm applause"
+  :original      | 50..=61 => "A standing ovation"
+  _              | _       => "Three hands, one mind"
 }

@@ -1,5 +1,6 @@
 import ./rack { Rack }
 import ./record { Turn }
+import ./requests { Standing }
 import ./seat { BySeat }
 
 // The record of `moves`, in which a dot is a hesitation. Whoever moves hopes for `meant`.
@@ -14,6 +15,7 @@ fn record_of(moves: Str, meant: Str, ending: Ending) -> List<Turn> {
       move: if moves[at] == '.' { :hesitate } else { :add(moves[at]) },
       hopes,
       racks: BySeat { you: Rack(), ines: Rack(), otto: Rack() },
+      standing: Standing(1, :original),
       ending: if at == moves.size - 1 { some(ending) } else { none },
     }
   })
@@ -55,11 +57,36 @@ test "a dropped word isn't a repeat, and doesn't make one of the word that it wa
     == [(false, 0), (false, 0), (false, 6)]
 }
 
+test "a request earns ten more, which is never doubled" {
+  var turns = record_of("MOON", "MOON", :finished("MOON"))
+    + record_of("DEW", "DROP", :finished("DEW"))
+    + record_of("OWL", "OWL", :finished("OWL"))
+    + record_of("RO...", "ROSE", :dropped("RO"))
+  for edit turn in turns { turn.standing = Standing(1, :with_requests) }
+  expect attempts(record.in_public(turns)).map(attempt => (attempt.request_met, attempt.applause()))
+    == [(some(:moon), 18), (some(:rain), 13), (none, 6), (none, 0)]
+}
+
 test "a word that's still being spelled isn't counted" {
   expect attempts(turns_for("OWL", "OWL", :finished("OWL"))[..2]).is_empty()
 }
 
-expect verdict(25) == "A polite ripple" and verdict(37) == "A polite ripple"
-expect verdict(38) == "Warm applause" and verdict(49) == "Warm applause"
-expect verdict(50) == "A standing ovation" and verdict(61) == "A standing ovation"
-expect verdict(24) == "A tangle of strings" and verdict(62) == "Three hands, one mind"
+expect verdict(:original, 25) == "A polite ripple" and verdict(:original, 37) == "A polite ripple"
+expect verdict(:original, 38) == "Warm applause" and verdict(:original, 49) == "Warm applause"
+
+expect verdict(:original, 50) == "A standing ovation"
+  and verdict(:original, 61) == "A standing ovation"
+
+expect verdict(:original, 24) == "A tangle of strings"
+  and verdict(:original, 62) == "Three hands, one mind"
+
+test verdict {
+  :with_requests, 34 => "A tangle of strings"
+  :with_requests, 35 => "A polite ripple"
+  :with_requests, 49 => "A polite ripple"
+  :with_requests, 50 => "Warm applause"
+  :with_requests, 64 => "Warm applause"
+  :with_requests, 65 => "A standing ovation"
+  :with_requests, 79 => "A standing ovation"
+  :with_requests, 80 => "Three hands, one mind"
+}

@@ -184,7 +184,15 @@ fn Scene.hope_of(self, seat: Seat) -> Text? {
 // The record of a move that's about to be made.
 fn Scene.turn_for(self, move: Move) -> Turn {
   hopes = BySeat { you: @hope_of(:you), ines: @hope_of(:ines), otto: @hope_of(:otto) }
-  Turn { mover: @board.mover, spelled: @board.spelled, move, hopes, racks: @racks, ending: none }
+  Turn {
+    mover: @board.mover,
+    spelled: @board.spelled,
+    move,
+    hopes,
+    racks: @racks,
+    standing: @standing,
+    ending: none,
+  }
 }
 
 // Until the scene is over, the player may hesitate or play toward their wish, and a partner has to
@@ -212,6 +220,7 @@ fn Scene.commit(edit self, move: Move) {
   }
 
   turn.ending = @board.apply(move)
+  @standing = @standing.after(turn.ending)
   if turn.ending is none {
     @wish = wish_at(@board.spelled, @wish)
   } else {
@@ -280,6 +289,7 @@ spec fn has_made(after: Scene, before: Scene, move: Move) -> Bool {
   has_recorded(after, before, move)
     and after.turns.last() is some(turn)
     and board.has_advanced(after.board, before.board, move, turn.ending)
+    and after.standing == before.standing.after(turn.ending)
     and has_moved_tiles(after, before, move)
     and has_kept_hope(after, before)
 }
@@ -315,7 +325,8 @@ spec fn has_kept_hope(after: Scene, before: Scene) -> Bool {
     }
 }
 
-// There's one more turn in the record, and it has the racks and hopes from just before the move.
+// There's one more turn in the record, and it has the racks, hopes and requests from just before
+// the move.
 spec fn has_recorded(after: Scene, before: Scene, move: Move) -> Bool {
   after.turns.size == before.turns.size + 1
     and after.turns.last() is some(turn)
@@ -323,6 +334,7 @@ spec fn has_recorded(after: Scene, before: Scene, move: Move) -> Bool {
     and turn.mover == before.board.mover
     and turn.spelled == before.board.spelled
     and turn.racks == before.racks
+    and turn.standing == before.standing
     and turn.hopes.you == before.wish
     and every seat: Seat { turn.hopes.of(seat) == before.hope_of(seat) }
 }

@@ -7,6 +7,9 @@ h2 { flex: 1; color: var(--faint); font: 0.8rem var(--font-sans); white-space: n
 li { flex: auto; display: grid; grid-template-columns: 34px 1fr; align-items: center; gap: 6px; margin: 0; padding: 1px 4px 1px 1px; border: 1px solid var(--line); border-radius: 7px; background: var(--panel) }
 li p { line-height: 1.1; white-space: nowrap }
 li b { font: 700 0.9rem/1.1 var(--font-heading) }
+li small { display: block; color: var(--faint); font-size: 0.72rem }
+.met { border-color: var(--gold); background: var(--gold); color: #2b1a1e }
+.met small { color: inherit; font-weight: 600 }
 
 /* These pictures are always in sight, so they keep still. */
 li :global(svg *) { animation: none !important }

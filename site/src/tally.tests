@@ -1,5 +1,5 @@
 import test_tabs { css }
-import ./helpers { open_deal, your_rack }
+import ./helpers { advice, headline, open_deal, play_to_the_end, requests, spell_bloom, your_rack }
 
 with test_tabs
 
@@ -12,4 +12,31 @@ test "each request is shown by name and picture, and a link gives the racks that
   }
 
   expect open_deal(-1).texts(css(".requests b")) == ["The tear", "The boat", "The heart"]
+}
+
+test "the page says so when a word meets a request, though a partner finished it" {
+  tab = open_deal(1)
+  expect requests(tab) == ["The moon open", "The rose open", "The rain open"]
+  spell_bloom(tab)
+  expect tab.texts(css(".reward")) == ["It meets the request for the rose: 10 more applause."]
+  expect tab.texts(css(".applause b")) == ["+20"]
+  expect requests(tab) == ["The moon open", "The rose met", "The rain open"]
+  tab.reload()
+  expect requests(tab) == ["The moon open", "The rose met", "The rain open"]
+  expect tab.texts(css(".total")) == ["20 applause"]
+}
+
+test "each request pays once, and the curtain call says which words met them" {
+  set_time_limit(120s)
+  tab = open_deal(1)
+  spell_bloom(tab)
+  play_to_the_end(tab)
+  expect tab.texts(css(".program li"))
+    == ["BLOOM +20", "AM… +0", "PIER +4", "GROW +8", "PATTER +22", "ALAS +4", "TENDER +12"]
+  expect tab.texts(css(".story .reward")) == [
+    "It meets the request for the rose: 10 more applause.",
+    "It meets the request for the rain: 10 more applause.",
+  ]
+  expect requests(tab) == ["The moon open", "The rose met", "The rain met"]
+  expect headline(tab) == "A standing ovation" and advice(tab).starts_with("70 applause.")
 }
