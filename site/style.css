@@ -7,6 +7,7 @@
   --ink: #f4ead9;
   --faint: #b3a4b3;
   --gold: #f0bd55;
+  --request: #f5a3b8;
   --panel: #211826;
   --line: #3f3145;
   --parchment: #f3ead8;

@@ -14,3 +14,5 @@ li { margin: 0 }
 .gestures h3 { font: 700 1.05rem var(--font-heading) }
 .gestures h3 small { color: var(--gold); font: 0.8rem var(--font-sans) }
 .gestures p { color: var(--faint); font-size: 0.88rem; line-height: 1.35 }
+.mark { display: block; color: var(--request); font-size: 0.8rem }
+.gestures .requested p { color: var(--ink) }

@@ -1,6 +1,7 @@
 // The two things to look up during a scene: how to play, and the whole word list.
 import widgets/dialog
 import ./career
+import ./game
 import ./keepsakes { Thumbnail }
 import ./words { Gesture }
 
@@ -70,13 +71,17 @@ view Heading(title: Str, on.close) {
 
 view Group(gesture: Gesture) {
   live is_known = career.repertoire.has(gesture)
+  live is_requested = game.scene.standing.is_open(gesture)
 
-  <li class.known={@is_known}>
+  <li class.known={@is_known} class.requested={@is_requested}>
     <span class="picture"><Thumbnail gesture={gesture}/></span>
     <div>
       <h3>
         {gesture.title} if @is_known { <small>" · performed"</small> }
       </h3>
+      if @is_requested {
+        <strong class="mark">"Would meet an open request"</strong>
+      }
       <p>{gesture.words().map(word => word.lower_ascii()).join(", ")}</p>
     </div>
   </li>

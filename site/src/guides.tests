@@ -23,3 +23,15 @@ test "the word list has every word, and marks the gestures that have been perfor
   tab.click("Close")
   expect tab.count(css("dialog")) == 0
 }
+
+test "the word list marks the gestures whose requests are open" {
+  tab = open_first_deal()
+  tab.click("Word list")
+  expect tab.texts(css(".gestures .requested h3")) == ["The moon", "The rose", "The rain"]
+  expect tab.count(css(".gestures .mark")) == 3
+  tab.click("Close")
+  spell_bloom(tab)
+  tab.click("Word list")
+  expect tab.texts(css(".gestures .requested h3")) == ["The moon", "The rain"]
+  expect tab.count(css(".gestures .mark")) == 2
+}

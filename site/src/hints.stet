@@ -1,8 +1,9 @@
-// The help that the player gets in choosing a word. Like a partner, they have only their own rack
+// The help that the player gets in choosing a word. They have only their own rack, their requests
 // and the public board to go by.
 import ./board { Board }
 import ./prospect
 import ./rack { Letter, Rack }
+import ./requests { Standing }
 import ./seat { Seat }
 import ./words
 
@@ -61,6 +62,16 @@ pub fn in_guessing_order(board: Board) -> List<Text> {
   if board.mover != :you { return words.within_reach(board.spelled) }
   readings = board.hunches.you.readings(prospect.all_for(:you, board))
   words.within_reach(board.spelled).sorted_by(word => -(readings.get(word) else 0.0))
+}
+
+// A row keeps its first word, and those that would meet a request come next.
+pub fn with_requests_next(row: [Text], standing: Standing) -> List<Text> {
+  claim is_permutation(result, row) and result.first() == row.first()
+
+  first = row.first() else return []
+  [first]
+    + row[1..].filter(word => standing.request_for(word) is not none)
+    + row[1..].filter(word => standing.request_for(word) is none)
 }
 
 // The word that a partner's latest letter most suggests, if one stands out and is still in reach.

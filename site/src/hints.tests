@@ -71,3 +71,11 @@ test "the rows agree with the partners after any first letter" {
   set_time_limit(120s)
   expect_rows_agree(rack.every_letter, board_after("{Char(rack.alphabet[each(0..16)])}.."))
 }
+
+test "a row keeps its first word, and the order within its marked words and within the rest" {
+  row: List<Text> = ["PAIR", "PORT", "POLLEN", "PIER", "PATTER", "PETAL"]
+  standing = Standing(1, :with_requests)
+  expect with_requests_next(row, standing) == ["PAIR", "POLLEN", "PATTER", "PETAL", "PORT", "PIER"]
+  expect with_requests_next(row, Standing(1, :original)) == row
+  expect with_requests_next([], standing).is_empty()
+}

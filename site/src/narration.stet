@@ -68,7 +68,7 @@ pub fn describe_applause(attempt: Attempt) -> Text {
 }
 
 pub fn describe_request_met(gesture: Gesture) -> Text {
-  "It meets the request for {gesture.title.lower_ascii()}: {review.request_bonus} more applause."
+  "It meets the request for the {gesture.noun()}: {review.request_bonus} more applause."
 }
 
 pub fn headline(scene: Scene) -> Text {

@@ -1,11 +1,12 @@
-.book { flex: 1; display: grid; align-content: start; gap: 4px; min-height: 6rem; padding-top: 9px; overflow-y: auto; border-top: 1px solid var(--line) }
+.book { flex: 1; display: grid; align-content: start; gap: 8px; min-height: 6rem; padding-top: 11px; overflow-y: auto; border-top: 1px solid var(--line) }
 .choices { display: flex; align-items: start; gap: 8px }
 .initial { flex: none; width: 1.2em; color: var(--gold); font: 700 1.1rem/1.6 var(--font-heading); text-align: center }
-.words { flex: 1; display: flex; flex-wrap: wrap; gap: 5px }
-h3 { margin: 6px 0; color: var(--faint); font: 0.85rem var(--font-sans) }
+.words { flex: 1; display: flex; flex-wrap: wrap; gap: 8px 5px }
+h3 { margin: 2px 0 10px; color: var(--faint); font: 0.85rem var(--font-sans) }
 
-.word, .more { width: auto; min-height: 0; padding: 2px 7px 5px; border: 1px solid var(--line); border-radius: 6px; background: #ffffff0a }
-.word { display: flex; align-items: start; gap: 2px; font: 700 1rem/1.25 var(--font-heading) }
+.word, .more { width: auto; min-height: 0; padding: 4px 7px 3px; border: 1px solid var(--line); border-radius: 6px; background: #ffffff0a }
+.word { position: relative; display: flex; align-items: start; gap: 2px; font: 700 1rem/1.25 var(--font-heading) }
+.requested { border-color: color-mix(in srgb, var(--request) 55%, var(--panel)) }
 .word:hover, .more:hover { background: #ffffff20 }
 .word[aria-pressed="true"] { border-color: var(--gold); background: #f0bd5524 }
 .repeat { border-style: dashed; opacity: 0.55 }
@@ -18,9 +19,13 @@ h3 { margin: 6px 0; color: var(--faint); font: 0.85rem var(--font-sans) }
 .guess { align-self: center; margin-inline-start: 4px; color: var(--seat); font: 0.72rem var(--font-sans) }
 .guess::after { content: attr(data-name) }
 
+/* A mark sits on its word's top edge, so it takes no room from the row. */
+.mark { position: absolute; top: -8px; inset-inline-start: 4px; padding: 0 4px; border-radius: 4px; background: var(--request); color: #2b1a1e; font: 600 0.68rem/12px var(--font-sans) }
+.mark::after { content: attr(data-name) }
+
 /* Once there are only a few words to choose from, they can be larger. */
 @media (min-width: 861px) {
-  .roomy, .roomy .words { gap: 8px }
+  .roomy, .roomy .words { gap: 11px 8px }
   .roomy .word { padding: 5px 10px 9px; font-size: 1.25rem }
   .roomy .need { min-width: 1.05rem }
   .roomy .initial { line-height: 2.2 }

@@ -20,7 +20,8 @@ live playable = if game.is_your_turn {
 }
 
 fn words_for(letter: Letter) -> List<Text> {
-  @ordered.filter(word => words.next_letter(word, @board.spelled) == letter)
+  row = @ordered.filter(word => words.next_letter(word, @board.spelled) == letter)
+  hints.with_requests_next(row, game.scene.standing)
 }
 
 pub view PromptBook() {
@@ -76,10 +77,14 @@ view Row(letter: Letter, limit: Size) {
 }
 
 view Word(word: Text) {
+  live request = game.scene.standing.request_for(word)
+
   <button
     class="word plain"
     class.repeat={@board.has_finished(word)}
+    class.requested={@request is not none}
     aria-label={word}
+    aria-description={@request.map(gesture => "Would meet the request for the {gesture.noun()}")}
     aria-pressed={game.scene.wish == word}
     on.click={game.choose_word(word)}
   >
@@ -95,6 +100,7 @@ view Word(word: Text) {
     for partner, meaning in @meanings if meaning == word {
       <span class="guess {partner.name}" data-name="{partner.title}?"></span>
     }
+    if @request is some(gesture) { <span class="mark" data-name={gesture.noun()}></span> }
   </button>
 }
 

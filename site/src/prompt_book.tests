@@ -1,7 +1,7 @@
 import test_tabs { BrowserTab, css, wait }
 import ./helpers {
-  advice, headline, offered, open_deal, open_first_deal, play_until, spelled, wait_for_partners,
-  your_rack,
+  advice, headline, offered, open_deal, open_first_deal, play_until, spell_bloom, spelled,
+  wait_for_partners, your_rack,
 }
 
 with test_tabs
@@ -22,6 +22,39 @@ test "a row ends by saying how many more words it opens" {
   expect tab.texts(more) == ["8 more"]
   tab.click(more)
   expect offered(tab).join(" ") == "BALLAD BALLET BEAM BED BELL BIRD BLOOM BOAT BOND BRIDE BRIGHT"
+}
+
+fn mark(tab: BrowserTab, word: Str) -> Text? {
+  target = css(".word[aria-label={word}] .mark")
+  if tab.count(target) == 0 { none } else { tab.attribute(target, "data-name") }
+}
+
+fn row(tab: BrowserTab, letter: Str) -> List<Text> {
+  tab.texts(css("[aria-label='Words for {letter}'] .word")).map(text => {
+    word = text.replace(" ", "")
+    if mark(tab, word) is some(gesture) { "{word} {gesture}" } else { word }
+  })
+}
+
+test "a row keeps its first word, and those that would meet a request come next, marked" {
+  tab = open_first_deal()
+  expect row(tab, "B") == ["BALLET", "BEAM moon", "BLOOM rose"]
+  expect row(tab, "P") == ["PETAL rose", "PLANET moon", "PATTER rain"]
+  expect tab.attribute("BEAM", "aria-description") == "Would meet the request for the moon"
+  tab.click("More words for B")
+  expect row(tab, "B")[..5] == ["BALLET", "BEAM moon", "BLOOM rose", "BRIDE", "BRIGHT"]
+
+  // A word that can only be hoped for is marked too.
+  tab.click("BLOOM")
+  expect tab.count(css(".choices")) == 0 and mark(tab, "BEAM") == "moon"
+}
+
+test "no word is marked for a request that has been met" {
+  tab = open_first_deal()
+  expect row(tab, "A") == ["ASTRAL moon", "ASTER rose", "AROMA rose"]
+  spell_bloom(tab)
+  tab.click("Go on")
+  expect tab.count(css(".mark[data-name=rose]")) == 0 and mark(tab, "HALO") == "moon"
 }
 
 fn explains_rows(tab: BrowserTab) -> Bool { tab.screen().contains("A row's first word") }

@@ -34,6 +34,9 @@ table vocabulary(gesture: Gesture) -> Str {
 
 pub fn Gesture.words(self) -> List<Text> { vocabulary(self).words().list().map(word => Text(word)) }
 
+// The title as it's said in the middle of a sentence, such as "moon".
+pub fn Gesture.noun(self) -> Text { @title.replace("The ", "") }
+
 pub const listed: List<Text> = Gesture.all.flat_map(gesture => gesture.words()).sorted()
 
 // Returns none if the word isn't listed.
