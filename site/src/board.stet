@@ -7,11 +7,20 @@ import ./words
 
 pub const words_in_scene = 7
 
-pub type Move = add(Letter) | hesitate
+// A blank stands for a letter that isn't on its player's rack. Everyone sees that it's a blank.
+pub type Move = add(Letter) | blank(Letter) | hesitate
+
+pub fn Move.letter(self) -> Letter? {
+  match self {
+    :add(letter) | :blank(letter) => letter
+    :hesitate => none
+  }
+}
 
 pub fn Move.is_possible_with(self, own: Rack) -> Bool {
   match self {
     :add(letter) => own.has(letter)
+    :blank(letter) => not own.has(letter)
     :hesitate => true
   }
 }
@@ -19,7 +28,7 @@ pub fn Move.is_possible_with(self, own: Rack) -> Bool {
 pub fn Move.leaves(self, own: Rack) -> Rack {
   match self {
     :add(letter) => own.minus(letter)
-    :hesitate => own
+    :blank(_) | :hesitate => own
   }
 }
 
@@ -34,7 +43,8 @@ pub type Board {
   // How many have hesitated since the last letter.
   pub readonly hesitations: Int = 0,
   pub readonly endings: List<Ending> = [],
-  // How many tiles each hand has put into the word, and so will draw when it ends.
+  // How many tiles each hand has put into the word, and so will draw when it ends. A blank
+  // isn't one of them.
   pub readonly played: BySeat<Size> = none_played,
   // What anyone could work out about each rack from the moves so far.
   pub readonly hunches: BySeat<Hunch>,
@@ -62,10 +72,15 @@ pub fn Board.is_over(self) -> Bool { @endings.size >= words_in_scene }
 
 pub fn Board.has_finished(self, word: Str) -> Bool { @endings.has(:finished(word)) }
 
-// A letter joins the end of the word, which is finished as soon as it's a listed one. A third
-// hesitation in a row drops it. Either way the next word starts from nothing.
+// A tile or a blank joins the end of the word, which is finished as soon as it's a listed one. A
+// third hesitation in a row drops it. Either way the next word starts from nothing.
 pub spec fn has_advanced(after: Board, before: Board, move: Move, ending: Ending?) -> Bool {
-  letters = if move is :add(letter) { "{before.spelled}{Char(letter)}" } else { before.spelled }
+  letters = if move is :add(letter) | :blank(letter) {
+    "{before.spelled}{Char(letter)}"
+  } else {
+    before.spelled
+  }
+
   is_finished = move != :hesitate and words.listed.has(letters)
   is_dropped = move == :hesitate and before.hesitations == 2
   after.mover == before.mover.next()
@@ -90,8 +105,10 @@ pub fn Board.apply(edit self, move: Move) -> Ending? {
     result is not none or @played.of(seat) == played_after(move, seat, old self)
   }
 
-  // The mover's card shows that the tile is gone.
-  claim if result is none and move is :add(letter) { @hunches.of(old @mover).percent(letter) == 0 }
+  // The mover's card shows that the tile is gone, or that they had none and so played a blank.
+  claim if result is none and move is :add(letter) | :blank(letter) {
+    @hunches.of(old @mover).percent(letter) == 0
+  }
 
   // A partner's hesitation shows on its card too, which rules out every letter that would have
   // fitted.
@@ -122,11 +139,11 @@ pub fn Board.apply(edit self, move: Move) -> Ending? {
 
   hunch = @hunches.of(@mover).after_move(move, prospect.all_for(@mover, self), @mover == :you)
   @hunches.of(@mover) = hunch
-  if move != :hesitate { @played.of(@mover) += 1 }
+  if move is :add(_) { @played.of(@mover) += 1 }
   @mover = @mover.next()
   var ending: Ending? = none
   match move {
-    :add(letter) => {
+    :add(letter) | :blank(letter) => {
       @spelled += rack.name(letter)
       @hesitations = 0
       if words.listed.has(@spelled) { ending = :finished(@spelled) }
@@ -163,7 +180,7 @@ pub fn Board.after(self, move: Move) -> Board {
 }
 
 spec fn played_after(move: Move, seat: Seat, before: Board) -> Int {
-  before.played.of(seat) + Int(seat == before.mover and move != :hesitate)
+  before.played.of(seat) + Int(seat == before.mover and move is :add(_))
 }
 
 spec fn could_have_held(own: Rack, seat: Seat, move: Move, before: Board) -> Bool {

@@ -1,8 +1,12 @@
-// Plays a letter for each character of `moves`, or hesitates for a dot.
+// Plays a letter for each character of `moves`, or hesitates for a dot. A small letter is a blank.
 pub fn board_after(moves: Str) -> Board {
   var board = Board()
   for letter in moves.bytes {
-    _ = board.apply(if letter == '.' { :hesitate } else { :add(letter) })
+    _ = board.apply(match letter {
+      '.' => :hesitate
+      'a'..='z' => :blank(letter - 'a' + 'A')
+      else => :add(letter)
+    })
   }
 
   board
@@ -25,13 +29,18 @@ test "a letter between hesitations saves the word" {
   expect board_after("W..R..E..N").endings == [:finished("WREN")]
 }
 
+test "a blank counts as its letter, both in saving a word and in finishing it" {
+  expect board_after("W..r..E").spelled == "WRE"
+  expect board_after("WREn").endings == [:finished("WREN")]
+}
+
 test "a scene is seven words, whether they're finished or dropped" {
   expect not board_after("SEANAPW...OWLBEDDEW").is_over()
   expect board_after("SEANAPW...OWLBEDDEWS...").is_over()
 }
 
 test "each hand is seen to draw as many tiles as it played, once the word ends" {
-  board = board_after(each("WRE", "WREN", "WR..."))
+  board = board_after(each("WRE", "WREN", "WR...", "WREn"))
   held = Seat.all.map(seat => rack.alphabet.sum(letter => board.hunches.of(seat).chance_of(letter)))
   expect held.map(tiles => tiles.round()) == [if board.spelled == "WRE" { 7.0 } else { 8.0 }; 3]
 }

@@ -14,7 +14,12 @@ pub fn of(turns: [Turn], racks: BySeat<Rack>, wish: Text?, asked: [Gesture]) -> 
 }
 
 fn turn_line(turn: Turn) -> Text {
-  move = if turn.move is :add(letter) { rack.name(letter) } else { "-" }
+  move = match turn.move {
+    :add(letter) => rack.name(letter)
+    :blank(letter) => "?{rack.name(letter)}"
+    :hesitate => "-"
+  }
+
   hopes = Seat.all.map(seat => Text(turn.hopes.of(seat) else "-")).join(" ")
   ending = match turn.ending {
     some(:finished(_)) => "finished"

@@ -19,6 +19,7 @@ test "another move, ending, hope, rack or request gives another fingerprint" {
     Turn { ..opening, mover: :otto },
     Turn { ..opening, spelled: "A" },
     Turn { ..opening, move: :add('R') },
+    Turn { ..opening, move: :blank('L') },
     Turn { ..opening, move: :hesitate },
     Turn { ..opening, ending: :finished("BL") },
     Turn { ..opening, ending: :dropped("BL") },
@@ -38,5 +39,5 @@ test "another move, ending, hope, rack or request gives another fingerprint" {
   }
 
   found.extend(turns.map(turn => of([turn], dealt, none, [])))
-  expect Set.of(found).size == 20
+  expect Set.of(found).size == 21
 }

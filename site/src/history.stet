@@ -4,7 +4,7 @@ import json { Json }
 import ./requests { Rules }
 import ./scene { Scene }
 
-pub type Step = pick(Text) | play | hesitate | partner
+pub type Step = pick(Text) | play | blank | hesitate | partner
 Step is Json
 
 pub type History {
@@ -51,6 +51,7 @@ fn take_step(edit scene: Scene, step: Step) -> Bool {
       scene.wish == word
     }
     :play => scene.play_your_letter()
+    :blank => scene.play_blank()
     :hesitate => scene.hesitate()
     :partner => scene.let_partner_move()
   }

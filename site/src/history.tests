@@ -43,17 +43,19 @@ test "steps that the scene doesn't allow, or that lead to another scene, are ref
 
 test "a step that's refused isn't kept" {
   var history = History(1)
-  for step in [Step.play, :partner, :pick("WOLF")] { expect not history.add(step) }
+  for step in [Step.play, :blank, :partner, :pick("WOLF")] { expect not history.add(step) }
 
   expect history.to_text() == History(1).to_text()
 }
 
-// The player may pick a word at any time, whether or not they can play it, and may hesitate.
+// The player may pick a word at any time, whether or not they can play it, and may try a blank
+// or hesitate.
 fn whimsical_step(scene: Scene, edit whim: random.Rng) -> Step {
   if whim.chance(0.4) and whim.choice(words.within_reach(scene.board.spelled)) is some(word) {
     return :pick(word)
   }
 
+  if whim.chance(0.3) { return :blank }
   if not scene.is_your_turn() { :partner } else if whim.chance(0.8) { :play } else { :hesitate }
 }
 
@@ -69,6 +71,7 @@ test "a scene that's brought back now and then stays the same as one that never 
     }
 
     expect history.scene.board == stayed.board and history.scene.wish == stayed.wish
+    expect history.scene.standing == stayed.standing
   }
 
   expect history.scene.revealed() == stayed.revealed()

@@ -87,6 +87,20 @@ fn Hunch.aims_with(self, letter: Letter, prospects: [Prospect]) -> Map<Text, F64
   @aims(prospects.filter(prospect => prospect.next == letter))
 }
 
+// A blank is taken to mean what a partner would mean by that letter, if it drew it and could play
+// no other. `odds` has the racks that lack it.
+fn aims_by_blank(letter: Letter, odds: Map<Rack, F64>, prospects: [Prospect]) -> Map<Text, F64> {
+  continued = prospects.filter(prospect => prospect.next == letter)
+  var aims = Map<Text, F64>()
+  for own, weight in odds {
+    if partner.decide(own.plus(letter), continued).hope is some(word) {
+      aims.get_or_insert(word, 0.0) += weight
+    }
+  }
+
+  aims
+}
+
 pub spec fn could_make(own: Rack, move: Move, prospects: [Prospect], is_player: Bool) -> Bool {
   move.is_possible_with(own) and (is_player or partner.decide(own, prospects).move == move)
 }
@@ -97,7 +111,7 @@ pub fn Hunch.after_move(self, move: Move, prospects: [Prospect], is_player: Bool
     if could_make(own, move, prospects, is_player) { result.allows(move.leaves(own)) }
   }
 
-  claim if move is :add(letter) { result.rules_out(letter) }
+  claim if move is :add(letter) | :blank(letter) { result.rules_out(letter) }
   claim if move == :hesitate and not is_player {
     every prospect in prospects { result.rules_out(prospect.next) }
   }
@@ -110,7 +124,7 @@ pub fn Hunch.after_move(self, move: Move, prospects: [Prospect], is_player: Bool
       }
     }
 
-    invariant if move is :add(letter) {
+    invariant if move is :add(letter) | :blank(letter) {
       every left, _ in odds { not left.has(letter) }
     }
 
@@ -131,6 +145,7 @@ pub fn Hunch.after_move(self, move: Move, prospects: [Prospect], is_player: Bool
   }
 
   if meanings.is_empty() and move is :add(letter) { meanings = @aims_with(letter, prospects) }
+  if move is :blank(letter) { meanings = aims_by_blank(letter, odds, prospects) }
   summed_up(odds, if move == :hesitate { @meanings } else { as_shares(meanings) })
 }
 

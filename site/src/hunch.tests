@@ -38,3 +38,15 @@ test "meanings don't carry over to the next word" {
   expect board_after("WR").hunches.ines.chance_meant("WREN") == 1.0
   expect board_after("WREN").hunches.ines.chance_meant("WREN") == 0.0
 }
+
+test "a blank shows that the player lacks its letter, and takes no tile from their rack" {
+  hunch = board_after("S..t").hunches.you
+  expect ruled_out(hunch) == "ST"
+  expect (rack.alphabet.sum(letter => hunch.chance_of(letter)) - 7.0).abs() < 0.0001
+}
+
+test "the partners guess what a blank means, among the words that it continues" {
+  hunch = board_after("S..t").hunches.you
+  chances = words.within_reach("ST").map(word => hunch.chance_meant(word))
+  expect (chances.sum() - 1.0).abs() < 0.0001 and chances.count(chance => chance > 0.0) > 1
+}

@@ -11,6 +11,7 @@ import ./words { Gesture }
 pub fn describe_move(mover: Seat, move: Move) -> Text {
   match move {
     :add(letter) => "{mover.title} played {rack.name(letter)}"
+    :blank(letter) => "{mover.title} played a blank as {rack.name(letter)}"
     :hesitate => "{mover.title} hesitated"
   }
 }
@@ -125,7 +126,7 @@ pub fn clue(seat: Seat, turns: [Play], board: Board) -> Text {
   match turn.move {
     :hesitate =>
       "Hesitated at {turn.spelled}, so had no {either(words.followers(turn.spelled).letters())}."
-    :add(letter) => match hints.likely_meaning(seat, board) {
+    :add(letter) | :blank(letter) => match hints.likely_meaning(seat, board) {
       some(word) => "Played {rack.name(letter)}, perhaps hoping for {word}."
       none => "Played {rack.name(letter)}."
     }

@@ -24,6 +24,7 @@ pub fn take_turn(own: Rack, board: Board) -> Decision {
     }
   }
 
+  claim result.move is not :blank(_)
   claim is_real_hope(result.hope, board)
 
   // A partner always comes to a decision. The recursion goes only as deep as a word is long.

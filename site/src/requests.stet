@@ -1,6 +1,7 @@
-// What the audience has asked of the player. None of it is on the board, so no partner knows it.
+// What the audience has asked of the player, and the blanks that it has given them. None of it is
+// on the board, so no partner knows it.
 import json { Json }
-import ./board { Ending }
+import ./board { Ending, Move }
 import ./words { Gesture }
 
 // A scene that a browser kept before there were requests is played out under the original rules.
@@ -22,12 +23,16 @@ fn sets_of_three() -> List<List<Gesture>> {
 }
 
 // Where the player stands with the audience.
-pub type Standing { pub readonly asked: List<Gesture> = [], pub readonly met: List<Gesture> = [] }
+pub type Standing {
+  pub readonly asked: List<Gesture> = [],
+  pub readonly met: List<Gesture> = [],
+  pub readonly blanks: Int = 0,
+}
 
 pub fn Standing.new(deal: Int, rules: Rules) -> Standing {
   match rules {
     :original => Standing {}
-    :with_requests => Standing { asked: all_sets[deal.floor_mod(all_sets.size)] }
+    :with_requests => Standing { asked: all_sets[deal.floor_mod(all_sets.size)], blanks: 1 }
   }
 }
 
@@ -47,8 +52,13 @@ pub fn Standing.met_by(self, ending: Ending?) -> Gesture? {
   @request_for(word)
 }
 
-pub fn Standing.after(take self, ending: Ending?) -> Standing {
+pub fn Standing.after(take self, move: Move, ending: Ending?) -> Standing {
   var next = self
-  if @met_by(ending) is some(gesture) { next.met.push(gesture) }
+  if move is :blank(_) { next.blanks -= 1 }
+  if next.met_by(ending) is some(gesture) {
+    next.met.push(gesture)
+    next.blanks += 1
+  }
+
   next
 }

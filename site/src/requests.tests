@@ -24,10 +24,19 @@ test "only the first finished word with a requested gesture meets that request" 
   dealt = Standing(1, :with_requests)
   expect dealt.met_by(:finished("BLOOM")) == :rose
   expect [none, some(Ending.dropped("BLOO")), :finished("PIER")].all(
-    ending => dealt.met_by(ending) is none and dealt.after(ending) == dealt
+    ending => dealt.met_by(ending) is none and dealt.after(:add('M'), ending) == dealt
   )
 
-  later = dealt.after(:finished("BLOOM"))
+  later = dealt.after(:add('M'), :finished("BLOOM"))
   expect later.asked.filter(gesture => later.is_open(gesture)) == [:moon, :rain]
-  expect later.met_by(:finished("GROW")) is none and later.after(:finished("GROW")) == later
+  expect later.met_by(:finished("GROW")) is none
+    and later.after(:add('M'), :finished("GROW")) == later
+}
+
+test "the player starts with one blank, and gains one for each request that's met" {
+  dealt = Standing(1, :with_requests)
+  expect dealt.blanks == 1 and Standing(1, :original).blanks == 0
+  expect dealt.after(:blank('O'), none).blanks == 0
+  expect dealt.after(:add('M'), :finished("BLOOM")).blanks == 2
+  expect dealt.after(:blank('M'), :finished("BLOOM")).blanks == 1
 }

@@ -126,14 +126,16 @@ pub fn gestures(turns: [Play]) -> List<Gesture> {
   })
 }
 
-pub data Placed { letter: Letter, seat: Seat }
+pub data Placed { letter: Letter, seat: Seat, is_blank: Bool }
 
 // The letters of the word that the last of these turns belongs to, and who played each.
 pub fn latest_letters(turns: [Play]) -> List<Placed> {
   var placed = List<Placed>()
   for turn in turns {
     if turn.spelled.is_empty() { placed.clear() }
-    if turn.move is :add(letter) { placed.push(Placed { letter, seat: turn.mover }) }
+    if turn.move.letter() is some(letter) {
+      placed.push(Placed { letter, seat: turn.mover, is_blank: turn.move is :blank(_) })
+    }
   }
 
   placed

@@ -10,15 +10,25 @@ import ./requests { Rules, Standing }
 import ./seat { BySeat, Seat }
 import ./words
 
-// A letter comes from the mover's own rack, and continues the listed word that they hoped for. A
-// partner hesitates only when it's stuck, though the player is free to.
+// A letter continues the listed word that the mover hoped for. It comes from their own rack, unless
+// the player lacks it and spends a blank on a word that has begun. A partner hesitates only when
+// it's stuck, though the player is free to.
 spec fn is_fair(turn: Turn) -> Bool {
   own = turn.racks.of(turn.mover)
   match turn.move {
-    :add(letter) => own.has(letter) and any word in words.listed {
-      turn.hopes.of(turn.mover) == word and words.next_letter(word, turn.spelled) == letter
-    }
+    :add(letter) => own.has(letter) and continues_hope(turn, letter)
+    :blank(letter) => turn.mover == :you
+      and turn.standing.blanks > 0
+      and turn.spelled != ""
+      and not own.has(letter)
+      and continues_hope(turn, letter)
     :hesitate => turn.mover == :you or words.is_stuck(own, turn.spelled)
+  }
+}
+
+spec fn continues_hope(turn: Turn, letter: Letter) -> Bool {
+  any word in words.listed {
+    turn.hopes.of(turn.mover) == word and words.next_letter(word, turn.spelled) == letter
   }
 }
 
@@ -144,6 +154,28 @@ pub fn Scene.play_your_letter(edit self) -> Bool {
   true
 }
 
+// The letter that the player could play a blank as just now.
+pub fn Scene.letter_for_blank(self) -> Letter? {
+  claim every letter: Letter { (result == letter) == @allows(:blank(letter)) }
+
+  if not @is_your_turn() or @standing.blanks <= 0 or @board.spelled.is_empty() { return none }
+  letter = try words.next_letter(try @wish, @board.spelled)
+  if @racks.you.has(letter) { none } else { letter }
+}
+
+pub fn Scene.play_blank(edit self) -> Bool {
+  claim result == (old @letter_for_blank() is not none)
+  claim if old @letter_for_blank() is some(letter) {
+    has_made(self, old self, :blank(letter))
+  } else {
+    identical(self, old self)
+  }
+
+  letter = @letter_for_blank() else return false
+  @commit(:blank(letter))
+  true
+}
+
 pub fn Scene.hesitate(edit self) -> Bool {
   claim result == old @is_your_turn()
   claim if result { has_made(self, old self, :hesitate) } else { identical(self, old self) }
@@ -200,10 +232,13 @@ fn Scene.turn_for(self, move: Move) -> Turn {
 spec fn Scene.allows(self, move: Move) -> Bool {
   if @board.is_over() { return false }
   if @board.mover != :you { return move == @partners_decision().move }
-  :add(letter) = move else return true
-  @racks.you.has(letter)
-    and @wish is some(word)
-    and words.next_letter(word, @board.spelled) == letter
+  is_wished = @wish is some(word) and words.next_letter(word, @board.spelled) == move.letter()
+  match move {
+    :add(letter) => is_wished and @racks.you.has(letter)
+    :blank(letter) =>
+      is_wished and not @racks.you.has(letter) and @board.spelled != "" and @standing.blanks > 0
+    :hesitate => true
+  }
 }
 
 fn Scene.commit(edit self, move: Move) {
@@ -215,12 +250,12 @@ fn Scene.commit(edit self, move: Move) {
   @racks.of(turn.mover) = move.leaves(@racks.of(turn.mover))
 
   // The word can still be finished, as the one that the mover hoped for.
-  proof if move is :add(letter) and turn.hopes.of(turn.mover) is some(word) {
+  proof if move.letter() is some(letter) and turn.hopes.of(turn.mover) is some(word) {
     words.stays_within_reach(word, turn.spelled, letter)
   }
 
   turn.ending = @board.apply(move)
-  @standing = @standing.after(turn.ending)
+  @standing = @standing.after(move, turn.ending)
   if turn.ending is none {
     @wish = wish_at(@board.spelled, @wish)
   } else {
@@ -289,12 +324,13 @@ spec fn has_made(after: Scene, before: Scene, move: Move) -> Bool {
   has_recorded(after, before, move)
     and after.turns.last() is some(turn)
     and board.has_advanced(after.board, before.board, move, turn.ending)
-    and after.standing == before.standing.after(turn.ending)
+    and after.standing == before.standing.after(move, turn.ending)
     and has_moved_tiles(after, before, move)
     and has_kept_hope(after, before)
 }
 
-// A played tile leaves its rack, and no other does. Nobody draws until the word ends.
+// A played tile leaves its rack, and no other does, so a blank moves none. Nobody draws until the
+// word ends.
 spec fn has_moved_tiles(after: Scene, before: Scene, move: Move) -> Bool {
   every seat: Seat {
     every letter: Letter {

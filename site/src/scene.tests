@@ -14,11 +14,12 @@ const rack_for_wr = "BDGLMNPR"
 const rack_for_wh = "BDGHLMNP"
 const rack_for_e = "BDEGLMNP"
 
-// Takes one turn. The player picks a word at random, and hesitates if they lack its next letter.
+// Takes one turn. The player picks a word at random. If they lack its next letter, they play a
+// blank if they can, and otherwise hesitate.
 pub fn move_carelessly(edit scene: Scene, edit whim: random.Rng) {
   if scene.let_partner_move() { return }
   if whim.choice(words.within_reach(scene.board.spelled)) is some(word) { scene.hope_for(word) }
-  if not scene.play_your_letter() { _ = scene.hesitate() }
+  if not scene.play_your_letter() and not scene.play_blank() { _ = scene.hesitate() }
 }
 
 pub fn careless_scene(deal: Int) -> Scene {
@@ -68,6 +69,39 @@ test "the player can't play without a word in mind, without its letter, or out o
   expect scene.wish == "WREN" and scene.turns.size == 1
 }
 
+test "a blank is played only on the player's turn, in a word that has begun, as a letter they lack" {
+  var scene = scene_with("ABDGLRSW", rack_for_wr, rack_for_e)
+  scene.hope_for("MOON")
+  expect not scene.play_blank()
+  scene.hope_for("WREN")
+  expect scene.play_your_letter() and scene.let_partner_move() and not scene.play_blank()
+  expect scene.let_partner_move() and not scene.play_your_letter() and scene.standing.blanks == 1
+  expect scene.letter_for_blank() == 'N' and scene.play_blank() and scene.standing.blanks == 0
+  expect scene.board.endings == [:finished("WREN")] and scene.racks.you.size() == 8
+
+  var holding = scene_with("ABDGLNSW", rack_for_wr, rack_for_e)
+  holding.hope_for("WREN")
+  expect holding.play_your_letter() and holding.let_partner_move() and holding.let_partner_move()
+  expect not holding.play_blank()
+}
+
+test "a referee who keeps count finds each request met once, and no blank that wasn't given" {
+  scene = careless_scene(each(1..=8))
+  var open = copy scene.standing.asked, in_hand = 1
+  for at, turn in scene.turns {
+    expect turn.standing.blanks == in_hand
+    expect turn.standing.asked.filter(gesture => turn.standing.is_open(gesture)) == open
+    if turn.move is :blank(_) { in_hand -= 1 }
+    expect in_hand >= 0
+    met = open.first_where(gesture => gesture.words().any(word => turn.ending == :finished(word)))
+    expect scene.plays()[at].request_met == met
+    if met is not none { in_hand += 1 }
+    open.retain(gesture => gesture != met)
+  }
+
+  expect scene.turns.any(turn => turn.move is :blank(_))
+}
+
 test "the record is kept back until the last word has ended" {
   var scene = Scene(5), whim = random.new(5)
   while not scene.board.is_over() {
@@ -95,6 +129,10 @@ test "a referee who sees every rack finds no fault in a scene" {
     playable = turn.racks.of(turn.mover).letters().filter(letter => fits(turn.spelled, letter))
     match turn.move {
       :add(letter) => expect playable.has(letter)
+      :blank(letter) => {
+        expect turn.mover == :you and turn.spelled != "" and fits(turn.spelled, letter)
+        expect not playable.has(letter)
+      }
       :hesitate => expect turn.mover == :you or playable.is_empty()
     }
 
