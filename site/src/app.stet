@@ -51,6 +51,7 @@ fn press_key_in_scene(event: KeyEvent) {
   if event.repeat { return }
   match event.key {
     "Escape" => game.put_tile_back()
+    "?" => game.play_blank()
     "." => game.hesitate()
     else => if event.key.upper_ascii().bytes is [letter] { game.choose_tile(letter) }
   }

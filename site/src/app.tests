@@ -16,7 +16,8 @@ test "the three hands add their letters in turn, each in its own color" {
   expect headline(tab) == "Otto played O. Your turn."
   expect ["you", "ines", "otto"].map(seat => tab.texts(css(".placed.{seat}")).join(""))
     == ["B", "L", "O"]
-  expect advice(tab) == "None of your letters can follow BLO, so you have to hesitate."
+  expect advice(tab)
+    == "Your hope needs O, which isn't on your rack. You can play a blank in its place."
 }
 
 test "a word that the player meant counts double, and the racks are filled for the next" {

@@ -20,9 +20,11 @@
 .tile.wished, .tile[aria-pressed="true"] { background: var(--seat) }
 .tile[aria-pressed="true"]:enabled { translate: 0 -7px }
 
-.hesitation { display: flex; align-items: center; gap: 10px }
-.hesitation small { text-align: end; line-height: 1.15 }
-.wish { flex: 1; color: var(--faint); white-space: nowrap }
+.hesitation { display: flex; align-items: center; gap: 8px; min-height: 2rem }
+.mind { flex: 1; display: grid; line-height: 1.1 }
+.mind small { line-height: inherit }
+.play-blank { border: 2px solid var(--gold); color: var(--gold); font-weight: 600 }
+.wish { color: var(--faint); white-space: nowrap }
 .wish b { color: var(--seat); letter-spacing: 0.08em }
 
 .applause { flex: 1; display: grid; place-content: center; justify-items: center; padding: 12px; color: var(--gold) }

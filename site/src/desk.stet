@@ -61,22 +61,33 @@ view Tile(letter: Letter) {
   </button>
 }
 
+// The blank's button appears without moving anything, so a second click on a word can't land on it.
 view Hesitation() {
-  live board = game.scene.board
-  live is_stuck = game.is_your_turn and words.is_stuck(game.scene.your_rack(), @board.spelled)
-
   <div class="hesitation">
-    <p class="wish">
-      if game.scene.wish is some(wish) {
-        "You hope for " <b>{wish}</b>
-      } else {
-        "No word in mind yet"
+    <div class="mind">
+      <p class="wish">
+        if game.scene.wish is some(wish) {
+          "You hope for " <b>{wish}</b>
+        } else {
+          "No word in mind yet"
+        }
+      </p>
+      if game.scene.board.hesitations == 2 {
+        <small class="warning">"One more drops the word"</small>
       }
-    </p>
-    if @board.hesitations == 2 { <small class="warning">"One more drops the word"</small> }
+    </div>
+    if game.scene.letter_for_blank() is some(letter) {
+      <button
+        class="small play-blank"
+        aria-label="Play a blank as {rack.name(letter)}"
+        on.click={game.play_blank()}
+      >
+        "Blank as {rack.name(letter)}"
+      </button>
+    }
     <button
       class="small"
-      class.primary={@is_stuck}
+      class.primary={game.is_your_turn and narration.has_to_hesitate(game.scene)}
       disabled={not game.is_your_turn}
       on.click={game.hesitate()}
     >

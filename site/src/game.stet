@@ -122,6 +122,10 @@ pub fn lift_tile(letter: Letter) { @lifted = letter }
 
 pub fn put_tile_back() { @lifted = none }
 
+pub fn play_blank() {
+  if @is_your_turn and take_step(:blank) { show_move() }
+}
+
 pub fn hesitate() {
   if @is_your_turn and take_step(:hesitate) { show_move() }
 }

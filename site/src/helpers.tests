@@ -33,6 +33,8 @@ pub fn your_rack(tab: BrowserTab) -> Text { tab.texts(css(".rack .tile")).join("
 
 pub fn requests(tab: BrowserTab) -> List<Text> { tab.texts(css(".requests li")) }
 
+pub fn blanks(tab: BrowserTab) -> Text { tab.texts(css(".blanks")).join("") }
+
 // The words in the prompt book, in alphabetical order. Each letter is in a box of its own.
 pub fn offered(tab: BrowserTab) -> List<Text> {
   tab.texts(css(".word")).map(word => word.replace(" ", "")).sorted()

@@ -69,7 +69,7 @@ pub fn describe_applause(attempt: Attempt) -> Text {
 }
 
 pub fn describe_request_met(gesture: Gesture) -> Text {
-  "It meets the request for the {gesture.noun()}: {review.request_bonus} more applause."
+  "It meets the request for the {gesture.noun()}: {review.request_bonus} more applause, and a blank."
 }
 
 pub fn headline(scene: Scene) -> Text {
@@ -81,14 +81,22 @@ pub fn headline(scene: Scene) -> Text {
   }
 }
 
+pub fn has_to_hesitate(scene: Scene) -> Bool {
+  scene.standing.blanks == 0 and words.is_stuck(scene.your_rack(), scene.board.spelled)
+}
+
 pub fn advice(scene: Scene, lifted: rack.Letter?) -> Text {
   board = scene.board
   if lifted is some(letter) {
     "Which word do you mean by {rack.name(letter)}? Your partners will see only the letter."
   } else if not scene.is_your_turn() {
     "Watch what they choose. It's all that they can tell you."
-  } else if words.is_stuck(scene.your_rack(), board.spelled) {
+  } else if scene.letter_for_blank() is some(letter) {
+    "Your hope needs {rack.name(letter)}, which isn't on your rack. You can play a blank in its place."
+  } else if has_to_hesitate(scene) {
     "None of your letters can follow {board.spelled}, so you have to hesitate."
+  } else if words.is_stuck(scene.your_rack(), board.spelled) {
+    "None of your letters can follow {board.spelled}. Pick a word to play a blank for, or hesitate."
   } else if board.spelled.is_empty() {
     "Pick the word that you mean. Your partners will see only its first letter."
   } else if review.latest_letters(scene.plays()) is [first, ..] and first.seat != :you {

@@ -67,7 +67,7 @@ test "a row's first word is explained only while there's a row" {
   tab.click("BLOOM")
   expect tab.count(css(".choices")) == 0 and not explains_rows(tab)
   wait_for_partners()
-  expect advice(tab).starts_with("None of your letters can follow BLO")
+  expect advice(tab).starts_with("Your hope needs O")
   expect tab.count(css(".choices")) == 0 and not explains_rows(tab)
   expect tab.screen().contains("A bar is the chance")
 }

@@ -1,6 +1,6 @@
 import test_tabs { BrowserTab, css, open_blank_tab, open_tab, role, wait }
 import ./helpers {
-  advice, finished_before_requests, headline, open_deal, open_first_deal, open_kept,
+  advice, blanks, finished_before_requests, headline, open_deal, open_first_deal, open_kept,
   play_to_the_end, requests, spell_blo, spell_bloom, spelled, take_first_offer, wait_for_partners,
   your_rack,
 }
@@ -223,6 +223,9 @@ test "a scene that was kept before there were requests ends under the rules that
     `{"deal":1,"steps":[{"pick":"BLOOM"},"play","partner","partner"],"fingerprint":"00871b9d76df2c44"}`
   )
   expect spelled(tab) == "BLO" and requests(tab).is_empty() and not tab.is_visible(apology)
+  tab.press("?")
+  expect blanks(tab) == "" and tab.count(css(".play-blank")) == 0
+  expect advice(tab) == "None of your letters can follow BLO, so you have to hesitate."
   tab.click("Hesitate")
   tab.reload()
   play_to_the_end(tab)
@@ -230,7 +233,7 @@ test "a scene that was kept before there were requests ends under the rules that
   expect requests(tab).is_empty() and tab.count(css(".reward")) == 0
 
   tab.click("New scene")
-  expect requests(tab).size == 3
+  expect requests(tab).size == 3 and blanks(tab) == "1 blank"
 }
 
 test "a scene that was finished before there were requests keeps its applause and its verdict" {

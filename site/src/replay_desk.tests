@@ -1,15 +1,16 @@
 import random
 import test_tabs { BrowserTab, becomes_true, css, wait }
-import ./helpers { advice, headline, open_deal, spelled }
+import ./helpers { advice, blanks, headline, open_deal, requests, spelled }
 import ./rack
 import ./scene { Scene }
 import ./seat { BySeat }
-import ./words
+import ./words { Gesture }
 
 with test_tabs
 
 // Plays one scene on the page and off it, and returns the record of the one that's off it. The
-// player picks words at random, hesitates for no reason, and changes their mind out of turn.
+// player picks words at random, plays some blanks, hesitates for no reason, and changes their mind
+// out of turn.
 fn play_alongside(tab: BrowserTab, deal: Int) -> List<Turn> {
   var scene = Scene(deal), whim = random.new(deal)
   while not scene.board.is_over() {
@@ -28,6 +29,9 @@ fn play_alongside(tab: BrowserTab, deal: Int) -> List<Turn> {
     if not is_yours {
       wait(1.45s)
       expect scene.let_partner_move()
+    } else if not has_played and scene.letter_for_blank() is not none and whim.chance(0.7) {
+      tab.click(css(".play-blank"))
+      expect scene.play_blank()
     } else if not has_played {
       tab.click("Hesitate")
       expect scene.hesitate()
@@ -41,11 +45,12 @@ fn play_alongside(tab: BrowserTab, deal: Int) -> List<Turn> {
 
 // What follows works out what to expect from the record alone, and shares no wording with the page.
 fn letter_of(turn: Turn) -> Text {
-  if turn.move is :add(letter) { rack.name(letter) } else { "" }
+  if turn.move is :add(letter) | :blank(letter) { rack.name(letter) } else { "" }
 }
 
 fn deed_of(turn: Turn) -> Text {
-  "{turn.mover.title} {if turn.move == :hesitate { "hesitated" } else { "played {letter_of(turn)}" }}"
+  played = if turn.move is :blank(_) { "played a blank as" } else { "played" }
+  "{turn.mover.title} {if turn.move == :hesitate { "hesitated" } else { "{played} {letter_of(turn)}" }}"
 }
 
 fn company_of(turn: Turn) -> Text {
@@ -81,9 +86,22 @@ fn expect_turn(tab: BrowserTab, turns: [Turn], at: Int) {
 
   mover = turn.mover.name
   expect tab.count(css(".thought.acted")) == 1 and tab.count(css(".thought.acted.{mover}")) == 1
-  expect tab.texts(css(".played")).join("") == letter_of(turn)
-  expect tab.texts(css(".partner.{mover} .played")).join("") == letter_of(turn)
+  tile = if turn.move is :blank(_) { "" } else { letter_of(turn) }
+  expect tab.texts(css(".played")).join("") == tile
+  expect tab.texts(css(".partner.{mover} .played")).join("") == tile
+  expect_tally(tab, turn.standing.asked, turns[..at])
   expect_table(tab, turns, at)
+}
+
+fn expect_tally(tab: BrowserTab, asked: [Gesture], earlier: [Turn]) {
+  met = asked.filter(gesture => {
+    earlier.any(turn => turn.ending is some(:finished(word)) and gesture.words().has(word))
+  })
+
+  expect requests(tab)
+    == asked.map(gesture => "{gesture.title} {if met.has(gesture) { "met" } else { "open" }}")
+  expect blanks(tab)
+    .starts_with("{1 + met.size - earlier.count(turn => turn.move is :blank(_))} blank")
 }
 
 // The table has a row for each turn of the word, and marks the one that's showing.

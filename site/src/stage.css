@@ -4,6 +4,8 @@
 .spelled { transition: translate 0.3s }
 .placed rect { fill: var(--seat) }
 .placed text { fill: #23141c; font: 700 32px var(--font-heading); text-anchor: middle }
+.blank rect { fill: #1b1326; stroke: var(--seat); stroke-width: 3 }
+.blank text { fill: var(--seat); font-style: italic }
 .placed > * { animation: land 0.35s ease-out }
 .gap { fill: none; stroke: var(--seat); stroke-width: 2; stroke-dasharray: 5 5 }
 

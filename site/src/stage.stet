@@ -15,10 +15,10 @@ import ./words { Gesture }
 // The turns that the stage shows the outcome of. A replay leaves out those that it hasn't reached.
 live turn_count = if replay.position is some(at) { at + 1 } else { game.plays.size }
 
-live is_blank =
+live is_bare =
   replay.turn is none and game.just_ended is none and game.scene.board.spelled.is_empty()
 
-live placed = if @is_blank {
+live placed = if @is_bare {
   List<Placed>()
 } else {
   review.latest_letters(game.plays[..@turn_count])
@@ -105,13 +105,18 @@ view Scenery(earned: List<Gesture>) {
 
 const tile_pitch = 50
 
-// Each letter has the color of the hand that played it. `next` is the hand that's due to add one.
+// Each letter has the color of the hand that played it, and a blank is hollow. `next` is the hand
+// that's due to add one.
 view Word(placed: List<Placed>, next: Seat?) {
   live count = placed.size + if next is none { 0 } else { 1 }
 
   <g class="spelled" style.translate="{(1 - @count) * tile_pitch / 2}px 60px">
     for at, tile in placed key at {
-      <g class="placed {tile.seat.name}" transform="translate({at * tile_pitch} 0)">
+      <g
+        class="placed {tile.seat.name}"
+        class.blank={tile.is_blank}
+        transform="translate({at * tile_pitch} 0)"
+      >
         <rect x="-22" y="-22" width="44" height="44" rx="7"/>
         <text y="11">{rack.name(tile.letter)}</text>
       </g>

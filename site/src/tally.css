@@ -2,6 +2,10 @@
 h2 { flex: 1; color: var(--faint); font: 0.8rem var(--font-sans); white-space: nowrap }
 .total { color: var(--faint); font-size: 0.85rem; line-height: 1; white-space: nowrap }
 .total b { color: var(--gold); font: 700 1.35rem/1 var(--font-heading) }
+.blanks { font-size: 0.85rem; line-height: 1; white-space: nowrap }
+.blanks::before { content: ""; display: inline-block; width: 1em; height: 1em; margin-inline-end: 5px; border: 2px solid var(--gold); border-radius: 3px; vertical-align: -0.15em }
+.spent { color: var(--faint) }
+.spent::before { border-color: var(--line) }
 
 .requests { flex-basis: 100%; display: flex; gap: 6px; margin: 0; padding: 0; list-style: none }
 li { flex: auto; display: grid; grid-template-columns: 34px 1fr; align-items: center; gap: 6px; margin: 0; padding: 1px 4px 1px 1px; border: 1px solid var(--request); border-radius: 7px; background: var(--panel) }

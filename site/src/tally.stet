@@ -1,4 +1,4 @@
-// How the player stands with the audience: the applause so far, and the requests.
+// How the player stands with the audience: the applause so far, the requests and the blanks.
 import ./game
 import ./keepsakes { Thumbnail }
 import ./replay
@@ -6,11 +6,16 @@ import ./review
 import ./words { Gesture }
 
 pub view Tally() {
-  // A replay shows the requests as they stood just before the move.
+  // A replay shows the requests and the blanks as they stood just before the move.
   live standing = if replay.turn is some(turn) { turn.standing } else { game.scene.standing }
 
   <section class="tally" aria-label="How you stand">
-    if not @standing.asked.is_empty() { <h2>"The audience asks you for"</h2> }
+    if not @standing.asked.is_empty() {
+      <h2>"The audience asks you for"</h2>
+      <p class="blanks" class.spent={@standing.blanks == 0}>
+        {@standing.blanks.with_noun("blank", "blanks")}
+      </p>
+    }
     <p class="total"><b>"{review.applause(game.attempts)}"</b>" applause"</p>
     if not @standing.asked.is_empty() {
       <ul class="requests" aria-label="Requests">

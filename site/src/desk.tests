@@ -1,0 +1,119 @@
+import test_tabs { BrowserTab, css, wait }
+import ./helpers {
+  advice, blanks, headline, open_deal, open_first_deal, play_to_the_end, play_until, requests,
+  spell_blo, spelled, wait_for_partners, your_rack,
+}
+
+with test_tabs
+
+fn expect_no_blank_offered(tab: BrowserTab) {
+  before = tab.screen()
+  tab.press("?")
+  expect tab.screen() == before and tab.count(css(".play-blank")) == 0
+}
+
+test "a blank can't open a word, be played out of turn, or stand for a letter on the rack" {
+  tab = open_first_deal()
+  expect blanks(tab) == "1 blank"
+  expect_no_blank_offered(tab)
+  tab.click("PLANET")
+  wait_for_partners()
+  expect spelled(tab) == "PLA"
+  expect_no_blank_offered(tab)
+  tab.click("Tile N")
+  expect_no_blank_offered(tab)
+  expect blanks(tab) == "1 blank"
+}
+
+test "a blank is played by its key and not by a word, and comes back after a reload" {
+  set_time_limit(120s)
+  tab = open_first_deal()
+  spell_blo(tab)
+  tab.click("BLOOM")
+  expect spelled(tab) == "BLO" and blanks(tab) == "1 blank"
+  tab.press("?")
+  tab.reload()
+  expect spelled(tab) == "BLOO" and headline(tab) == "You played a blank as O. Ines is thinking…"
+  expect tab.count(css(".placed.blank")) == 1 and tab.count(css(".placed.blank:nth-child(4)")) == 1
+  expect your_rack(tab) == "AGILNPR" and blanks(tab) == "0 blanks"
+  wait(1.5s)
+  expect tab.texts(css(".placed.ines")) == ["L", "M"]
+    and tab.texts(css(".total")) == ["20 applause"]
+  expect requests(tab)[1] == "The rose met" and blanks(tab) == "1 blank"
+  tab.click("Go on")
+  expect headline(tab) == "Otto is thinking…" and your_rack(tab) == "AGHILNPR"
+
+  play_to_the_end(tab)
+  tab.click("Watch the replay")
+  tab.type("Turn", "4")
+  expect headline(tab) == "You played a blank as O, hoping for BLOOM."
+  expect requests(tab)[1] == "The rose open" and blanks(tab) == "1 blank"
+  tab.click("Next turn")
+  expect requests(tab)[1] == "The rose open" and blanks(tab) == "0 blanks"
+  tab.click("Next turn")
+  expect requests(tab)[1] == "The rose met" and blanks(tab) == "1 blank"
+}
+
+// In deals 34 and 64, both partners then hesitate, and the player lacks the R.
+fn spell_aste(tab: BrowserTab) {
+  tab.click("ASTRAL")
+  wait_for_partners()
+  tab.click("ASTER")
+  wait_for_partners()
+  expect spelled(tab) == "ASTE" and tab.is_visible("One more drops the word")
+}
+
+test "a blank can finish a word, which gives it back if it meets a request" {
+  tab = open_deal(64)
+  expect requests(tab) == ["The rose open", "The rain open", "The lantern open"]
+  spell_aste(tab)
+  expect your_rack(tab) == "GHMNPS"
+  tab.click("Play a blank as R")
+  expect tab.texts(css(".program .done")) == ["ASTER +15"] and blanks(tab) == "1 blank"
+  expect your_rack(tab) == "EGHMNOPS"
+}
+
+test "the player may hesitate instead, and keep the blank" {
+  tab = open_deal(64)
+  spell_aste(tab)
+  tab.click("Hesitate")
+  expect tab.texts(css(".program .done")) == ["ASTE… +0"]
+  expect requests(tab)[0] == "The rose open" and blanks(tab) == "1 blank"
+}
+
+test "once the blank is spent, none is offered until a request is met, even after a reload" {
+  set_time_limit(120s)
+  tab = open_deal(34)
+  expect requests(tab) == ["The moon open", "The song open", "The pirouette open"]
+  spell_aste(tab)
+  tab.click("Play a blank as R")
+  expect tab.texts(css(".program .done")) == ["ASTER +5"] and your_rack(tab) == "ILOPRSTW"
+  tab.reload()
+
+  // The player goes on hesitating, up to a turn at which they have no choice.
+  for _ in 0..60 {
+    if advice(tab).ends_with("so you have to hesitate.") { break }
+    if headline(tab).ends_with("Your turn.") { tab.click("Hesitate") }
+    wait(1.5s)
+  }
+
+  tab.click(css(".others .word:first-child"))
+  expect blanks(tab) == "0 blanks" and tab.texts(css(".hesitation .primary")) == ["Hesitate"]
+  expect_no_blank_offered(tab)
+}
+
+test "a player with a blank and no hope isn't told to hesitate, and can pick a word for it" {
+  set_time_limit(120s)
+  tab = open_deal(22)
+  play_until(tab, () => spelled(tab) == "MI")
+  expect advice(tab)
+    == "None of your letters can follow MI. Pick a word to play a blank for, or hesitate."
+  expect tab.count(css(".hesitation .primary")) == 0
+  expect_no_blank_offered(tab)
+
+  tab.resize(each(360, 1280), 800)
+  tab.double_click(css(".others .word:first-child"))
+  expect spelled(tab) == "MI" and blanks(tab) == "2 blanks"
+  tab.click(css(".play-blank"))
+  expect spelled(tab) == "MIN" and blanks(tab) == "1 blank"
+}
