@@ -1,11 +1,10 @@
-// The public play: all that someone in the audience could see. It holds no racks and no hopes.
+// The public play: all that a partner gets to see. It holds no racks, hopes or
+// requests, and so can't tell when the scene is over.
 import ./hunch { Hunch, could_make }
 import ./prospect
 import ./rack { Letter, Rack }
 import ./seat { BySeat, Seat }
 import ./words
-
-pub const words_in_scene = 7
 
 // A blank stands for a letter that isn't on its player's rack. Everyone sees that it's a blank.
 pub type Move = add(Letter) | blank(Letter) | hesitate
@@ -67,8 +66,6 @@ pub fn Board.new() -> Board {
   dealt = Hunch().at_new_word(rack.full_size)
   Board { hunches: BySeat { you: dealt, ines: dealt, otto: dealt } }
 }
-
-pub fn Board.is_over(self) -> Bool { @endings.size >= words_in_scene }
 
 pub fn Board.has_finished(self, word: Str) -> Bool { @endings.has(:finished(word)) }
 

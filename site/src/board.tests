@@ -34,11 +34,6 @@ test "a blank counts as its letter, both in saving a word and in finishing it" {
   expect board_after("WREn").endings == [:finished("WREN")]
 }
 
-test "a scene is seven words, whether they're finished or dropped" {
-  expect not board_after("SEANAPW...OWLBEDDEW").is_over()
-  expect board_after("SEANAPW...OWLBEDDEWS...").is_over()
-}
-
 test "each hand is seen to draw as many tiles as it played, once the word ends" {
   board = board_after(each("WRE", "WREN", "WR...", "WREn"))
   held = Seat.all.map(seat => rack.alphabet.sum(letter => board.hunches.of(seat).chance_of(letter)))

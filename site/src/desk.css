@@ -1,4 +1,4 @@
-.reward { display: block; color: var(--gold); font-size: 0.9rem; line-height: 1.35 }
+.reward, .encore { display: block; color: var(--gold); font-size: 0.9rem; line-height: 1.35 }
 
 .rack { display: grid; grid-template-columns: repeat(8, 1fr); gap: 6px; padding-top: 6px }
 

@@ -24,6 +24,9 @@ pub view Desk() {
         <h2>{narration.headline(game.scene)}</h2>
         <p>{narration.advice(game.scene, game.lifted)}</p>
       }
+      if narration.encore_notice(game.scene, game.just_ended) is some(notice) {
+        <strong class="encore">{notice}</strong>
+      }
     </div>
     <div class="rack" role="group" aria-label="Your rack">
       for letter in game.scene.your_rack().letters() { <Tile letter={letter}/> }

@@ -34,8 +34,8 @@ pub live scene = @current.scene
 pub live plays = @scene.plays()
 pub live revealed = @scene.revealed()
 pub live attempts = review.attempts(@plays)
-pub live is_spelling = @just_ended is none and not @scene.board.is_over()
-pub live is_over = @just_ended is none and @scene.board.is_over()
+pub live is_spelling = @just_ended is none and not @scene.is_over()
+pub live is_over = @just_ended is none and @scene.is_over()
 pub live is_your_turn = @is_spelling and @scene.board.mover == :you
 
 fn deal_in_address() -> Int? { (try router.query("deal")).to_int() }
@@ -134,7 +134,7 @@ pub fn hesitate() {
 pub fn go_on() {
   if @just_ended is none { return }
   @just_ended = none
-  if @scene.board.is_over() { animation.play(:bow) }
+  if @scene.is_over() { animation.play(:bow) }
 }
 
 fn show_move() {
@@ -144,7 +144,7 @@ fn show_move() {
   next_motion = motion.for_turn(turn)
   animation.play(next_motion)
   if next_motion is :perform(gesture) { career.learn(gesture) }
-  if @scene.board.is_over() { career.record_scene(review.applause(@attempts)) }
+  if @scene.is_over() { career.record_scene(review.applause(@attempts)) }
   if turn.ending is not none { @just_ended = @attempts.last() }
 }
 

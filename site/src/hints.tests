@@ -60,7 +60,7 @@ test "the rows agree with the partners at each of the player's turns in a scene"
   set_time_limit(120s)
   deal = each(1..=4)
   var scene = Scene(deal), whim = random.new(deal)
-  while not scene.board.is_over() {
+  while not scene.is_over() {
     if scene.is_your_turn() { expect_rows_agree(scene.your_rack(), scene.board) }
     move_carelessly(edit scene, edit whim)
   }

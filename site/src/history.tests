@@ -1,4 +1,5 @@
 import random
+import ./helpers { finished_before_requests }
 import ./words
 
 // These are deal 1 at BLO. The player meant BLOOM, and picked BIRD while Ines was thinking.
@@ -18,6 +19,21 @@ test "a scene that was kept before there were requests has none, however often i
   expect history.rules == :original and history.scene.standing.asked.is_empty()
   expect history.to_text() == kept_before_requests.replace(`"steps"`, `"rules":"original","steps"`)
   expect from_text(history.to_text())?.rules == :original
+}
+
+test "with no blank played, the first seven words go as they did before there were requests" {
+  set_time_limit(120s)
+  earlier = from_text(finished_before_requests) else panic("it wasn't brought back")
+  var history = History(earlier.deal)
+  for step in earlier.steps { expect history.add(step) }
+  expect history.scene.is_at_encore() and history.scene.revealed().is_empty()
+  while not history.scene.is_over() { expect history.add(:partner) or history.add(:hesitate) }
+
+  expect earlier.scene.is_over()
+  for at, turn in earlier.scene.revealed() {
+    now = history.scene.revealed()[at]
+    expect (now.move, now.racks, now.hopes) == (turn.move, turn.racks, turn.hopes)
+  }
 }
 
 test "text that isn't a kept scene is refused" {
@@ -63,10 +79,10 @@ test "a scene that's brought back now and then stays the same as one that never 
   set_time_limit(5m)
   deal = each(2, 3, 4)
   var stayed = Scene(deal), history = History(deal), whim = random.new(deal)
-  while not stayed.board.is_over() {
+  while not stayed.is_over() {
     step = whimsical_step(stayed, edit whim)
     expect history.add(step) == take_step(edit stayed, step)
-    if whim.chance(0.04) or stayed.board.is_over() {
+    if whim.chance(0.04) or stayed.is_over() {
       history = from_text(history.to_text()) else panic("it wasn't brought back")
     }
 

@@ -72,6 +72,18 @@ pub fn describe_request_met(gesture: Gesture) -> Text {
   "It meets the request for the {gesture.noun()}: {review.request_bonus} more applause, and a blank."
 }
 
+// An encore is announced when it's earned, and again from the end of the seventh word.
+pub fn encore_notice(scene: Scene, just_ended: Attempt?) -> Text? {
+  is_just_earned = just_ended?.request_met is not none and scene.standing.has_earned_encore()
+  if scene.is_at_encore() and just_ended is none {
+    "This eighth word is the encore."
+  } else if scene.is_at_encore() or is_just_earned {
+    "All three requests are met, so the audience calls for an encore: an eighth word!"
+  } else {
+    none
+  }
+}
+
 pub fn headline(scene: Scene) -> Text {
   now = if scene.is_your_turn() { "Your turn." } else { "{scene.board.mover.title} is thinking…" }
   if scene.plays().last() is some(turn) and turn.ending is none {

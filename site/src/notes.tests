@@ -52,7 +52,7 @@ test "after every move, each card shows the board's figures, and no tooltip ling
   deal = each(2, 3)
   tab = open_deal(deal)
   var scene = Scene(deal)
-  while not scene.board.is_over() {
+  while not scene.is_over() {
     if scene.let_partner_move() {
       tab.hover(css(".ines .letters li:first-child"))
       wait(1.45s)

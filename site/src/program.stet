@@ -1,20 +1,22 @@
 // The scene's words, and the applause that each has earned.
-import ./board
 import ./game
 import ./replay
 import ./review { Attempt }
+import ./scene
 
 pub view Program() {
   <div class="program">
     <ol aria-label="The scene's words">
-      for number in 0..board.words_in_scene {
+      for number in 0..game.scene.length() {
         if game.attempts.get(number) is some(attempt) {
           <Entry
             attempt={attempt}
             is_replayed={replay.position is not none and replay.word_number == number}
           />
         } else {
-          <li aria-current={number == game.attempts.size and game.is_spelling}>"{number + 1}"</li>
+          <li aria-current={number == game.attempts.size and game.is_spelling}>
+            if number < scene.words_before_encore { "{number + 1}" } else { "Encore" }
+          </li>
         }
       }
     </ol>

@@ -57,7 +57,7 @@ test "no letter is likelier to be played than that there's a tile for each place
   set_time_limit(120s)
   deal = each(0..12)
   var scene = Scene(deal), whim = random.new(deal)
-  while not scene.board.is_over() {
+  while not scene.is_over() {
     for seat in Seat.all {
       prospects = all_for(seat, scene.board)
       for prospect in prospects {

@@ -13,7 +13,7 @@ with test_tabs
 // out of turn.
 fn play_alongside(tab: BrowserTab, deal: Int) -> List<Turn> {
   var scene = Scene(deal), whim = random.new(deal)
-  while not scene.board.is_over() {
+  while not scene.is_over() {
     is_opening = scene.board.spelled.is_empty()
     is_yours = scene.is_your_turn()
     offered = words.within_reach(scene.board.spelled)

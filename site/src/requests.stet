@@ -40,6 +40,10 @@ pub fn Standing.is_open(self, gesture: Gesture) -> Bool {
   @asked.has(gesture) and not @met.has(gesture)
 }
 
+pub fn Standing.has_earned_encore(self) -> Bool {
+  not @asked.is_empty() and @asked.all(gesture => @met.has(gesture))
+}
+
 // The open request that `word` would meet.
 pub fn Standing.request_for(self, word: Str) -> Gesture? {
   gesture = try words.gesture_of(word)

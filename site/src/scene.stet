@@ -10,6 +10,8 @@ import ./requests { Rules, Standing }
 import ./seat { BySeat, Seat }
 import ./words
 
+pub const words_before_encore = 7
+
 // A letter continues the listed word that the mover hoped for. It comes from their own rack, unless
 // the player lacks it and spends a blank on a word that has begun. A partner hesitates only when
 // it's stuck, though the player is free to.
@@ -54,9 +56,9 @@ pub type Scene {
   bag: random.Rng,
 }
   claim every turn in @turns { is_fair(turn) and has_real_hopes(turn) }
-  // The word so far can always be finished, and there are never more than seven.
+  // The word so far can always be finished, and there are never more than seven but for an encore.
   claim any word in words.listed { words.is_within_reach(word, @board.spelled) }
-  claim @board.endings.size <= 7
+  claim @board.endings.size <= if @standing.has_earned_encore() { 8 } else { 7 }
   // Each word begins with eight tiles on every rack, and a rack is short by just those it has
   // played.
   claim every seat: Seat {
@@ -113,15 +115,26 @@ pub fn Scene.plays(self) -> List<Play> {
 
 // The whole record, for the replay. It's empty until the scene is over.
 pub fn Scene.revealed(self) -> List<Turn> {
-  claim if @board.endings.size < 7 { result.is_empty() } else { result == @turns }
+  spec last_word = if @standing.has_earned_encore() { 8 } else { 7 }
+  claim if @board.endings.size < last_word { result.is_empty() } else { result == @turns }
 
-  if @board.is_over() { @turns } else { [] }
+  if @is_over() { @turns } else { [] }
 }
 
 // This is only for telling whether a scene has come back as it was, and is never shown.
 pub fn Scene.fingerprint(self) -> Text { fingerprint.of(@turns, @racks, @wish, @standing.asked) }
 
-pub fn Scene.is_your_turn(self) -> Bool { not @board.is_over() and @board.mover == :you }
+// How many words the scene has, as things stand.
+pub fn Scene.length(self) -> Int { words_before_encore + Int(@standing.has_earned_encore()) }
+
+pub fn Scene.is_over(self) -> Bool { @board.endings.size >= @length() }
+
+// Whether all that's left of the scene is its encore.
+pub fn Scene.is_at_encore(self) -> Bool {
+  @board.endings.size == words_before_encore and not @is_over()
+}
+
+pub fn Scene.is_your_turn(self) -> Bool { not @is_over() and @board.mover == :you }
 
 // The player may change their mind at any time, but only to a word that's within reach.
 pub fn Scene.hope_for(edit self, word: Str) {
@@ -187,14 +200,14 @@ pub fn Scene.hesitate(edit self) -> Bool {
 
 // Has the partner whose turn it is move. Returns false if it isn't a partner's turn.
 pub fn Scene.let_partner_move(edit self) -> Bool {
-  claim result == (not old @board.is_over() and old @board.mover != :you)
+  claim result == (not old @is_over() and old @board.mover != :you)
   claim if result {
     has_made(self, old self, old @partners_decision().move)
   } else {
     identical(self, old self)
   }
 
-  if @board.is_over() or @board.mover == :you { return false }
+  if @is_over() or @board.mover == :you { return false }
   @commit(@partners_decision().move)
   true
 }
@@ -230,7 +243,7 @@ fn Scene.turn_for(self, move: Move) -> Turn {
 // Until the scene is over, the player may hesitate or play toward their wish, and a partner has to
 // do as it has decided.
 spec fn Scene.allows(self, move: Move) -> Bool {
-  if @board.is_over() { return false }
+  if @is_over() { return false }
   if @board.mover != :you { return move == @partners_decision().move }
   is_wished = @wish is some(word) and words.next_letter(word, @board.spelled) == move.letter()
   match move {
@@ -387,7 +400,7 @@ pub proof fn partners_cannot_peek(one: Scene, other: Scene, seat: Seat) {
 // Until the scene is over, what the page can read is the same whatever the partners hold and hope
 // for, so long as the audience has seen the same play.
 pub proof fn page_cannot_peek(one: Scene, other: Scene, seen: [Play]) {
-  require not one.board.is_over() and not other.board.is_over()
+  require not one.is_over() and not other.is_over()
   require record.is_public_part(seen, one.turns) and record.is_public_part(seen, other.turns)
   require one.racks.you == other.racks.you
   claim one.plays() == other.plays()

@@ -1,3 +1,4 @@
+import ./board { board_after }
 import ./review
 
 // A scene that starts with chosen racks.
@@ -24,7 +25,7 @@ pub fn move_carelessly(edit scene: Scene, edit whim: random.Rng) {
 
 pub fn careless_scene(deal: Int) -> Scene {
   var scene = Scene(deal), whim = random.stream(deal, 1)
-  while not scene.board.is_over() { move_carelessly(edit scene, edit whim) }
+  while not scene.is_over() { move_carelessly(edit scene, edit whim) }
   scene
 }
 
@@ -104,12 +105,30 @@ test "a referee who keeps count finds each request met once, and no blank that w
 
 test "the record is kept back until the last word has ended" {
   var scene = Scene(5), whim = random.new(5)
-  while not scene.board.is_over() {
+  while not scene.is_over() {
     expect scene.revealed().is_empty()
     move_carelessly(edit scene, edit whim)
   }
 
   expect scene.revealed() == scene.turns and scene.plays().size == scene.turns.size
+}
+
+// The board is never read for the requests, so it needn't agree with them here.
+fn is_over_after(moves: Str, met: [Str]) -> Bool {
+  var scene = Scene(1)
+  for word in met {
+    scene.standing = scene.standing.after(:add('A'), :finished(word))
+  }
+
+  scene.board = board_after(moves)
+  scene.is_over()
+}
+
+test "a scene is seven words, whether they're finished or dropped, or eight if it has an encore" {
+  expect not is_over_after("SEANAPW...OWLBEDDEW", [])
+  expect is_over_after("SEANAPW...OWLBEDDEWS...", ["MOON", "DEW"])
+  expect not is_over_after("SEANAPW...OWLBEDDEWS...", ["MOON", "ROSE", "DEW"])
+  expect is_over_after("SEANAPW...OWLBEDDEWS...SAD", ["MOON", "ROSE", "DEW"])
 }
 
 test "nobody moves once the scene is over" {
@@ -166,7 +185,7 @@ test "no bar counts on a tile that has gone into the word, or that will have by 
   set_time_limit(120s)
   deal = each(1..=4)
   var scene = Scene(deal), whim = random.new(deal)
-  while not scene.board.is_over() {
+  while not scene.is_over() {
     placed = review.latest_letters(scene.plays())[..scene.board.spelled.size]
     for word in words.within_reach(scene.board.spelled) {
       var used = placed.map(tile => (tile.seat, tile.letter))
@@ -195,7 +214,7 @@ test "someone who saw only the moves and one partner's rack could have told all 
   set_time_limit(120s)
   deal = each(1..=8)
   var scene = Scene(deal), whim = random.new(deal), seen = Board()
-  while not scene.board.is_over() {
+  while not scene.is_over() {
     move_carelessly(edit scene, edit whim)
     turn = scene.turns[scene.turns.size - 1]
     for seat in [Seat.ines, Seat.otto] {
@@ -220,7 +239,7 @@ test "the odds in a hunch match how often a partner really holds a letter" {
   var expected = [0.0; 3], held = [0.0; 3], seen = [0.0; 3]
   for deal in 0..10 {
     var scene = Scene(deal), whim = random.new(deal)
-    while not scene.board.is_over() {
+    while not scene.is_over() {
       move_carelessly(edit scene, edit whim)
       for letter in rack.alphabet {
         chance = scene.board.hunches.ines.chance_of(letter)

@@ -11,7 +11,13 @@ pub view Tally() {
 
   <section class="tally" aria-label="How you stand">
     if not @standing.asked.is_empty() {
-      <h2>"The audience asks you for"</h2>
+      <h2>
+        if @standing.has_earned_encore() {
+          "You've earned an encore"
+        } else {
+          "The audience asks you for"
+        }
+      </h2>
       <p class="blanks" class.spent={@standing.blanks == 0}>
         {@standing.blanks.with_noun("blank", "blanks")}
       </p>
