@@ -32,8 +32,8 @@ main {
     "partners desk" 1fr
     / minmax(0, max(34rem, (100dvh - 16.5rem) * 1.6)) clamp(27.5rem, 36vw, 30rem);
   justify-content: center;
-  gap: 12px 18px;
-  padding: 10px 20px 14px;
+  gap: 10px 18px;
+  padding: 10px 20px;
 }
 
 .stage { grid-area: stage }

@@ -1,6 +1,7 @@
 import test_tabs { css, wait }
 import ./helpers {
-  advice, headline, offered, open_first_deal, spell_bloom, spelled, wait_for_partners, your_rack,
+  advice, headline, offered, open_deal, open_first_deal, spell_bloom, spelled, wait_for_partners,
+  your_rack,
 }
 
 with test_tabs
@@ -122,6 +123,20 @@ test "the page fits a phone, with the stage and the rack on its first screen" {
   expect not tab.overflows_horizontally(css("html"))
   rack = tab.bounding_box(css(".rack"))
   expect rack.y + rack.height < 700.0
+}
+
+test "a phone's first screen has the score, the requests and the blanks, with the stage and the rack" {
+  set_time_limit(120s)
+
+  // Deal 174 asks for the gestures with the longest names.
+  tab = open_deal(each(1, 174))
+  tab.resize(390, 800)
+  expect not tab.overflows_horizontally(css("html"))
+    and not tab.overflows_horizontally(css(".requests"))
+  for part in [".stage", ".total", ".requests", ".blanks", ".rack"] {
+    box = tab.bounding_box(css(part))
+    expect box.y >= 0.0 and box.y + box.height <= 800.0
+  }
 }
 
 test "random clicks and keys break nothing" {

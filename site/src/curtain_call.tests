@@ -105,3 +105,12 @@ test "an encore is announced as soon as it's earned, and ends the scene even if 
   ]
   expect advice(tab).starts_with("85 applause. You finished 6 of 8 words")
 }
+
+test "the buttons stay in sight under the longest story" {
+  set_time_limit(5m)
+  tab = open_deal(78)
+  play_to_the_end(tab)
+  tab.resize(1280, 720)
+  (button, desk) = (tab.bounding_box("Watch the replay"), tab.bounding_box(css(".desk")))
+  expect button.y + button.height < desk.y + desk.height <= 720.0
+}

@@ -25,6 +25,14 @@ pub view HowToPlay(on.close) {
         " It earns one applause for each letter, and double if it's the word that its first letter was played for. A word that the scene has had already earns just one."
       </li>
       <li>
+        <b>"Meet the audience's three requests."</b>
+        " Only you know them. The first finished word with a requested gesture earns 10 more applause, never doubled, and a blank. A pink tag shows which request a word would meet."
+      </li>
+      <li>
+        <b>"Play a blank for a letter that you lack."</b>
+        " You start with one. Once a word has begun, it can stand for the next letter of the word that you hope for. Your partners see that it's a blank, and have none themselves. Unused blanks earn nothing."
+      </li>
+      <li>
         <b>"Hesitate to pass."</b>
         " A partner hesitates only when none of its letters fits, so that tells you what it lacks. You may hesitate whenever you like. Three hesitations in a row drop the word."
       </li>
@@ -33,13 +41,24 @@ pub view HowToPlay(on.close) {
         " The gauges show what their choices and hesitations have given away. Racks are filled again after each word."
       </li>
       <li>
-        <b>"After seven words, watch the replay"</b> " to see what each of you was hoping for."
+        <b>"Earn an encore."</b>
+        " A scene is seven words, and has an eighth if you meet all three requests by then. The verdict improves at 35, 50, 65 and 80 applause."
+      </li>
+      <li>
+        <b>"After the last word, watch the replay"</b> " to see what each of you was hoping for."
       </li>
     </ol>
+    if game.rules == :original {
+      <p class="alert">
+        "This scene began before there were requests, blanks or encores, so it ends under the earlier rules."
+      </p>
+    }
     <p class="keys">
       "You can also type a letter to pick its tile, press "
       <kbd>"Esc"</kbd>
-      " to put it back, and press "
+      " to put it back, press "
+      <kbd>"?"</kbd>
+      " to play a blank, and press "
       <kbd>"."</kbd>
       " to hesitate. "
       <kbd>"←"</kbd>

@@ -1,5 +1,5 @@
 import test_tabs { css }
-import ./helpers { headline, open_first_deal, spell_bloom }
+import ./helpers { finished_before_requests, headline, open_first_deal, open_kept, spell_bloom }
 
 with test_tabs
 
@@ -34,4 +34,18 @@ test "the word list marks the gestures whose requests are open" {
   tab.click("Word list")
   expect tab.texts(css(".gestures .requested h3")) == ["The moon", "The rain"]
   expect tab.count(css(".gestures .mark")) == 2
+}
+
+test "how to play gives the new rules, and says when the scene is under the earlier ones" {
+  set_time_limit(120s)
+  tab = open_first_deal()
+  tab.click("How to play")
+  expect ["three requests", "Play a blank", "Earn an encore"].all(
+    rule => tab.has_text(css("dialog"), rule)
+  )
+  expect tab.count(css("dialog .alert")) == 0
+
+  earlier = open_kept(finished_before_requests)
+  earlier.click("How to play")
+  expect earlier.has_text(css("dialog .alert"), "it ends under the earlier rules")
 }

@@ -69,7 +69,7 @@ pub fn describe_applause(attempt: Attempt) -> Text {
 }
 
 pub fn describe_request_met(gesture: Gesture) -> Text {
-  "It meets the request for the {gesture.noun()}: {review.request_bonus} more applause, and a blank."
+  "Request met for the {gesture.noun()}: +{review.request_bonus} and a blank."
 }
 
 // An encore is announced when it's earned, and again from the end of the seventh word.

@@ -31,8 +31,8 @@ view Odds(letter: Letter, hunch: Hunch) {
   }
 
   <li class.lacked={@percent == 0} class.held={@percent == 100} aria-label={@label}>
-    <span class="gauge"><span style.height="{@percent}%"></span></span>
     <span class="figure">"{@percent}"</span>
+    <span class="gauge"><span style.height="{@percent}%"></span></span>
     <span class="letter">{rack.name(letter)}</span>
   </li>
 }

@@ -75,3 +75,17 @@ test "after every move, each card shows the board's figures, and no tooltip ling
     if scene.plays().last()?.ending is not none { tab.click("Go on") }
   }
 }
+
+test "a figure is clear of its gauge, and of the strokes that rule a letter out" {
+  set_time_limit(120s)
+  tab = open_first_deal()
+  tab.click("PLANET")
+  wait_for_partners()
+  tab.resize(each(390, 1280), 800)
+  for place in [".otto .lacked", ".otto .letters li:nth-child(4)"] {
+    figure = tab.bounding_box(css("{place} .figure"))
+    for part in [".gauge", ".letter"] {
+      expect figure.y + figure.height <= tab.bounding_box(css("{place} {part}")).y
+    }
+  }
+}

@@ -1,5 +1,5 @@
-.program { grid-area: program; display: flex; align-items: center }
-ol { flex: 1; display: grid; grid-template-columns: repeat(auto-fit, minmax(5.2rem, 1fr)); gap: 4px 6px; margin: 0; padding: 0; list-style: none }
+.program { grid-area: program; display: flex; align-items: center; container-type: inline-size }
+ol { flex: 1; display: grid; grid-template-columns: repeat(4, 1fr); gap: 4px 6px; margin: 0; padding: 0; list-style: none }
 li {
   margin: 0;
   padding: 3px 0;
@@ -20,4 +20,11 @@ li small { color: inherit }
 li button { display: block; width: 100%; min-height: 0; padding: 0; border-radius: inherit; color: inherit; opacity: 1; text-align: center }
 li button:disabled { cursor: default }
 
-@media (max-width: 860px) { ol { grid-template-columns: repeat(auto-fill, minmax(6.5rem, 1fr)) } }
+/* Given room, the words take one row, each above its applause. */
+@container (min-width: 40rem) {
+  ol { grid-template-columns: none; grid-auto-flow: column; grid-auto-columns: 1fr }
+  li { display: grid; align-items: center; min-height: 2.6rem; border-radius: 12px }
+  li small { display: block; line-height: 1.1 }
+}
+
+@container (max-width: 24rem) { ol { grid-template-columns: repeat(3, 1fr) } }

@@ -1,4 +1,4 @@
-.book { flex: 1; display: grid; align-content: start; gap: 8px; min-height: 6rem; padding-top: 11px; overflow-y: auto; border-top: 1px solid var(--line) }
+.book { flex: 1; display: grid; align-content: start; gap: 7px; min-height: 6rem; padding-top: 11px; overflow-y: auto; border-top: 1px solid var(--line) }
 .choices { display: flex; align-items: start; gap: 8px }
 .initial { flex: none; width: 1.2em; color: var(--gold); font: 700 1.1rem/1.6 var(--font-heading); text-align: center }
 .words { flex: 1; display: flex; flex-wrap: wrap; gap: 8px 5px }
@@ -10,7 +10,7 @@ h3 { margin: 2px 0 10px; color: var(--faint); font: 0.85rem var(--font-sans) }
 .word:hover, .more:hover { background: #ffffff20 }
 .word[aria-pressed="true"] { border-color: var(--gold); background: #f0bd5524 }
 .repeat { border-style: dashed; opacity: 0.55 }
-.more { margin-inline-start: auto; border-color: transparent; background: none; color: var(--faint); font-size: 0.85rem }
+.more { margin-inline-start: auto; border-color: transparent; background: none; color: var(--faint); font-size: 0.85rem; white-space: nowrap }
 .down { color: #8c7c8f; letter-spacing: 0.1em }
 .need { min-width: 0.85rem; text-align: center }
 .meter { display: flex; height: 4px; background: #ffffff1c }
@@ -36,5 +36,10 @@ h3 { margin: 2px 0 10px; color: var(--faint); font: 0.85rem var(--font-sans) }
 
 @media (max-width: 860px) { .word, .more { padding: 8px 5px 9px } .word { font-size: 0.9rem; gap: 1px } .need { min-width: 0.7rem } }
 
-/* On a narrow phone, "8 more" fits beside its row only if it takes two lines. */
-@media (max-width: 400px) { .more { width: min-content; padding: 0; font-size: 0.75rem; line-height: 1.2; white-space: normal } }
+/* On a narrow phone, the rows close up so that "8 more" fits beside three long words. */
+@media (max-width: 420px) {
+  .choices, .words { column-gap: 4px }
+  .initial { width: 1em }
+  .word { padding-inline: 4px }
+  .more { padding-inline: 0; font-size: 0.75rem }
+}

@@ -169,3 +169,18 @@ test "a word that the scene has had already is marked" {
   play_until(tab, () => tab.count(css(".program .done")) == 1 and spelled(tab) == "A")
   expect tab.count(css(".repeat")) == 1 and tab.attribute(css(".repeat"), "aria-label") == "ASTER"
 }
+
+test "on a phone, each row's count of more words is on one line, beside the row's first word" {
+  set_time_limit(120s)
+  tab = open_deal(each(1, 7))
+  tab.resize(390, 800)
+  for letter in tab.texts(css(".initial")) {
+    group = "[aria-label='Words for {letter}']"
+    if tab.count(css("{group} .more")) == 0 { continue }
+    (first, more) =
+      (tab.bounding_box(css("{group} .word:first-child")), tab.bounding_box(css("{group} .more")))
+
+    // "more" alone is under 30 pixels wide.
+    expect more.y == first.y and more.width > 35.0
+  }
+}

@@ -20,8 +20,7 @@ test "the page says so when a word meets a request, though a partner finished it
   tab = open_deal(1)
   expect requests(tab) == ["The moon open", "The rose open", "The rain open"]
   spell_bloom(tab)
-  expect tab.texts(css(".reward"))
-    == ["It meets the request for the rose: 10 more applause, and a blank."]
+  expect tab.texts(css(".reward")) == ["Request met for the rose: +10 and a blank."]
   expect tab.texts(css(".applause b")) == ["+20"]
   expect requests(tab) == ["The moon open", "The rose met", "The rain open"]
   tab.reload()
@@ -36,10 +35,8 @@ test "each request pays once, and the curtain call says which words met them" {
   play_to_the_end(tab)
   expect tab.texts(css(".program li"))
     == ["BLOOM +20", "AM… +0", "PIER +4", "GROW +8", "PATTER +22", "ALAS +4", "TENDER +12"]
-  expect tab.texts(css(".story .reward")) == [
-    "It meets the request for the rose: 10 more applause, and a blank.",
-    "It meets the request for the rain: 10 more applause, and a blank.",
-  ]
+  expect tab.texts(css(".story .reward"))
+    == ["Request met for the rose: +10 and a blank.", "Request met for the rain: +10 and a blank."]
   expect requests(tab) == ["The moon open", "The rose met", "The rain met"]
   expect headline(tab) == "A standing ovation" and advice(tab).starts_with("70 applause.")
 
