@@ -30,6 +30,13 @@ pub type Standing {
 }
 
 pub fn Standing.new(deal: Int, rules: Rules) -> Standing {
+  claim result.met.is_empty()
+  claim match rules {
+    :original => result.asked.is_empty() and result.blanks == 0
+    :with_requests =>
+      result.blanks == 1 and result.asked is [a, b, c] and a != b and b != c and a != c
+  }
+
   match rules {
     :original => Standing {}
     :with_requests => Standing { asked: all_sets[deal.floor_mod(all_sets.size)], blanks: 1 }
@@ -46,6 +53,11 @@ pub fn Standing.has_earned_encore(self) -> Bool {
 
 // The open request that `word` would meet.
 pub fn Standing.request_for(self, word: Str) -> Gesture? {
+  claim every gesture: Gesture {
+    (result == gesture)
+      == (words.gesture_of(word) == gesture and @asked.has(gesture) and not @met.has(gesture))
+  }
+
   gesture = try words.gesture_of(word)
   if @is_open(gesture) { gesture } else { none }
 }
@@ -56,7 +68,17 @@ pub fn Standing.met_by(self, ending: Ending?) -> Gesture? {
   @request_for(word)
 }
 
+// A blank that's played is gone. A request that's met stays met, and gives one blank.
+pub spec fn has_settled(after: Standing, before: Standing, move: Move, ending: Ending?) -> Bool {
+  met = before.met_by(ending)
+  after.asked == before.asked
+    and after.met == (if met is some(gesture) { before.met + [gesture] } else { before.met })
+    and after.blanks == before.blanks - Int(move is :blank(_)) + Int(met is not none)
+}
+
 pub fn Standing.after(take self, move: Move, ending: Ending?) -> Standing {
+  claim has_settled(result, old self, move, ending)
+
   var next = self
   if move is :blank(_) { next.blanks -= 1 }
   if next.met_by(ending) is some(gesture) {

@@ -8,7 +8,7 @@ import ./rack { Letter, Rack }
 import ./record { Play, Turn }
 import ./requests { Rules, Standing }
 import ./seat { BySeat, Seat }
-import ./words
+import ./words { Gesture }
 
 pub const words_before_encore = 7
 
@@ -46,6 +46,17 @@ spec fn has_real_hopes(turn: Turn) -> Bool {
   }
 }
 
+spec fn performs(ending: Ending, gesture: Gesture) -> Bool {
+  ending is :finished(word) and words.gesture_of(word) == gesture
+}
+
+// Every request was met by one of the first seven words.
+spec fn deserves_encore(scene: Scene) -> Bool {
+  not scene.standing.asked.is_empty() and every gesture in scene.standing.asked {
+    any at, ending in scene.board.endings { at < 7 and performs(ending, gesture) }
+  }
+}
+
 pub type Scene {
   pub readonly board: Board,
   // The word that the player has in mind. It's forgotten once it's out of reach.
@@ -58,7 +69,7 @@ pub type Scene {
   claim every turn in @turns { is_fair(turn) and has_real_hopes(turn) }
   // The word so far can always be finished, and there are never more than seven but for an encore.
   claim any word in words.listed { words.is_within_reach(word, @board.spelled) }
-  claim @board.endings.size <= if @standing.has_earned_encore() { 8 } else { 7 }
+  claim @board.endings.size <= if deserves_encore(self) { 8 } else { 7 }
   // Each word begins with eight tiles on every rack, and a rack is short by just those it has
   // played.
   claim every seat: Seat {
@@ -71,6 +82,23 @@ pub type Scene {
   // No hunch ever loses sight of the true rack.
   claim every seat: Seat { @board.hunches.of(seat).allows(@racks.of(seat)) }
   claim if @wish is some(word) { words.is_within_reach(word, @board.spelled) }
+  // A request is met once a word with its gesture has been finished, whoever played it, and just
+  // one turn is paid for that.
+  claim every gesture: Gesture {
+    @standing.met.has(gesture)
+      == (@standing.asked.has(gesture) and @board.endings.any(ending => performs(ending, gesture)))
+  }
+  claim every gesture: Gesture {
+    @turns.count(turn => turn.standing.met_by(turn.ending) == gesture)
+      == Int(@standing.met.has(gesture))
+  }
+  // Every blank that was given has been played or is still in hand, and no other was played.
+  claim @standing.blanks >= 0
+  claim @standing.blanks + @turns.count(turn => turn.move is :blank(_))
+    == Int(not @standing.asked.is_empty())
+      + @turns.count(turn => turn.standing.met_by(turn.ending) is not none)
+  // Nothing is asked for later.
+  claim every method { @standing.asked == (old @standing).asked }
   // A turn that has been recorded is never revised or removed.
   claim every method {
     @turns.size >= (old @turns).size and @turns[..(old @turns).size] == old @turns
@@ -97,6 +125,7 @@ pub type Scene {
 pub fn Scene.new(deal: Int, rules: Rules = :with_requests) -> Scene {
   claim identical(result.board, Board())
   claim result.turns.is_empty() and result.wish is none
+  claim result.standing == Standing(deal, rules)
 
   var bag = random.new(deal)
   racks = refilled_racks(BySeat { you: Rack(), ines: Rack(), otto: Rack() }, edit bag)
@@ -115,7 +144,7 @@ pub fn Scene.plays(self) -> List<Play> {
 
 // The whole record, for the replay. It's empty until the scene is over.
 pub fn Scene.revealed(self) -> List<Turn> {
-  spec last_word = if @standing.has_earned_encore() { 8 } else { 7 }
+  spec last_word = if deserves_encore(self) { 8 } else { 7 }
   claim if @board.endings.size < last_word { result.is_empty() } else { result == @turns }
 
   if @is_over() { @turns } else { [] }
@@ -127,7 +156,11 @@ pub fn Scene.fingerprint(self) -> Text { fingerprint.of(@turns, @racks, @wish, @
 // How many words the scene has, as things stand.
 pub fn Scene.length(self) -> Int { words_before_encore + Int(@standing.has_earned_encore()) }
 
-pub fn Scene.is_over(self) -> Bool { @board.endings.size >= @length() }
+pub fn Scene.is_over(self) -> Bool {
+  claim result == (@board.endings.size == if deserves_encore(self) { 8 } else { 7 })
+
+  @board.endings.size >= @length()
+}
 
 // Whether all that's left of the scene is its encore.
 pub fn Scene.is_at_encore(self) -> Bool {
@@ -337,7 +370,7 @@ spec fn has_made(after: Scene, before: Scene, move: Move) -> Bool {
   has_recorded(after, before, move)
     and after.turns.last() is some(turn)
     and board.has_advanced(after.board, before.board, move, turn.ending)
-    and after.standing == before.standing.after(move, turn.ending)
+    and requests.has_settled(after.standing, before.standing, move, turn.ending)
     and has_moved_tiles(after, before, move)
     and has_kept_hope(after, before)
 }
@@ -388,8 +421,8 @@ spec fn has_recorded(after: Scene, before: Scene, move: Move) -> Bool {
     and every seat: Seat { turn.hopes.of(seat) == before.hope_of(seat) }
 }
 
-// A partner moves and hopes in the same way whatever the other racks, the bag, the player's wish
-// and the earlier hopes may be.
+// A partner moves and hopes in the same way whatever the other racks, the bag, the requests, the
+// player's blanks and wish, and the earlier hopes may be.
 pub proof fn partners_cannot_peek(one: Scene, other: Scene, seat: Seat) {
   require seat != :you and identical(one.board, other.board)
   require one.racks.of(seat) == other.racks.of(seat)
@@ -405,6 +438,43 @@ pub proof fn page_cannot_peek(one: Scene, other: Scene, seen: [Play]) {
   require one.racks.you == other.racks.you
   claim one.plays() == other.plays()
   claim one.revealed() == other.revealed() and one.your_rack() == other.your_rack()
+}
+
+// Two scenes differ at most in their requests, their blanks and their record of those.
+spec fn plays_alike(one: Scene, other: Scene) -> Bool {
+  identical(one.board, other.board)
+    and one.racks == other.racks
+    and identical(one.bag, other.bag)
+    and one.wish == other.wish
+}
+
+// A claim can't call a function that edits its argument, so it calls this.
+fn Scene.after(take self, move: Move) -> Scene {
+  proved require @allows(move)
+
+  var next = self
+  next.commit(move)
+  next
+}
+
+// Whatever was asked, and under either rules, a deal begins alike and each move draws alike.
+pub proof fn requests_change_no_deal(deal: Int) {
+  claim if Scene.new(deal) returns one {
+    if Scene.new(deal, rules: :original) returns other { plays_alike(one, other) }
+  }
+}
+
+pub proof fn requests_change_no_draw(one: Scene, other: Scene, move: Move) {
+  require plays_alike(one, other) and one.allows(move) and other.allows(move)
+  claim if one.after(move) returns next {
+    if other.after(move) returns other_next { plays_alike(next, other_next) }
+  }
+}
+
+// The plays that the applause is added up from pay each request once at most, and no other gesture.
+pub proof fn no_request_pays_twice(scene: Scene, gesture: Gesture) {
+  claim scene.plays().count(play => play.request_met == gesture)
+    <= Int(scene.standing.asked.has(gesture))
 }
 
 // What a partner's card says for certain about a rack is true.
