@@ -120,10 +120,11 @@ fn expect_table(tab: BrowserTab, turns: [Turn], at: Int) {
 }
 
 // Between them, these scenes have dropped words, a repeat, hesitations over an empty board, turns
-// at which the player has no hope, and a word with more turns than the table can show at once.
+// at which the player has no hope, a word with more turns than the table can show at once, blanks,
+// and an encore.
 test "the replay agrees with the record at every turn, however that turn is reached" {
   set_time_limit(5m)
-  deal = each(2, 3, 4)
+  deal = each(2, 3, 4, 202)
   tab = open_deal(deal)
   turns = play_alongside(tab, deal)
 

@@ -21,6 +21,9 @@ pub data Attempt {
 }
 
 pub fn Attempt.applause(self) -> Int {
+  // Only a request adds to what the word itself earns, and never more than ten.
+  claim result - @applause_for_word() == if @request_met is none { 0 } else { 10 }
+
   @applause_for_word() + if @request_met is none { 0 } else { request_bonus }
 }
 
