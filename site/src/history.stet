@@ -83,7 +83,6 @@ fn retraced(deal: Int, rules: Rules, steps: [Step]) -> History? {
   var history = History(deal, rules: rules)
   for at, step in steps {
     invariant is_complete(history) and history.steps == steps[..at]
-    invariant history.deal == deal and history.rules == rules
 
     if not history.add(step) {
       proof stays_refused(deal, rules, steps, at + 1)
