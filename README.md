@@ -19,7 +19,7 @@ Under each letter of a word is a bar: the chance that the hand due to play that 
 - **The first finished word with a requested gesture meets that request,** whoever opened or finished it. It earns 10 more applause, never doubled, and one blank.
 - **A word that would meet an open request is tagged with its gesture,** and the Word list marks that gesture. A row keeps its first word, and its tagged words come next. An empty board still shows three words to a row.
 - **You start with one blank.** On your turn, if the word has begun and your hope's next letter isn't on your rack, a button or `?` plays a blank as that letter. Picking a word never spends one. It counts as that letter, but it's apart from your eight tiles, so you draw nothing for it, and the bars ignore the blanks in your hand. Unused blanks earn nothing, and end with the scene.
-- **Your partners see that it's a blank,** so they learn that you lack the letter. They have none, and don't know how many you have.
+- **Your partners see that it's a blank,** so they learn that you lack the letter. They take it to mean what a partner would mean by that letter if it had no other to play. They have none, and don't know how many you have.
 - **Meeting all three requests within seven words earns an encore:** an eighth word, played and scored like any other. It's announced as soon as the third is met. The curtain call, the best score and the replay wait for it, and there's never a ninth.
 - **The verdicts** change at 35, 50, 65 and 80 applause.
 - **The replay** shows the requests and your blanks as they stood just before each move.
@@ -37,38 +37,44 @@ Under each letter of a word is a bar: the chance that the hand due to play that 
 - **A link** such as `/?deal=1` always starts that deal from the beginning. It replaces the kept scene only at your first move, which also takes the deal out of the address. Any other scene is kept as soon as it's dealt.
 - **"New scene"** is at the top of the page during a scene. Once a move has been made it asks first, and meanwhile no key plays a move, though a partner who was thinking still does. At the curtain call it acts at once.
 - **Two tabs** each play their own scene, but the browser keeps only the one that changed last. So reloading the other tab brings up that one, and loses its own.
-- **A scene that can't be brought back exactly,** because it's unreadable or because this version of the page would give it other racks, moves or hopes, is replaced by a new one. A sentence says so until your first move. Your best score and gestures stay.
+- **A scene that can't be brought back exactly,** because it's unreadable or because this version of the page would give it other racks, moves, hopes or requests, is replaced by a new one. A sentence says so until your first move. Your best score and gestures stay.
 - **If the browser won't save,** play goes on. A link's deal then stays in the address, so a reload starts it again. Without a link, a reload brings back whatever was last saved. A browser that crashes may also lose its last minute of saves.
 
-What's kept is the deal, the picks and moves in order, and a 64-bit fingerprint of every rack, hope and move. The page takes those steps again as it opens, which for a whole scene adds about 0.7 s in Chromium on a desktop, and accepts the result only if its fingerprint is the same. So a change to the word list, the draws or how the partners think will lose most kept scenes.
+What's kept is the deal, which rules it's under, the picks and moves in order, and a 64-bit fingerprint of every rack, hope, move and request. The requests that are met and the blanks in hand follow from those. The page takes those steps again as it opens, which for seven words adds about 0.7 s in Chromium on a desktop, and accepts the result only if its fingerprint is the same. So a change to the word list, the draws, the requests or how the partners think will lose most kept scenes.
 
 ## The rules that it keeps
 ### What's proved, and where each proof stops
 These are proved for every deal and every way of playing.
-- **Partners decide from their own racks and the public play alone.** Two scenes with the same public board give a partner with the same rack the same move and the same hope, whatever the other racks, the undrawn tiles and your hope may be.
+- **Partners decide from their own racks and the public play alone.** Two scenes with the same public board give a partner with the same rack the same move and the same hope, whatever the other racks, the undrawn tiles, your hope, your requests and your blanks may be.
+- **The requests change no draw.** A deal begins with the same racks and undrawn tiles with requests as without, and the same move then leaves the same board, racks, undrawn tiles and hope of yours. That these are also what the page gave before there were requests is only tested, against scenes that it kept.
 - **The board holds nothing private.** Every deal begins with the same board. Only a move changes it, and the next board depends on just the last one and that move.
 - **A partner hesitates when none of its letters can continue a listed word, and only then.** It always comes to a decision, if it has the memory and the stack.
-- **Every letter comes from its player's rack,** and continues the listed word that's recorded as their hope.
-- **Intentions are recorded at the time, and never revised.** Each move adds one turn to the record, with all three hopes and racks from just before it, and nothing changes or removes an earlier turn. Each hope was a listed word that was still within reach, and a partner always has one. That the replay draws this record faithfully is only tested.
-- **A scene keeps the partners' racks and hopes from the page until it's over.** Until then, the record that it gives out is empty. Its list of plays has only what the audience saw, and whether each finished word was the one that was first meant, which the applause depends on. After the seventh word it gives out the whole record. The claims leave out its fingerprint, which depends on the racks and hopes and goes only to the browser's storage. No claim stops someone from adding another way to read them, so that the page shows none is only tested.
+- **Every letter comes from its player's rack, or is a blank of yours,** and continues the listed word that's recorded as their hope.
+- **You can play a blank just when the rule above says,** and a partner never does. It takes no tile from your rack. Those that you've played and those in hand always add up to one, plus one for each request that was met, and you never have fewer than none. A scene without requests has none.
+- **Each request pays once.** A scene's requests are three different gestures, and never change. One is met as soon as a word with its gesture is finished, and only that turn is paid for it. Which three a deal gets, and which gesture a word has, are only tested.
+- **A scene is over after seven words, or after eight if those seven met all three requests.** Nobody moves after that. That the curtain call and your best score wait for it is only tested.
+- **Bringing tagged words forward loses none from a row, and keeps its first.** The tags, and the order of the rest, are only tested.
+- **Intentions are recorded at the time, and never revised.** Each move adds one turn to the record, with all three hopes and racks, the requests and your blanks from just before it, and nothing changes or removes an earlier turn. Each hope was a listed word that was still within reach, and a partner always has one. That the replay draws this record faithfully is only tested.
+- **A scene keeps the partners' racks and hopes from the page until it's over.** Until then, the record that it gives out is empty. Its list of plays has only what the audience saw, the requests that were met, and whether each finished word was the one that was first meant, which the applause depends on. After the last word, which is the encore if there is one, it gives out the whole record. The claims leave out its fingerprint, which depends on the racks and hopes and goes only to the browser's storage. No claim stops someone from adding another way to read them, so that the page shows none is only tested.
 - **Your hope follows the rule above.** Picking a word that's within reach makes it your hope and changes nothing else, and picking any other does nothing. After a move, it's the same word if that's still within reach, or else the only word that's left, or else none. The end of a word clears it. Which word a click or a key picks is only tested.
-- **A played tile leaves its rack and joins the end of the word.** No other tile moves until the word ends, which it does as soon as it's a listed word, or at the third hesitation in a row. A scene has at most seven words, and nobody moves after the last.
+- **A played tile leaves its rack and joins the end of the word.** No other tile moves until the word ends, which it does as soon as it's a listed word, or at the third hesitation in a row.
 - **Every word begins with eight different letters on each rack,** which keeps the tiles that it didn't play. Which tiles are drawn is only tested.
-- **A word earns what the rule above says,** and a dropped word earns nothing. The total counts each word once. Drawing the figures, the verdict and your best score are only tested.
-- **A partner's card is never wrong when it's certain.** A letter whose chance is 0% isn't on that rack, and one at 100% is. A tile that they've just played is at 0%, and after they hesitate so is every letter that would have fitted, unless that move ended the word. Drawing the cards is only tested.
+- **A word earns what the rules above say,** with 10 more if it met a request, and a dropped word earns nothing. The total counts each word once. Drawing the figures, the verdict and your best score are only tested.
+- **A partner's card is never wrong when it's certain.** A letter whose chance is 0% isn't on that rack, and one at 100% is. A tile that they've just played is at 0%, and after they hesitate so is every letter that would have fitted, unless that move ended the word. In the same way, the partners rule out a letter that you've played a blank as. Drawing the cards is only tested.
 - **No bar promises a tile that the rest of the word will have used up.** Such a bar is empty, and every other bar has the figure from your rack or that partner's card. If the word goes on with nobody hesitating, the hand will have the tile under a full bar, and won't under an empty one. Drawing the bars is only tested.
-- **A scene that's written down always reads back the same in every part,** at any point in it and however often: the deal, the board, the racks, the undrawn tiles, your hope and the record. That the page saves it after each step, and opens the right one, is only tested.
+- **A scene that's written down always reads back the same in every part,** at any point in it and however often: the deal, the board, the racks, the undrawn tiles, your hope, the requests, your blanks and the record. That the page saves it after each step, and opens the right one, is only tested.
 - **A scene that comes back keeps all of these rules,** whatever the kept text says, since it can only be one that was played from its deal a step at a time. That another scene than the kept one is refused rests on the fingerprint, which is only tested.
 
 What's proved about how a scene changes covers every method of `Scene`, even one that's added later. It wouldn't cover a page that swapped one scene for another, or a plain function in scene.stet that went around them. For such a function, the test of the replay is enough. Apart from a partner's decision, the proofs are about calls that return, so they don't rule out a panic. None has to assume that the code in a claim returns, and test/nothing_assumed.sh fails if one comes to.
 
 ### What's only tested
-- **The replay** is compared with the record at every turn of three scenes, as it runs, going backward, and after jumps. That covers its sentences, thoughts, racks and table.
-- **The page gives nothing away.** Three pairs of deals, in which you hold the same tiles and the partners don't, are played side by side for two words or so. The text is compared after every move. Each element's class, style, transform and labels are compared once a round, at the end of each word, and after a reload.
+- **The replay** is compared with the record at every turn of four scenes, one with an encore, as it runs, going backward, and after jumps. That covers its sentences, thoughts, racks, requests, blanks and table.
+- **The page gives nothing away.** Three pairs of deals, in which you have the same tiles and requests and the partners' tiles differ, are played side by side for two words or so. The text is compared after every move. Each element's class, style, transform and labels are compared once a round, at the end of each word, and after a reload. Another test looks for racks, hopes and the replay between the seventh word and the encore.
 - **The figures on the cards** are compared with the board after every move of two scenes.
 - **A row's first word** is compared with what the partners then take its letter to mean, in four scenes and after each first letter.
-- **Reloading the page.** One scene is reloaded after every move from its first word's end, and compared with one that never is. Links, two tabs, "New scene", a kept scene that's damaged and a browser that won't save each have tests. There's no later version of the page to try, so kept steps are altered in its place.
-- Whose turn it is, the odds between 0% and 100%, how the partners weigh a word and how well they guess, the word list, the puppet's motions, and all else that the page shows and does. Tests turn the music on and off, but can't hear it. Its level was measured by hand in Chromium, and nobody has listened to it.
+- **Reloading the page.** One scene is reloaded after every move from its first word's end, and compared with one that never is. Links, two tabs, "New scene", a kept scene that's damaged and a browser that won't save each have tests. So do scenes that the page kept before there were requests, finished or not. There's no later version of the page to try, so kept steps are altered in its place.
+- **The layout** is measured at 390 by 800 for what's on the first screen, the rows and the cards' figures.
+- Whose turn it is, what the partners take a blank to mean, the odds between 0% and 100%, how the partners weigh a word and how well they guess, the word list, the puppet's motions, and all else that the page shows and does. Tests turn the music on and off, but can't hear it. Its level was measured by hand in Chromium, and nobody has listened to it.
 
 ### What's checked as it runs
 Some indexes and sums are, such as the replay's place in the record. So is that a tile can be drawn, that a finished word has a gesture, and that its first letter was played for some word. `stet check -v` lists them.
@@ -81,12 +87,12 @@ All of it is in site/src.
 
 | Part | Files |
 |-|-|
-| The rules, with their claims | rack, words, seat, board, scene, record, partner, prospect, hunch, hints, review |
+| The rules, with their claims | rack, words, seat, board, requests, scene, record, partner, prospect, hunch, hints, review |
 | Writing a scene down, and bringing it back | history, fingerprint |
 | What's said about them | narration |
 | Choreography | pose, motion, gestures |
 | State | game, replay, animation, career, music |
 | The stage | stage, theater, puppet, props, keepsakes |
-| The rest of the page | app, masthead, guides, program, notes, desk, prompt_book, curtain_call, replay_desk, open_rack |
+| The rest of the page | app, masthead, guides, program, tally, notes, desk, prompt_book, curtain_call, replay_desk, open_rack |
 
 It uses Stet's look, dialog, icons and data_table. It leaves out storage.slot for the scene, since a slot follows other tabs and each has to play its own, widgets/tooltips, since an open tooltip wouldn't follow a card's figures as they change, widgets/shortcuts, since the keys are the tiles on the rack and not a list of commands, and widgets/tabs, since the row of words above the stage already picks a word in the replay.
