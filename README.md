@@ -14,6 +14,15 @@ Pick the word that you mean, and its next letter is played. Your partners see on
 
 Under each letter of a word is a bar: the chance that the hand due to play that letter still holds it when its turn comes, if nobody hesitates. Nobody draws during a word, so the bar is empty if the word has the same hand play the same letter earlier, as with the last E of EASE. A letter that comes twice but falls to different hands keeps both bars. The cards show what the partners hold now.
 
+### Correcting your opening
+- **When you've played a word's first letter and Ines hasn't answered it, picking another word with that letter corrects your opening.** It then counts as the word that the letter was played for: it's the one that earns double, and the one that the page and the curtain call say you meant. The last such pick stands. It costs nothing and plays no letter, and it works on any word that you open, the encore included.
+- **Ines thinks for three seconds after your opening letter,** and picks don't lengthen that. All other thinking takes 1.4 seconds. Meanwhile the page says which word you've opened for, and that you can correct it.
+- **Once Ines has moved, even by hesitating, a pick changes only your hope.** So does any pick in a word that a partner opened.
+- **Your partners see only the letter,** so a correction changes none of their moves or hopes, and no draw.
+- **The replay isn't revised.** Your opening turn shows the word that you hoped for as you played it, and Ines's answer says what you had corrected it to.
+- **A correction survives a reload.** If Ines hasn't moved, you can still make one, and her three seconds start again.
+- **In a scene that was kept before there were corrections,** the picks that you had made stay changes of hope, so no word's applause changes. You can correct an opening in it from then on, even if it has no requests.
+
 ### Requests, blanks and the encore
 - **The audience asks you for three different gestures,** and your partners never know which. The 220 sets of three are numbered from 0 in dictionary order, going by the Word list's order of gestures, and a deal gets the set at its remainder by 220, which is never negative.
 - **The first finished word with a requested gesture meets that request,** whoever opened or finished it. It earns 10 more applause, never doubled, and one blank.
