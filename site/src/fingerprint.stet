@@ -6,9 +6,15 @@ import ./record { Turn }
 import ./seat { BySeat, Seat }
 import ./words { Gesture }
 
-pub fn of(turns: [Turn], racks: BySeat<Rack>, wish: Text?, asked: [Gesture]) -> Text {
+pub fn of(
+  turns: [Turn],
+  racks: BySeat<Rack>,
+  wish: Text?,
+  asked: [Gesture],
+  correction: Text? = none,
+) -> Text {
   lines = turns.map(turn_line)
-    + ["{tiles(racks)} {wish else "-"}"]
+    + ["{tiles(racks)} {wish else "-"}{corrected(correction)}"]
     + asked.map(gesture => Text(gesture.name))
   fnv.hash_64(lines.join("\n")).hex(16)
 }
@@ -27,7 +33,12 @@ fn turn_line(turn: Turn) -> Text {
     none => "-"
   }
 
-  "{turn.mover.name} {turn.spelled} {move} {ending} {tiles(turn.racks)} {hopes}"
+  "{turn.mover.name} {turn.spelled} {move} {ending} {tiles(turn.racks)} {hopes}{corrected(turn.correction)}"
+}
+
+// A scene with no correction has the fingerprint that it had before there were any.
+fn corrected(correction: Text?) -> Text {
+  if correction is some(word) { " >{word}" } else { "" }
 }
 
 fn tiles(racks: BySeat<Rack>) -> Text {

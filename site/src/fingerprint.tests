@@ -13,7 +13,7 @@ const opening = Turn {
 }
 
 // A later version of the page could differ from this one in any one of these.
-test "another move, ending, hope, rack or request gives another fingerprint" {
+test "another move, ending, hope, correction, rack or request gives another fingerprint" {
   var turns: List<Turn> = [
     opening,
     Turn { ..opening, mover: :otto },
@@ -23,10 +23,13 @@ test "another move, ending, hope, rack or request gives another fingerprint" {
     Turn { ..opening, move: :hesitate },
     Turn { ..opening, ending: :finished("BL") },
     Turn { ..opening, ending: :dropped("BL") },
+    Turn { ..opening, correction: "BIRD" },
+    Turn { ..opening, correction: "BELL" },
   ]
   var found: List<Text> = [
     of([], dealt, none, []),
     of([opening], dealt, "BLOOM", []),
+    of([opening], dealt, "BLOOM", [], correction: "BLOOM"),
     of([opening], dealt, none, [:moon, :rose, :rain]),
     of([opening], dealt, none, [:moon, :rose, :bird]),
   ]
@@ -39,5 +42,5 @@ test "another move, ending, hope, rack or request gives another fingerprint" {
   }
 
   found.extend(turns.map(turn => of([turn], dealt, none, [])))
-  expect Set.of(found).size == 21
+  expect Set.of(found).size == 24
 }

@@ -14,6 +14,9 @@ pub data Turn {
   racks: BySeat<Rack>,
   standing: Standing,
   ending: Ending?,
+  // The word that the player had corrected their opening to, if this turn answers that opening. The
+  // opening's own turn is never revised.
+  correction: Text? = none,
 }
 
 // A turn as the audience saw it. All that it tells of anyone's hope is whether a word that it
@@ -37,13 +40,14 @@ pub fn in_public(turns: [Turn]) -> List<Play> {
   })
 }
 
-// The word that the latest first letter was played for. The player may hesitate before any letter
-// is down, and then the next hand opens.
+// The word that the latest first letter counts as played for. The player may hesitate before any
+// letter is down, and then the next hand opens.
 pub fn first_meant(turns: [Turn]) -> Text? {
   claim every word: Text { (result == word) == was_opened_for(word, turns) }
 
-  opening = try turns.last_where(turn => turn.spelled.is_empty())
-  opening.hopes.of(opening.mover)
+  at = try turns.find_last_where(turn => turn.spelled.is_empty())
+  if turns.get(at + 1)?.correction is some(word) { return word }
+  turns[at].hopes.of(turns[at].mover)
 }
 
 pub spec fn is_public_part(plays: [Play], turns: [Turn]) -> Bool {
@@ -59,11 +63,13 @@ pub spec fn is_public_part(plays: [Play], turns: [Turn]) -> Bool {
   }
 }
 
-// Whoever last moved on an empty board was hoping for `word`.
+// The last move on an empty board had been corrected to `word` when it was answered, or else it
+// wasn't corrected and its mover was hoping for `word`.
 spec fn was_opened_for(word: Str, turns: [Turn]) -> Bool {
   any at, turn in turns {
+    is_corrected = at + 1 < turns.size and turns[at + 1].correction is not none
     turn.spelled == ""
-      and turn.hopes.of(turn.mover) == word
+      and (if is_corrected { turns[at + 1].correction } else { turn.hopes.of(turn.mover) }) == word
       and every later in at + 1..turns.size { turns[later].spelled != "" }
   }
 }

@@ -62,6 +62,9 @@ pub type Scene {
   // The word that the player has in mind. It's forgotten once it's out of reach.
   pub readonly wish: Text? = none,
   pub readonly standing: Standing,
+  // The word that the player has put in place of the one that they've just opened for. It goes into
+  // the record with Ines's answer.
+  correction: Text? = none,
   turns: List<Turn> = [],
   racks: BySeat<Rack>,
   bag: random.Rng,
@@ -112,12 +115,13 @@ pub type Scene {
       else => false
     }
   }
-  // Any method, even one that's added later, either makes one legal move or changes only the wish.
+  // Any method, even one that's added later, either makes one legal move or changes only the wish
+  // and the correction.
   claim every method {
     if @turns[(old @turns).size..] is [turn] {
       (old self).allows(turn.move) and has_made(self, old self, turn.move)
     } else {
-      identical(self, Scene { ..old self, wish: @wish })
+      identical(self, Scene { ..old self, wish: @wish, correction: @correction })
     }
   }
 
@@ -132,7 +136,7 @@ pub fn Scene.new(deal: Int, rules: Rules = :with_requests) -> Scene {
   Scene { board: Board(), standing: Standing(deal, rules), racks, bag }
 }
 
-// The partners' racks and hopes are private to this file. These four functions are all that the
+// The partners' racks and hopes are private to this file. These five functions are all that the
 // page can learn of the racks and the record.
 pub fn Scene.your_rack(self) -> Rack { @racks.you }
 
@@ -150,8 +154,16 @@ pub fn Scene.revealed(self) -> List<Turn> {
   if @is_over() { @turns } else { [] }
 }
 
+// The word that the player's opening letter counts as played for, until Ines answers it.
+pub fn Scene.correctable_opening(self) -> Text? {
+  played_for = try unanswered_opening(@turns)
+  @correction else played_for
+}
+
 // This is only for telling whether a scene has come back as it was, and is never shown.
-pub fn Scene.fingerprint(self) -> Text { fingerprint.of(@turns, @racks, @wish, @standing.asked) }
+pub fn Scene.fingerprint(self) -> Text {
+  fingerprint.of(@turns, @racks, @wish, @standing.asked, correction: @correction)
+}
 
 // How many words the scene has, as things stand.
 pub fn Scene.length(self) -> Int { words_before_encore + Int(@standing.has_earned_encore()) }
@@ -175,6 +187,22 @@ pub fn Scene.hope_for(edit self, word: Str) {
   claim identical(self, Scene { ..old self, wish: @wish })
 
   if words.listed.has(word) and words.next_letter(word, @board.spelled) is not none { @wish = word }
+}
+
+// Makes `word` the player's hope, and the one that they opened for, if they can still correct that.
+pub fn Scene.correct_opening(edit self, word: Str) -> Bool {
+  played_for = unanswered_opening(@turns) else return false
+  @hope_for(word)
+  if @wish != word { return false }
+  @correction = if word == played_for { none } else { word }
+  true
+}
+
+// If the latest move is the player's first letter of a word, this is what they hoped for by it.
+fn unanswered_opening(turns: [Turn]) -> Text? {
+  turn = try turns.last()
+  is_opening = turn.mover == :you and turn.spelled.is_empty() and turn.move != :hesitate
+  if is_opening { turn.hopes.you } else { none }
 }
 
 // Plays the next letter of the word that the player has in mind, if that's allowed.
@@ -270,6 +298,7 @@ fn Scene.turn_for(self, move: Move) -> Turn {
     racks: @racks,
     standing: @standing,
     ending: none,
+    correction: @correction,
   }
 }
 
@@ -309,6 +338,7 @@ fn Scene.commit(edit self, move: Move) {
     @racks = refilled_racks(@racks, edit @bag)
   }
 
+  @correction = none
   @turns.push(turn)
 }
 

@@ -86,6 +86,80 @@ test "a blank is played only on the player's turn, in a word that has begun, as 
   expect not holding.play_blank()
 }
 
+// With these racks, a W that the player opens with becomes WREN.
+fn opened_for(word: Str) -> Scene {
+  var scene = scene_with("ABDGLNSW", rack_for_wr, rack_for_e)
+  scene.hope_for(word)
+  expect scene.play_your_letter() and scene.correctable_opening() == word
+  scene
+}
+
+fn applause_for_wren(edit scene: Scene) -> Int {
+  while scene.let_partner_move() {}
+  expect scene.play_your_letter() and scene.board.endings == [:finished("WREN")]
+  review.applause(review.attempts(scene.plays()))
+}
+
+test "the last correction earns the double, and the opening's own turn isn't revised" {
+  var scene = opened_for("WISH")
+  expect scene.correct_opening("WHALE") and scene.correct_opening("WREN")
+  expect scene.correctable_opening() == "WREN" and scene.wish == "WREN" and scene.turns.size == 1
+  expect applause_for_wren(edit scene) == 8
+  expect scene.turns[0].hopes.you == "WISH" and scene.turns[1].hopes.you == "WREN"
+  expect scene.turns.map(turn => turn.correction) == [none, some("WREN"), none, none]
+}
+
+test "the word that was corrected loses the double, unless the player goes back to it" {
+  var scene = opened_for("WREN")
+  expect scene.correct_opening("WISH")
+  var restored = copy scene
+  expect applause_for_wren(edit scene) == 4
+  expect restored.correct_opening("WREN") and applause_for_wren(edit restored) == 8
+  expect restored.turns.all(turn => turn.correction is none)
+}
+
+test "an opening is corrected only to a listed word with its letter, and only until Ines answers" {
+  var scene = opened_for("WISH")
+  for word in ["MOON", "WOLF", "W", ""] { expect not scene.correct_opening(word) }
+  expect scene.correctable_opening() == "WISH" and scene.let_partner_move()
+  expect scene.correctable_opening() is none and not scene.correct_opening("WREN")
+  expect applause_for_wren(edit scene) == 4
+}
+
+test "there's nothing to correct before a letter, after hesitating, or in a partner's word" {
+  var scene = Scene(1)
+  scene.hope_for("HERON")
+  while scene.board.spelled != "HERO" {
+    expect scene.correctable_opening() is none and not scene.correct_opening("HERON")
+    expect scene.let_partner_move() or scene.hesitate()
+  }
+}
+
+test "a scene with every opening corrected has the moves, racks and partners' hopes of one with none" {
+  set_time_limit(120s)
+  deal = each(1..=4)
+  plain = careless_scene(deal).turns
+  var scene = Scene(deal), whim = random.new(deal)
+  for turn in plain {
+    if turn.mover != :you {
+      if whim.choice(words.within_reach(turn.spelled)) is some(word) {
+        _ = scene.correct_opening(word)
+      }
+
+      expect scene.let_partner_move()
+    } else if turn.move != :hesitate and turn.hopes.you is some(word) {
+      scene.hope_for(word)
+      expect scene.play_your_letter() or scene.play_blank()
+    } else {
+      expect scene.hesitate()
+    }
+  }
+
+  expect scene.turns.any(turn => turn.correction is not none)
+  expect scene.turns.map(turn => (turn.move, turn.racks, turn.hopes.ines, turn.hopes.otto))
+    == plain.map(turn => (turn.move, turn.racks, turn.hopes.ines, turn.hopes.otto))
+}
+
 test "a referee who keeps count finds each request met once, and no blank that wasn't given" {
   scene = careless_scene(each(1..=8))
   var open = copy scene.standing.asked, in_hand = 1
