@@ -4,7 +4,9 @@ import json { Json }
 import ./requests { Rules }
 import ./scene { Scene }
 
-pub type Step = pick(Text) | play | blank | hesitate | partner
+// A pick changes only the hope, even just after an opening. Scenes that were kept before there were
+// corrections have such picks, and must keep their applause.
+pub type Step = pick(Text) | correct(Text) | play | blank | hesitate | partner
 Step is Json
 
 pub type History {
@@ -50,6 +52,7 @@ fn take_step(edit scene: Scene, step: Step) -> Bool {
       scene.hope_for(word)
       scene.wish == word
     }
+    :correct(word) => scene.correct_opening(word)
     :play => scene.play_your_letter()
     :blank => scene.play_blank()
     :hesitate => scene.hesitate()

@@ -21,6 +21,16 @@ test "a scene that was kept before there were requests has none, however often i
   expect from_text(history.to_text())?.rules == :original
 }
 
+const kept_with_correction = `{"deal":1,"rules":"with_requests","steps":[{"pick":"BEAM"},"play",{"correct":"BLOOM"}],"fingerprint":"6c810ec28ee684c9"}`
+
+test "a correction comes back, and a scene that has lost or gained one is refused" {
+  history = from_text(kept_with_correction) else panic("it wasn't brought back")
+  expect history.scene.correctable_opening() == "BLOOM"
+    and history.to_text() == kept_with_correction
+  expect from_text(kept_with_correction.replace("correct", "pick")) is none
+  expect from_text(kept_at_blo.replace(`"pick":"BIRD"`, `"correct":"BIRD"`)) is none
+}
+
 test "with no blank played, the first seven words go as they did before there were requests" {
   set_time_limit(120s)
   earlier = from_text(finished_before_requests) else panic("it wasn't brought back")
@@ -59,16 +69,23 @@ test "steps that the scene doesn't allow, or that lead to another scene, are ref
 
 test "a step that's refused isn't kept" {
   var history = History(1)
-  for step in [Step.play, :blank, :partner, :pick("WOLF")] { expect not history.add(step) }
+  for step in [Step.play, :blank, :partner, :pick("WOLF"), :correct("BLOOM")] {
+    expect not history.add(step)
+  }
 
   expect history.to_text() == History(1).to_text()
 }
 
-// The player may pick a word at any time, whether or not they can play it, and may try a blank
-// or hesitate.
+// The player may pick a word at any time, whether or not they can play it, and may try a
+// correction or a blank, or hesitate.
 fn whimsical_step(scene: Scene, edit whim: random.Rng) -> Step {
   if whim.chance(0.4) and whim.choice(words.within_reach(scene.board.spelled)) is some(word) {
     return :pick(word)
+  }
+
+  is_correcting = scene.correctable_opening() is not none and whim.chance(0.8)
+  if is_correcting and whim.choice(words.within_reach(scene.board.spelled)) is some(word) {
+    return :correct(word)
   }
 
   if whim.chance(0.3) { return :blank }
@@ -88,7 +105,9 @@ test "a scene that's brought back now and then stays the same as one that never 
 
     expect history.scene.board == stayed.board and history.scene.wish == stayed.wish
     expect history.scene.standing == stayed.standing
+    expect history.scene.correctable_opening() == stayed.correctable_opening()
   }
 
   expect history.scene.revealed() == stayed.revealed()
+  expect stayed.revealed().any(turn => turn.correction is not none)
 }
