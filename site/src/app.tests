@@ -1,7 +1,7 @@
 import test_tabs { css, wait }
 import ./helpers {
   advice, headline, offered, open_deal, open_first_deal, spell_bloom, spelled, wait_for_partners,
-  your_rack,
+  wait_for_partners_after_opening, your_rack,
 }
 
 with test_tabs
@@ -13,7 +13,7 @@ test "the three hands add their letters in turn, each in its own color" {
   tab.click("BLOOM")
   expect headline(tab) == "You played B. Ines is thinking…"
   expect your_rack(tab) == "AGILNPR" and tab.count(css(".hand.ines.moving")) == 1
-  wait_for_partners()
+  wait_for_partners_after_opening()
   expect headline(tab) == "Otto played O. Your turn."
   expect ["you", "ines", "otto"].map(seat => tab.texts(css(".placed.{seat}")).join(""))
     == ["B", "L", "O"]
@@ -37,7 +37,7 @@ test "a word that the player didn't mean counts once" {
   tab.click("Tile N")
   tab.click("NIGHT")
   expect tab.texts(css(".wish")) == ["You hope for NIGHT"]
-  wait(1.5s)
+  wait(3.1s)
   expect tab.texts(css(".wish")) == ["No word in mind yet"]
   wait(1.4s)
   expect advice(tab) == "It isn't what you first meant, but it earns 3 applause."
@@ -48,7 +48,7 @@ test "a tile is played at once if it continues the player's hope" {
   tab = open_first_deal()
   tab.press("p")
   tab.click("PLANET")
-  wait_for_partners()
+  wait_for_partners_after_opening()
   expect tab.texts(css(".tile:enabled")) == ["N"]
   tab.press("n")
   expect spelled(tab) == "PLAN"
@@ -75,7 +75,7 @@ test "keys do nothing out of turn, during a gesture, or for a letter that isn't 
   tab.press("l")
   tab.press(".")
   expect headline(tab) == "You played B. Ines is thinking…" and tab.is_disabled("Hesitate")
-  wait_for_partners()
+  wait_for_partners_after_opening()
   tab.press(".")
   wait_for_partners()
   tab.press(".")
@@ -88,7 +88,7 @@ test "the pause after a word can be cut short, and a partner then takes just one
   tab = open_first_deal()
   tab.click("Tile G")
   tab.click("GENTLE")
-  wait_for_partners()
+  wait_for_partners_after_opening()
   tab.click("Hesitate")
   wait(1.5s)
   expect spelled(tab) == "GROW" and tab.texts(css(".applause b")) == ["+14"]
@@ -103,7 +103,7 @@ test "three hesitations in a row drop the word, after a warning" {
   tab = open_first_deal()
   tab.click("Tile P")
   tab.click("PLANET")
-  wait_for_partners()
+  wait_for_partners_after_opening()
 
   // Only the player has the N that PLANET needs.
   tab.click("Hesitate")

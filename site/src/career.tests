@@ -1,5 +1,5 @@
 import test_tabs { css, wait }
-import ./helpers { open_first_deal, wait_for_partners }
+import ./helpers { open_first_deal, wait_for_partners, wait_for_partners_after_opening }
 
 with test_tabs
 
@@ -9,7 +9,7 @@ test "two tabs that are played at once keep each other's gestures" {
   one.click("BLOOM")
   other.click("Tile P")
   other.click("PLANET")
-  wait_for_partners()
+  wait_for_partners_after_opening()
   one.click("Hesitate")
   other.click("Tile N")
   wait_for_partners()

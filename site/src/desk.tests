@@ -1,7 +1,7 @@
 import test_tabs { BrowserTab, css, wait }
 import ./helpers {
   advice, blanks, headline, open_deal, open_first_deal, play_to_the_end, play_until, requests,
-  spell_blo, spelled, wait_for_partners, your_rack,
+  spell_blo, spelled, wait_for_partners, wait_for_partners_after_opening, your_rack,
 }
 
 with test_tabs
@@ -17,7 +17,7 @@ test "a blank can't open a word, be played out of turn, or stand for a letter on
   expect blanks(tab) == "1 blank"
   expect_no_blank_offered(tab)
   tab.click("PLANET")
-  wait_for_partners()
+  wait_for_partners_after_opening()
   expect spelled(tab) == "PLA"
   expect_no_blank_offered(tab)
   tab.click("Tile N")
@@ -57,7 +57,7 @@ test "a blank is played by its key and not by a word, and comes back after a rel
 // In deals 34 and 64, both partners then hesitate, and the player lacks the R.
 fn spell_aste(tab: BrowserTab) {
   tab.click("ASTRAL")
-  wait_for_partners()
+  wait_for_partners_after_opening()
   tab.click("ASTER")
   wait_for_partners()
   expect spelled(tab) == "ASTE" and tab.is_visible("One more drops the word")

@@ -10,6 +10,7 @@ import ./review { Attempt }
 import ./words
 
 const thinking_time = 1.4s
+const time_to_correct = 3s
 const time_between_words = 4.6s
 const storage_key = "scene"
 
@@ -152,7 +153,7 @@ task move_partners {
   run while @is_spelling and not @is_your_turn
 
   loop {
-    await sleep(thinking_time)
+    await sleep(if @scene.correctable_opening() is none { thinking_time } else { time_to_correct })
     if take_step(:partner) { show_move() }
   }
 }

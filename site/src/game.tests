@@ -1,5 +1,5 @@
-import test_tabs { BrowserTab, css, open_tab, wait }
-import ./helpers { spelled, take_first_offer }
+import test_tabs { BrowserTab, css, open_tab }
+import ./helpers { spelled, take_first_offer, wait_for_move }
 import ./scene { dealt_letters }
 
 with test_tabs
@@ -57,7 +57,7 @@ test "during a scene, the page is the same whatever the partners hold and hope f
     if turn % 3 == 0 {
       for tab in tabs { take_first_offer(tab) }
     } else {
-      wait(1.45s)
+      wait_for_move(tabs[0])
     }
 
     expect_alike(tabs[0], tabs[1])

@@ -23,6 +23,15 @@ pub const finished_before_requests = `{"deal":78,"steps":[{"pick":"ASTRAL"},"pla
 
 pub fn wait_for_partners() { wait(2.9s) }
 
+// Ines takes longer over the player's opening letter.
+pub fn wait_for_partners_after_opening() { wait(4.5s) }
+
+// Waits just long enough for the partner who has begun to think.
+pub fn wait_for_move(tab: BrowserTab) {
+  is_opened = headline(tab).starts_with("You played") and spelled(tab).size == 1
+  wait(if is_opened { 3.05s } else { 1.45s })
+}
+
 pub fn headline(tab: BrowserTab) -> Text { tab.texts(css(".cue h2")).join("") }
 
 pub fn advice(tab: BrowserTab) -> Text { tab.texts(css(".cue p")).join("") }
@@ -44,7 +53,7 @@ pub fn offered(tab: BrowserTab) -> List<Text> {
 pub fn spell_blo(tab: BrowserTab) {
   tab.click("Tile B")
   tab.click("BLOOM")
-  wait_for_partners()
+  wait_for_partners_after_opening()
 }
 
 // The turns are B, L, O, the player's hesitation, O and M.

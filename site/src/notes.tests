@@ -1,5 +1,5 @@
 import test_tabs { css, wait }
-import ./helpers { open_deal, open_first_deal, wait_for_partners }
+import ./helpers { open_deal, open_first_deal, wait_for_move, wait_for_partners_after_opening }
 import ./scene { Scene }
 
 with test_tabs
@@ -10,7 +10,7 @@ test "a partner's card crosses out the letters that were played or couldn't be" 
   expect tab.count(css(".lacked")) == 0 and tab.count(css(".ines .letters li")) == 16
   tab.click("Tile P")
   tab.click("PLANET")
-  wait_for_partners()
+  wait_for_partners_after_opening()
   expect tab.texts(css(".otto .lacked .letter")) == ["A"]
   expect tab.texts(css(".otto .clue")) == ["Played A, perhaps hoping for PLANET."]
   tab.click("Tile N")
@@ -42,7 +42,7 @@ test "a card's figures can be read without the pointer, and follow the play" {
   expect tab.is_visible(figure) and tab.texts(figure) == ["60"]
   tab.click("Tile P")
   tab.click("PLANET")
-  wait_for_partners()
+  wait_for_partners_after_opening()
   expect tab.is_visible(figure) and tab.texts(figure) == ["0"]
 }
 
@@ -55,7 +55,7 @@ test "after every move, each card shows the board's figures, and no tooltip ling
   while not scene.is_over() {
     if scene.let_partner_move() {
       tab.hover(css(".ines .letters li:first-child"))
-      wait(1.45s)
+      wait_for_move(tab)
     } else if tab.texts(css(".choices .word")).first()?.replace(" ", "") is some(word) {
       tab.click(word)
       scene.hope_for(word)
@@ -80,7 +80,7 @@ test "a figure is clear of its gauge, and of the strokes that rule a letter out"
   set_time_limit(120s)
   tab = open_first_deal()
   tab.click("PLANET")
-  wait_for_partners()
+  wait_for_partners_after_opening()
   tab.resize(each(390, 1280), 800)
   for place in [".otto .lacked", ".otto .letters li:nth-child(4)"] {
     figure = tab.bounding_box(css("{place} .figure"))

@@ -1,7 +1,7 @@
 import test_tabs { BrowserTab, css, wait }
 import ./helpers {
   advice, headline, offered, open_deal, open_first_deal, play_until, spell_bloom, spelled,
-  wait_for_partners, your_rack,
+  wait_for_partners_after_opening, your_rack,
 }
 
 with test_tabs
@@ -66,7 +66,7 @@ test "a row's first word is explained only while there's a row" {
   expect tab.count(css(".choices")) == 1 and explains_rows(tab)
   tab.click("BLOOM")
   expect tab.count(css(".choices")) == 0 and not explains_rows(tab)
-  wait_for_partners()
+  wait_for_partners_after_opening()
   expect advice(tab).starts_with("Your hope needs O")
   expect tab.count(css(".choices")) == 0 and not explains_rows(tab)
   expect tab.screen().contains("A bar is the chance")
@@ -121,7 +121,7 @@ test "a partner's card shows what they hold now, though the word will use it up"
 test "hesitations can pass a repeated letter to a hand that may still hold it" {
   tab = open_deal(10)
   tab.click("EASE")
-  wait_for_partners()
+  wait_for_partners_after_opening()
   expect spelled(tab) == "E" and headline(tab) == "Otto hesitated. Your turn."
   [yours, ines, otto] = bars(tab, "EASE") else panic("three letters are left")
   expect yours == 100 and ines > 0 and otto > 0
@@ -137,7 +137,7 @@ test "choosing a word during a partner's turn changes the player's hope, and pla
   tab.click("BLOOM")
   tab.click("BALLAD")
   expect tab.texts(css(".wish")) == ["You hope for BALLAD"] and spelled(tab) == "B"
-  wait_for_partners()
+  wait_for_partners_after_opening()
   expect offered(tab) == ["BLOOM"] and tab.count(css(".choices")) == 0
   tab.click("BLOOM")
   expect spelled(tab) == "BLO"
@@ -148,7 +148,7 @@ test "the word that a partner seems to mean is marked with their name" {
   tab.click("Tile P")
   tab.click("PETAL")
   expect tab.count(css(".guess")) == 0
-  wait(1.5s)
+  wait(3.1s)
   expect tab.count(css(".guess")) == 1 and tab.count(css("[aria-label=PLANET] .guess.ines")) == 1
 }
 

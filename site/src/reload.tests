@@ -1,8 +1,8 @@
 import test_tabs { BrowserTab, css, open_blank_tab, open_tab, role, wait }
 import ./helpers {
   advice, blanks, finished_before_requests, headline, open_deal, open_first_deal, open_kept,
-  play_to_the_end, requests, spell_blo, spell_bloom, spelled, take_first_offer, wait_for_partners,
-  your_rack,
+  play_to_the_end, wait_for_move, requests, spell_blo, spell_bloom, spelled, take_first_offer,
+  wait_for_partners_after_opening, your_rack,
 }
 
 with test_tabs
@@ -24,7 +24,7 @@ test "the hesitations so far come back" {
   tab = open_first_deal()
   tab.click("Tile P")
   tab.click("PLANET")
-  wait_for_partners()
+  wait_for_partners_after_opening()
   tab.click("Hesitate")
   wait(1.5s)
   tab.reload()
@@ -41,7 +41,7 @@ test "a word that was picked and never played comes back, and is in the replay" 
   tab.click("BIRD")
   tab.reload()
   expect wish(tab) == "You hope for BIRD" and headline(tab) == "You played B. Ines is thinking…"
-  wait(1.5s)
+  wait(3.1s)
   expect headline(tab) == "Ines played L. Otto is thinking…"
 
   play_to_the_end(tab)
@@ -94,7 +94,7 @@ test "a scene that's reloaded after every move ends as one that never is" {
   spell_bloom(tab)
   tab.reload()
   while tab.count(css(".story")) == 0 {
-    if headline(tab).ends_with("Your turn.") { take_first_offer(tab) } else { wait(1.5s) }
+    if headline(tab).ends_with("Your turn.") { take_first_offer(tab) } else { wait_for_move(tab) }
     tab.reload()
   }
 
@@ -153,7 +153,7 @@ test "two tabs each play their own scene, and the one that changed last is kept 
   spell_blo(one)
   other.click("Tile P")
   other.click("PLANET")
-  wait_for_partners()
+  wait_for_partners_after_opening()
   expect spelled(one) == "BLO" and spelled(other) == "PLA"
   third = open_tab("/")
   expect spelled(third) == "PLA" and your_rack(third) == "ABGILNR"
@@ -167,7 +167,7 @@ test "two tabs whose partners move at the same time leave one whole scene" {
   (one, other) = (open_first_deal(), open_deal(2))
   take_first_offer(one)
   take_first_offer(other)
-  wait_for_partners()
+  wait_for_partners_after_opening()
   expect one.screen() != other.screen()
   expect [one.screen(), other.screen()].has(open_tab("/").screen())
 }

@@ -1,6 +1,6 @@
 import random
-import test_tabs { BrowserTab, becomes_true, css, wait }
-import ./helpers { advice, blanks, headline, open_deal, requests, spelled }
+import test_tabs { BrowserTab, becomes_true, css }
+import ./helpers { advice, blanks, headline, open_deal, requests, spelled, wait_for_move }
 import ./rack
 import ./scene { Scene }
 import ./seat { BySeat }
@@ -27,7 +27,7 @@ fn play_alongside(tab: BrowserTab, deal: Int) -> List<Turn> {
     }
 
     if not is_yours {
-      wait(1.45s)
+      wait_for_move(tab)
       expect scene.let_partner_move()
     } else if not has_played and scene.letter_for_blank() is not none and whim.chance(0.7) {
       tab.click(css(".play-blank"))
