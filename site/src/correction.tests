@@ -1,7 +1,28 @@
-import test_tabs { wait }
-import ./helpers { headline, open_first_deal }
+import test_tabs { BrowserTab, css, wait }
+import ./helpers {
+  advice, headline, open_deal, open_first_deal, open_kept, play_to_the_end, play_until, spelled,
+  take_first_offer, wait_for_move, wait_for_partners, wait_for_partners_after_opening, your_rack,
+}
 
 with test_tabs
+
+fn expect_opened_for(tab: BrowserTab, word: Str) {
+  expect advice(tab) == "You've opened for {word}. You can correct it."
+  expect tab.texts(css(".others h3")) == ["Not {word}? Pick another word to correct it"]
+}
+
+fn offers_correction(tab: BrowserTab) -> Bool { tab.screen().contains("correct it") }
+
+fn scores(tab: BrowserTab) -> List<Text> { tab.texts(css(".program .done")) }
+
+fn meanings(tab: BrowserTab) -> List<Text> { tab.texts(css(".story small")) }
+
+// The partners then finish BLOOM.
+fn hesitate_at_blo(tab: BrowserTab) {
+  play_until(tab, () => spelled(tab) == "BLO")
+  tab.click("Hesitate")
+  wait_for_partners()
+}
 
 test "Ines takes three seconds over an opening letter whatever is picked, and other thinking 1.4" {
   tab = open_first_deal()
@@ -22,4 +43,169 @@ test "Ines takes three seconds over an opening letter whatever is picked, and ot
   expect headline(tab) == "You played a blank as O. Ines is thinking…"
   wait(0.1s)
   expect headline(tab) == "BLOOM! The puppet stoops to smell a rose."
+}
+
+test "the word that an opening is corrected to earns the double" {
+  set_time_limit(120s)
+  tab = open_first_deal()
+  tab.click("BEAM")
+  expect_opened_for(tab, "BEAM")
+  wait(2s)
+  tab.click("BLOOM")
+  expect_opened_for(tab, "BLOOM")
+  expect spelled(tab) == "B" and your_rack(tab) == "AGILNPR" and offers_correction(tab)
+  expect tab.texts(css(".wish")) == ["You hope for BLOOM"]
+  wait(1.05s)
+  expect spelled(tab) == "BL" and not offers_correction(tab)
+  hesitate_at_blo(tab)
+  expect advice(tab) == "That's just what you meant, so it counts double: 10 applause."
+  expect scores(tab) == ["BLOOM +20"]
+  play_to_the_end(tab)
+  expect advice(tab) == "70 applause. You finished 6 of 7 words, 4 of them as first meant."
+  expect meanings(tab)[0] == "Just as you meant."
+}
+
+test "the word that was corrected no longer earns it" {
+  set_time_limit(120s)
+  tab = open_first_deal()
+  tab.click("BLOOM")
+  tab.click("BEAM")
+  hesitate_at_blo(tab)
+  expect scores(tab) == ["BLOOM +15"]
+  play_to_the_end(tab)
+  expect advice(tab) == "65 applause. You finished 6 of 7 words, 3 of them as first meant."
+  expect meanings(tab)[0] == "You meant BEAM."
+}
+
+test "a correction survives a reload, and another can be made if Ines hasn't moved" {
+  tab = open_first_deal()
+  tab.click("BEAM")
+  tab.click("BIRD")
+  wait(2s)
+  tab.reload()
+  wait(2.9s)
+  expect_opened_for(tab, "BIRD")
+  tab.click("BLOOM")
+  wait(1.6s)
+  tab.reload()
+  expect spelled(tab) == "BLO" and not offers_correction(tab)
+  hesitate_at_blo(tab)
+  expect scores(tab) == ["BLOOM +20"]
+}
+
+test "once Ines has played, a pick changes only the hope, even after a reload" {
+  tab = open_first_deal()
+  tab.click("BEAM")
+  wait_for_move(tab)
+  if each(false, true) { tab.reload() }
+  tab.click("BLOOM")
+  expect spelled(tab) == "BL" and not offers_correction(tab)
+  hesitate_at_blo(tab)
+  expect scores(tab) == ["BLOOM +15"]
+}
+
+test "a hesitation by Ines ends the time to correct too" {
+  is_in_time = each(false, true)
+  tab = open_deal(5)
+  tab.click("Tile E")
+  tab.click("EAGLE")
+  if is_in_time { tab.click("EASE") }
+  wait_for_move(tab)
+  expect headline(tab) == "Ines hesitated. Otto is thinking…" and not offers_correction(tab)
+  if not is_in_time { tab.click("EASE") }
+  wait_for_move(tab)
+  tab.click("Tile S")
+  wait_for_move(tab)
+  if is_in_time {
+    expect advice(tab) == "That's just what you meant, so it counts double: 8 applause."
+  } else {
+    expect advice(tab) == "It isn't what you first meant, but it earns 4 applause."
+  }
+}
+
+test "a word that a partner opened can't be corrected" {
+  tab = open_first_deal()
+  tab.click("Hesitate")
+  expect not offers_correction(tab)
+  wait(1.45s)
+  expect headline(tab) == "Ines played H. Otto is thinking…" and not offers_correction(tab)
+  tab.click("HERON")
+  wait_for_move(tab)
+  expect spelled(tab) == "HE"
+  tab.click("Hesitate")
+  wait_for_partners()
+  expect spelled(tab) == "HERO"
+  tab.click("Tile N")
+  expect advice(tab) == "It isn't what Ines first meant, but it earns 5 applause."
+  expect scores(tab) == ["HERON +5"]
+}
+
+test "a later word can be corrected, and every other goes as it would have" {
+  set_time_limit(5m)
+  tab = open_deal(78)
+  play_until(tab, () => scores(tab).size == 4 and headline(tab) == "Your turn.")
+  take_first_offer(tab)
+  expect_opened_for(tab, "ASTER")
+  tab.click("AGILE")
+  play_to_the_end(tab)
+  expect scores(tab) == [
+    "ASTRAL +12", "BLOOM +20", "DEAR +18", "BRIDE +5", "AGILE +10", "THORN +5", "DAWN +18",
+    "OBOE +4",
+  ]
+  expect advice(tab) == "92 applause. You finished 8 of 8 words, 5 of them as first meant."
+}
+
+test "the encore can be corrected" {
+  set_time_limit(5m)
+  tab = open_deal(3)
+  play_until(tab, () => scores(tab).size == 7 and headline(tab) == "Your turn.")
+  take_first_offer(tab)
+  expect_opened_for(tab, "EASE")
+  tab.click("EGRET")
+  wait_for_partners_after_opening()
+  tab.click("Play a blank as R")
+  wait_for_partners()
+  tab.click("Play a blank as T")
+  expect scores(tab)[7..] == ["EGRET +10"]
+}
+
+test "on a phone, the offer is in sight from the last row, and a correction moves no word" {
+  set_time_limit(120s)
+  tab = open_first_deal()
+  tab.resize(each(360, 390), 700)
+  tab.click("REEL")
+  (stage, offer) = (tab.bounding_box(css(".stage")), tab.bounding_box(css(".others h3")))
+  expect stage.y + stage.height <= offer.y and offer.y + offer.height <= 700.0
+  height = tab.bounding_box(css(".desk")).height
+  for word in ["ROW", "RIBBON"] {
+    tab.click(word)
+    expect_opened_for(tab, word)
+    expect tab.bounding_box(css(".desk")).height == height
+  }
+}
+
+test "a pick that the page kept before there were corrections doesn't become one" {
+  tab = open_kept(
+    `{"deal":1,"rules":"with_requests","steps":[{"pick":"BEAM"},"play",{"pick":"BLOOM"},"partner","partner","hesitate","partner","partner"],"fingerprint":"8e5d9a9ed746106c"}`
+  )
+  expect scores(tab) == ["BLOOM +15"]
+}
+
+test "an opening that the page kept before there were corrections can still be corrected" {
+  (kept, score) = each(
+    (
+      `{"deal":1,"rules":"with_requests","steps":[{"pick":"BEAM"},"play",{"pick":"BLOOM"}],"fingerprint":"66adeac4f7f3c0ba"}`,
+      "BLOOM +20",
+    ),
+    (
+      `{"deal":1,"rules":"original","steps":[{"pick":"BEAM"},"play",{"pick":"BLOOM"}],"fingerprint":"7f49fee61f1dda7e"}`,
+      "BLOOM +10",
+    ),
+  )
+  tab = open_kept(kept)
+  expect_opened_for(tab, "BEAM")
+  tab.click("BLOOM")
+  expect_opened_for(tab, "BLOOM")
+  hesitate_at_blo(tab)
+  expect scores(tab) == [score]
 }

@@ -99,9 +99,11 @@ pub fn start_new_scene() {
   animation.rest()
 }
 
-// Makes `word` the player's hope, and plays its next letter if they can.
+// Makes `word` the player's hope. That corrects their opening if there's still time, and otherwise
+// plays the word's next letter if they can.
 pub fn choose_word(word: Str) {
-  if @is_spelling and take_step(:pick(word)) and take_step(:play) { show_move() }
+  if not @is_spelling or take_step(:correct(word)) { return }
+  if take_step(:pick(word)) and take_step(:play) { show_move() }
 }
 
 // Plays a tile if it's clear which word it's meant for, and otherwise lifts it or puts it back.

@@ -101,6 +101,8 @@ pub fn advice(scene: Scene, lifted: rack.Letter?) -> Text {
   board = scene.board
   if lifted is some(letter) {
     "Which word do you mean by {rack.name(letter)}? Your partners will see only the letter."
+  } else if scene.correctable_opening() is some(word) {
+    "You've opened for {word}. You can correct it."
   } else if not scene.is_your_turn() {
     "Watch what they choose. It's all that they can tell you."
   } else if scene.letter_for_blank() is some(letter) {

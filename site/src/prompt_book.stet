@@ -39,9 +39,12 @@ pub view PromptBook() {
       }
       if not @board.spelled.is_empty() and not @others.is_empty() {
         <div class="others">
+          // On a phone, the stage may be covering the advice, so the offer to correct is here too.
           <h3>
             if game.is_your_turn {
               "You can hope for these, but you lack the next letter"
+            } else if game.scene.correctable_opening() is some(opened_for) {
+              "Not {opened_for}? Pick another word to correct it"
             } else {
               "Still within reach"
             }

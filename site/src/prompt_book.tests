@@ -159,6 +159,7 @@ test "a double click doesn't choose whichever word has moved under the pointer" 
   tab.click("Tile A")
   tab.double_click("AROMA")
   expect spelled(tab) == "A" and tab.texts(css(".wish")) == ["You hope for AROMA"]
+  expect advice(tab).starts_with("You've opened for AROMA.")
 }
 
 test "a word that the scene has had already is marked" {

@@ -22,7 +22,7 @@ fn play_alongside(tab: BrowserTab, deal: Int) -> List<Turn> {
     if whim.chance(if is_yours { 0.8 } else { 0.3 }) and whim.choice(offered) is some(word) {
       if is_opening { tab.click("Tile {rack.name(word[0])}") }
       tab.click(css(".word[aria-label={word}]"))
-      scene.hope_for(word)
+      if not scene.correct_opening(word) { scene.hope_for(word) }
       has_played = scene.play_your_letter()
     }
 
