@@ -63,6 +63,13 @@ test "the word that an opening is corrected to earns the double" {
   play_to_the_end(tab)
   expect advice(tab) == "70 applause. You finished 6 of 7 words, 4 of them as first meant."
   expect meanings(tab)[0] == "Just as you meant."
+
+  // The opening's own turn stays as it was recorded.
+  tab.click("Watch the replay")
+  expect headline(tab) == "You played B, hoping for BEAM." and tab.count(css(".corrected")) == 0
+  tab.click("Next turn")
+  expect tab.texts(css(".corrected")) == ["You had corrected your opening to BLOOM."]
+  expect tab.texts(css(".thought.you")) == ["BLOOM"]
 }
 
 test "the word that was corrected no longer earns it" {

@@ -25,6 +25,10 @@ pub view HowToPlay(on.close) {
         " It earns one applause for each letter, and double if it's the word that its first letter was played for. A word that the scene has had already earns just one."
       </li>
       <li>
+        <b>"Correct your opening."</b>
+        " After you play a word's first letter, Ines thinks for three seconds. Until she moves, picking another word with that letter makes it the one that can earn double, at no cost. Once she has played or hesitated, a pick changes only your hope."
+      </li>
+      <li>
         <b>"Meet the audience's three requests."</b>
         " Only you know them. The first finished word with a requested gesture earns 10 more applause, never doubled, and a blank. A pink tag shows which request a word would meet."
       </li>

@@ -40,7 +40,7 @@ test "how to play gives the new rules, and says when the scene is under the earl
   set_time_limit(120s)
   tab = open_first_deal()
   tab.click("How to play")
-  expect ["three requests", "Play a blank", "Earn an encore"].all(
+  expect ["three requests", "Play a blank", "Earn an encore", "Correct your opening"].all(
     rule => tab.has_text(css("dialog"), rule)
   )
   expect tab.count(css("dialog .alert")) == 0

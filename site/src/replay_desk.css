@@ -20,3 +20,5 @@
   .hopes :global(:is(td, th)) { padding-inline: 3px; font-size: 0.8rem }
   .hope { padding-inline: 3px; font-size: 0.8rem; letter-spacing: 0 }
 }
+
+.corrected { color: var(--gold); font-size: 0.9rem }

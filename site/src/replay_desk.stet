@@ -15,6 +15,9 @@ pub view ReplayDesk(turn: Turn, position: Size) {
       <p>{narration.describe_company(turn)}</p>
     </div>
     <Controls position={position}/>
+    if turn.correction is some(word) {
+      <p class="corrected">"You had corrected your opening to {word}."</p>
+    }
     <Hopes position={position}/>
     <div class="row">
       <button on.click={replay.close()}>"Back to the curtain call"</button>

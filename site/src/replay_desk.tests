@@ -75,6 +75,8 @@ fn expect_turn(tab: BrowserTab, turns: [Turn], at: Int) {
   hoping = if turn.hopes.of(turn.mover) is some(word) { ", hoping for {word}" } else { "" }
   expect headline(tab) == "{deed_of(turn)}{hoping}." and advice(tab) == company_of(turn)
   expect spelled(tab) == turn.spelled + letter_of(turn)
+  expect tab.texts(css(".corrected")).first()
+    == turn.correction.map(word => "You had corrected your opening to {word}.")
   for seat in Seat.all {
     expect tab.texts(css(".thought.{seat.name}")) == [turn.hopes.of(seat) else "?"]
     held = turn.racks.of(seat).letters().map(rack.name)
