@@ -180,7 +180,7 @@ spec fn played_after(move: Move, seat: Seat, before: Board) -> Int {
   before.played.of(seat) + Int(seat == before.mover and move is :add(_))
 }
 
-spec fn could_have_held(own: Rack, seat: Seat, move: Move, before: Board) -> Bool {
+pub spec fn could_have_held(own: Rack, seat: Seat, move: Move, before: Board) -> Bool {
   before.hunches.of(seat).allows(own)
     and (seat != before.mover
       or could_make(own, move, prospect.all_for(seat, before), seat == :you))

@@ -50,6 +50,13 @@ pub fn first_meant(turns: [Turn]) -> Text? {
   turns[at].hopes.of(turns[at].mover)
 }
 
+// A word is marked for the double just when it's the one word that its opening counts for.
+pub proof fn one_word_earns_double(turns: [Turn], at: Size) {
+  require at < turns.size
+  claim in_public(turns)[at].is_as_meant
+    == (turns[at].ending is some(:finished(word)) and first_meant(turns[..=at]) == word)
+}
+
 pub spec fn is_public_part(plays: [Play], turns: [Turn]) -> Bool {
   plays.size == turns.size and every at, turn in turns {
     plays[at] == Play {

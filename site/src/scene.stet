@@ -50,6 +50,11 @@ spec fn performs(ending: Ending, gesture: Gesture) -> Bool {
   ending is :finished(word) and words.gesture_of(word) == gesture
 }
 
+// The latest move is the player's, and it put a word's first letter down.
+spec fn awaits_answer(turns: [Turn]) -> Bool {
+  turns.last() is some(turn) and turn.mover == :you and turn.spelled == "" and turn.move is :add(_)
+}
+
 // Every request was met by one of the first seven words.
 spec fn deserves_encore(scene: Scene) -> Bool {
   not scene.standing.asked.is_empty() and every gesture in scene.standing.asked {
@@ -85,6 +90,30 @@ pub type Scene {
   // No hunch ever loses sight of the true rack.
   claim every seat: Seat { @board.hunches.of(seat).allows(@racks.of(seat)) }
   claim if @wish is some(word) { words.is_within_reach(word, @board.spelled) }
+  // Only the player's opening letter is ever corrected, to a word that begins with it, and only
+  // before it's answered.
+  claim if @correction is some(word) {
+    awaits_answer(@turns) and words.is_within_reach(word, @board.spelled)
+  }
+  claim every at, turn in @turns {
+    if turn.correction is some(word) {
+      awaits_answer(@turns[..at]) and words.is_within_reach(word, turn.spelled)
+    }
+  }
+  claim if awaits_answer(@turns) { @board.mover == :ines and @board.spelled != "" }
+  // Ines's answer settles which word can earn the double, as the one that the page was showing.
+  // From then until the next word, nothing changes it, and nor does anything in a partner's word.
+  claim every method {
+    if old @correctable_opening() is some(word) and @turns.size > (old @turns).size {
+      record.first_meant(@turns) == word and @correctable_opening() is none
+    }
+  }
+  claim every method {
+    if (old @board).spelled != "" and old @correctable_opening() is none {
+      record.first_meant(@turns) == record.first_meant(old @turns)
+        and @correctable_opening() is none
+    }
+  }
   // A request is met once a word with its gesture has been finished, whoever played it, and just
   // one turn is paid for that.
   claim every gesture: Gesture {
@@ -156,6 +185,11 @@ pub fn Scene.revealed(self) -> List<Turn> {
 
 // The word that the player's opening letter counts as played for, until Ines answers it.
 pub fn Scene.correctable_opening(self) -> Text? {
+  claim (result is not none) == awaits_answer(@turns)
+  claim if result is some(word) and @correction is none {
+    @turns.last() is some(turn) and turn.hopes.you == word
+  }
+
   played_for = try unanswered_opening(@turns)
   @correction else played_for
 }
@@ -191,6 +225,15 @@ pub fn Scene.hope_for(edit self, word: Str) {
 
 // Makes `word` the player's hope, and the one that they opened for, if they can still correct that.
 pub fn Scene.correct_opening(edit self, word: Str) -> Bool {
+  claim result == (awaits_answer(@turns) and words.is_within_reach(word, @board.spelled))
+  claim if result {
+    @wish == word and @correctable_opening() == word
+  } else {
+    identical(self, old self)
+  }
+
+  claim identical(self, Scene { ..old self, wish: @wish, correction: @correction })
+
   played_for = unanswered_opening(@turns) else return false
   @hope_for(word)
   if @wish != word { return false }
@@ -322,6 +365,7 @@ fn Scene.commit(edit self, move: Move) {
 
   var turn = @turn_for(move)
   prove is_fair(turn) and has_real_hopes(turn)
+  prove every seat: Seat { board.could_have_held(@racks.of(seat), seat, move, @board) }
   @racks.of(turn.mover) = move.leaves(@racks.of(turn.mover))
 
   // The word can still be finished, as the one that the mover hoped for.
@@ -330,12 +374,17 @@ fn Scene.commit(edit self, move: Move) {
   }
 
   turn.ending = @board.apply(move)
+  proof if turn.ending is some(:finished(word)) { words.no_word_is_one_letter(word) }
   @standing = @standing.after(move, turn.ending)
   if turn.ending is none {
     @wish = wish_at(@board.spelled, @wish)
   } else {
     @wish = none
     @racks = refilled_racks(@racks, edit @bag)
+  }
+
+  prove every seat: Seat { @board.hunches.of(seat).allows(@racks.of(seat)) } by {
+    cases turn.ending is none
   }
 
   @correction = none
@@ -403,6 +452,7 @@ spec fn has_made(after: Scene, before: Scene, move: Move) -> Bool {
     and requests.has_settled(after.standing, before.standing, move, turn.ending)
     and has_moved_tiles(after, before, move)
     and has_kept_hope(after, before)
+    and after.correction is none
 }
 
 // A played tile leaves its rack, and no other does, so a blank moves none. Nobody draws until the
@@ -437,8 +487,8 @@ spec fn has_kept_hope(after: Scene, before: Scene) -> Bool {
     }
 }
 
-// There's one more turn in the record, and it has the racks, hopes and requests from just before
-// the move.
+// There's one more turn in the record, and it has the racks, hopes, requests and correction from
+// just before the move.
 spec fn has_recorded(after: Scene, before: Scene, move: Move) -> Bool {
   after.turns.size == before.turns.size + 1
     and after.turns.last() is some(turn)
@@ -447,12 +497,13 @@ spec fn has_recorded(after: Scene, before: Scene, move: Move) -> Bool {
     and turn.spelled == before.board.spelled
     and turn.racks == before.racks
     and turn.standing == before.standing
+    and turn.correction == before.correction
     and turn.hopes.you == before.wish
     and every seat: Seat { turn.hopes.of(seat) == before.hope_of(seat) }
 }
 
 // A partner moves and hopes in the same way whatever the other racks, the bag, the requests, the
-// player's blanks and wish, and the earlier hopes may be.
+// player's blanks, wish and correction, and the earlier hopes may be.
 pub proof fn partners_cannot_peek(one: Scene, other: Scene, seat: Seat) {
   require seat != :you and identical(one.board, other.board)
   require one.racks.of(seat) == other.racks.of(seat)
@@ -470,12 +521,13 @@ pub proof fn page_cannot_peek(one: Scene, other: Scene, seen: [Play]) {
   claim one.revealed() == other.revealed() and one.your_rack() == other.your_rack()
 }
 
-// Two scenes differ at most in their requests, their blanks and their record of those.
+spec fn has_same_tiles(one: Scene, other: Scene) -> Bool {
+  identical(one.board, other.board) and one.racks == other.racks and identical(one.bag, other.bag)
+}
+
+// Two scenes have the same tiles in the same places, and the player has the same hope.
 spec fn plays_alike(one: Scene, other: Scene) -> Bool {
-  identical(one.board, other.board)
-    and one.racks == other.racks
-    and identical(one.bag, other.bag)
-    and one.wish == other.wish
+  has_same_tiles(one, other) and one.wish == other.wish
 }
 
 // A claim can't call a function that edits its argument, so it calls this.
@@ -498,6 +550,15 @@ pub proof fn requests_change_no_draw(one: Scene, other: Scene, move: Move) {
   require plays_alike(one, other) and one.allows(move) and other.allows(move)
   claim if one.after(move) returns next {
     if other.after(move) returns other_next { plays_alike(next, other_next) }
+  }
+}
+
+// Whatever the player hopes for or has corrected, the same move leaves the same board, racks and
+// undrawn tiles. By `partners_cannot_peek`, the partners then go on moving and hoping alike.
+pub proof fn corrections_change_no_draw(one: Scene, other: Scene, move: Move) {
+  require has_same_tiles(one, other) and one.allows(move) and other.allows(move)
+  claim if one.after(move) returns next {
+    if other.after(move) returns other_next { has_same_tiles(next, other_next) }
   }
 }
 

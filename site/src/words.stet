@@ -63,6 +63,12 @@ pub proof fn stays_within_reach(word: Str, spelled: Str, letter: Letter) {
   claim listed.has("{spelled}{Char(letter)}") or is_within_reach(word, "{spelled}{Char(letter)}")
 }
 
+// A first letter never finishes a word, so there's always an answer to it.
+pub proof fn no_word_is_one_letter(word: Str) {
+  require listed.has(word)
+  claim word.size > 1
+}
+
 // The listed words that could still be made from `spelled`.
 pub fn within_reach(spelled: Str) -> List<Text> {
   claim result == listed.filter(word => word.size > spelled.size and word.starts_with(spelled))
