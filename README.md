@@ -35,7 +35,7 @@ Under each letter of a word is a bar: the chance that the hand due to play that 
 
 ### What the brief left open
 - The list has 168 words, made from sixteen letters. A rack is eight different letters, and is filled again after each word.
-- A word earns one applause for each letter, and double if it's the word that its first letter was played for. A word that the scene has had already earns one. The page says at once whether a finished word was the one first meant, even for a repeat.
+- A word earns one applause for each letter, and double if it's the word that its first letter was played for, or that you corrected it to. A word that the scene has had already earns one. The page says at once whether a finished word was the one first meant, even for a repeat.
 - You may hesitate whenever you like. Three hesitations in a row drop the word, and it counts as one of the scene's words.
 - Your hope is the word that you last picked, for as long as it's within reach, or else the only word that's left. That goes in the record too, though you never picked it, since the page showed it as your hope at the time. It's forgotten when the word ends. When you have none, the replay says that you had no word in mind.
 - The browser keeps your best score and the gestures that you've seen.
@@ -49,13 +49,15 @@ Under each letter of a word is a bar: the chance that the hand due to play that 
 - **A scene that can't be brought back exactly,** because it's unreadable or because this version of the page would give it other racks, moves, hopes or requests, is replaced by a new one. A sentence says so until your first move. Your best score and gestures stay.
 - **If the browser won't save,** play goes on. A link's deal then stays in the address, so a reload starts it again. Without a link, a reload brings back whatever was last saved. A browser that crashes may also lose its last minute of saves.
 
-What's kept is the deal, which rules it's under, the picks and moves in order, and a 64-bit fingerprint of every rack, hope, move and request. The requests that are met and the blanks in hand follow from those. The page takes those steps again as it opens, which for seven words adds about 0.7 s in Chromium on a desktop, and accepts the result only if its fingerprint is the same. So a change to the word list, the draws, the requests or how the partners think will lose most kept scenes.
+What's kept is the deal, which rules it's under, the picks, corrections and moves in order, and a 64-bit fingerprint of every rack, hope, move, correction and request. The requests that are met and the blanks in hand follow from those. The page takes those steps again as it opens, which for seven words adds about 0.7 s in Chromium on a desktop, and accepts the result only if its fingerprint is the same. So a change to the word list, the draws, the requests or how the partners think will lose most kept scenes.
 
 ## The rules that it keeps
 ### What's proved, and where each proof stops
 These are proved for every deal and every way of playing.
-- **Partners decide from their own racks and the public play alone.** Two scenes with the same public board give a partner with the same rack the same move and the same hope, whatever the other racks, the undrawn tiles, your hope, your requests and your blanks may be.
+- **Partners decide from their own racks and the public play alone.** Two scenes with the same public board give a partner with the same rack the same move and the same hope, whatever the other racks, the undrawn tiles, your hope, your corrections, your requests and your blanks may be.
 - **The requests change no draw.** A deal begins with the same racks and undrawn tiles with requests as without, and the same move then leaves the same board, racks, undrawn tiles and hope of yours. That these are also what the page gave before there were requests is only tested, against scenes that it kept.
+- **You can correct an opening just when your first letter of a word is the latest move,** and to any listed word with that letter. That makes it your hope and the word that you opened for, and changes nothing else. Whatever you've corrected, the same move leaves the same board, racks and undrawn tiles. That a click makes the correction, and how long Ines gives you, are only tested.
+- **Only one word can earn the double for an opening.** If you opened, it's your last correction before Ines answered, or else the word that you played the letter for. Nothing changes which after her answer, or after a partner's opening letter. That the page and the curtain call name that word is only tested.
 - **The board holds nothing private.** Every deal begins with the same board. Only a move changes it, and the next board depends on just the last one and that move.
 - **A partner hesitates when none of its letters can continue a listed word, and only then.** It always comes to a decision, if it has the memory and the stack.
 - **Every letter comes from its player's rack, or is a blank of yours,** and continues the listed word that's recorded as their hope.
@@ -63,26 +65,26 @@ These are proved for every deal and every way of playing.
 - **Each request pays once.** A scene's requests are three different gestures, and never change. One is met as soon as a word with its gesture is finished, and only that turn is paid for it. Which three a deal gets, and which gesture a word has, are only tested.
 - **A scene is over after seven words, or after eight if those seven met all three requests.** Nobody moves after that. That the curtain call and your best score wait for it is only tested.
 - **Bringing tagged words forward loses none from a row, and keeps its first.** The tags, and the order of the rest, are only tested.
-- **Intentions are recorded at the time, and never revised.** Each move adds one turn to the record, with all three hopes and racks, the requests and your blanks from just before it, and nothing changes or removes an earlier turn. Each hope was a listed word that was still within reach, and a partner always has one. That the replay draws this record faithfully is only tested.
-- **A scene keeps the partners' racks and hopes from the page until it's over.** Until then, the record that it gives out is empty. Its list of plays has only what the audience saw, the requests that were met, and whether each finished word was the one that was first meant, which the applause depends on. After the last word, which is the encore if there is one, it gives out the whole record. The claims leave out its fingerprint, which depends on the racks and hopes and goes only to the browser's storage. No claim stops someone from adding another way to read them, so that the page shows none is only tested.
-- **Your hope follows the rule above.** Picking a word that's within reach makes it your hope and changes nothing else, and picking any other does nothing. After a move, it's the same word if that's still within reach, or else the only word that's left, or else none. The end of a word clears it. Which word a click or a key picks is only tested.
+- **Intentions are recorded at the time, and never revised.** Each move adds one turn to the record, with all three hopes and racks, the requests, your blanks and any correction from just before it, and nothing changes or removes an earlier turn. Each hope was a listed word that was still within reach, and a partner always has one. That the replay draws this record faithfully is only tested.
+- **A scene keeps the partners' racks and hopes from the page until it's over.** Until then, the record that it gives out is empty. It tells you which word you've opened for while you can correct it. Its list of plays has only what the audience saw, the requests that were met, and whether each finished word was the one that was first meant, which the applause depends on. After the last word, which is the encore if there is one, it gives out the whole record. The claims leave out its fingerprint, which depends on the racks and hopes and goes only to the browser's storage. No claim stops someone from adding another way to read them, so that the page shows none is only tested.
+- **Your hope follows the rule above.** Picking a word that's within reach makes it your hope and, unless it corrects your opening, changes nothing else. Picking any other does nothing. After a move, it's the same word if that's still within reach, or else the only word that's left, or else none. The end of a word clears it. Which word a click or a key picks is only tested.
 - **A played tile leaves its rack and joins the end of the word.** No other tile moves until the word ends, which it does as soon as it's a listed word, or at the third hesitation in a row.
 - **Every word begins with eight different letters on each rack,** which keeps the tiles that it didn't play. Which tiles are drawn is only tested.
 - **A word earns what the rules above say,** with 10 more if it met a request, and a dropped word earns nothing. The total counts each word once. Drawing the figures, the verdict and your best score are only tested.
 - **A partner's card is never wrong when it's certain.** A letter whose chance is 0% isn't on that rack, and one at 100% is. A tile that they've just played is at 0%, and after they hesitate so is every letter that would have fitted, unless that move ended the word. In the same way, the partners rule out a letter that you've played a blank as. Drawing the cards is only tested.
 - **No bar promises a tile that the rest of the word will have used up.** Such a bar is empty, and every other bar has the figure from your rack or that partner's card. If the word goes on with nobody hesitating, the hand will have the tile under a full bar, and won't under an empty one. Drawing the bars is only tested.
-- **A scene that's written down always reads back the same in every part,** at any point in it and however often: the deal, the board, the racks, the undrawn tiles, your hope, the requests, your blanks and the record. That the page saves it after each step, and opens the right one, is only tested.
+- **A scene that's written down always reads back the same in every part,** at any point in it and however often: the deal, the board, the racks, the undrawn tiles, your hope, your correction, the requests, your blanks and the record. That the page saves it after each step, and opens the right one, is only tested.
 - **A scene that comes back keeps all of these rules,** whatever the kept text says, since it can only be one that was played from its deal a step at a time. That another scene than the kept one is refused rests on the fingerprint, which is only tested.
 
 What's proved about how a scene changes covers every method of `Scene`, even one that's added later. It wouldn't cover a page that swapped one scene for another, or a plain function in scene.stet that went around them. For such a function, the test of the replay is enough. Apart from a partner's decision, the proofs are about calls that return, so they don't rule out a panic. None has to assume that the code in a claim returns, and test/nothing_assumed.sh fails if one comes to.
 
 ### What's only tested
-- **The replay** is compared with the record at every turn of four scenes, one with an encore, as it runs, going backward, and after jumps. That covers its sentences, thoughts, racks, requests, blanks and table.
+- **The replay** is compared with the record at every turn of four scenes, one with an encore, as it runs, going backward, and after jumps. That covers its sentences, thoughts, racks, requests, blanks, corrections and table.
 - **The page gives nothing away.** Three pairs of deals, in which you have the same tiles and requests and the partners' tiles differ, are played side by side for two words or so. The text is compared after every move. Each element's class, style, transform and labels are compared once a round, at the end of each word, and after a reload. Another test looks for racks, hopes and the replay between the seventh word and the encore.
 - **The figures on the cards** are compared with the board after every move of two scenes.
 - **A row's first word** is compared with what the partners then take its letter to mean, in four scenes and after each first letter.
-- **Reloading the page.** One scene is reloaded after every move from its first word's end, and compared with one that never is. Links, two tabs, "New scene", a kept scene that's damaged and a browser that won't save each have tests. So do scenes that the page kept before there were requests, finished or not. There's no later version of the page to try, so kept steps are altered in its place.
-- **The layout** is measured at 390 by 800 for what's on the first screen, the rows and the cards' figures.
+- **Reloading the page.** One scene is reloaded after every move from its first word's end, and compared with one that never is. Links, two tabs, "New scene", a kept scene that's damaged and a browser that won't save each have tests. So do scenes that the page kept before there were requests, finished or not, and before there were corrections. There's no later version of the page to try, so kept steps are altered in its place.
+- **The layout** is measured at 390 by 800 for what's on the first screen, the rows and the cards' figures. At 360 and 390 by 700, the offer to correct is checked to be in sight after a tap in the last row.
 - Whose turn it is, what the partners take a blank to mean, the odds between 0% and 100%, how the partners weigh a word and how well they guess, the word list, the puppet's motions, and all else that the page shows and does. Tests turn the music on and off, but can't hear it. Its level was measured by hand in Chromium, and nobody has listened to it.
 
 ### What's checked as it runs
