@@ -53,30 +53,46 @@ What's kept is the deal, which rules it's under, the picks, corrections and move
 
 ## The rules that it keeps
 ### What's proved, and where each proof stops
-These are proved for every deal and every way of playing.
-- **Partners decide from their own racks and the public play alone.** Two scenes with the same public board give a partner with the same rack the same move and the same hope, whatever the other racks, the undrawn tiles, your hope, your corrections, your requests and your blanks may be.
-- **The requests change no draw.** A deal begins with the same racks and undrawn tiles with requests as without, and the same move then leaves the same board, racks, undrawn tiles and hope of yours. That these are also what the page gave before there were requests is only tested, against scenes that it kept.
-- **You can correct an opening just when your first letter of a word is the latest move,** and to any listed word with that letter. That makes it your hope and the word that you opened for, and changes nothing else. Whatever you've corrected, the same move leaves the same board, racks and undrawn tiles. That a click makes the correction, and how long Ines gives you, are only tested.
-- **Only one word can earn the double for an opening.** If you opened, it's your last correction before Ines answered, or else the word that you played the letter for. Nothing changes which after her answer, or after a partner's opening letter. That the page and the curtain call name that word is only tested.
-- **The board holds nothing private.** Every deal begins with the same board. Only a move changes it, and the next board depends on just the last one and that move.
-- **A partner hesitates when none of its letters can continue a listed word, and only then.** It always comes to a decision, if it has the memory and the stack.
-- **Every letter comes from its player's rack, or is a blank of yours,** and continues the listed word that's recorded as their hope.
-- **You can play a blank just when the rule above says,** and a partner never does. It takes no tile from your rack. Those that you've played and those in hand always add up to one, plus one for each request that was met, and you never have fewer than none. A scene without requests has none.
-- **Each request pays once.** A scene's requests are three different gestures, and never change. One is met as soon as a word with its gesture is finished, and only that turn is paid for it. Which three a deal gets, and which gesture a word has, are only tested.
-- **A scene is over after seven words, or after eight if those seven met all three requests.** Nobody moves after that. That the curtain call and your best score wait for it is only tested.
-- **Bringing tagged words forward loses none from a row, and keeps its first.** The tags, and the order of the rest, are only tested.
-- **Intentions are recorded at the time, and never revised.** Each move adds one turn to the record, with all three hopes and racks, the requests, your blanks and any correction from just before it, and nothing changes or removes an earlier turn. Each hope was a listed word that was still within reach, and a partner always has one. That the replay draws this record faithfully is only tested.
-- **A scene keeps the partners' racks and hopes from the page until it's over.** Until then, the record that it gives out is empty. It tells you which word you've opened for while you can correct it. Its list of plays has only what the audience saw, the requests that were met, and whether each finished word was the one that was first meant, which the applause depends on. After the last word, which is the encore if there is one, it gives out the whole record. The claims leave out its fingerprint, which depends on the racks and hopes and goes only to the browser's storage. No claim stops someone from adding another way to read them, so that the page shows none is only tested.
-- **Your hope follows the rule above.** Picking a word that's within reach makes it your hope and, unless it corrects your opening, changes nothing else. Picking any other does nothing. After a move, it's the same word if that's still within reach, or else the only word that's left, or else none. The end of a word clears it. Which word a click or a key picks is only tested.
-- **A played tile leaves its rack and joins the end of the word.** No other tile moves until the word ends, which it does as soon as it's a listed word, or at the third hesitation in a row.
-- **Every word begins with eight different letters on each rack,** which keeps the tiles that it didn't play. Which tiles are drawn is only tested.
-- **A word earns what the rules above say,** with 10 more if it met a request, and a dropped word earns nothing. The total counts each word once. Drawing the figures, the verdict and your best score are only tested.
-- **A partner's card is never wrong when it's certain.** A letter whose chance is 0% isn't on that rack, and one at 100% is. A tile that they've just played is at 0%, and after they hesitate so is every letter that would have fitted, unless that move ended the word. In the same way, the partners rule out a letter that you've played a blank as. Drawing the cards is only tested.
-- **No bar promises a tile that the rest of the word will have used up.** Such a bar is empty, and every other bar has the figure from your rack or that partner's card. If the word goes on with nobody hesitating, the hand will have the tile under a full bar, and won't under an empty one. Drawing the bars is only tested.
-- **A scene that's written down always reads back the same in every part,** at any point in it and however often: the deal, the board, the racks, the undrawn tiles, your hope, your correction, the requests, your blanks and the record. That the page saves it after each step, and opens the right one, is only tested.
-- **A scene that comes back keeps all of these rules,** whatever the kept text says, since it can only be one that was played from its deal a step at a time. That another scene than the kept one is refused rests on the fingerprint, which is only tested.
+These are proved for every deal and every way of playing. Two gaps apply to all of them:
+- **The proofs are about the rules, and not the screen.** What the page draws and says, what a click or a key does, how long anyone thinks, and when the page saves are only tested.
+- **They're about one scene as it goes forward.** If a reload brings back an older save, as it can when the browser won't save or another tab has saved, the moves since then are undone. You can then play them differently, and even correct an opening that Ines had answered.
 
-What's proved about how a scene changes covers every method of `Scene`, even one that's added later. It wouldn't cover a page that swapped one scene for another, or a plain function in scene.stet that went around them. For such a function, the test of the replay is enough. Apart from a partner's decision, the proofs are about calls that return, so they don't rule out a panic. None has to assume that the code in a claim returns, and test/nothing_assumed.sh fails if one comes to.
+**Your partners**
+- **Partners decide from their own racks and the public play alone.** The other racks, the undrawn tiles, your hope, your corrections, your requests and the blanks in your hand make no difference to a partner's move or hope.
+- **The public board holds nothing private.** It begins the same in every deal, and follows from the moves alone.
+- **A partner hesitates when none of its letters can continue a listed word, and only then.** It always comes to a decision, unless the browser runs out of memory or stack.
+- **A scene keeps the partners' racks and hopes from the page until it's over,** encore included. Until then, all that it tells of their hopes is whether a finished word was the one first meant. After that it gives out the whole record. The proof leaves out the fingerprint, which goes only to the browser's storage, and wouldn't stop a programmer from adding another way to read them.
+
+**Letters and words**
+- **Every letter comes from its player's rack, or is a blank of yours,** and continues the listed word that's recorded as their hope.
+- **A played tile leaves its rack and joins the end of the word.** No other tile moves until the word ends, which it does as soon as it's a listed word, or at the third hesitation in a row.
+- **Every word begins with eight different letters on each rack,** including the tiles that weren't played. Which tiles are drawn is only tested.
+- **Your hope is the last word that you picked, while it's within reach.** Otherwise it's the only word that's left, or else none. The end of a word clears it. On your turn a pick also plays the word's next letter if you hold it, which is only tested.
+- **A scene is over after seven words, or after eight if those seven met all three requests.** Nobody moves after that.
+
+**Applause and corrections**
+- **A word earns one for each letter, double if it's the one first meant, and just one if it's a repeat.** It earns 10 more if it met a request, and a dropped word earns nothing. The total counts each word once. The verdict and your best score are only tested.
+- **You can correct an opening just when your first letter of a word is the latest move,** to any listed word that begins with that letter. That makes it your hope and the word that you opened for. It changes nothing else, and no later draw.
+- **Only one word can earn the double for an opening.** If you opened, it's your last correction before Ines answered, or else the word that you played the letter for. Nothing changes which after her answer, or after a partner's opening letter.
+
+**Requests and blanks**
+- **Each request pays once,** on the turn that first finishes a word with its gesture. A scene's requests are three different gestures, and never change. Which three a deal gets, and which gesture a word has, are only tested.
+- **The requests change no draw.** The same deal and moves give the same tiles with requests as without. That they're also the tiles that the page gave before there were requests is only tested.
+- **You can play a blank just when you have one, it's your turn, the word has begun, and you lack your hope's next letter.** It takes no tile from your rack, and a partner never plays one.
+- **You get one blank, and one more for each request that's met,** and never play more than that. A scene without requests has none.
+
+**Hints**
+- **A partner's card is never wrong when it's certain.** A letter at 0% isn't on that rack, and one at 100% is. The odds in between are only tested.
+- **The cards show what a move gave away,** unless it ended the word. A tile that was just played is at 0%, and after a hesitation so is every letter that would have fitted. In the same way, your partners rule out a letter that you've played a blank as.
+- **A full or empty bar is never wrong, if nobody hesitates.** The hand will have the tile under a full bar, and won't under an empty one. A bar is empty if the word will have used that tile up, and otherwise has the figure from your rack or that partner's card.
+- **Bringing tagged words forward loses none from a row, and keeps its first.** The order of the rest is only tested.
+
+**The replay and reloading**
+- **Intentions are recorded at the time, and never revised.** Each move adds one turn to the record, with all three hopes and racks, the requests, your blanks and any correction from just before it. Nothing changes or removes an earlier turn. Each hope was a listed word that was still within reach, and a partner always has one.
+- **A saved scene reads back the same in every part,** at any point in it and however often, so long as the same version of the page reads it.
+- **Whatever the saved text says, only a scene that could have been played from its deal comes back,** so it keeps all of these rules. That an altered scene, or one that a later version would play differently, is refused is only tested.
+
+For a programmer: what's proved about how a scene changes covers every method of `Scene`, even one that's added later. It doesn't cover a page that swaps one scene for another, or a plain function in scene.stet that goes around the methods. For such a function, the test of the replay is enough. Apart from a partner's decision, the proofs are about calls that return, so they don't rule out a panic. None has to assume that the code in a claim returns, and test/nothing_assumed.sh fails if one comes to.
 
 ### What's only tested
 - **The replay** is compared with the record at every turn of four scenes, one with an encore, as it runs, going backward, and after jumps. That covers its sentences, thoughts, racks, requests, blanks, corrections and table.
