@@ -1,7 +1,8 @@
 import test_tabs { BrowserTab, css, wait }
 import ./helpers {
-  advice, blanks, headline, open_deal, open_first_deal, play_to_the_end, play_until, requests,
-  spell_blo, spelled, wait_for_partners, wait_for_partners_after_opening, your_rack,
+  advice, blanks, expect_in_sight, headline, open_deal, open_first_deal, open_on_phone,
+  play_to_the_end, play_until, requests, spell_blo, spelled, tap_spot, wait_for_move,
+  wait_for_partners, wait_for_partners_after_opening, your_rack,
 }
 
 with test_tabs
@@ -116,4 +117,30 @@ test "a player with a blank and no hope isn't told to hesitate, and can pick a w
   expect spelled(tab) == "MI" and blanks(tab) == "2 blanks"
   tab.click(css(".play-blank"))
   expect spelled(tab) == "MIN" and blanks(tab) == "1 blank"
+}
+
+test "on a narrow phone, a tap where Hesitate was while Otto thought keeps the blank" {
+  set_time_limit(120s)
+  width = each(320, 344, 360)
+  tab = open_on_phone(1, width, 700)
+  tab.tap("BLOOM")
+  wait_for_move(tab)
+  spot = tab.bounding_box("Hesitate")
+  wait_for_move(tab)
+  expect tab.texts(css(".wish, .play-blank")) == ["You hope for BLOOM", "Blank as O"]
+  expect_in_sight(tab, [css(".wish"), css(".play-blank"), "Hesitate"], width, 700)
+  tap_spot(tab, spot)
+  expect headline(tab) == "You hesitated. Ines is thinking…" and blanks(tab) == "1 blank"
+  wait_for_partners()
+  expect tab.texts(css(".program .done")) == ["BLOOM +20"] and blanks(tab) == "2 blanks"
+}
+
+test "the narrowest phone has room for the hope, the warning and both buttons" {
+  set_time_limit(120s)
+  tab = open_on_phone(64, 320, 700)
+  spell_aste(tab)
+  expect tab.texts(css(".wish, .play-blank")) == ["You hope for ASTER", "Blank as R"]
+  expect_in_sight(tab, [css(".wish"), css(".warning"), css(".play-blank"), "Hesitate"], 320, 700)
+  tab.tap(css(".play-blank"))
+  expect tab.texts(css(".program .done")) == ["ASTER +15"]
 }

@@ -1,4 +1,4 @@
-import test_tabs { BrowserTab, css, open_blank_tab, open_tab, wait }
+import test_tabs { BoundingBox, BrowserTab, css, open_blank_tab, open_tab, wait }
 
 pub fn open_deal(deal: Int) -> BrowserTab {
   tab = open_tab("/?deal={deal}")
@@ -8,6 +8,35 @@ pub fn open_deal(deal: Int) -> BrowserTab {
 
 // In deal 1, the player holds ABGILNPR, Ines holds HLMORSTW, and Otto holds ADEIMOPR.
 pub fn open_first_deal() -> BrowserTab { open_deal(1) }
+
+pub fn open_on_phone(deal: Int, width: Int, height: Int) -> BrowserTab {
+  tab = open_blank_tab()
+  tab.add_touch_screen()
+  tab.resize(width, height)
+  tab.visit("/?deal={deal}")
+  tab.set_frame_rate(4)
+  tab
+}
+
+// Taps the middle of a place on the screen, whatever is there by now.
+pub fn tap_spot(tab: BrowserTab, spot: BoundingBox) {
+  page = tab.bounding_box(css("html"))
+  tab.finger_down(css("html"), spot.x + spot.width / 2.0, spot.y + spot.height / 2.0 - page.y)
+  tab.finger_up()
+}
+
+// Each target is wholly on a screen of this size, none covers another, and the page doesn't scroll
+// sideways.
+pub fn expect_in_sight(tab: BrowserTab, targets: [Text], width: Int, height: Int) {
+  boxes = targets.map(target => tab.bounding_box(target))
+  for at, box in boxes {
+    expect box.x >= 0.0 and box.x + box.width <= F64(width)
+    expect box.y >= 0.0 and box.y + box.height <= F64(height)
+    expect not boxes[..at].any(other => other.overlaps(box))
+  }
+
+  expect not tab.overflows_horizontally(css("html"))
+}
 
 pub fn open_kept(text: Str) -> BrowserTab {
   tab = open_blank_tab()
