@@ -1,8 +1,8 @@
 import test_tabs { BrowserTab, css, wait }
 import ./helpers {
   advice, blanks, expect_in_sight, headline, open_deal, open_first_deal, open_on_phone,
-  play_to_the_end, play_until, requests, spell_blo, spelled, tap_spot, wait_for_move,
-  wait_for_partners, wait_for_partners_after_opening, your_rack,
+  play_to_the_end, play_until, requests, spell_blo, spelled, take_first_offer, tap_spot,
+  wait_for_move, wait_for_partners, wait_for_partners_after_opening, your_rack,
 }
 
 with test_tabs
@@ -143,4 +143,47 @@ test "the narrowest phone has room for the hope, the warning and both buttons" {
   expect_in_sight(tab, [css(".wish"), css(".warning"), css(".play-blank"), "Hesitate"], 320, 700)
   tab.tap(css(".play-blank"))
   expect tab.texts(css(".program .done")) == ["ASTER +15"]
+}
+
+// Where Hesitate is on the page at each width. The rest of its row has to be clear of it, and
+// inside the desk.
+fn places_of_hesitate(tab: BrowserTab) -> List<(F64, F64)> {
+  [320, 344, 360, 390, 430, 560, 700, 1280].map(width => {
+    tab.resize(width, 1200)
+    (page, rack) = (tab.bounding_box(css("html")), tab.bounding_box(css(".rack")))
+    parts = tab.bounding_boxes(css(".wish, .warning, .hesitation button"))
+    for at, part in parts {
+      expect part.x >= rack.x and part.x + part.width <= rack.x + rack.width
+      expect not parts[..at].any(other => other.overlaps(part))
+    }
+
+    expect not tab.overflows_horizontally(css("html, .wish"))
+    place = tab.bounding_box("Hesitate")
+    (place.x, place.y - page.y)
+  })
+}
+
+// At each turn the player first hopes for a word that needs a blank, if there is one.
+test "at any width, Hesitate stays where it was while Otto thought, whatever is then offered" {
+  set_time_limit(5m)
+  tab = open_on_phone(each(22, 64), 390, 1200)
+  var blanks_offered = 0
+  while tab.count(css(".program .done")) < 2 {
+    if not headline(tab).ends_with("Otto is thinking…") {
+      if headline(tab).ends_with("Your turn.") { take_first_offer(tab) }
+      wait(1s)
+      continue
+    }
+
+    places = places_of_hesitate(tab)
+    wait(1.4s)
+    if not headline(tab).ends_with("Your turn.") { continue }
+    expect places_of_hesitate(tab) == places
+    if tab.count(css(".others")) == 0 { continue }
+    tab.tap(css(".others .word:last-child"))
+    expect places_of_hesitate(tab) == places
+    blanks_offered += tab.count(css(".play-blank"))
+  }
+
+  expect blanks_offered >= 2
 }
