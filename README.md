@@ -33,6 +33,9 @@ Under each letter of a word is a bar: the chance that the hand due to play that 
 - **The verdicts** change at 35, 50, 65 and 80 applause.
 - **The replay** shows the requests and your blanks as they stood just before each move.
 
+### On small screens
+- **From 320 pixels wide, your hope, the blank's button and Hesitate all fit across the screen.** The blank's button appears beside Hesitate, which stays where it was while Otto thought.
+
 ### What the brief left open
 - The list has 168 words, made from sixteen letters. A rack is eight different letters, and is filled again after each word.
 - A word earns one applause for each letter, and double if it's the word that its first letter was played for, or that you corrected it to. A word that the scene has had already earns one. The page says at once whether a finished word was the one first meant, even for a repeat.

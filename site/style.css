@@ -48,7 +48,7 @@ main {
 .partner h2 small { color: var(--faint); font: 0.8rem var(--font-sans) }
 
 /* The desk takes its height from the stage, and scrolls whatever doesn't fit. */
-.desk { grid-area: desk; display: flex; flex-direction: column; gap: 9px; min-height: 33rem; contain: size; overflow-y: auto; outline: none }
+.desk { grid-area: desk; display: flex; flex-direction: column; gap: 9px; min-height: 33rem; contain: size; container-type: inline-size; overflow-y: auto; outline: none }
 .cue h2 { font-size: 1.35rem; line-height: 1.25 }
 .cue p { margin-top: 2px; color: var(--faint); font-size: 0.9rem; line-height: 1.35 }
 .cue { min-height: 3.1rem; flex: none }

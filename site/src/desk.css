@@ -1,3 +1,18 @@
+/* So that Hesitate stays put as the turn comes round, an unseen headline keeps room for the longest
+   that comes just before it, and for the advice below. */
+.prompt { display: grid; grid-template-rows: auto 1fr; --advice-lines: 1 }
+.prompt h2 { grid-area: 1 / 1 }
+.prompt p { grid-area: 2 / 1 }
+.prompt::before {
+  content: "Ines played W. Otto is thinking…";
+  grid-area: 1 / 1 / 3;
+  padding-bottom: calc(var(--advice-lines) * 1.22rem + 2px);
+  font: 650 1.35rem/1.25 var(--font-heading);
+  letter-spacing: -0.011em;
+  visibility: hidden;
+}
+@container (max-width: 34rem) { .prompt { --advice-lines: 2 } }
+
 .reward, .encore { display: block; color: var(--gold); font-size: 0.9rem; line-height: 1.35 }
 
 .rack { display: grid; grid-template-columns: repeat(8, 1fr); gap: 6px; padding-top: 6px }
@@ -24,8 +39,17 @@
 .mind { flex: 1; display: grid; line-height: 1.1 }
 .mind small { line-height: inherit }
 .play-blank { border: 2px solid var(--gold); color: var(--gold); font-weight: 600 }
-.wish { color: var(--faint); white-space: nowrap }
+.wish { color: var(--faint) }
 .wish b { color: var(--seat); letter-spacing: 0.08em }
+
+/* On a narrow desk, the hope may take two lines beside the buttons, so the warning goes below. */
+@container (max-width: 24rem) {
+  .hesitation { flex-wrap: wrap; gap: 2px 6px }
+  .mind { display: contents }
+  .wish { flex: 1; align-content: center; min-height: 2rem }
+  .warning { order: 1; flex-basis: 100% }
+  .play-blank { padding-inline: 6px }
+}
 
 .applause { flex: 1; display: grid; place-content: center; justify-items: center; padding: 12px; color: var(--gold) }
 .applause b { font: 700 4.5rem/1 var(--font-heading); animation: swell 0.6s ease-out }

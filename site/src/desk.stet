@@ -21,8 +21,10 @@ pub view Desk() {
           <strong class="reward">{narration.describe_request_met(gesture)}</strong>
         }
       } else {
-        <h2>{narration.headline(game.scene)}</h2>
-        <p>{narration.advice(game.scene, game.lifted)}</p>
+        <div class="prompt">
+          <h2>{narration.headline(game.scene)}</h2>
+          <p>{narration.advice(game.scene, game.lifted)}</p>
+        </div>
       }
       if narration.encore_notice(game.scene, game.just_ended) is some(notice) {
         <strong class="encore">{notice}</strong>
