@@ -1,6 +1,6 @@
 import test_tabs { BrowserTab, becomes_true, css, wait }
 import ./helpers {
-  advice, headline, open_first_deal, open_on_phone, play_until, spelled, tap_spot,
+  advice, headline, open_first_deal, open_on_phone, play_until, spelled, take_first_offer, tap_spot,
   wait_for_partners, wait_for_partners_after_opening, your_rack,
 }
 
@@ -103,4 +103,64 @@ test "a tap a second later corrects the opening, and a late one doesn't leave th
   tab.tap("New scene")
   wait(2s)
   expect advice(tab) == "70 applause. You finished 6 of 7 words, 4 of them as first meant."
+}
+
+// A selector for each button inside `selector` that can be pressed.
+fn buttons_in(tab: BrowserTab, selector: Str) -> List<Text> {
+  var buttons = List<Text>()
+  if tab.count(css("{selector} button:enabled")) == 0 { return buttons }
+  for child in 1..=tab.count(css("{selector} > *")) {
+    inner = "{selector} > :nth-child({child})"
+    if tab.count(css("{inner}:is(button):enabled")) == 1 {
+      buttons.push(inner)
+    } else {
+      buttons.extend(buttons_in(tab, inner))
+    }
+  }
+
+  buttons
+}
+
+// Clicks everything on the panel as its 0.7 seconds begin, and again just before they end. Returns
+// how many buttons it has.
+fn expect_clicks_ignored(tab: BrowserTab) -> Int {
+  (screen, kept) = (tab.screen(), tab.stored(:local, "scene"))
+  buttons = buttons_in(tab, ".desk")
+  for time in [0.65s, 0.1s] {
+    for button in buttons {
+      tab.click(css(button))
+      expect tab.screen() == screen
+    }
+
+    wait(time)
+  }
+
+  expect tab.screen() == screen and tab.stored(:local, "scene") == kept and tab.copied() is none
+  buttons.size
+}
+
+// Each of the player's moves comes just after the 0.7 seconds, if there are any, and has to count.
+test "nothing on the panel takes a click for 0.7 seconds after any opening or pause in a scene" {
+  set_time_limit(5m)
+  is_impatient = each(true, false)
+  tab = open_first_deal()
+  var ignored = 0
+  while tab.count(css(".story")) == 0 {
+    if is_paused(tab) {
+      if is_impatient { tab.click("Go on") } else { wait_out_pause(tab) }
+      ignored += expect_clicks_ignored(tab)
+    } else if headline(tab).ends_with("Your turn.") {
+      before = tab.stored(:local, "scene")
+      take_first_offer(tab)
+      expect tab.stored(:local, "scene") != before
+      if advice(tab).starts_with("You've opened") { ignored += expect_clicks_ignored(tab) }
+    } else {
+      before = headline(tab)
+      expect becomes_true(3s, () => headline(tab) != before)
+    }
+  }
+
+  expect ignored > 50 and advice(tab).starts_with("51 applause.")
+  tab.click("New scene")
+  expect tab.texts(css(".total")) == ["0 applause"]
 }
