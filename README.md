@@ -33,6 +33,10 @@ Under each letter of a word is a bar: the chance that the hand due to play that 
 - **The verdicts** change at 35, 50, 65 and 80 applause.
 - **The replay** shows the requests and your blanks as they stood just before each move.
 
+### Stray taps
+- **For 0.7 seconds after a pause ends, by itself or by "Go on", and for 0.7 seconds after your opening letter, a tap or click on your panel does nothing.** That covers its words, tiles and buttons, and the curtain call that replaces it. Such a tap isn't acted on later, even if your finger stays down until the time is up.
+- **The keyboard works at once,** including Enter and Space on a button, and so do the buttons at the top of the page. The 0.7 seconds add nothing to a pause or to anyone's thinking.
+
 ### On small screens
 - **From 320 pixels wide, your hope, the blank's button and Hesitate all fit across the screen.** The blank's button appears beside Hesitate, which stays where it was while Otto thought.
 
@@ -123,6 +127,6 @@ All of it is in site/src.
 | Choreography | pose, motion, gestures |
 | State | game, replay, animation, career, music |
 | The stage | stage, theater, puppet, props, keepsakes |
-| The rest of the page | app, masthead, guides, program, tally, notes, desk, prompt_book, curtain_call, replay_desk, open_rack |
+| The rest of the page | app, masthead, guides, program, tally, notes, panel, desk, prompt_book, curtain_call, replay_desk, open_rack |
 
 It uses Stet's look, dialog, icons and data_table. It leaves out storage.slot for the scene, since a slot follows other tabs and each has to play its own, widgets/tooltips, since an open tooltip wouldn't follow a card's figures as they change, widgets/shortcuts, since the keys are the tiles on the rack and not a list of commands, and widgets/tabs, since the row of words above the stage already picks a word in the replay.

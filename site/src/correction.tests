@@ -1,7 +1,8 @@
 import test_tabs { BrowserTab, css, wait }
 import ./helpers {
   advice, headline, open_deal, open_first_deal, open_kept, play_to_the_end, play_until, spelled,
-  take_first_offer, wait_for_move, wait_for_partners, wait_for_partners_after_opening, your_rack,
+  take_first_offer, wait_for_move, wait_for_panel, wait_for_partners,
+  wait_for_partners_after_opening, your_rack,
 }
 
 with test_tabs
@@ -76,6 +77,7 @@ test "the word that was corrected no longer earns it" {
   set_time_limit(120s)
   tab = open_first_deal()
   tab.click("BLOOM")
+  wait_for_panel()
   tab.click("BEAM")
   hesitate_at_blo(tab)
   expect scores(tab) == ["BLOOM +15"]
@@ -87,6 +89,7 @@ test "the word that was corrected no longer earns it" {
 test "a correction survives a reload, and another can be made if Ines hasn't moved" {
   tab = open_first_deal()
   tab.click("BEAM")
+  wait_for_panel()
   tab.click("BIRD")
   wait(2s)
   tab.reload()
@@ -116,6 +119,7 @@ test "a hesitation by Ines ends the time to correct too" {
   tab = open_deal(5)
   tab.click("Tile E")
   tab.click("EAGLE")
+  wait_for_panel()
   if is_in_time { tab.click("EASE") }
   wait_for_move(tab)
   expect headline(tab) == "Ines hesitated. Otto is thinking…" and not offers_correction(tab)
@@ -153,6 +157,7 @@ test "a later word can be corrected, and every other goes as it would have" {
   play_until(tab, () => scores(tab).size == 4 and headline(tab) == "Your turn.")
   take_first_offer(tab)
   expect_opened_for(tab, "ASTER")
+  wait_for_panel()
   tab.click("AGILE")
   play_to_the_end(tab)
   expect scores(tab) == [
@@ -168,6 +173,7 @@ test "the encore can be corrected" {
   play_until(tab, () => scores(tab).size == 7 and headline(tab) == "Your turn.")
   take_first_offer(tab)
   expect_opened_for(tab, "EASE")
+  wait_for_panel()
   tab.click("EGRET")
   wait_for_partners_after_opening()
   tab.click("Play a blank as R")
@@ -184,6 +190,7 @@ test "on a phone, the offer is in sight from the last row, and a correction move
   (stage, offer) = (tab.bounding_box(css(".stage")), tab.bounding_box(css(".others h3")))
   expect stage.y + stage.height <= offer.y and offer.y + offer.height <= 700.0
   height = tab.bounding_box(css(".desk")).height
+  wait_for_panel()
   for word in ["ROW", "RIBBON"] {
     tab.click(word)
     expect_opened_for(tab, word)

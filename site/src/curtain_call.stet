@@ -3,6 +3,7 @@ import browser
 import ./career
 import ./game
 import ./narration
+import ./panel { Panel }
 import ./replay
 import ./review
 import ./words { Gesture }
@@ -22,7 +23,7 @@ pub view CurtainCall() {
     }
   }
 
-  <section class="panel desk" aria-label="Curtain call">
+  <Panel aria-label="Curtain call">
     <div class="cue" role="status">
       <h2>{review.verdict(game.rules, @applause)}</h2>
       <p>{narration.summary(game.attempts)}</p>
@@ -52,7 +53,7 @@ pub view CurtainCall() {
       <button class="ghost" on.click={copy_link()}>"Share this deal"</button>
     </div>
     <p class="career" role="status">{@link_notice}</p>
-  </section>
+  </Panel>
 }
 
 fn page_address() -> Text { "{window.location.origin}{window.location.pathname}" }

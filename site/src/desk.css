@@ -31,7 +31,7 @@
   transition: translate 0.15s, opacity 0.3s, background 0.3s;
 }
 .tile:disabled { opacity: 0.42 }
-.tile:enabled:hover { translate: 0 -3px }
+@media (hover: hover) { .tile:enabled:hover { translate: 0 -3px } }
 .tile.wished, .tile[aria-pressed="true"] { background: var(--seat) }
 .tile[aria-pressed="true"]:enabled { translate: 0 -7px }
 

@@ -1,13 +1,14 @@
 // The player's side of the page while a scene is on: what's happening, their rack, and the words.
 import ./game
 import ./narration
+import ./panel { Panel }
 import ./prompt_book { PromptBook }
 import ./rack { Letter }
 import ./review { Attempt }
 import ./words
 
 pub view Desk() {
-  <section class="panel desk you" aria-label="Your place" tabindex="-1">
+  <Panel class="you" aria-label="Your place" tabindex="-1">
     if game.has_lost_scene {
       <p class="alert" role="alert">
         "Your last scene couldn't be brought back, so this is a new one."
@@ -39,7 +40,7 @@ pub view Desk() {
       <Hesitation/>
       <PromptBook/>
     }
-  </section>
+  </Panel>
 }
 
 view Applause(attempt: Attempt) {

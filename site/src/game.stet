@@ -12,6 +12,7 @@ import ./words
 const thinking_time = 1.4s
 const time_to_correct = 3s
 const time_between_words = 4.6s
+const settling_time = 0.7s
 const storage_key = "scene"
 
 // The scene that the page opens with, and whether it's in place of one that couldn't come back.
@@ -38,6 +39,15 @@ pub live attempts = review.attempts(@plays)
 pub live is_spelling = @just_ended is none and not @scene.is_over()
 pub live is_over = @just_ended is none and @scene.is_over()
 pub live is_your_turn = @is_spelling and @scene.board.mover == :you
+
+// The player's panel has just changed, so a tap on it may be meant for what was there before.
+pub live is_settling = settle.running
+
+action settle() {
+  restart if running
+
+  await sleep(settling_time)
+}
 
 fn deal_in_address() -> Int? { (try router.query("deal")).to_int() }
 
@@ -137,6 +147,7 @@ pub fn hesitate() {
 pub fn go_on() {
   if @just_ended is none { return }
   @just_ended = none
+  settle()
   if @scene.is_over() { animation.play(:bow) }
 }
 
@@ -148,6 +159,7 @@ fn show_move() {
   animation.play(next_motion)
   if next_motion is :perform(gesture) { career.learn(gesture) }
   if @scene.is_over() { career.record_scene(review.applause(@attempts)) }
+  if @scene.correctable_opening() is not none { settle() }
   if turn.ending is not none { @just_ended = @attempts.last() }
 }
 

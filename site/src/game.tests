@@ -1,5 +1,5 @@
 import test_tabs { BrowserTab, css, open_tab }
-import ./helpers { spelled, take_first_offer, wait_for_move }
+import ./helpers { spelled, take_first_offer, wait_for_move, wait_for_panel }
 import ./scene { dealt_letters }
 
 with test_tabs
@@ -68,6 +68,7 @@ test "during a scene, the page is the same whatever the partners hold and hope f
     if has_ended {
       for tab in tabs { tab.click("Go on") }
       expect_alike(tabs[0], tabs[1])
+      wait_for_panel()
     }
   }
 

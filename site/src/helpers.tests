@@ -55,6 +55,9 @@ pub fn wait_for_partners() { wait(2.9s) }
 // Ines takes longer over the player's opening letter.
 pub fn wait_for_partners_after_opening() { wait(4.5s) }
 
+// The panel ignores clicks for a moment after a pause, and after the player's opening letter.
+pub fn wait_for_panel() { wait(0.75s) }
+
 // Waits just long enough for the partner who has begun to think.
 pub fn wait_for_move(tab: BrowserTab) {
   is_opened = headline(tab).starts_with("You played") and spelled(tab).size == 1
@@ -66,6 +69,8 @@ pub fn headline(tab: BrowserTab) -> Text { tab.texts(css(".cue h2")).join("") }
 pub fn advice(tab: BrowserTab) -> Text { tab.texts(css(".cue p")).join("") }
 
 pub fn spelled(tab: BrowserTab) -> Text { tab.texts(css(".placed text")).join("") }
+
+pub fn is_paused(tab: BrowserTab) -> Bool { tab.count(css(".applause")) > 0 }
 
 pub fn your_rack(tab: BrowserTab) -> Text { tab.texts(css(".rack .tile")).join("") }
 
@@ -101,7 +106,9 @@ pub fn take_first_offer(tab: BrowserTab) {
 pub fn play_until(tab: BrowserTab, is_done: fn() -> Bool) {
   while not is_done() {
     if headline(tab).ends_with("Your turn.") { take_first_offer(tab) }
+    was_paused = is_paused(tab)
     wait(1.5s)
+    if was_paused and not is_paused(tab) { wait_for_panel() }
   }
 }
 

@@ -1,5 +1,7 @@
 import test_tabs { css, wait }
-import ./helpers { open_deal, open_first_deal, wait_for_move, wait_for_partners_after_opening }
+import ./helpers {
+  open_deal, open_first_deal, wait_for_move, wait_for_panel, wait_for_partners_after_opening,
+}
 import ./scene { Scene }
 
 with test_tabs
@@ -72,7 +74,10 @@ test "after every move, each card shows the board's figures, and no tooltip ling
     }
 
     expect tab.count(css("[role=tooltip]")) == 0
-    if scene.plays().last()?.ending is not none { tab.click("Go on") }
+    if scene.plays().last()?.ending is not none {
+      tab.click("Go on")
+      wait_for_panel()
+    }
   }
 }
 

@@ -1,12 +1,11 @@
 import test_tabs { BrowserTab, becomes_true, css, wait }
 import ./helpers {
-  advice, headline, open_first_deal, open_on_phone, play_until, spelled, take_first_offer, tap_spot,
-  wait_for_partners, wait_for_partners_after_opening, your_rack,
+  advice, headline, is_paused, open_deal, open_first_deal, open_on_phone, play_until, spell_bloom,
+  spelled, take_first_offer, tap_spot, wait_for_partners, wait_for_partners_after_opening,
+  your_rack,
 }
 
 with test_tabs
-
-fn is_paused(tab: BrowserTab) -> Bool { tab.count(css(".applause")) > 0 }
 
 fn wait_out_pause(tab: BrowserTab) { expect becomes_true(5s, () => not is_paused(tab)) }
 
@@ -127,11 +126,8 @@ fn expect_clicks_ignored(tab: BrowserTab) -> Int {
   (screen, kept) = (tab.screen(), tab.stored(:local, "scene"))
   buttons = buttons_in(tab, ".desk")
   for time in [0.65s, 0.1s] {
-    for button in buttons {
-      tab.click(css(button))
-      expect tab.screen() == screen
-    }
-
+    for button in buttons { tab.click(css(button)) }
+    expect tab.screen() == screen
     wait(time)
   }
 
@@ -143,7 +139,9 @@ fn expect_clicks_ignored(tab: BrowserTab) -> Int {
 test "nothing on the panel takes a click for 0.7 seconds after any opening or pause in a scene" {
   set_time_limit(5m)
   is_impatient = each(true, false)
-  tab = open_first_deal()
+
+  // In this deal the player often begins the next word, and there's an encore.
+  tab = open_deal(78)
   var ignored = 0
   while tab.count(css(".story")) == 0 {
     if is_paused(tab) {
@@ -160,7 +158,55 @@ test "nothing on the panel takes a click for 0.7 seconds after any opening or pa
     }
   }
 
-  expect ignored > 50 and advice(tab).starts_with("51 applause.")
+  expect ignored > 50 and advice(tab).starts_with("87 applause.")
   tab.click("New scene")
   expect tab.texts(css(".total")) == ["0 applause"]
+}
+
+test "a press that begins too soon isn't acted on when it's let go, and doesn't take the focus" {
+  set_time_limit(120s)
+  tab = finish_bloom_on_phone()
+  tab.tap("Go on")
+  wait(0.6s)
+  is_finger = each(true, false)
+  tab.point_at("HALO", 20.0, 20.0)
+  if is_finger { tab.finger_down("HALO", 20.0, 20.0) } else { tab.pointer_down() }
+  wait(0.2s)
+  if is_finger { tab.finger_up() } else { tab.pointer_up() }
+  expect_second_word_untouched(tab)
+  expect not tab.is_focused("HALO")
+  tab.tap("HALO")
+  expect spelled(tab) == "H"
+}
+
+test "the keyboard and the buttons at the top work while the panel ignores clicks" {
+  tab = open_first_deal()
+  spell_bloom(tab)
+  tab.click("Go on")
+  tab.click("Word list")
+  tab.click("Close")
+  tab.press("h")
+  expect advice(tab).starts_with("Which word do you mean by H?")
+  tab.press_in("HALO", "enter")
+  expect advice(tab) == "You've opened for HALO. You can correct it."
+  tab.click("HERON")
+  expect advice(tab) == "You've opened for HALO. You can correct it."
+  tab.press_in("HARP", "space")
+  expect advice(tab) == "You've opened for HARP. You can correct it."
+}
+
+test "an opening just after a pause has its own 0.7 seconds, and a correction starts none" {
+  tab = open_first_deal()
+  spell_bloom(tab)
+  tab.click("Go on")
+  wait(0.5s)
+  tab.press_in("HALO", "enter")
+  wait(0.65s)
+  tab.click("HERON")
+  expect advice(tab) == "You've opened for HALO. You can correct it."
+  wait(0.1s)
+  for word in ["HERON", "HARP"] {
+    tab.click(word)
+    expect advice(tab) == "You've opened for {word}. You can correct it."
+  }
 }

@@ -7,7 +7,7 @@ h3 { margin: 2px 0 10px; color: var(--faint); font: 0.85rem var(--font-sans) }
 .word, .more { width: auto; min-height: 0; padding: 4px 7px 3px; border: 1px solid var(--line); border-radius: 6px; background: #ffffff0a }
 .word { position: relative; display: flex; align-items: start; gap: 2px; font: 700 1rem/1.25 var(--font-heading) }
 .requested { border-color: color-mix(in srgb, var(--request) 55%, var(--panel)) }
-.word:hover, .more:hover { background: #ffffff20 }
+@media (hover: hover) { .word:hover, .more:hover { background: #ffffff20 } }
 .word[aria-pressed="true"] { border-color: var(--gold); background: #f0bd5524 }
 .repeat { border-style: dashed; opacity: 0.55 }
 .more { margin-inline-start: auto; border-color: transparent; background: none; color: var(--faint); font-size: 0.85rem; white-space: nowrap }

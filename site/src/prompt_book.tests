@@ -1,7 +1,7 @@
 import test_tabs { BrowserTab, css, wait }
 import ./helpers {
   advice, headline, offered, open_deal, open_first_deal, play_until, spell_bloom, spelled,
-  wait_for_partners_after_opening, your_rack,
+  wait_for_panel, wait_for_partners_after_opening, your_rack,
 }
 
 with test_tabs
@@ -135,6 +135,7 @@ test "choosing a word during a partner's turn changes the player's hope, and pla
   tab = open_first_deal()
   tab.click("Tile B")
   tab.click("BLOOM")
+  wait_for_panel()
   tab.click("BALLAD")
   expect tab.texts(css(".wish")) == ["You hope for BALLAD"] and spelled(tab) == "B"
   wait_for_partners_after_opening()

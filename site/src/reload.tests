@@ -1,8 +1,8 @@
 import test_tabs { BrowserTab, css, open_blank_tab, open_tab, role, wait }
 import ./helpers {
   advice, blanks, finished_before_requests, headline, open_deal, open_first_deal, open_kept,
-  play_to_the_end, wait_for_move, requests, spell_blo, spell_bloom, spelled, take_first_offer,
-  wait_for_partners_after_opening, your_rack,
+  play_to_the_end, requests, spell_blo, spell_bloom, spelled, take_first_offer, wait_for_move,
+  wait_for_panel, wait_for_partners_after_opening, your_rack,
 }
 
 with test_tabs
@@ -38,6 +38,7 @@ test "a word that was picked and never played comes back, and is in the replay" 
   tab = open_first_deal()
   tab.click("Tile B")
   tab.click("BLOOM")
+  wait_for_panel()
   tab.click("BIRD")
   tab.reload()
   expect wish(tab) == "You hope for BIRD" and headline(tab) == "You played B. Ines is thinking…"

@@ -1,6 +1,8 @@
 import random
 import test_tabs { BrowserTab, becomes_true, css }
-import ./helpers { advice, blanks, headline, open_deal, requests, spelled, wait_for_move }
+import ./helpers {
+  advice, blanks, headline, open_deal, requests, spelled, wait_for_move, wait_for_panel,
+}
 import ./rack
 import ./scene { Scene }
 import ./seat { BySeat }
@@ -24,6 +26,7 @@ fn play_alongside(tab: BrowserTab, deal: Int) -> List<Turn> {
       tab.click(css(".word[aria-label={word}]"))
       if not scene.correct_opening(word) { scene.hope_for(word) }
       has_played = scene.play_your_letter()
+      if is_opening { wait_for_panel() }
     }
 
     if not is_yours {
@@ -37,7 +40,10 @@ fn play_alongside(tab: BrowserTab, deal: Int) -> List<Turn> {
       expect scene.hesitate()
     }
 
-    if scene.plays().last()?.ending is not none { tab.click("Go on") }
+    if scene.plays().last()?.ending is not none {
+      tab.click("Go on")
+      wait_for_panel()
+    }
   }
 
   scene.revealed()
