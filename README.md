@@ -39,6 +39,7 @@ Under each letter of a word is a bar: the chance that the hand due to play that 
 
 ### On small screens
 - **From 320 pixels wide, your hope, the blank's button and Hesitate all fit across the screen.** The blank's button appears beside Hesitate, which stays where it was while Otto thought.
+- **On a phone that's held sideways, the whole stage is always in sight.** It stays on the left, above the requests, while your panel, the cards and the scene's words scroll on the right. That's the layout of any window that's wider than it's high, and at most 1100 by 540.
 
 ### What the brief left open
 - The list has 168 words, made from sixteen letters. A rack is eight different letters, and is filled again after each word.

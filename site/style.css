@@ -67,6 +67,28 @@ main {
   .stage { position: sticky; top: 0; z-index: 5 }
 }
 
+/* On a phone that's held sideways, the stage and the tally stay on the left while the rest scrolls.
+   The desk scrolls by itself, so that Hesitate comes back into sight when the words get fewer. */
+@media (orientation: landscape) and (max-width: 1100px) and (max-height: 540px) {
+  main {
+    --stage-width: min(50vw - 14px, 100vw - 20.5rem, (100svh - 8.5rem) * 1.6);
+    --below-stage: calc(var(--stage-width) / 1.6 + 8px);
+    grid-template:
+      "header header" auto
+      "stage desk" calc(100svh - 3.75rem)
+      "stage partners" auto
+      "stage program" auto
+      / var(--stage-width) minmax(0, 1fr);
+    gap: 8px;
+    padding: 8px 10px;
+  }
+  html { scroll-padding-block: 8px }
+  .stage { position: sticky; top: 8px; align-self: start }
+  main .tally { grid-area: stage; position: sticky; top: calc(8px + var(--below-stage)); align-self: start; margin-top: var(--below-stage) }
+  .desk { min-height: 0; overflow-y: auto; scrollbar-gutter: stable }
+  main .desk > * { flex: none }
+}
+
 @media (prefers-reduced-motion: reduce) {
   *, ::before, ::after { animation: none !important; transition: none !important }
 }

@@ -56,4 +56,11 @@
 .applause button { margin-top: 20px }
 .silent { color: var(--faint) }
 
+/* On a phone that's held sideways, this leaves room for "Go on". */
+@media (max-width: 1100px) and (max-height: 540px) {
+  .applause { padding: 0 }
+  .applause b { font-size: 2.5rem }
+  .applause button { margin-top: 4px }
+}
+
 @keyframes swell { from { scale: 0.4; opacity: 0 } }

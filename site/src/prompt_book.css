@@ -36,8 +36,8 @@ h3 { margin: 2px 0 10px; color: var(--faint); font: 0.85rem var(--font-sans) }
 
 @media (max-width: 860px) { .word, .more { padding: 8px 5px 9px } .word { font-size: 0.9rem; gap: 1px } .need { min-width: 0.7rem } }
 
-/* On a narrow phone, the rows close up so that "8 more" fits beside three long words. */
-@media (max-width: 420px) {
+/* On a narrow desk, the rows close up so that "8 more" fits beside three long words. */
+@container (max-width: 378px) {
   .choices, .words { column-gap: 4px }
   .initial { width: 1em }
   .word { padding-inline: 4px }

@@ -15,7 +15,8 @@ li small { display: block; color: var(--request); font-size: 0.72rem }
 .met { border-color: var(--gold); background: var(--gold); color: #2b1a1e }
 .met small { color: inherit; font-weight: 600 }
 
-@media (max-width: 420px) {
+/* The tally is narrow on a small phone, whether it's upright or sideways. */
+@media (max-width: 420px), (max-width: 860px) and (max-height: 540px) {
   .tally { column-gap: 10px }
   li { grid-template-columns: 30px 1fr; gap: 4px }
   li b { font-size: 0.82rem }
