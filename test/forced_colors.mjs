@@ -4,6 +4,9 @@ import { readFileSync } from "node:fs"
 import { setTimeout as sleep } from "node:timers/promises"
 import { withTab } from "./support/chromium.mjs"
 
+const everyWord = ".word, .tile, .wish, .letters li, .placed, .program li, .story b, .open-rack li, .hope, .row-link"
+const everyBar = ".meter, .gauge"
+
 await withTab(process.env.SITE, async (send, address) => {
   async function run(expression) {
     const { result, exceptionDetails } =
@@ -54,4 +57,32 @@ await withTab(process.env.SITE, async (send, address) => {
   await click("[aria-label=BEAM]")
   if (await count("[aria-label=BLOOM] .meter, .gauge") !== 4 + 32) throw new Error("bars are missing")
   await check("BEAM is picked", "[aria-label=BEAM][aria-pressed=true]", "[aria-label=BLOOM] .meter, .gauge")
+
+  // Takes the first offer at each turn, until something matches `selector`.
+  async function playUntil(selector) {
+    while (await count(selector) === 0) {
+      if (await count(".choices .word") > 0) await click(".choices .word")
+      else if (await count(".hesitation button:enabled") > 0) await click(".hesitation button:last-child")
+      else await run("endWaits()")
+    }
+  }
+
+  const checkAll = screen => check(screen, everyWord, everyBar)
+  await checkAll("an opening")
+  await open(9)
+  await checkAll("an empty board")
+  await click(".tile")
+  await checkAll("a lifted tile")
+  await playUntil(".tile.wished:enabled")
+  await checkAll("the tile for a hope")
+  await playUntil(".applause")
+  await checkAll("a pause")
+  await playUntil(".repeat")
+  await checkAll("a repeat")
+  await click(".repeat")
+  await checkAll("a picked repeat")
+  await playUntil(".story")
+  await checkAll("the curtain call")
+  await click(".desk .primary")
+  await checkAll("the replay")
 })
