@@ -5,7 +5,7 @@ It's a web page made of HTML and SVG, written in Stet. Stet's pages are experime
 
     stet run --watch     # serves it at http://127.0.0.1:8080
     stet test
-    stet test --scripts  # also checks that no proof rests on an assumption
+    stet test --scripts  # also checks forced colors, and that no proof rests on an assumption
     stet prove
     stet release         # writes the site to site/dist
 
@@ -37,9 +37,10 @@ Under each letter of a word is a bar: the chance that the hand due to play that 
 - **For 0.7 seconds after a pause ends, by itself or by "Go on", and for 0.7 seconds after your opening letter, a tap or click on your panel does nothing.** That covers its words, tiles and buttons, and the curtain call that replaces it. Such a tap isn't acted on later, even if your finger stays down until the time is up.
 - **The keyboard works at once,** including Enter and Space on a button, and so do the buttons at the top of the page. The 0.7 seconds add nothing to a pause or to anyone's thinking.
 
-### On small screens
+### Small screens and high contrast
 - **From 320 pixels wide, your hope, the blank's button and Hesitate all fit across the screen.** The blank's button appears beside Hesitate, which stays where it was while Otto thought.
 - **On a phone that's held sideways, the whole stage is always in sight.** It stays on the left, above the requests, while your panel, the cards and the scene's words scroll on the right. That's the layout of any window that's wider than it's high, and at most 1100 by 540.
+- **With the browser's forced colors on,** words, tiles, bars and gauges are drawn in your theme's colors, so a bar's color no longer says whose hand it is. A picked word or tile is highlighted, and a tile that you can't play has a dashed edge. The stage keeps its own colors.
 
 ### What the brief left open
 - The list has 168 words, made from sixteen letters. A rack is eight different letters, and is filled again after each word.

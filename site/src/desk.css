@@ -35,6 +35,12 @@
 .tile.wished, .tile[aria-pressed="true"] { background: var(--seat) }
 .tile[aria-pressed="true"]:enabled { translate: 0 -7px }
 
+@media (forced-colors: active) {
+  .tile:disabled { border-style: dashed; opacity: 1 }
+  .tile.wished { border-width: 4px }
+  .tile[aria-pressed="true"] { background: Highlight; box-shadow: none; color: HighlightText }
+}
+
 .hesitation { display: flex; align-items: center; gap: 8px; min-height: 2rem }
 .mind { flex: 1; display: grid; line-height: 1.1 }
 .mind small { line-height: inherit }

@@ -9,3 +9,8 @@ li { margin: 0; font: 700 0.85rem/1.4 var(--font-heading); text-align: center; c
 .lacked .letter { text-decoration: line-through }
 .lacked .gauge { background: linear-gradient(to top right, #0000 46%, #f08a8a 47% 53%, #0000 54%) }
 .clue { min-height: 1.3em; color: var(--faint); font-size: 0.85rem; line-height: 1.3 }
+
+@media (forced-colors: active) {
+  .gauge { outline: 1px solid; outline-offset: -1px }
+  .gauge span { background: CanvasText; opacity: 1 }
+}

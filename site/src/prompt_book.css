@@ -43,3 +43,14 @@ h3 { margin: 2px 0 10px; color: var(--faint); font: 0.85rem var(--font-sans) }
   .word { padding-inline: 4px }
   .more { padding-inline: 0; font-size: 0.75rem }
 }
+
+/* Forced colors drop backgrounds, so a bar is drawn in the color of its word. Stet's look leaves a
+   pressed button's colors to the page. */
+@media (forced-colors: active) {
+  .word { color: ButtonText; opacity: 1 }
+  .word[aria-pressed="true"] { border-color: ButtonText; background: Highlight; color: HighlightText }
+  .down, .guess { color: inherit }
+  .mark { outline: 1px solid; background: Canvas; color: CanvasText }
+  .meter { height: 6px; outline: 1px solid; outline-offset: -1px; background: none }
+  .meter span { forced-color-adjust: none; background: currentColor }
+}

@@ -22,3 +22,8 @@
 }
 
 .corrected { color: var(--gold); font-size: 0.9rem }
+
+@media (forced-colors: active) {
+  .row-link[aria-current="true"] { background: Highlight; color: HighlightText }
+  .acted { outline: 2px solid }
+}
