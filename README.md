@@ -16,7 +16,7 @@ Under each letter of a word is a bar: the chance that the hand due to play that 
 
 ### Correcting your opening
 - **When you've played a word's first letter and Ines hasn't answered it, picking another word with that letter corrects your opening.** It then counts as the word that the letter was played for: it's the one that earns double, and the one that the page and the curtain call say you meant. The last such pick stands. It costs nothing and plays no letter, and it works on any word that you open, the encore included.
-- **Ines thinks for three seconds after your opening letter,** and picks don't lengthen that. All other thinking takes 1.4 seconds. Meanwhile the page says which word you've opened for, and that you can correct it.
+- **Ines thinks for three seconds after your opening letter,** and picks don't lengthen that. All other thinking takes 1.4 seconds. Meanwhile the page says which word you've opened for, and that you can correct it. A tap or click can't in the first 0.7 seconds (see Stray taps).
 - **Once Ines has moved, even by hesitating, a pick changes only your hope.** So does any pick in a word that a partner opened.
 - **Your partners see only the letter,** so a correction changes none of their moves or hopes, and no draw.
 - **The replay isn't revised.** Your opening turn shows the word that you hoped for as you played it, and Ines's answer says what you had corrected it to.
@@ -59,6 +59,14 @@ Under each letter of a word is a bar: the chance that the hand due to play that 
 - **If the browser won't save,** play goes on. A link's deal then stays in the address, so a reload starts it again. Without a link, a reload brings back whatever was last saved. A browser that crashes may also lose its last minute of saves.
 
 What's kept is the deal, which rules it's under, the picks, corrections and moves in order, and a 64-bit fingerprint of every rack, hope, move, correction and request. The requests that are met and the blanks in hand follow from those. The page takes those steps again as it opens, which for seven words adds about 0.7 s in Chromium on a desktop, and accepts the result only if its fingerprint is the same. So a change to the word list, the draws, the requests or how the partners think will lose most kept scenes.
+
+## Limits
+- **Back can resume an older scene,** which is then the one that's kept.
+- **"New scene" on a link's untouched deal doesn't ask,** though it replaces the kept scene.
+- **A scene that can't be saved gives no warning.**
+- **A link with a bad deal opens the kept scene.**
+- **Very large text can cover the cards.**
+- **Correcting an opening by keyboard takes Tab,** to reach the word.
 
 ## The rules that it keeps
 ### What's proved, and where each proof stops
@@ -109,7 +117,9 @@ For a programmer: what's proved about how a scene changes covers every method of
 - **The figures on the cards** are compared with the board after every move of two scenes.
 - **A row's first word** is compared with what the partners then take its letter to mean, in four scenes and after each first letter.
 - **Reloading the page.** One scene is reloaded after every move from its first word's end, and compared with one that never is. Links, two tabs, "New scene", a kept scene that's damaged and a browser that won't save each have tests. So do scenes that the page kept before there were requests, finished or not, and before there were corrections. There's no later version of the page to try, so kept steps are altered in its place.
-- **The layout** is measured at 390 by 800 for what's on the first screen, the rows and the cards' figures. At 360 and 390 by 700, the offer to correct is checked to be in sight after a tap in the last row.
+- **The layout** is measured at 390 by 800 for what's on the first screen, the rows and the cards' figures. At 360 and 390 by 700, the offer to correct is checked to be in sight after a tap in the last row. Hesitate's place and its row are measured at eight widths from 320 to 1280, through two words of two scenes. The stage is checked to be in sight at eight sideways sizes, from the first pick to the replay. All of that is with emulated phones, whose fonts aren't a real one's.
+- **Stray taps.** Every button on the panel is clicked at both ends of the 0.7 seconds, after each opening and pause of one scene, and the page's text and the kept scene are compared. Touch, a held press and the keyboard each have tests.
+- **Forced colors.** test/forced_colors.mjs reads the pixels of ten screens, in Chromium's light and dark themes. Each letter of a word or a tile needs a contrast of 4.5, and each bar and gauge has to be as full as it is in color.
 - Whose turn it is, what the partners take a blank to mean, the odds between 0% and 100%, how the partners weigh a word and how well they guess, the word list, the puppet's motions, and all else that the page shows and does. Tests turn the music on and off, but can't hear it. Its level was measured by hand in Chromium, and nobody has listened to it.
 
 ### What's checked as it runs
