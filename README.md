@@ -38,7 +38,7 @@ Under each letter of a word is a bar: the chance that the hand due to play that 
 - **The keyboard works at once,** including Enter and Space on a button, and so do the buttons at the top of the page. The 0.7 seconds add nothing to a pause or to anyone's thinking.
 
 ### Small screens and high contrast
-- **From 320 pixels wide, your hope, the blank's button and Hesitate all fit across the screen.** The blank's button appears beside Hesitate, which stays where it was while Otto thought.
+- **From 320 pixels wide, your hope, the blank's button and Hesitate all fit across the screen.** The blank's button appears beside Hesitate, which keeps the place on the panel that it had while Otto thought.
 - **On a phone that's held sideways, the whole stage is always in sight.** It stays on the left, above the requests, while your panel, the cards and the scene's words scroll on the right. That's the layout of any window that's wider than it's high, and at most 1100 by 540.
 - **With the browser's forced colors on,** words, tiles, bars and gauges are drawn in your theme's colors, so a bar's color no longer says whose hand it is. A picked word or tile is highlighted, and a tile that you can't play has a dashed edge. The stage keeps its own colors.
 
