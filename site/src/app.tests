@@ -65,6 +65,21 @@ test "a lifted tile narrows the words, and can be put back" {
   expect tab.count(css(".word")) > 4 and spelled(tab) == ""
 }
 
+test "a key that's held down lifts its tile once, and either case of the letter will do" {
+  tab = open_first_deal()
+  lifted = css(".tile[aria-pressed=true]")
+  tab.key_down("B")
+  expect tab.texts(lifted) == ["B"]
+  for _ in 0..3 {
+    tab.key_repeat("B")
+    expect tab.texts(lifted) == ["B"]
+  }
+
+  tab.key_up("B")
+  tab.press("b")
+  expect tab.count(lifted) == 0 and spelled(tab) == "" and your_rack(tab) == "ABGILNPR"
+}
+
 test "keys do nothing out of turn, during a gesture, or for a letter that isn't on the rack" {
   tab = open_first_deal()
   tab.press("w")

@@ -1,6 +1,6 @@
 import test_tabs { BrowserTab, css, wait }
 import ./helpers {
-  advice, blanks, expect_in_sight, headline, open_deal, open_first_deal, open_on_phone,
+  advice, blanks, expect_in_sight, headline, is_paused, open_deal, open_first_deal, open_on_phone,
   play_to_the_end, play_until, requests, spell_blo, spelled, take_first_offer, tap_spot,
   wait_for_move, wait_for_partners, wait_for_partners_after_opening, your_rack,
 }
@@ -117,6 +117,21 @@ test "a player with a blank and no hope isn't told to hesitate, and can pick a w
   expect spelled(tab) == "MI" and blanks(tab) == "2 blanks"
   tab.click(css(".play-blank"))
   expect spelled(tab) == "MIN" and blanks(tab) == "1 blank"
+}
+
+test "the only word that's left becomes the hope unpicked, and a blank can be played for it" {
+  set_time_limit(120s)
+  tab = open_deal(9)
+  play_until(tab, () => tab.texts(css(".total")) == ["15 applause"] and spelled(tab) == "A")
+  tab.click("ASTER")
+  wait_for_partners()
+  expect spelled(tab) == "ASTR" and tab.texts(css(".wish")) == ["You hope for ASTRAL"]
+  tab.press("?")
+  expect headline(tab) == "You played a blank as A. Ines is thinking…"
+  play_until(tab, () => is_paused(tab))
+  expect tab.texts(css(".program .done")) == ["ASTER +15", "ASTRAL +22"]
+  expect advice(tab) == "That's just what Otto meant, so it counts double: 12 applause."
+  expect tab.texts(css(".total")) == ["37 applause"] and blanks(tab) == "2 blanks"
 }
 
 test "on a narrow phone, a tap where Hesitate was while Otto thought keeps the blank" {

@@ -51,6 +51,17 @@ test "before any move, a new scene is dealt at once, and is kept in place of a l
   expect your_rack(tab) == dealt
 }
 
+test "a new scene on a link's untouched deal replaces the kept scene without asking" {
+  tab = open_first_deal()
+  spell_blo(tab)
+  tab.visit("/?deal=2")
+  tab.click("New scene")
+  dealt = your_rack(tab)
+  expect tab.count(css("dialog")) == 0 and dealt.size == 8 and dealt != "BDEGNOPR"
+  tab.visit("/")
+  expect your_rack(tab) == dealt and spelled(tab) == ""
+}
+
 test "nothing of a scene that was left happens in the next" {
   tab = open_first_deal()
 

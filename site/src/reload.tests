@@ -264,3 +264,59 @@ test "a first visit can be played in a browser that won't save" {
   take_first_offer(tab)
   expect spelled(tab).size == 1 and tab.texts(role(:alert)).is_empty()
 }
+
+const with_correction_and_blank = `{"deal":1,"rules":"with_requests","steps":[{"pick":"BEAM"},"play",{"correct":"BLOOM"},"partner","partner","blank","partner"],"fingerprint":"a5add07bf7d05c4c"}`
+
+test "a correction and a blank are kept in just this text, which brings the scene back" {
+  tab = open_first_deal()
+  tab.click("BEAM")
+  wait_for_panel()
+  tab.click("BLOOM")
+  wait_for_partners_after_opening()
+  tab.click("Play a blank as O")
+  wait_for_move(tab)
+  expect tab.stored(:local, "scene") == with_correction_and_blank
+  tab.close()
+
+  later = open_kept(with_correction_and_blank)
+  expect later.texts(css(".total")) == ["20 applause"] and blanks(later) == "1 blank"
+  expect requests(later) == ["The moon open", "The rose met", "The rain open"]
+  expect your_rack(later) == "AGHILNPR" and headline(later) == "Otto is thinking…"
+}
+
+test "that scene goes on to an encore, and an arrow key on the replay's slider moves one turn" {
+  set_time_limit(5m)
+  tab = open_kept(with_correction_and_blank)
+  play_to_the_end(tab)
+  expect tab.texts(css(".program li")) == [
+    "BLOOM +20", "MAST +4", "GENTLE +12", "EAG… +0", "BRIDE +10", "STAR +14", "DEW +13", "PIER +4",
+  ]
+  expect headline(tab) == "A standing ovation" and blanks(tab) == "3 blanks"
+  expect advice(tab) == "77 applause. You finished 7 of 8 words, 3 of them as first meant."
+  expect (tab.stored(:local, "scene") else "").ends_with(`"fingerprint":"915cb48be982d5f5"}`)
+
+  tab.click("Watch the replay")
+  tab.click("Pause")
+  expect tab.texts(css(".count")) == ["Turn 1 of 43"]
+  tab.focus("Turn")
+  tab.press("right")
+  expect tab.texts(css(".count")) == ["Turn 2 of 43"]
+  expect tab.texts(css(".corrected")) == ["You had corrected your opening to BLOOM."]
+  for _ in 0..2 { tab.press("right") }
+  expect tab.texts(css(".count")) == ["Turn 4 of 43"]
+  expect headline(tab) == "You played a blank as O, hoping for BLOOM."
+  tab.press("left")
+  expect tab.texts(css(".count")) == ["Turn 3 of 43"] and tab.is_focused("Turn")
+}
+
+test "a link with a bad deal opens the kept scene, which goes on being kept" {
+  tab = open_first_deal()
+  spell_blo(tab)
+  kept = tab.stored(:local, "scene")
+  tab.visit("/?deal=abc")
+  expect spelled(tab) == "BLO" and wish(tab) == "You hope for BLOOM" and your_rack(tab) == "AGILNPR"
+  expect not tab.is_visible(apology) and tab.stored(:local, "scene") == kept
+  tab.click("Hesitate")
+  tab.reload()
+  expect headline(tab) == "You hesitated. Ines is thinking…"
+}
