@@ -1,6 +1,7 @@
 // A whole scene: the public board, the three hidden racks, and the record of every turn.
 import random
 import ./board { Board, Ending, Move }
+import ./draws
 import ./fingerprint
 import ./hints
 import ./partner
@@ -161,7 +162,7 @@ pub fn Scene.new(deal: Int, rules: Rules = :with_requests) -> Scene {
   claim result.standing == Standing(deal, rules)
 
   var bag = random.new(deal)
-  racks = refilled_racks(BySeat { you: Rack(), ines: Rack(), otto: Rack() }, edit bag)
+  racks = draws.refilled_racks(BySeat { you: Rack(), ines: Rack(), otto: Rack() }, edit bag)
   Scene { board: Board(), standing: Standing(deal, rules), racks, bag }
 }
 
@@ -380,7 +381,7 @@ fn Scene.commit(edit self, move: Move) {
     @wish = wish_at(@board.spelled, @wish)
   } else {
     @wish = none
-    @racks = refilled_racks(@racks, edit @bag)
+    @racks = draws.refilled_racks(@racks, edit @bag)
   }
 
   prove every seat: Seat { @board.hunches.of(seat).allows(@racks.of(seat)) } by {
@@ -406,42 +407,6 @@ fn wish_at(spelled: Str, earlier: Text?) -> Text? {
   // With one word left, there's nothing else that the player could be hoping for.
   if reachable is [only] { return only }
   if earlier is some(word) and reachable.has(word) { word } else { none }
-}
-
-fn refilled_racks(racks: BySeat<Rack>, edit bag: random.Rng) -> BySeat<Rack> {
-  proved require every seat: Seat { can_refill(racks.of(seat)) }
-  claim every seat: Seat { is_refill(result.of(seat), racks.of(seat)) }
-
-  you = refilled(racks.you, edit bag)
-  ines = refilled(racks.ines, edit bag)
-  otto = refilled(racks.otto, edit bag)
-  BySeat { you, ines, otto }
-}
-
-fn refilled(own: Rack, edit bag: random.Rng) -> Rack {
-  proved require can_refill(own)
-  claim is_refill(result, own)
-
-  var filled = own
-  for size in own.size()..rack.full_size {
-    // The rack has kept its tiles, and gained one new letter on each pass.
-    invariant filled.could_follow(own, size - own.size())
-
-    choices = filled.missing()
-    drawn = bag.weighted(choices.map(words.frequency)) else panic("every letter is in some word")
-    proof rack.one_more_draw(filled, own, size - own.size(), choices[drawn])
-    filled = filled.plus(choices[drawn])
-  }
-
-  filled
-}
-
-spec fn can_refill(own: Rack) -> Bool {
-  own.is_within(rack.every_letter) and own.size() <= rack.full_size
-}
-
-spec fn is_refill(full: Rack, own: Rack) -> Bool {
-  full.could_follow(own, rack.full_size - own.size())
 }
 
 // All that a move does to a scene.
