@@ -63,6 +63,11 @@ spec fn deserves_encore(scene: Scene) -> Bool {
   }
 }
 
+// The rule that `Scene.length` has to keep. It goes by the words themselves, and not the standing.
+spec fn words_due(scene: Scene) -> Int {
+  if deserves_encore(scene) { 8 } else { 7 }
+}
+
 pub type Scene {
   pub readonly board: Board,
   // The word that the player has in mind. It's forgotten once it's out of reach.
@@ -78,7 +83,7 @@ pub type Scene {
   claim every turn in @turns { is_fair(turn) and has_real_hopes(turn) }
   // The word so far can always be finished, and there are never more than seven but for an encore.
   claim any word in words.listed { words.is_within_reach(word, @board.spelled) }
-  claim @board.endings.size <= if deserves_encore(self) { 8 } else { 7 }
+  claim @board.endings.size <= words_due(self)
   // Each word begins with eight tiles on every rack, and a rack is short by just those it has
   // played.
   claim every seat: Seat {
@@ -178,8 +183,7 @@ pub fn Scene.plays(self) -> List<Play> {
 
 // The whole record, for the replay. It's empty until the scene is over.
 pub fn Scene.revealed(self) -> List<Turn> {
-  spec last_word = if deserves_encore(self) { 8 } else { 7 }
-  claim if @board.endings.size < last_word { result.is_empty() } else { result == @turns }
+  claim if @board.endings.size < words_due(self) { result.is_empty() } else { result == @turns }
 
   if @is_over() { @turns } else { [] }
 }
@@ -204,7 +208,7 @@ pub fn Scene.fingerprint(self) -> Text {
 pub fn Scene.length(self) -> Int { words_before_encore + Int(@standing.has_earned_encore()) }
 
 pub fn Scene.is_over(self) -> Bool {
-  claim result == (@board.endings.size == if deserves_encore(self) { 8 } else { 7 })
+  claim result == (@board.endings.size == words_due(self))
 
   @board.endings.size >= @length()
 }
@@ -393,14 +397,7 @@ fn Scene.commit(edit self, move: Move) {
 }
 
 fn wish_at(spelled: Str, earlier: Text?) -> Text? {
-  claim result
-    == if earlier is some(word) and words.is_within_reach(word, spelled) {
-      earlier
-    } else if words.within_reach(spelled) is [only] {
-      some(only)
-    } else {
-      none
-    }
+  claim is_kept_hope(result, earlier, spelled)
 
   reachable = words.within_reach(spelled)
 
@@ -437,15 +434,22 @@ spec fn has_ended_word(after: Scene, before: Scene) -> Bool {
   after.board.endings.size > before.board.endings.size
 }
 
-// Until the word ends, the player's hope is the one that they had, if it's still within reach, or
-// else the only word that's left. Otherwise they have none.
+// The end of a word clears the player's hope.
 spec fn has_kept_hope(after: Scene, before: Scene) -> Bool {
-  after.wish
-    == if has_ended_word(after, before) {
-      none
-    } else if before.wish is some(word) and words.is_within_reach(word, after.board.spelled) {
-      before.wish
-    } else if words.within_reach(after.board.spelled) is [only] {
+  if has_ended_word(after, before) {
+    after.wish is none
+  } else {
+    is_kept_hope(after.wish, before.wish, after.board.spelled)
+  }
+}
+
+// Within a word, the player's hope is the one that they had, if it's still within reach, or else
+// the only word that's left. Otherwise they have none.
+spec fn is_kept_hope(hope: Text?, earlier: Text?, spelled: Str) -> Bool {
+  hope
+    == if earlier is some(word) and words.is_within_reach(word, spelled) {
+      earlier
+    } else if words.within_reach(spelled) is [only] {
       some(only)
     } else {
       none
@@ -490,11 +494,6 @@ spec fn has_same_tiles(one: Scene, other: Scene) -> Bool {
   identical(one.board, other.board) and one.racks == other.racks and identical(one.bag, other.bag)
 }
 
-// Two scenes have the same tiles in the same places, and the player has the same hope.
-spec fn plays_alike(one: Scene, other: Scene) -> Bool {
-  has_same_tiles(one, other) and one.wish == other.wish
-}
-
 // A claim can't call a function that edits its argument, so it calls this.
 fn Scene.after(take self, move: Move) -> Scene {
   proved require @allows(move)
@@ -504,26 +503,25 @@ fn Scene.after(take self, move: Move) -> Scene {
   next
 }
 
-// Whatever was asked, and under either rules, a deal begins alike and each move draws alike.
+// Under either rules, a deal begins alike.
 pub proof fn requests_change_no_deal(deal: Int) {
   claim if Scene.new(deal) returns one {
-    if Scene.new(deal, rules: :original) returns other { plays_alike(one, other) }
+    if Scene.new(deal, rules: :original) returns other {
+      has_same_tiles(one, other) and one.wish == other.wish
+    }
   }
 }
 
-pub proof fn requests_change_no_draw(one: Scene, other: Scene, move: Move) {
-  require plays_alike(one, other) and one.allows(move) and other.allows(move)
-  claim if one.after(move) returns next {
-    if other.after(move) returns other_next { plays_alike(next, other_next) }
-  }
-}
-
-// Whatever the player hopes for or has corrected, the same move leaves the same board, racks and
-// undrawn tiles. By `partners_cannot_peek`, the partners then go on moving and hoping alike.
-pub proof fn corrections_change_no_draw(one: Scene, other: Scene, move: Move) {
+// Whatever was asked, and whatever the player hopes for or has corrected, the same move leaves the
+// same board, racks and undrawn tiles. By `partners_cannot_peek`, the partners then go on moving
+// and hoping alike. If the player's hope was the same, it still is.
+pub proof fn same_move_draws_alike(one: Scene, other: Scene, move: Move) {
   require has_same_tiles(one, other) and one.allows(move) and other.allows(move)
   claim if one.after(move) returns next {
-    if other.after(move) returns other_next { has_same_tiles(next, other_next) }
+    if other.after(move) returns other_next {
+      has_same_tiles(next, other_next)
+        and if one.wish == other.wish { next.wish == other_next.wish }
+    }
   }
 }
 
