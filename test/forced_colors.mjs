@@ -4,7 +4,7 @@ import { readFileSync } from "node:fs"
 import { setTimeout as sleep } from "node:timers/promises"
 import { withTab } from "./support/chromium.mjs"
 
-const everyWord = ".word, .tile, .wish, .letters li, .placed, .program li, .story b, .open-rack li, .hope, .row-link"
+const everyWord = ".word, .tile, .letters li, .placed, .program li, .story b, .open-rack li, .hope, .row-link"
 const everyBar = ".meter, .gauge"
 
 await withTab(process.env.SITE, async (send, address) => {
@@ -73,7 +73,7 @@ await withTab(process.env.SITE, async (send, address) => {
   await checkAll("an empty board")
   await click(".tile")
   await checkAll("a lifted tile")
-  await playUntil(".tile.wished:enabled")
+  await playUntil(".tile.hoped-for:enabled")
   await checkAll("the tile for a hope")
   await playUntil(".applause")
   await checkAll("a pause")

@@ -36,9 +36,9 @@ test "a word that the player didn't mean counts once" {
   tab = open_first_deal()
   tab.click("Tile N")
   tab.click("NIGHT")
-  expect tab.texts(css(".wish")) == ["You hope for NIGHT"]
+  expect tab.texts(css(".hope")) == ["You hope for NIGHT"]
   wait(3.1s)
-  expect tab.texts(css(".wish")) == ["No word in mind yet"]
+  expect tab.texts(css(".hope")) == ["No word in mind yet"]
   wait(1.4s)
   expect advice(tab) == "It isn't what you first meant, but it earns 3 applause."
   expect tab.texts(css(".program .done")) == ["NOD +3"]

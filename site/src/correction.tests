@@ -55,7 +55,7 @@ test "the word that an opening is corrected to earns the double" {
   tab.click("BLOOM")
   expect_opened_for(tab, "BLOOM")
   expect spelled(tab) == "B" and your_rack(tab) == "AGILNPR" and offers_correction(tab)
-  expect tab.texts(css(".wish")) == ["You hope for BLOOM"]
+  expect tab.texts(css(".hope")) == ["You hope for BLOOM"]
   wait(1.05s)
   expect spelled(tab) == "BL" and not offers_correction(tab)
   hesitate_at_blo(tab)

@@ -13,7 +13,7 @@ test "the curtain call adds up the scene, and a new scene starts from nothing" {
   expect tab.texts(css(".story .earned")) == ["+22", "+8", "+4", "+5", "+4", "+8", "+0"]
   expect tab.has_text(css(".story li:nth-child(4)"), "The puppet waves a paper boat out to sea.")
   expect tab.texts(css(".story small"))[1..3] == ["Just as Ines meant.", "Otto meant DROWSE."]
-  expect tab.texts(css(".program .understood span")) == ["ASTRAL", "MEET", "GOLD"]
+  expect tab.texts(css(".program .as-meant span")) == ["ASTRAL", "MEET", "GOLD"]
   expect headline(tab) == "Warm applause"
   expect advice(tab) == "51 applause. You finished 6 of 7 words, 3 of them as first meant."
 

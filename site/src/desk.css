@@ -32,12 +32,12 @@
 }
 .tile:disabled { opacity: 0.42 }
 @media (hover: hover) { .tile:enabled:hover { translate: 0 -3px } }
-.tile.wished, .tile[aria-pressed="true"] { background: var(--seat) }
+.tile.hoped-for, .tile[aria-pressed="true"] { background: var(--seat) }
 .tile[aria-pressed="true"]:enabled { translate: 0 -7px }
 
 @media (forced-colors: active) {
   .tile:disabled { border-style: dashed; opacity: 1 }
-  .tile.wished { border-width: 4px }
+  .tile.hoped-for { border-width: 4px }
   .tile[aria-pressed="true"] { background: Highlight; box-shadow: none; color: HighlightText }
 }
 
@@ -45,14 +45,14 @@
 .mind { flex: 1; display: grid; line-height: 1.1 }
 .mind small { line-height: inherit }
 .play-blank { border: 2px solid var(--gold); color: var(--gold); font-weight: 600 }
-.wish { color: var(--faint) }
-.wish b { color: var(--seat); letter-spacing: 0.08em }
+.hope { color: var(--faint) }
+.hope b { color: var(--seat); letter-spacing: 0.08em }
 
 /* On a narrow desk, the hope may take two lines beside the buttons, so the warning goes below. */
 @container (max-width: 24rem) {
   .hesitation { flex-wrap: wrap; gap: 2px 6px }
   .mind { display: contents }
-  .wish { flex: 1; align-content: center; min-height: 2rem }
+  .hope { flex: 1; align-content: center; min-height: 2rem }
   .warning { order: 1; flex-basis: 100% }
   .play-blank { padding-inline: 6px }
 }

@@ -53,11 +53,12 @@ view Applause(attempt: Attempt) {
 
 view Tile(letter: Letter) {
   live spelled = game.scene.board.spelled
-  live is_wished = game.scene.wish is some(wish) and words.next_letter(wish, @spelled) == letter
+  live is_hoped_for =
+    game.scene.your_hope is some(hope) and words.next_letter(hope, @spelled) == letter
 
   <button
     class="tile plain"
-    class.wished={@is_wished}
+    class.hoped-for={@is_hoped_for}
     aria-label="Tile {rack.name(letter)}"
     aria-pressed={game.lifted == letter}
     disabled={not game.is_your_turn or not words.followers(@spelled).has(letter)}
@@ -71,9 +72,9 @@ view Tile(letter: Letter) {
 view Hesitation() {
   <div class="hesitation">
     <div class="mind">
-      <p class="wish">
-        if game.scene.wish is some(wish) {
-          "You hope for " <b>{wish}</b>
+      <p class="hope">
+        if game.scene.your_hope is some(hope) {
+          "You hope for " <b>{hope}</b>
         } else {
           "No word in mind yet"
         }

@@ -125,7 +125,7 @@ test "the only word that's left becomes the hope unpicked, and a blank can be pl
   play_until(tab, () => tab.texts(css(".total")) == ["15 applause"] and spelled(tab) == "A")
   tab.click("ASTER")
   wait_for_partners()
-  expect spelled(tab) == "ASTR" and tab.texts(css(".wish")) == ["You hope for ASTRAL"]
+  expect spelled(tab) == "ASTR" and tab.texts(css(".hope")) == ["You hope for ASTRAL"]
   tab.press("?")
   expect headline(tab) == "You played a blank as A. Ines is thinking…"
   play_until(tab, () => is_paused(tab))
@@ -142,8 +142,8 @@ test "on a narrow phone, a tap where Hesitate was while Otto thought keeps the b
   wait_for_move(tab)
   spot = tab.bounding_box("Hesitate")
   wait_for_move(tab)
-  expect tab.texts(css(".wish, .play-blank")) == ["You hope for BLOOM", "Blank as O"]
-  expect_in_sight(tab, [css(".wish"), css(".play-blank"), "Hesitate"], width, 700)
+  expect tab.texts(css(".hope, .play-blank")) == ["You hope for BLOOM", "Blank as O"]
+  expect_in_sight(tab, [css(".hope"), css(".play-blank"), "Hesitate"], width, 700)
   tap_spot(tab, spot)
   expect headline(tab) == "You hesitated. Ines is thinking…" and blanks(tab) == "1 blank"
   wait_for_partners()
@@ -154,8 +154,8 @@ test "the narrowest phone has room for the hope, the warning and both buttons" {
   set_time_limit(120s)
   tab = open_on_phone(64, 320, 700)
   spell_aste(tab)
-  expect tab.texts(css(".wish, .play-blank")) == ["You hope for ASTER", "Blank as R"]
-  expect_in_sight(tab, [css(".wish"), css(".warning"), css(".play-blank"), "Hesitate"], 320, 700)
+  expect tab.texts(css(".hope, .play-blank")) == ["You hope for ASTER", "Blank as R"]
+  expect_in_sight(tab, [css(".hope"), css(".warning"), css(".play-blank"), "Hesitate"], 320, 700)
   tab.tap(css(".play-blank"))
   expect tab.texts(css(".program .done")) == ["ASTER +15"]
 }
@@ -166,13 +166,13 @@ fn places_of_hesitate(tab: BrowserTab) -> List<(F64, F64)> {
   [320, 344, 360, 390, 430, 560, 700, 1280].map(width => {
     tab.resize(width, 1200)
     (page, rack) = (tab.bounding_box(css("html")), tab.bounding_box(css(".rack")))
-    parts = tab.bounding_boxes(css(".wish, .warning, .hesitation button"))
+    parts = tab.bounding_boxes(css(".hope, .warning, .hesitation button"))
     for at, part in parts {
       expect part.x >= rack.x and part.x + part.width <= rack.x + rack.width
       expect not parts[..at].any(other => other.overlaps(part))
     }
 
-    expect not tab.overflows_horizontally(css("html, .wish"))
+    expect not tab.overflows_horizontally(css("html, .hope"))
     place = tab.bounding_box("Hesitate")
     (place.x, place.y - page.y)
   })

@@ -9,12 +9,12 @@ import ./words { Gesture }
 pub fn of(
   turns: [Turn],
   racks: BySeat<Rack>,
-  wish: Text?,
+  your_hope: Text?,
   asked: [Gesture],
   correction: Text? = none,
 ) -> Text {
   lines = turns.map(turn_line)
-    + ["{tiles(racks)} {wish else "-"}{corrected(correction)}"]
+    + ["{tiles(racks)} {your_hope else "-"}{corrected(correction)}"]
     + asked.map(gesture => Text(gesture.name))
   fnv.hash_64(lines.join("\n")).hex(16)
 }

@@ -120,8 +120,8 @@ pub fn choose_word(word: Str) {
 pub fn choose_tile(letter: Letter) {
   if not @is_your_turn or not @scene.your_rack().has(letter) { return }
   candidates = words.continued_by(@scene.board.spelled, letter)
-  if @scene.wish is some(wish) and candidates.has(wish) {
-    choose_word(copy wish)
+  if @scene.your_hope is some(hope) and candidates.has(hope) {
+    choose_word(copy hope)
   } else if candidates is [only] {
     choose_word(only)
   } else if @lifted == letter {

@@ -50,7 +50,7 @@ fn take_step(edit scene: Scene, step: Step) -> Bool {
   match step {
     :pick(word) => {
       scene.hope_for(word)
-      scene.wish == word
+      scene.your_hope == word
     }
     :correct(word) => scene.correct_opening(word)
     :play => scene.play_your_letter()

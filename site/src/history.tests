@@ -9,13 +9,13 @@ const kept_before_requests = `{"deal":1,"steps":[{"pick":"BLOOM"},"play",{"pick"
 // If this fails, the scenes that people's browsers are keeping may no longer come back.
 test "a scene that this page kept on an earlier visit comes back" {
   history = from_text(kept_at_blo) else panic("it wasn't brought back")
-  expect history.scene.board.spelled == "BLO" and history.scene.wish == "BLOOM"
+  expect history.scene.board.spelled == "BLO" and history.scene.your_hope == "BLOOM"
   expect history.to_text() == kept_at_blo
 }
 
 test "a scene that was kept before there were requests has none, however often it comes back" {
   history = from_text(kept_before_requests) else panic("it wasn't brought back")
-  expect history.scene.board.spelled == "BLO" and history.scene.wish == "BLOOM"
+  expect history.scene.board.spelled == "BLO" and history.scene.your_hope == "BLOOM"
   expect history.rules == :original and history.scene.standing.asked.is_empty()
   expect history.to_text() == kept_before_requests.replace(`"steps"`, `"rules":"original","steps"`)
   expect from_text(history.to_text())?.rules == :original
@@ -103,7 +103,7 @@ test "a scene that's brought back now and then stays the same as one that never 
       history = from_text(history.to_text()) else panic("it wasn't brought back")
     }
 
-    expect history.scene.board == stayed.board and history.scene.wish == stayed.wish
+    expect history.scene.board == stayed.board and history.scene.your_hope == stayed.your_hope
     expect history.scene.standing == stayed.standing
     expect history.scene.correctable_opening() == stayed.correctable_opening()
   }

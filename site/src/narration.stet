@@ -39,7 +39,7 @@ pub fn story_line(ending: Ending) -> Text {
 }
 
 pub fn describe_meaning(attempt: Attempt, revealed: [Turn]) -> Text {
-  if attempt.is_understood {
+  if attempt.is_as_meant {
     "Just as {opener_name(attempt)} meant."
   } else {
     meant =
@@ -50,8 +50,8 @@ pub fn describe_meaning(attempt: Attempt, revealed: [Turn]) -> Text {
 
 pub fn summary(attempts: [Attempt]) -> Text {
   finished = attempts.count(attempt => attempt.ending is :finished(_))
-  understood = attempts.count(attempt => attempt.is_understood)
-  "{review.applause(attempts)} applause. You finished {finished} of {attempts.size} words, {understood} of them as first meant."
+  as_meant = attempts.count(attempt => attempt.is_as_meant)
+  "{review.applause(attempts)} applause. You finished {finished} of {attempts.size} words, {as_meant} of them as first meant."
 }
 
 pub fn describe_applause(attempt: Attempt) -> Text {
@@ -61,7 +61,7 @@ pub fn describe_applause(attempt: Attempt) -> Text {
     "The word is lost, but the racks are filled again."
   } else if attempt.is_repeat {
     "The audience has seen that word already: {earned}."
-  } else if attempt.is_understood {
+  } else if attempt.is_as_meant {
     "That's just what {opener} meant, so it counts double: {earned}."
   } else {
     "It isn't what {opener} first meant, but it earns {earned}."

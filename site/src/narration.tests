@@ -2,7 +2,7 @@ test "a repeated word is explained as one, even if it was meant" {
   attempt = Attempt {
     ending: :finished("OWL"),
     opener: :ines,
-    is_understood: true,
+    is_as_meant: true,
     is_repeat: true,
     request_met: none,
     first_turn: 0,
@@ -18,7 +18,7 @@ test "the summary counts neither a dropped word nor one that came out differentl
   meant = Attempt {
     ending: :finished("OWL"),
     opener: :you,
-    is_understood: true,
+    is_as_meant: true,
     is_repeat: false,
     request_met: none,
     first_turn: 0,
@@ -27,8 +27,8 @@ test "the summary counts neither a dropped word nor one that came out differentl
 
   attempts = [
     meant,
-    Attempt { ..meant, ending: :finished("OAR"), is_understood: false },
-    Attempt { ..meant, ending: :dropped("OW"), is_understood: false },
+    Attempt { ..meant, ending: :finished("OAR"), is_as_meant: false },
+    Attempt { ..meant, ending: :dropped("OW"), is_as_meant: false },
   ]
   expect summary(attempts) == "9 applause. You finished 2 of 3 words, 1 of them as first meant."
 }

@@ -21,7 +21,7 @@ fn finish_bloom_on_phone() -> BrowserTab {
 
 fn expect_second_word_untouched(tab: BrowserTab) {
   expect spelled(tab) == "" and your_rack(tab) == "AGHILNPR" and headline(tab) == "Your turn."
-  expect tab.texts(css(".wish")) == ["No word in mind yet"]
+  expect tab.texts(css(".hope")) == ["No word in mind yet"]
 }
 
 test "a tap just after a pause has ended by itself plays nothing, then or later" {

@@ -28,7 +28,7 @@ view Entry(attempt: Attempt, is_replayed: Bool) {
   <li
     class="done"
     class.dropped={attempt.ending is :dropped(_)}
-    class.understood={attempt.is_understood}
+    class.as-meant={attempt.is_as_meant}
     class.replayed={is_replayed}
   >
     <button

@@ -88,7 +88,7 @@ view Word(word: Text) {
     class.requested={@request is not none}
     aria-label={word}
     aria-description={@request.map(gesture => "Would meet the request for the {gesture.noun()}")}
-    aria-pressed={game.scene.wish == word}
+    aria-pressed={game.scene.your_hope == word}
     on.click={game.choose_word(word)}
   >
     <span class="down">{@board.spelled}</span>

@@ -137,7 +137,7 @@ test "choosing a word during a partner's turn changes the player's hope, and pla
   tab.click("BLOOM")
   wait_for_panel()
   tab.click("BALLAD")
-  expect tab.texts(css(".wish")) == ["You hope for BALLAD"] and spelled(tab) == "B"
+  expect tab.texts(css(".hope")) == ["You hope for BALLAD"] and spelled(tab) == "B"
   wait_for_partners_after_opening()
   expect offered(tab) == ["BLOOM"] and tab.count(css(".choices")) == 0
   tab.click("BLOOM")
@@ -159,7 +159,7 @@ test "a double click doesn't choose whichever word has moved under the pointer" 
   tab.resize(1280, 720)
   tab.click("Tile A")
   tab.double_click("AROMA")
-  expect spelled(tab) == "A" and tab.texts(css(".wish")) == ["You hope for AROMA"]
+  expect spelled(tab) == "A" and tab.texts(css(".hope")) == ["You hope for AROMA"]
   expect advice(tab).starts_with("You've opened for AROMA.")
 }
 

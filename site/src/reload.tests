@@ -7,7 +7,7 @@ import ./helpers {
 
 with test_tabs
 
-fn wish(tab: BrowserTab) -> Text { tab.texts(css(".wish")).join("") }
+fn hope(tab: BrowserTab) -> Text { tab.texts(css(".hope")).join("") }
 
 test "a reload brings back the letters, the turn, the rack, the hope and the cards" {
   tab = open_first_deal()
@@ -15,7 +15,7 @@ test "a reload brings back the letters, the turn, the rack, the hope and the car
   (figures, screen) = (tab.texts(css(".figure")), tab.screen())
   tab.reload()
   expect headline(tab) == "Otto played O. Your turn." and spelled(tab) == "BLO"
-  expect your_rack(tab) == "AGILNPR" and wish(tab) == "You hope for BLOOM"
+  expect your_rack(tab) == "AGILNPR" and hope(tab) == "You hope for BLOOM"
   expect figures.size == 32 and tab.texts(css(".figure")) == figures
   expect tab.screen() == screen
 }
@@ -41,7 +41,7 @@ test "a word that was picked and never played comes back, and is in the replay" 
   wait_for_panel()
   tab.click("BIRD")
   tab.reload()
-  expect wish(tab) == "You hope for BIRD" and headline(tab) == "You played B. Ines is thinking…"
+  expect hope(tab) == "You hope for BIRD" and headline(tab) == "You played B. Ines is thinking…"
   wait(3.1s)
   expect headline(tab) == "Ines played L. Otto is thinking…"
 
@@ -314,7 +314,7 @@ test "a link with a bad deal opens the kept scene, which goes on being kept" {
   spell_blo(tab)
   kept = tab.stored(:local, "scene")
   tab.visit("/?deal=abc")
-  expect spelled(tab) == "BLO" and wish(tab) == "You hope for BLOOM" and your_rack(tab) == "AGILNPR"
+  expect spelled(tab) == "BLO" and hope(tab) == "You hope for BLOOM" and your_rack(tab) == "AGILNPR"
   expect not tab.is_visible(apology) and tab.stored(:local, "scene") == kept
   tab.click("Hesitate")
   tab.reload()

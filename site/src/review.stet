@@ -13,7 +13,7 @@ pub data Attempt {
   ending: Ending,
   opener: Seat,
   // Whether the word that came out is the one that its first letter was played for.
-  is_understood: Bool,
+  is_as_meant: Bool,
   is_repeat: Bool,
   request_met: Gesture?,
   first_turn: Size,
@@ -35,7 +35,7 @@ pub fn Attempt.applause_for_word(self) -> Int {
   }
 
   :finished(word) = @ending else return 0
-  if @is_repeat { 1 } else if @is_understood { 2 * word.size } else { word.size }
+  if @is_repeat { 1 } else if @is_as_meant { 2 * word.size } else { word.size }
 }
 
 pub fn Attempt.label(self) -> Text {
@@ -68,7 +68,7 @@ spec fn earned_before(end: Int, turns: [Play]) -> Int {
 spec fn is_true_of(attempt: Attempt, turns: [Play]) -> Bool {
   attempt.first_turn <= attempt.last_turn < turns.size
     and turns[attempt.last_turn].ending == attempt.ending
-    and turns[attempt.last_turn].is_as_meant == attempt.is_understood
+    and turns[attempt.last_turn].is_as_meant == attempt.is_as_meant
     and turns[attempt.last_turn].request_met == attempt.request_met
     and attempt.applause() == earned_at(attempt.last_turn, turns)
     and every at in attempt.first_turn..attempt.last_turn { turns[at].ending is none }
@@ -109,7 +109,7 @@ pub fn attempts(turns: [Play]) -> List<Attempt> {
     found.push(Attempt {
       ending,
       opener: opening.mover,
-      is_understood: turn.is_as_meant,
+      is_as_meant: turn.is_as_meant,
       is_repeat: ending is :finished(_) and found.any(earlier => earlier.ending == ending),
       request_met: turn.request_met,
       first_turn,

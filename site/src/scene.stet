@@ -21,7 +21,7 @@ part scene/blanks, scene/encore, scene/secrets, scene/certainties
 pub type Scene {
   pub readonly board: Board,
   // The word that the player has in mind. It's forgotten once it's out of reach.
-  pub readonly wish: Text? = none,
+  pub readonly your_hope: Text? = none,
   pub readonly standing: Standing,
   // The word that the player has put in place of the one that they've just opened for. It goes into
   // the record with Ines's answer.
@@ -43,13 +43,13 @@ pub type Scene {
       else => false
     }
   }
-  // Any method, even one that's added later, either makes one legal move or changes only the wish
-  // and the correction.
+  // Any method, even one that's added later, either makes one legal move or changes only the
+  // player's hope and the correction.
   claim every method {
     if @turns[(old @turns).size..] is [turn] {
       (old self).allows(turn.move) and has_made(self, old self, turn.move)
     } else {
-      identical(self, Scene { ..old self, wish: @wish, correction: @correction })
+      identical(self, Scene { ..old self, your_hope: @your_hope, correction: @correction })
     }
   }
 
@@ -66,7 +66,7 @@ pub type Scene {
 
   // Hopes (scene/hopes.stet)
   claim every turn in @turns { has_real_hopes(turn) }
-  claim if @wish is some(word) { words.is_within_reach(word, @board.spelled) }
+  claim if @your_hope is some(word) { words.is_within_reach(word, @board.spelled) }
 
   // Corrections (scene/corrections.stet)
   // Only the player's opening letter is ever corrected, to a word that begins with it, and only
@@ -130,7 +130,7 @@ pub type Scene {
 // The same deal always begins with the same racks.
 pub fn Scene.new(deal: Int, rules: Rules = :with_requests) -> Scene {
   claim identical(result.board, Board())
-  claim result.turns.is_empty() and result.wish is none
+  claim result.turns.is_empty() and result.your_hope is none
   claim result.standing == Standing(deal, rules)
 
   var bag = random.new(deal)

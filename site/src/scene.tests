@@ -39,7 +39,7 @@ test "three hands spell a word, and each turn records what all three hoped for" 
   expect scene.turns[2].hopes == BySeat<Text?> { you: "WREN", ines: "WREN", otto: "WREN" }
   expect scene.turns[3].racks
     == BySeat { you: Rack("ABDGLNS"), ines: Rack("BDGLMNP"), otto: Rack("BDGLMNP") }
-  expect scene.wish is none
+  expect scene.your_hope is none
 }
 
 test "a hope that came to nothing stays in the record" {
@@ -60,14 +60,14 @@ test "the player can't play without a word in mind, without its letter, or out o
   var scene = scene_with("ABDGLRSW", rack_for_wr, rack_for_e)
   expect not scene.play_your_letter()
   scene.hope_for("WOLF")
-  expect scene.wish is none
+  expect scene.your_hope is none
   scene.hope_for("MOON")
   expect not scene.play_your_letter() and not scene.let_partner_move()
   scene.hope_for("WREN")
   expect scene.play_your_letter()
   expect not scene.play_your_letter() and not scene.hesitate()
   scene.hope_for("MOON")
-  expect scene.wish == "WREN" and scene.turns.size == 1
+  expect scene.your_hope == "WREN" and scene.turns.size == 1
 }
 
 test "a blank is played only on the player's turn, in a word that has begun, as a letter they lack" {
@@ -103,7 +103,9 @@ fn applause_for_wren(edit scene: Scene) -> Int {
 test "the last correction earns the double, and the opening's own turn isn't revised" {
   var scene = opened_for("WISH")
   expect scene.correct_opening("WHALE") and scene.correct_opening("WREN")
-  expect scene.correctable_opening() == "WREN" and scene.wish == "WREN" and scene.turns.size == 1
+  expect scene.correctable_opening() == "WREN"
+    and scene.your_hope == "WREN"
+    and scene.turns.size == 1
   expect applause_for_wren(edit scene) == 8
   expect scene.turns[0].hopes.you == "WISH" and scene.turns[1].hopes.you == "WREN"
   expect scene.turns.map(turn => turn.correction) == [none, some("WREN"), none, none]
@@ -273,7 +275,7 @@ test "no bar counts on a tile that has gone into the word, or that will have by 
   }
 }
 
-test "a partner's move and hope don't depend on what the others hold, or on the player's wish" {
+test "a partner's move and hope don't depend on what the others hold, or on the player's hope" {
   var one = scene_with("ABDEGHIS", "AEHLNPRT", "ABDEGHIL")
   var other = scene_with("MNOPRSTW", "AEHLNPRT", "MNOPRSTW")
   one.hope_for("SHIP")

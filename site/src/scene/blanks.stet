@@ -6,7 +6,7 @@ pub fn Scene.letter_for_blank(self) -> Letter? {
   claim every letter: Letter { (result == letter) == @allows(:blank(letter)) }
 
   if not @is_your_turn() or @standing.blanks <= 0 or @board.spelled.is_empty() { return none }
-  letter = try words.next_letter(try @wish, @board.spelled)
+  letter = try words.next_letter(try @your_hope, @board.spelled)
   if @racks.you.has(letter) { none } else { letter }
 }
 

@@ -16,16 +16,16 @@ pub fn Scene.correctable_opening(self) -> Text? {
 pub fn Scene.correct_opening(edit self, word: Str) -> Bool {
   claim result == (awaits_answer(@turns) and words.is_within_reach(word, @board.spelled))
   claim if result {
-    @wish == word and @correctable_opening() == word
+    @your_hope == word and @correctable_opening() == word
   } else {
     identical(self, old self)
   }
 
-  claim identical(self, Scene { ..old self, wish: @wish, correction: @correction })
+  claim identical(self, Scene { ..old self, your_hope: @your_hope, correction: @correction })
 
   played_for = unanswered_opening(@turns) else return false
   @hope_for(word)
-  if @wish != word { return false }
+  if @your_hope != word { return false }
   @correction = if word == played_for { none } else { word }
   true
 }

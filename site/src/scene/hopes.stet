@@ -3,7 +3,7 @@ part of scene
 
 fn Scene.hope_of(self, seat: Seat) -> Text? {
   if seat == :you {
-    @wish
+    @your_hope
   } else if seat == @board.mover {
     @partners_decision().hope
   } else {
@@ -25,13 +25,16 @@ spec fn has_real_hopes(turn: Turn) -> Bool {
 
 // The player may change their mind at any time, but only to a word that's within reach.
 pub fn Scene.hope_for(edit self, word: Str) {
-  claim @wish == if words.is_within_reach(word, @board.spelled) { some(word) } else { old @wish }
-  claim identical(self, Scene { ..old self, wish: @wish })
+  claim @your_hope
+    == if words.is_within_reach(word, @board.spelled) { some(word) } else { old @your_hope }
+  claim identical(self, Scene { ..old self, your_hope: @your_hope })
 
-  if words.listed.has(word) and words.next_letter(word, @board.spelled) is not none { @wish = word }
+  if words.listed.has(word) and words.next_letter(word, @board.spelled) is not none {
+    @your_hope = word
+  }
 }
 
-fn wish_at(spelled: Str, earlier: Text?) -> Text? {
+fn hope_at(spelled: Str, earlier: Text?) -> Text? {
   claim is_kept_hope(result, earlier, spelled)
 
   reachable = words.within_reach(spelled)
@@ -57,8 +60,8 @@ spec fn is_kept_hope(hope: Text?, earlier: Text?, spelled: Str) -> Bool {
 // The end of a word clears the player's hope.
 spec fn has_kept_hope(after: Scene, before: Scene) -> Bool {
   if has_ended_word(after, before) {
-    after.wish is none
+    after.your_hope is none
   } else {
-    is_kept_hope(after.wish, before.wish, after.board.spelled)
+    is_kept_hope(after.your_hope, before.your_hope, after.board.spelled)
   }
 }

@@ -5,7 +5,7 @@ pub fn Scene.is_your_turn(self) -> Bool { not @is_over() and @board.mover == :yo
 
 // Plays the next letter of the word that the player has in mind, if that's allowed.
 pub fn Scene.play_your_letter(edit self) -> Bool {
-  spec next = if old @wish is some(word) {
+  spec next = if old @your_hope is some(word) {
     words.next_letter(word, old @board.spelled)
   } else {
     none
@@ -19,7 +19,7 @@ pub fn Scene.play_your_letter(edit self) -> Bool {
   }
 
   if not @is_your_turn() { return false }
-  word = @wish else return false
+  word = @your_hope else return false
   letter = words.next_letter(word, @board.spelled) else return false
   if not @racks.you.has(letter) { return false }
   @commit(:add(letter))
@@ -53,16 +53,17 @@ fn Scene.partners_decision(self) -> partner.Decision {
   partner.take_turn(@racks.of(@board.mover), @board)
 }
 
-// Until the scene is over, the player may hesitate or play toward their wish, and a partner has to
+// Until the scene is over, the player may hesitate or play toward their hope, and a partner has to
 // do as it has decided.
 spec fn Scene.allows(self, move: Move) -> Bool {
   if @is_over() { return false }
   if @board.mover != :you { return move == @partners_decision().move }
-  is_wished = @wish is some(word) and words.next_letter(word, @board.spelled) == move.letter()
+  is_hoped_for =
+    @your_hope is some(word) and words.next_letter(word, @board.spelled) == move.letter()
   match move {
-    :add(letter) => is_wished and @racks.you.has(letter)
+    :add(letter) => is_hoped_for and @racks.you.has(letter)
     :blank(letter) =>
-      is_wished and not @racks.you.has(letter) and @board.spelled != "" and @standing.blanks > 0
+      is_hoped_for and not @racks.you.has(letter) and @board.spelled != "" and @standing.blanks > 0
     :hesitate => true
   }
 }
@@ -107,9 +108,9 @@ fn Scene.commit(edit self, move: Move) {
   proof if turn.ending is some(:finished(word)) { words.no_word_is_one_letter(word) }
   @standing = @standing.after(move, turn.ending)
   if turn.ending is none {
-    @wish = wish_at(@board.spelled, @wish)
+    @your_hope = hope_at(@board.spelled, @your_hope)
   } else {
-    @wish = none
+    @your_hope = none
     @racks = draws.refilled_racks(@racks, edit @bag)
   }
 

@@ -29,7 +29,7 @@ spec fn has_recorded(after: Scene, before: Scene, move: Move) -> Bool {
     and turn.racks == before.racks
     and turn.standing == before.standing
     and turn.correction == before.correction
-    and turn.hopes.you == before.wish
+    and turn.hopes.you == before.your_hope
     and every seat: Seat { turn.hopes.of(seat) == before.hope_of(seat) }
 }
 
@@ -50,7 +50,7 @@ pub fn Scene.revealed(self) -> List<Turn> {
 
 // This is only for telling whether a scene has come back as it was, and is never shown.
 pub fn Scene.fingerprint(self) -> Text {
-  fingerprint.of(@turns, @racks, @wish, @standing.asked, correction: @correction)
+  fingerprint.of(@turns, @racks, @your_hope, @standing.asked, correction: @correction)
 }
 
 // Until the scene is over, what the page can read is the same whatever the partners hold and hope
@@ -64,7 +64,7 @@ pub proof fn page_cannot_peek(one: Scene, other: Scene, seen: [Play]) {
 }
 
 // A partner moves and hopes in the same way whatever the other racks, the bag, the requests, the
-// player's blanks, wish and correction, and the earlier hopes may be.
+// player's blanks, hope and correction, and the earlier hopes may be.
 pub proof fn partners_cannot_peek(one: Scene, other: Scene, seat: Seat) {
   require seat != :you and identical(one.board, other.board)
   require one.racks.of(seat) == other.racks.of(seat)

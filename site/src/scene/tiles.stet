@@ -22,7 +22,7 @@ spec fn has_same_tiles(one: Scene, other: Scene) -> Bool {
 pub proof fn requests_change_no_deal(deal: Int) {
   claim if Scene.new(deal) returns one {
     if Scene.new(deal, rules: :original) returns other {
-      has_same_tiles(one, other) and one.wish == other.wish
+      has_same_tiles(one, other) and one.your_hope == other.your_hope
     }
   }
 }
@@ -35,7 +35,7 @@ pub proof fn same_move_draws_alike(one: Scene, other: Scene, move: Move) {
   claim if one.after(move) returns next {
     if other.after(move) returns other_next {
       has_same_tiles(next, other_next)
-        and if one.wish == other.wish { next.wish == other_next.wish }
+        and if one.your_hope == other.your_hope { next.your_hope == other_next.your_hope }
     }
   }
 }
