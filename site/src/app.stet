@@ -1,8 +1,8 @@
+import ./card { Card }
 import ./curtain_call { CurtainCall }
 import ./desk { Desk }
 import ./game
 import ./masthead { Masthead }
-import ./notes { Notes }
 import ./open_rack { OpenRack }
 import ./program { Program }
 import ./replay
@@ -24,7 +24,7 @@ view Page() {
       <ReplayDesk turn={turn} position={position}/>
     } else {
       <div class="partners">
-        for partner in seat.partners { <Notes seat={partner}/> }
+        for partner in seat.partners { <Card seat={partner}/> }
       </div>
       if game.is_over { <CurtainCall/> } else { <Desk/> }
     }

@@ -2,7 +2,7 @@ import ./requests { Standing }
 
 const dealt = BySeat { you: Rack("ABGILNPR"), ines: Rack("HLMORSTW"), otto: Rack("ADEIMOPR") }
 
-const opening = Turn {
+const answer = Turn {
   mover: :ines,
   spelled: "B",
   move: :add('L'),
@@ -15,30 +15,30 @@ const opening = Turn {
 // A later version of the page could differ from this one in any one of these.
 test "another move, ending, hope, correction, rack or request gives another fingerprint" {
   var turns: List<Turn> = [
-    opening,
-    Turn { ..opening, mover: :otto },
-    Turn { ..opening, spelled: "A" },
-    Turn { ..opening, move: :add('R') },
-    Turn { ..opening, move: :blank('L') },
-    Turn { ..opening, move: :hesitate },
-    Turn { ..opening, ending: :finished("BL") },
-    Turn { ..opening, ending: :dropped("BL") },
-    Turn { ..opening, correction: "BIRD" },
-    Turn { ..opening, correction: "BELL" },
+    answer,
+    Turn { ..answer, mover: :otto },
+    Turn { ..answer, spelled: "A" },
+    Turn { ..answer, move: :add('R') },
+    Turn { ..answer, move: :blank('L') },
+    Turn { ..answer, move: :hesitate },
+    Turn { ..answer, ending: :finished("BL") },
+    Turn { ..answer, ending: :dropped("BL") },
+    Turn { ..answer, correction: "BIRD" },
+    Turn { ..answer, correction: "BELL" },
   ]
   var found: List<Text> = [
     of([], dealt, none, []),
-    of([opening], dealt, "BLOOM", []),
-    of([opening], dealt, "BLOOM", [], correction: "BLOOM"),
-    of([opening], dealt, none, [:moon, :rose, :rain]),
-    of([opening], dealt, none, [:moon, :rose, :bird]),
+    of([answer], dealt, "BLOOM", []),
+    of([answer], dealt, "BLOOM", [], correction: "BLOOM"),
+    of([answer], dealt, none, [:moon, :rose, :rain]),
+    of([answer], dealt, none, [:moon, :rose, :bird]),
   ]
   for seat in Seat.all {
-    var racks = dealt, hopes = opening.hopes
+    var racks = dealt, hopes = answer.hopes
     racks.of(seat) = Rack("ABDEGHIL")
     hopes.of(seat) = "BELL"
-    turns.extend([Turn { ..opening, racks }, Turn { ..opening, hopes }])
-    found.push(of([opening], racks, none, []))
+    turns.extend([Turn { ..answer, racks }, Turn { ..answer, hopes }])
+    found.push(of([answer], racks, none, []))
   }
 
   found.extend(turns.map(turn => of([turn], dealt, none, [])))

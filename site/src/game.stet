@@ -154,13 +154,13 @@ pub fn go_on() {
 fn show_move() {
   @has_lost_scene = false
   @lifted = none
-  turn = @plays.last() else panic("a move has just been made")
-  next_motion = motion.for_turn(turn)
+  play = @plays.last() else panic("a move has just been made")
+  next_motion = motion.for_play(play)
   animation.play(next_motion)
   if next_motion is :perform(gesture) { career.learn(gesture) }
   if @scene.is_over() { career.record_scene(review.applause(@attempts)) }
   if @scene.correctable_opening() is not none { settle() }
-  if turn.ending is not none { @just_ended = @attempts.last() }
+  if play.ending is not none { @just_ended = @attempts.last() }
 }
 
 task move_partners {

@@ -12,9 +12,9 @@ import ./words
 // word.
 pub data Need { letter: Letter, due: Seat, percent: Int }
 
-// Whether a hand plays its tile for `letter` in the course of these turns.
-pub spec fn uses_up(turns: [Need], seat: Seat, letter: Letter) -> Bool {
-  any need in turns { need.due == seat and need.letter == letter }
+// Whether a hand plays its tile for `letter` to meet one of these needs.
+pub spec fn uses_up(earlier: [Need], seat: Seat, letter: Letter) -> Bool {
+  any need in earlier { need.due == seat and need.letter == letter }
 }
 
 pub fn needs(word: Str, own: Rack, board: Board) -> List<Need> {

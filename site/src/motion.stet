@@ -7,12 +7,12 @@ import ./words { Gesture }
 
 pub type Motion = tug(Seat) | waver(Seat) | perform(Gesture) | slump | bow
 
-pub fn for_turn(turn: Play) -> Motion {
-  match turn.ending {
+pub fn for_play(play: Play) -> Motion {
+  match play.ending {
     some(:finished(word)) =>
       :perform(words.gesture_of(word) else panic("a finished word is listed"))
     some(:dropped(_)) => :slump
-    none => if turn.move == :hesitate { :waver(turn.mover) } else { :tug(turn.mover) }
+    none => if play.move == :hesitate { :waver(play.mover) } else { :tug(play.mover) }
   }
 }
 

@@ -86,8 +86,8 @@ pub fn encore_notice(scene: Scene, just_ended: Attempt?) -> Text? {
 
 pub fn headline(scene: Scene) -> Text {
   now = if scene.is_your_turn() { "Your turn." } else { "{scene.board.mover.title} is thinking…" }
-  if scene.plays().last() is some(turn) and turn.ending is none {
-    "{describe_move(turn.mover, turn.move)}. {now}"
+  if scene.plays().last() is some(play) and play.ending is none {
+    "{describe_move(play.mover, play.move)}. {now}"
   } else {
     now
   }
@@ -143,11 +143,11 @@ pub fn describe_company(turn: Turn) -> Text {
 }
 
 // What a partner's latest move gave away.
-pub fn clue(seat: Seat, turns: [Play], board: Board) -> Text {
-  turn = turns.last_where(turn => turn.mover == seat) else return "Hasn't moved yet."
-  match turn.move {
+pub fn clue(seat: Seat, plays: [Play], board: Board) -> Text {
+  play = plays.last_where(play => play.mover == seat) else return "Hasn't moved yet."
+  match play.move {
     :hesitate =>
-      "Hesitated at {turn.spelled}, so had no {either(words.followers(turn.spelled).letters())}."
+      "Hesitated at {play.spelled}, so had no {either(words.followers(play.spelled).letters())}."
     :add(letter) | :blank(letter) => match hints.likely_meaning(seat, board) {
       some(word) => "Played {rack.name(letter)}, perhaps hoping for {word}."
       none => "Played {rack.name(letter)}."

@@ -7,13 +7,13 @@ import ./words
 
 // A letter that a word still needs, with the chance that it gets played each time that it's needed
 // if the puppeteer holds it, and if they don't.
-data Step { letter: Letter, if_held: F64, if_missing: F64 }
+data LetterChance { letter: Letter, if_held: F64, if_missing: F64 }
 
 pub type Prospect {
   pub readonly word: Text,
   pub readonly next: Letter,
   worth: F64,
-  steps: List<Step>,
+  chances: List<LetterChance>,
 }
 
 pub fn all_for(seat: Seat, board: Board) -> List<Prospect> {
@@ -30,15 +30,20 @@ pub fn all_for(seat: Seat, board: Board) -> List<Prospect> {
 
   words.listed.filter_map(word => {
     next = try words.next_letter(word, board.spelled)
-    Prospect { word, next, worth: worth_of(word, seat, board), steps: steps_to(word, seat, board) }
+    Prospect {
+      word,
+      next,
+      worth: worth_of(word, seat, board),
+      chances: letter_chances(word, seat, board),
+    }
   })
 }
 
 // The applause that a puppeteer with this rack can expect from aiming for the word.
 pub fn Prospect.value_to(self, own: Rack) -> F64 {
   var value = @worth
-  for step in @steps {
-    value *= if own.has(step.letter) { step.if_held } else { step.if_missing }
+  for chance in @chances {
+    value *= if own.has(chance.letter) { chance.if_held } else { chance.if_missing }
   }
 
   value
@@ -76,21 +81,21 @@ fn places_left(word: Str, board: Board) -> List<Place> {
 
 // The places aren't grouped in a Map. To the prover a Map can fill up, and then every claim about a
 // scene has to assume that a partner's decision returns.
-fn steps_to(word: Str, seat: Seat, board: Board) -> List<Step> {
+fn letter_chances(word: Str, seat: Seat, board: Board) -> List<LetterChance> {
   places = places_left(word, board)
-  var steps = List<Step>()
+  var chances = List<LetterChance>()
   for place in places {
     letter = place.letter
-    if steps.any(step => step.letter == letter) { continue }
+    if chances.any(chance => chance.letter == letter) { continue }
     alike = places.filter(other => other.letter == letter)
-    steps.push(Step {
+    chances.push(LetterChance {
       letter,
       if_held: chance_played(alike, chances_held(letter, board, seat, 1.0), board),
       if_missing: chance_played(alike, chances_held(letter, board, seat, 0.0), board),
     })
   }
 
-  steps
+  chances
 }
 
 fn chances_held(letter: Letter, board: Board, own_seat: Seat, own_chance: F64) -> BySeat<F64> {

@@ -9,8 +9,8 @@ fn prospect_of(word: Str, seat: Seat, board: Board) -> Prospect {
 
 // The chance that a letter gets played each time that the word needs it.
 fn chance_of_each(letter: Letter, prospect: Prospect, own: Rack) -> F64 {
-  steps = prospect.steps.filter(step => step.letter == letter)
-  Prospect { ..prospect, worth: 1.0, steps }.value_to(own)
+  chances = prospect.chances.filter(chance => chance.letter == letter)
+  Prospect { ..prospect, worth: 1.0, chances }.value_to(own)
 }
 
 fn is_near(one: F64, other: F64) -> Bool { (one - other).abs() < 0.000001 }

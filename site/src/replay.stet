@@ -46,7 +46,7 @@ pub fn play_or_pause() {
 
 fn show(at: Size) {
   @position = at
-  animation.play(motion.for_turn(game.plays[at]))
+  animation.play(motion.for_play(game.plays[at]))
 }
 
 task advance {
@@ -54,7 +54,7 @@ task advance {
 
   while not @is_at_end {
     shown = @position else return
-    seconds = motion.seconds(motion.for_turn(game.plays[shown])) + reading_time
+    seconds = motion.seconds(motion.for_play(game.plays[shown])) + reading_time
     await sleep(Duration.from_ms((seconds * 1000.0).to_int_clamped(0, 10_000)))
     if @position is some(at) { show(at + 1) }
   }

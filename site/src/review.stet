@@ -48,30 +48,30 @@ pub fn Attempt.label(self) -> Text {
 // What a turn earns. Finishing a word earns one for each letter, and double if it's the word that
 // was first meant, but only one if the scene has had it already. Meeting a request earns ten
 // more, which is never doubled.
-spec fn earned_at(at: Int, turns: [Play]) -> Int {
-  require 0 <= at < turns.size
+spec fn earned_at(at: Int, plays: [Play]) -> Int {
+  require 0 <= at < plays.size
 
-  ending = turns[at].ending else return 0
-  bonus = if turns[at].request_met is none { 0 } else { 10 }
+  ending = plays[at].ending else return 0
+  bonus = if plays[at].request_met is none { 0 } else { 10 }
   :finished(word) = ending else return bonus
-  if any earlier in 0..at { turns[earlier].ending == turns[at].ending } { return 1 + bonus }
-  bonus + if turns[at].is_as_meant { 2 * word.size } else { word.size }
+  if any earlier in 0..at { plays[earlier].ending == plays[at].ending } { return 1 + bonus }
+  bonus + if plays[at].is_as_meant { 2 * word.size } else { word.size }
 }
 
-spec fn earned_before(end: Int, turns: [Play]) -> Int {
-  require 0 <= end <= turns.size
+spec fn earned_before(end: Int, plays: [Play]) -> Int {
+  require 0 <= end <= plays.size
 
-  if end == 0 { 0 } else { earned_before(end - 1, turns) + earned_at(end - 1, turns) }
+  if end == 0 { 0 } else { earned_before(end - 1, plays) + earned_at(end - 1, plays) }
 }
 
 // An attempt runs to the first ending that it comes to, and earns what that turn does.
-spec fn is_true_of(attempt: Attempt, turns: [Play]) -> Bool {
-  attempt.first_turn <= attempt.last_turn < turns.size
-    and turns[attempt.last_turn].ending == attempt.ending
-    and turns[attempt.last_turn].is_as_meant == attempt.is_as_meant
-    and turns[attempt.last_turn].request_met == attempt.request_met
-    and attempt.applause() == earned_at(attempt.last_turn, turns)
-    and every at in attempt.first_turn..attempt.last_turn { turns[at].ending is none }
+spec fn is_true_of(attempt: Attempt, plays: [Play]) -> Bool {
+  attempt.first_turn <= attempt.last_turn < plays.size
+    and plays[attempt.last_turn].ending == attempt.ending
+    and plays[attempt.last_turn].is_as_meant == attempt.is_as_meant
+    and plays[attempt.last_turn].request_met == attempt.request_met
+    and attempt.applause() == earned_at(attempt.last_turn, plays)
+    and every at in attempt.first_turn..attempt.last_turn { plays[at].ending is none }
 }
 
 spec fn turn_after(attempts: [Attempt]) -> Int {
@@ -79,39 +79,39 @@ spec fn turn_after(attempts: [Attempt]) -> Int {
 }
 
 // The attempts that have ended so far.
-pub fn attempts(turns: [Play]) -> List<Attempt> {
-  claim every attempt in result { is_true_of(attempt, turns) }
+pub fn attempts(plays: [Play]) -> List<Attempt> {
+  claim every attempt in result { is_true_of(attempt, plays) }
 
   // No word is left out or counted twice.
   claim every number, attempt in result { attempt.first_turn == turn_after(result[..number]) }
-  claim every at in turn_after(result)..turns.size { turns[at].ending is none }
-  claim if applause(result) returns total { total == earned_before(turns.size, turns) }
+  claim every at in turn_after(result)..plays.size { plays[at].ending is none }
+  claim if applause(result) returns total { total == earned_before(plays.size, plays) }
 
   var found = List<Attempt>(), first_turn: Size = 0
-  for last_turn, turn in turns {
+  for last_turn, play in plays {
     invariant first_turn == turn_after(found) and first_turn <= last_turn
     invariant every attempt in found {
-      is_true_of(attempt, turns) and attempt.last_turn < first_turn
+      is_true_of(attempt, plays) and attempt.last_turn < first_turn
     }
 
-    invariant every at in first_turn..last_turn { turns[at].ending is none }
+    invariant every at in first_turn..last_turn { plays[at].ending is none }
     invariant every at in 0..last_turn {
-      if turns[at].ending is some(earlier) { found.any(attempt => attempt.ending == earlier) }
+      if plays[at].ending is some(earlier) { found.any(attempt => attempt.ending == earlier) }
     }
 
-    invariant found.sum(attempt => attempt.applause()) == earned_before(last_turn, turns)
+    invariant found.sum(attempt => attempt.applause()) == earned_before(last_turn, plays)
 
-    ending = turn.ending else continue
+    ending = play.ending else continue
 
     // The player may hesitate before any letter is down, and then the next hand opens.
     opening =
-      turns[first_turn..=last_turn].first_where(earlier => earlier.move != :hesitate) else turn
+      plays[first_turn..=last_turn].first_where(earlier => earlier.move != :hesitate) else play
     found.push(Attempt {
       ending,
       opener: opening.mover,
-      is_as_meant: turn.is_as_meant,
+      is_as_meant: play.is_as_meant,
       is_repeat: ending is :finished(_) and found.any(earlier => earlier.ending == ending),
-      request_met: turn.request_met,
+      request_met: play.request_met,
       first_turn,
       last_turn,
     })
@@ -122,22 +122,22 @@ pub fn attempts(turns: [Play]) -> List<Attempt> {
   found
 }
 
-// The gestures that these turns have earned, each of them once.
-pub fn gestures(turns: [Play]) -> List<Gesture> {
+// The gestures that these plays have earned, each of them once.
+pub fn gestures(plays: [Play]) -> List<Gesture> {
   Gesture.all.filter(gesture => {
-    turns.any(turn => turn.ending is some(:finished(word)) and gesture.words().has(word))
+    plays.any(play => play.ending is some(:finished(word)) and gesture.words().has(word))
   })
 }
 
 pub data Placed { letter: Letter, seat: Seat, is_blank: Bool }
 
-// The letters of the word that the last of these turns belongs to, and who played each.
-pub fn latest_letters(turns: [Play]) -> List<Placed> {
+// The letters of the word that the last of these plays belongs to, and who played each.
+pub fn latest_letters(plays: [Play]) -> List<Placed> {
   var placed = List<Placed>()
-  for turn in turns {
-    if turn.spelled.is_empty() { placed.clear() }
-    if turn.move.letter() is some(letter) {
-      placed.push(Placed { letter, seat: turn.mover, is_blank: turn.move is :blank(_) })
+  for play in plays {
+    if play.spelled.is_empty() { placed.clear() }
+    if play.move.letter() is some(letter) {
+      placed.push(Placed { letter, seat: play.mover, is_blank: play.move is :blank(_) })
     }
   }
 

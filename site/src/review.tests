@@ -21,16 +21,16 @@ fn record_of(moves: Str, meant: Str, ending: Ending) -> List<Turn> {
   })
 }
 
-fn turns_for(moves: Str, meant: Str, ending: Ending) -> List<Play> {
+fn plays_for(moves: Str, meant: Str, ending: Ending) -> List<Play> {
   record.in_public(record_of(moves, meant, ending))
 }
 
 test "a word earns one for each letter, doubled if its opener meant it, and only one if it's a repeat" {
   found = attempts(
-    turns_for("WREN", "WISH", :finished("WREN"))
-      + turns_for("ST.ORM", "STORM", :finished("STORM"))
-      + turns_for("MO...", "MOON", :dropped("MO"))
-      + turns_for("WREN", "WREN", :finished("WREN"))
+    plays_for("WREN", "WISH", :finished("WREN"))
+      + plays_for("ST.ORM", "STORM", :finished("STORM"))
+      + plays_for("MO...", "MOON", :dropped("MO"))
+      + plays_for("WREN", "WREN", :finished("WREN"))
   )
 
   expect found.map(attempt => attempt.applause()) == [4, 10, 0, 1]
@@ -40,7 +40,7 @@ test "a word earns one for each letter, doubled if its opener meant it, and only
 }
 
 test "if the player hesitates over an empty board, the next hand is the opener" {
-  found = attempts(turns_for(".OWL", "OWL", :finished("OWL")))
+  found = attempts(plays_for(".OWL", "OWL", :finished("OWL")))
   expect found.map(attempt => (attempt.opener, attempt.applause())) == [(:ines, 6)]
 }
 
@@ -51,8 +51,8 @@ test "the word that was meant is the opener's at its first letter, whatever anyo
 }
 
 test "a dropped word isn't a repeat, and doesn't make one of the word that it was going to be" {
-  dropped = turns_for("OW...", "OWL", :dropped("OW"))
-  found = attempts(dropped + dropped + turns_for("OWL", "OWL", :finished("OWL")))
+  dropped = plays_for("OW...", "OWL", :dropped("OW"))
+  found = attempts(dropped + dropped + plays_for("OWL", "OWL", :finished("OWL")))
   expect found.map(attempt => (attempt.is_repeat, attempt.applause()))
     == [(false, 0), (false, 0), (false, 6)]
 }
@@ -68,7 +68,7 @@ test "a request earns ten more, which is never doubled" {
 }
 
 test "a word that's still being spelled isn't counted" {
-  expect attempts(turns_for("OWL", "OWL", :finished("OWL"))[..2]).is_empty()
+  expect attempts(plays_for("OWL", "OWL", :finished("OWL"))[..2]).is_empty()
 }
 
 expect verdict(:original, 25) == "A polite ripple" and verdict(:original, 37) == "A polite ripple"

@@ -5,7 +5,7 @@ import ./narration
 import ./rack { Letter }
 import ./seat { Seat }
 
-pub view Notes(seat: Seat) {
+pub view Card(seat: Seat) {
   live board = game.scene.board
   live is_moving = game.is_spelling and @board.mover == seat
 
