@@ -1,6 +1,5 @@
-import random
 import ./board { board_after }
-import ./scene { Scene, move_carelessly }
+import ./scene { watch_careless_scene }
 
 test "each letter of a word falls to the next hand round" {
   board = board_after("W.")
@@ -58,12 +57,9 @@ fn expect_rows_agree(own: Rack, board: Board) {
 
 test "the rows agree with the partners at each of the player's turns in a scene" {
   set_time_limit(120s)
-  deal = each(1..=4)
-  var scene = Scene(deal), whim = random.new(deal)
-  while not scene.is_over() {
+  watch_careless_scene(each(1..=4), scene => {
     if scene.is_your_turn() { expect_rows_agree(scene.your_rack(), scene.board) }
-    move_carelessly(edit scene, edit whim)
-  }
+  })
 }
 
 // A scene seldom gives the player a choice of words for a later letter.

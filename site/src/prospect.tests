@@ -1,6 +1,5 @@
-import random
 import ./board { board_after }
-import ./scene { Scene, move_carelessly }
+import ./scene { watch_careless_scene }
 
 fn prospect_of(word: Str, seat: Seat, board: Board) -> Prospect {
   all_for(seat, board).first_where(prospect => prospect.word == word)
@@ -55,9 +54,7 @@ fn chance_of_enough(letter: Letter, wanted: Size, seat: Seat, own: Rack, board: 
 
 test "no letter is likelier to be played than that there's a tile for each place that needs it" {
   set_time_limit(120s)
-  deal = each(0..12)
-  var scene = Scene(deal), whim = random.new(deal)
-  while not scene.is_over() {
+  watch_careless_scene(each(0..12), scene => {
     for seat in Seat.all {
       prospects = all_for(seat, scene.board)
       for prospect in prospects {
@@ -74,7 +71,5 @@ test "no letter is likelier to be played than that there's a tile for each place
         }
       }
     }
-
-    move_carelessly(edit scene, edit whim)
-  }
+  })
 }

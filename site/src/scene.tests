@@ -17,16 +17,30 @@ const rack_for_e = "BDEGLMNP"
 
 // Takes one turn. The player picks a word at random. If they lack its next letter, they play a
 // blank if they can, and otherwise hesitate.
-pub fn move_carelessly(edit scene: Scene, edit whim: random.Rng) {
+fn move_carelessly(edit scene: Scene, edit whim: random.Rng) {
   if scene.let_partner_move() { return }
   if whim.choice(words.within_reach(scene.board.spelled)) is some(word) { scene.hope_for(word) }
   if not scene.play_your_letter() and not scene.play_blank() { _ = scene.hesitate() }
 }
 
-pub fn careless_scene(deal: Int) -> Scene {
-  var scene = Scene(deal), whim = random.stream(deal, 1)
-  while not scene.is_over() { move_carelessly(edit scene, edit whim) }
+fn play_carelessly(deal: Int, take whim: random.Rng, look: fn(Scene)) -> Scene {
+  var scene = Scene(deal)
+  look(scene)
+  while not scene.is_over() {
+    move_carelessly(edit scene, edit whim)
+    look(scene)
+  }
+
   scene
+}
+
+fn careless_scene(deal: Int) -> Scene {
+  play_carelessly(deal, random.stream(deal, 1), _ => {})
+}
+
+// Plays a deal to its end, and shows `look` the scene as it's dealt and after every move.
+pub fn watch_careless_scene(deal: Int, look: fn(Scene)) {
+  _ = play_carelessly(deal, random.new(deal), look)
 }
 
 test "three hands spell a word, and each turn records what all three hoped for" {
@@ -180,13 +194,15 @@ test "a referee who keeps count finds each request met once, and no blank that w
 }
 
 test "the record is kept back until the last word has ended" {
-  var scene = Scene(5), whim = random.new(5)
-  while not scene.is_over() {
-    expect scene.revealed().is_empty()
-    move_carelessly(edit scene, edit whim)
-  }
+  watch_careless_scene(5, scene => {
+    expect if scene.is_over() {
+      scene.revealed() == scene.turns
+    } else {
+      scene.revealed().is_empty()
+    }
 
-  expect scene.revealed() == scene.turns and scene.plays().size == scene.turns.size
+    expect scene.plays().size == scene.turns.size
+  })
 }
 
 // The board is never read for the requests, so it needn't agree with them here.
@@ -259,9 +275,7 @@ test "a rack changes only by the letter that's played, until the word ends" {
 
 test "no bar counts on a tile that has gone into the word, or that will have by then" {
   set_time_limit(120s)
-  deal = each(1..=4)
-  var scene = Scene(deal), whim = random.new(deal)
-  while not scene.is_over() {
+  watch_careless_scene(each(1..=4), scene => {
     placed = review.latest_letters(scene.plays())[..scene.board.spelled.size]
     for word in words.within_reach(scene.board.spelled) {
       var used = placed.map(tile => (tile.seat, tile.letter))
@@ -270,9 +284,7 @@ test "no bar counts on a tile that has gone into the word, or that will have by 
         used.push((need.due, need.letter))
       }
     }
-
-    move_carelessly(edit scene, edit whim)
-  }
+  })
 }
 
 test "a partner's move and hope don't depend on what the others hold, or on the player's hope" {
@@ -288,11 +300,9 @@ test "a partner's move and hope don't depend on what the others hold, or on the 
 
 test "someone who saw only the moves and one partner's rack could have told all that it did" {
   set_time_limit(120s)
-  deal = each(1..=8)
-  var scene = Scene(deal), whim = random.new(deal), seen = Board()
-  while not scene.is_over() {
-    move_carelessly(edit scene, edit whim)
-    turn = scene.turns[scene.turns.size - 1]
+  var seen = Board()
+  watch_careless_scene(each(1..=8), scene => {
+    turn = scene.turns.last() else return
     for seat in [Seat.ines, Seat.otto] {
       own = turn.racks.of(seat)
       if seat == turn.mover {
@@ -305,7 +315,7 @@ test "someone who saw only the moves and one partner's rack could have told all 
 
     seen = seen.after(turn.move)
     expect scene.board == seen
-  }
+  })
 }
 
 test "the odds in a hunch match how often a partner really holds a letter" {
@@ -314,9 +324,8 @@ test "the odds in a hunch match how often a partner really holds a letter" {
   // These count the letters that were given odds of under a third, up to two thirds, and over that.
   var expected = [0.0; 3], held = [0.0; 3], seen = [0.0; 3]
   for deal in 0..10 {
-    var scene = Scene(deal), whim = random.new(deal)
-    while not scene.is_over() {
-      move_carelessly(edit scene, edit whim)
+    watch_careless_scene(deal, scene => {
+      if scene.turns.is_empty() { return }
       for letter in rack.alphabet {
         chance = scene.board.hunches.ines.chance_of(letter)
         band = (chance * 3.0).floor().to_int_clamped(0, 2)
@@ -324,7 +333,7 @@ test "the odds in a hunch match how often a partner really holds a letter" {
         expected[band] += chance
         if scene.racks.ines.has(letter) { held[band] += 1.0 }
       }
-    }
+    })
   }
 
   for band in 0..3 {
