@@ -4,6 +4,7 @@ import ./helpers {
   take_first_offer, wait_for_move, wait_for_panel, wait_for_partners,
   wait_for_partners_after_opening, your_rack,
 }
+import ./kept_scenes
 
 with test_tabs
 
@@ -199,22 +200,14 @@ test "on a phone, the offer is in sight from the last row, and a correction move
 }
 
 test "a pick that the page kept before there were corrections doesn't become one" {
-  tab = open_kept(
-    `{"deal":1,"rules":"with_requests","steps":[{"pick":"BEAM"},"play",{"pick":"BLOOM"},"partner","partner","hesitate","partner","partner"],"fingerprint":"8e5d9a9ed746106c"}`
-  )
+  tab = open_kept(kept_scenes.repicked_and_finished)
   expect scores(tab) == ["BLOOM +15"]
 }
 
 test "an opening that the page kept before there were corrections can still be corrected" {
   (kept, score) = each(
-    (
-      `{"deal":1,"rules":"with_requests","steps":[{"pick":"BEAM"},"play",{"pick":"BLOOM"}],"fingerprint":"66adeac4f7f3c0ba"}`,
-      "BLOOM +20",
-    ),
-    (
-      `{"deal":1,"rules":"original","steps":[{"pick":"BEAM"},"play",{"pick":"BLOOM"}],"fingerprint":"7f49fee61f1dda7e"}`,
-      "BLOOM +10",
-    ),
+    (kept_scenes.repicked_opening, "BLOOM +20"),
+    (kept_scenes.repicked_opening_without_requests, "BLOOM +10"),
   )
   tab = open_kept(kept)
   expect_opened_for(tab, "BEAM")

@@ -1,5 +1,6 @@
 import test_tabs { css }
-import ./helpers { finished_before_requests, headline, open_first_deal, open_kept, spell_bloom }
+import ./helpers { headline, open_first_deal, open_kept, spell_bloom }
+import ./kept_scenes
 
 with test_tabs
 
@@ -45,7 +46,7 @@ test "how to play gives the new rules, and says when the scene is under the earl
   )
   expect tab.count(css("dialog .alert")) == 0
 
-  earlier = open_kept(finished_before_requests)
+  earlier = open_kept(kept_scenes.finished_before_requests)
   earlier.click("How to play")
   expect earlier.has_text(css("dialog .alert"), "it ends under the earlier rules")
 }

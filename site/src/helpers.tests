@@ -46,10 +46,6 @@ pub fn open_kept(text: Str) -> BrowserTab {
   tab
 }
 
-// The page kept this before there were requests. It's deal 78, played to its end by taking the
-// first offer, and its words have all three gestures that the deal now asks for.
-pub const finished_before_requests = `{"deal":78,"steps":[{"pick":"ASTRAL"},"play","partner","partner",{"pick":"ASTRAL"},"play","partner","partner","hesitate","partner","partner",{"pick":"BLOOM"},"play","partner","partner","hesitate","partner","partner",{"pick":"DEAR"},"play","partner","partner",{"pick":"DEAR"},"play","partner","partner",{"pick":"BRIDE"},"play","partner","partner",{"pick":"ASTER"},"play","partner","partner",{"pick":"AGILE"},"play","partner","partner",{"pick":"AGILE"},"play","partner","partner",{"pick":"THORN"},"play","partner","partner",{"pick":"DAWN"},"play","partner","partner",{"pick":"DAWN"},"play"],"fingerprint":"de088c8c6f62ba65"}`
-
 pub fn wait_for_partners() { wait(2.9s) }
 
 // Ines takes longer over the player's opening letter.

@@ -1,39 +1,34 @@
 import random
-import ./helpers { finished_before_requests }
+import ./kept_scenes
 import ./words
-
-// These are deal 1 at BLO. The player meant BLOOM, and picked BIRD while Ines was thinking.
-const kept_at_blo = `{"deal":1,"rules":"with_requests","steps":[{"pick":"BLOOM"},"play",{"pick":"BIRD"},"partner","partner"],"fingerprint":"b9a800e6942ac91a"}`
-const kept_before_requests = `{"deal":1,"steps":[{"pick":"BLOOM"},"play",{"pick":"BIRD"},"partner","partner"],"fingerprint":"488ae9d06d9a3d9e"}`
 
 // If this fails, the scenes that people's browsers are keeping may no longer come back.
 test "a scene that this page kept on an earlier visit comes back" {
-  history = from_text(kept_at_blo) else panic("it wasn't brought back")
+  history = from_text(kept_scenes.at_blo) else panic("it wasn't brought back")
   expect history.scene.board.spelled == "BLO" and history.scene.your_hope == "BLOOM"
-  expect history.to_text() == kept_at_blo
+  expect history.to_text() == kept_scenes.at_blo
 }
 
 test "a scene that was kept before there were requests has none, however often it comes back" {
-  history = from_text(kept_before_requests) else panic("it wasn't brought back")
+  history = from_text(kept_scenes.repicked_before_requests) else panic("it wasn't brought back")
   expect history.scene.board.spelled == "BLO" and history.scene.your_hope == "BLOOM"
   expect history.rules == :original and history.scene.standing.asked.is_empty()
-  expect history.to_text() == kept_before_requests.replace(`"steps"`, `"rules":"original","steps"`)
+  expect history.to_text()
+    == kept_scenes.repicked_before_requests.replace(`"steps"`, `"rules":"original","steps"`)
   expect from_text(history.to_text())?.rules == :original
 }
 
-const kept_with_correction = `{"deal":1,"rules":"with_requests","steps":[{"pick":"BEAM"},"play",{"correct":"BLOOM"}],"fingerprint":"6c810ec28ee684c9"}`
-
 test "a correction comes back, and a scene that has lost or gained one is refused" {
-  history = from_text(kept_with_correction) else panic("it wasn't brought back")
+  history = from_text(kept_scenes.corrected_opening) else panic("it wasn't brought back")
   expect history.scene.correctable_opening() == "BLOOM"
-    and history.to_text() == kept_with_correction
-  expect from_text(kept_with_correction.replace("correct", "pick")) is none
-  expect from_text(kept_at_blo.replace(`"pick":"BIRD"`, `"correct":"BIRD"`)) is none
+    and history.to_text() == kept_scenes.corrected_opening
+  expect from_text(kept_scenes.corrected_opening.replace("correct", "pick")) is none
+  expect from_text(kept_scenes.at_blo.replace(`"pick":"BIRD"`, `"correct":"BIRD"`)) is none
 }
 
 test "with no blank played, the first seven words go as they did before there were requests" {
   set_time_limit(120s)
-  earlier = from_text(finished_before_requests) else panic("it wasn't brought back")
+  earlier = from_text(kept_scenes.finished_before_requests) else panic("it wasn't brought back")
   var history = History(earlier.deal)
   for step in earlier.steps { expect history.add(step) }
   expect history.scene.is_at_encore() and history.scene.revealed().is_empty()
@@ -47,7 +42,8 @@ test "with no blank played, the first seven words go as they did before there we
 }
 
 test "text that isn't a kept scene is refused" {
-  expect from_text(each("", "nonsense", "null", "[]", `{"deal":1}`, kept_at_blo[..60])) is none
+  expect from_text(each("", "nonsense", "null", "[]", `{"deal":1}`, kept_scenes.at_blo[..60]))
+    is none
 }
 
 test "steps that the scene doesn't allow, or that lead to another scene, are refused" {
@@ -64,7 +60,8 @@ test "steps that the scene doesn't allow, or that lead to another scene, are ref
     (`"BLOOM"`, `"BELL"`),
     (`{"pick":"BIRD"},`, ""),
   )
-  expect kept_at_blo.contains(part) and from_text(kept_at_blo.replace(part, other)) is none
+  expect kept_scenes.at_blo.contains(part)
+    and from_text(kept_scenes.at_blo.replace(part, other)) is none
 }
 
 test "a step that's refused isn't kept" {

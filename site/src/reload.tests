@@ -1,9 +1,10 @@
 import test_tabs { BrowserTab, css, open_blank_tab, open_tab, role, wait }
 import ./helpers {
-  advice, blanks, finished_before_requests, headline, open_deal, open_first_deal, open_kept,
-  play_to_the_end, requests, spell_blo, spell_bloom, spelled, take_first_offer, wait_for_move,
-  wait_for_panel, wait_for_partners_after_opening, your_rack,
+  advice, blanks, headline, open_deal, open_first_deal, open_kept, play_to_the_end, requests,
+  spell_blo, spell_bloom, spelled, take_first_offer, wait_for_move, wait_for_panel,
+  wait_for_partners_after_opening, your_rack,
 }
+import ./kept_scenes
 
 with test_tabs
 
@@ -220,9 +221,7 @@ test "a browser that has only the best score and gestures from an earlier page h
 
 test "a scene that was kept before there were requests ends under the rules that it began with" {
   set_time_limit(120s)
-  tab = open_kept(
-    `{"deal":1,"steps":[{"pick":"BLOOM"},"play","partner","partner"],"fingerprint":"00871b9d76df2c44"}`
-  )
+  tab = open_kept(kept_scenes.at_blo_before_requests)
   expect spelled(tab) == "BLO" and requests(tab).is_empty() and not tab.is_visible(apology)
   tab.press("?")
   expect blanks(tab) == "" and tab.count(css(".play-blank")) == 0
@@ -239,7 +238,7 @@ test "a scene that was kept before there were requests ends under the rules that
 
 test "a scene that was finished before there were requests keeps its applause and its verdict" {
   set_time_limit(120s)
-  tab = open_kept(finished_before_requests)
+  tab = open_kept(kept_scenes.finished_before_requests)
   expect headline(tab) == "A standing ovation" and requests(tab).is_empty()
   expect advice(tab) == "53 applause. You finished 7 of 7 words, 4 of them as first meant."
 }
@@ -265,8 +264,6 @@ test "a first visit can be played in a browser that won't save" {
   expect spelled(tab).size == 1 and tab.texts(role(:alert)).is_empty()
 }
 
-const with_correction_and_blank = `{"deal":1,"rules":"with_requests","steps":[{"pick":"BEAM"},"play",{"correct":"BLOOM"},"partner","partner","blank","partner"],"fingerprint":"a5add07bf7d05c4c"}`
-
 test "a correction and a blank are kept in just this text, which brings the scene back" {
   tab = open_first_deal()
   tab.click("BEAM")
@@ -275,10 +272,10 @@ test "a correction and a blank are kept in just this text, which brings the scen
   wait_for_partners_after_opening()
   tab.click("Play a blank as O")
   wait_for_move(tab)
-  expect tab.stored(:local, "scene") == with_correction_and_blank
+  expect tab.stored(:local, "scene") == kept_scenes.with_correction_and_blank
   tab.close()
 
-  later = open_kept(with_correction_and_blank)
+  later = open_kept(kept_scenes.with_correction_and_blank)
   expect later.texts(css(".total")) == ["20 applause"] and blanks(later) == "1 blank"
   expect requests(later) == ["The moon open", "The rose met", "The rain open"]
   expect your_rack(later) == "AGHILNPR" and headline(later) == "Otto is thinking…"
@@ -286,7 +283,7 @@ test "a correction and a blank are kept in just this text, which brings the scen
 
 test "that scene goes on to an encore, and an arrow key on the replay's slider moves one turn" {
   set_time_limit(5m)
-  tab = open_kept(with_correction_and_blank)
+  tab = open_kept(kept_scenes.with_correction_and_blank)
   play_to_the_end(tab)
   expect tab.texts(css(".program li")) == [
     "BLOOM +20", "MAST +4", "GENTLE +12", "EAG… +0", "BRIDE +10", "STAR +14", "DEW +13", "PIER +4",
