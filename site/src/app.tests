@@ -1,7 +1,7 @@
 import test_tabs { css, wait }
 import ./helpers {
-  advice, headline, offered, open_deal, open_first_deal, spell_bloom, spelled, wait_for_partners,
-  wait_for_partners_after_opening, your_rack,
+  advice, headline, offered, open_deal, open_first_deal, open_for, scores, spell_bloom, spell_pla,
+  spelled, wait_for_partners, wait_for_partners_after_opening, your_hope, your_rack,
 }
 
 with test_tabs
@@ -9,8 +9,7 @@ with test_tabs
 test "the three hands add their letters in turn, each in its own color" {
   tab = open_first_deal()
   expect your_rack(tab) == "ABGILNPR" and headline(tab) == "Your turn."
-  tab.click("Tile B")
-  tab.click("BLOOM")
+  open_for(tab, "BLOOM")
   expect headline(tab) == "You played B. Ines is thinking…"
   expect your_rack(tab) == "AGILNPR" and tab.count(css(".hand.ines.moving")) == 1
   wait_for_partners_after_opening()
@@ -34,14 +33,13 @@ test "a word that the player meant counts double, and the racks are filled for t
 
 test "a word that the player didn't mean counts once" {
   tab = open_first_deal()
-  tab.click("Tile N")
-  tab.click("NIGHT")
-  expect tab.texts(css(".hope")) == ["You hope for NIGHT"]
+  open_for(tab, "NIGHT")
+  expect your_hope(tab) == "You hope for NIGHT"
   wait(3.1s)
-  expect tab.texts(css(".hope")) == ["No word in mind yet"]
+  expect your_hope(tab) == "No word in mind yet"
   wait(1.4s)
   expect advice(tab) == "It isn't what you first meant, but it earns 3 applause."
-  expect tab.texts(css(".program .done")) == ["NOD +3"]
+  expect scores(tab) == ["NOD +3"]
 }
 
 test "a tile is played at once if it continues the player's hope" {
@@ -101,8 +99,7 @@ test "keys do nothing out of turn, during a gesture, or for a letter that isn't 
 
 test "the pause after a word can be cut short, and a partner then takes just one turn" {
   tab = open_first_deal()
-  tab.click("Tile G")
-  tab.click("GENTLE")
+  open_for(tab, "GENTLE")
   wait_for_partners_after_opening()
   tab.click("Hesitate")
   wait(1.5s)
@@ -116,9 +113,7 @@ test "the pause after a word can be cut short, and a partner then takes just one
 
 test "three hesitations in a row drop the word, after a warning" {
   tab = open_first_deal()
-  tab.click("Tile P")
-  tab.click("PLANET")
-  wait_for_partners_after_opening()
+  spell_pla(tab)
 
   // Only the player has the N that PLANET needs.
   tab.click("Hesitate")

@@ -1,7 +1,5 @@
 import test_tabs { css, wait }
-import ./helpers {
-  open_deal, open_first_deal, wait_for_move, wait_for_panel, wait_for_partners_after_opening,
-}
+import ./helpers { open_deal, open_first_deal, spell_pla, wait_for_move, wait_for_panel }
 import ./scene { Scene }
 
 with test_tabs
@@ -10,9 +8,7 @@ test "a partner's card crosses out the letters that were played or couldn't be" 
   tab = open_first_deal()
   expect tab.texts(css(".clue")) == ["Hasn't moved yet.", "Hasn't moved yet."]
   expect tab.count(css(".lacked")) == 0 and tab.count(css(".ines .letters li")) == 16
-  tab.click("Tile P")
-  tab.click("PLANET")
-  wait_for_partners_after_opening()
+  spell_pla(tab)
   expect tab.texts(css(".otto .lacked .letter")) == ["A"]
   expect tab.texts(css(".otto .clue")) == ["Played A, perhaps hoping for PLANET."]
   tab.click("Tile N")
@@ -42,9 +38,7 @@ test "a card's figures can be read without the pointer, and follow the play" {
   figure = css(".ines .letters li:nth-child(8) .figure")
   expect tab.texts(css(".ines .letters li:nth-child(8) .letter")) == ["L"]
   expect tab.is_visible(figure) and tab.texts(figure) == ["60"]
-  tab.click("Tile P")
-  tab.click("PLANET")
-  wait_for_partners_after_opening()
+  spell_pla(tab)
   expect tab.is_visible(figure) and tab.texts(figure) == ["0"]
 }
 
@@ -84,8 +78,7 @@ test "after every move, each card shows the board's figures, and no tooltip ling
 test "a figure is clear of its gauge, and of the strokes that rule a letter out" {
   set_time_limit(120s)
   tab = open_first_deal()
-  tab.click("PLANET")
-  wait_for_partners_after_opening()
+  spell_pla(tab)
   tab.resize(each(390, 1280), 800)
   for place in [".otto .lacked", ".otto .letters li:nth-child(4)"] {
     figure = tab.bounding_box(css("{place} .figure"))

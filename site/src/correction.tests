@@ -1,8 +1,8 @@
 import test_tabs { BrowserTab, css, wait }
 import ./helpers {
-  advice, headline, open_deal, open_first_deal, open_kept, play_to_the_end, play_until, spelled,
-  take_first_offer, wait_for_move, wait_for_panel, wait_for_partners,
-  wait_for_partners_after_opening, your_rack,
+  advice, headline, open_deal, open_first_deal, open_for, open_kept, play_to_the_end, play_until,
+  scores, spelled, take_first_offer, wait_for_move, wait_for_panel, wait_for_partners,
+  wait_for_partners_after_opening, your_hope, your_rack,
 }
 import ./kept_scenes
 
@@ -14,8 +14,6 @@ fn expect_opened_for(tab: BrowserTab, word: Str) {
 }
 
 fn offers_correction(tab: BrowserTab) -> Bool { tab.screen().contains("correct it") }
-
-fn scores(tab: BrowserTab) -> List<Text> { tab.texts(css(".program .done")) }
 
 fn meanings(tab: BrowserTab) -> List<Text> { tab.texts(css(".story small")) }
 
@@ -56,7 +54,7 @@ test "the word that an opening is corrected to earns the double" {
   tab.click("BLOOM")
   expect_opened_for(tab, "BLOOM")
   expect spelled(tab) == "B" and your_rack(tab) == "AGILNPR" and offers_correction(tab)
-  expect tab.texts(css(".hope")) == ["You hope for BLOOM"]
+  expect your_hope(tab) == "You hope for BLOOM"
   wait(1.05s)
   expect spelled(tab) == "BL" and not offers_correction(tab)
   hesitate_at_blo(tab)
@@ -118,8 +116,7 @@ test "once Ines has played, a pick changes only the hope, even after a reload" {
 test "a hesitation by Ines ends the time to correct too" {
   is_in_time = each(false, true)
   tab = open_deal(5)
-  tab.click("Tile E")
-  tab.click("EAGLE")
+  open_for(tab, "EAGLE")
   wait_for_panel()
   if is_in_time { tab.click("EASE") }
   wait_for_move(tab)

@@ -1,6 +1,6 @@
 import test_tabs { BrowserTab, css, wait }
 import ./helpers {
-  advice, headline, open_deal, open_first_deal, play_to_the_end, play_until, spelled, your_rack,
+  advice, headline, open_deal, open_first_deal, play_to_the_end, play_words, spelled, your_rack,
 }
 
 with test_tabs
@@ -53,10 +53,6 @@ test "a better score from an earlier visit is kept, and so are its gestures" {
 
 const encore_call =
   "All three requests are met, so the audience calls for an encore: an eighth word!"
-
-fn play_words(tab: BrowserTab, count: Int) {
-  play_until(tab, () => tab.count(css(".program .done")) == count)
-}
 
 fn expect_not_over(tab: BrowserTab) {
   expect tab.count(css(".story, .the-end, .thought, .open-rack")) == 0

@@ -1,8 +1,8 @@
 import test_tabs { BrowserTab, css, wait }
 import ./helpers {
   advice, blanks, expect_in_sight, headline, is_paused, open_deal, open_first_deal, open_on_phone,
-  play_to_the_end, play_until, requests, spell_blo, spelled, take_first_offer, tap_spot,
-  wait_for_move, wait_for_partners, wait_for_partners_after_opening, your_rack,
+  play_to_the_end, play_until, requests, scores, spell_blo, spell_pla, spelled, take_first_offer,
+  tap_spot, wait_for_move, wait_for_partners, wait_for_partners_after_opening, your_hope, your_rack,
 }
 
 with test_tabs
@@ -17,8 +17,7 @@ test "a blank can't open a word, be played out of turn, or stand for a letter on
   tab = open_first_deal()
   expect blanks(tab) == "1 blank"
   expect_no_blank_offered(tab)
-  tab.click("PLANET")
-  wait_for_partners_after_opening()
+  spell_pla(tab)
   expect spelled(tab) == "PLA"
   expect_no_blank_offered(tab)
   tab.click("Tile N")
@@ -70,7 +69,7 @@ test "a blank can finish a word, which gives it back if it meets a request" {
   spell_aste(tab)
   expect your_rack(tab) == "GHMNPS"
   tab.click("Play a blank as R")
-  expect tab.texts(css(".program .done")) == ["ASTER +15"] and blanks(tab) == "1 blank"
+  expect scores(tab) == ["ASTER +15"] and blanks(tab) == "1 blank"
   expect your_rack(tab) == "EGHMNOPS"
 }
 
@@ -78,7 +77,7 @@ test "the player may hesitate instead, and keep the blank" {
   tab = open_deal(64)
   spell_aste(tab)
   tab.click("Hesitate")
-  expect tab.texts(css(".program .done")) == ["ASTE… +0"]
+  expect scores(tab) == ["ASTE… +0"]
   expect requests(tab)[0] == "The rose open" and blanks(tab) == "1 blank"
 }
 
@@ -88,7 +87,7 @@ test "once the blank is spent, none is offered until a request is met, even afte
   expect requests(tab) == ["The moon open", "The song open", "The pirouette open"]
   spell_aste(tab)
   tab.click("Play a blank as R")
-  expect tab.texts(css(".program .done")) == ["ASTER +5"] and your_rack(tab) == "ILOPRSTW"
+  expect scores(tab) == ["ASTER +5"] and your_rack(tab) == "ILOPRSTW"
   tab.reload()
 
   // The player goes on hesitating, up to a turn at which they have no choice.
@@ -125,11 +124,11 @@ test "the only word that's left becomes the hope unpicked, and a blank can be pl
   play_until(tab, () => tab.texts(css(".total")) == ["15 applause"] and spelled(tab) == "A")
   tab.click("ASTER")
   wait_for_partners()
-  expect spelled(tab) == "ASTR" and tab.texts(css(".hope")) == ["You hope for ASTRAL"]
+  expect spelled(tab) == "ASTR" and your_hope(tab) == "You hope for ASTRAL"
   tab.press("?")
   expect headline(tab) == "You played a blank as A. Ines is thinking…"
   play_until(tab, () => is_paused(tab))
-  expect tab.texts(css(".program .done")) == ["ASTER +15", "ASTRAL +22"]
+  expect scores(tab) == ["ASTER +15", "ASTRAL +22"]
   expect advice(tab) == "That's just what Otto meant, so it counts double: 12 applause."
   expect tab.texts(css(".total")) == ["37 applause"] and blanks(tab) == "2 blanks"
 }
@@ -147,7 +146,7 @@ test "on a narrow phone, a tap where Hesitate was while Otto thought keeps the b
   tap_spot(tab, spot)
   expect headline(tab) == "You hesitated. Ines is thinking…" and blanks(tab) == "1 blank"
   wait_for_partners()
-  expect tab.texts(css(".program .done")) == ["BLOOM +20"] and blanks(tab) == "2 blanks"
+  expect scores(tab) == ["BLOOM +20"] and blanks(tab) == "2 blanks"
 }
 
 test "the narrowest phone has room for the hope, the warning and both buttons" {
@@ -157,7 +156,7 @@ test "the narrowest phone has room for the hope, the warning and both buttons" {
   expect tab.texts(css(".hope, .play-blank")) == ["You hope for ASTER", "Blank as R"]
   expect_in_sight(tab, [css(".hope"), css(".warning"), css(".play-blank"), "Hesitate"], 320, 700)
   tab.tap(css(".play-blank"))
-  expect tab.texts(css(".program .done")) == ["ASTER +15"]
+  expect scores(tab) == ["ASTER +15"]
 }
 
 // Where Hesitate is on the page at each width. The rest of its row has to be clear of it, and
@@ -183,7 +182,7 @@ test "at any width, Hesitate stays where it was while Otto thought, whatever is 
   set_time_limit(5m)
   tab = open_on_phone(each(22, 64), 390, 1200)
   var blanks_offered = 0
-  while tab.count(css(".program .done")) < 2 {
+  while scores(tab).size < 2 {
     if not headline(tab).ends_with("Otto is thinking…") {
       if headline(tab).ends_with("Your turn.") { take_first_offer(tab) }
       wait(1s)

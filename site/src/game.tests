@@ -1,5 +1,5 @@
 import test_tabs { BrowserTab, css, open_tab }
-import ./helpers { spelled, take_first_offer, wait_for_move, wait_for_panel }
+import ./helpers { ended_words, spelled, take_first_offer, wait_for_move, wait_for_panel }
 import ./scene { dealt_letters }
 
 with test_tabs
@@ -72,8 +72,7 @@ test "during a scene, the page is the same whatever the partners hold and hope f
     }
   }
 
-  expect tabs[0].texts(css(".program .done span")) == twins.words
-    and spelled(tabs[0]) == twins.spelled
+  expect ended_words(tabs[0]) == twins.words and spelled(tabs[0]) == twins.spelled
 
   // A scene that has come back gives nothing away either.
   before = shown(tabs[0])

@@ -70,6 +70,15 @@ pub fn is_paused(tab: BrowserTab) -> Bool { tab.count(css(".applause")) > 0 }
 
 pub fn your_rack(tab: BrowserTab) -> Text { tab.texts(css(".rack .tile")).join("") }
 
+pub fn your_hope(tab: BrowserTab) -> Text { tab.texts(css(".hope")).join("") }
+
+const ended_word = ".program .done"
+
+// Each word that has ended, with its applause, as in "BLOOM +20".
+pub fn scores(tab: BrowserTab) -> List<Text> { tab.texts(css(ended_word)) }
+
+pub fn ended_words(tab: BrowserTab) -> List<Text> { tab.texts(css("{ended_word} span")) }
+
 pub fn requests(tab: BrowserTab) -> List<Text> { tab.texts(css(".requests li")) }
 
 pub fn blanks(tab: BrowserTab) -> Text { tab.texts(css(".blanks")).join("") }
@@ -79,10 +88,21 @@ pub fn offered(tab: BrowserTab) -> List<Text> {
   tab.texts(css(".word")).map(word => word.replace(" ", "")).sorted()
 }
 
+// Lifts the word's first tile, which brings out its whole row, and then picks the word.
+pub fn open_for(tab: BrowserTab, word: Str) {
+  tab.click("Tile {Char(word[0])}")
+  tab.click(word)
+}
+
+// In deal 1, the player means PLANET by P, and the partners add L and A.
+pub fn spell_pla(tab: BrowserTab) {
+  open_for(tab, "PLANET")
+  wait_for_partners_after_opening()
+}
+
 // In deal 1, the player means BLOOM by B, and the partners add L and O.
 pub fn spell_blo(tab: BrowserTab) {
-  tab.click("Tile B")
-  tab.click("BLOOM")
+  open_for(tab, "BLOOM")
   wait_for_partners_after_opening()
 }
 
@@ -107,5 +127,7 @@ pub fn play_until(tab: BrowserTab, is_done: fn() -> Bool) {
     if was_paused and not is_paused(tab) { wait_for_panel() }
   }
 }
+
+pub fn play_words(tab: BrowserTab, count: Int) { play_until(tab, () => scores(tab).size == count) }
 
 pub fn play_to_the_end(tab: BrowserTab) { play_until(tab, () => tab.count(css(".story")) > 0) }

@@ -1,6 +1,6 @@
 import test_tabs { css, wait }
 import ./helpers {
-  headline, open_first_deal, play_until, spell_blo, spell_bloom, spelled, your_rack,
+  headline, open_first_deal, play_words, spell_blo, spell_bloom, spelled, your_rack,
 }
 
 with test_tabs
@@ -83,7 +83,7 @@ test "nothing of a scene that was left happens in the next" {
 test "a scene that ends while the question is open is still there on declining" {
   set_time_limit(120s)
   tab = open_first_deal()
-  play_until(tab, () => tab.count(css(".program .done")) == 7)
+  play_words(tab, 7)
   tab.click("New scene")
   wait(10s)
   tab.click("Keep playing")

@@ -1,8 +1,8 @@
 import test_tabs { BrowserTab, becomes_true, css, wait }
 import ./helpers {
-  advice, headline, is_paused, open_deal, open_first_deal, open_on_phone, play_until, spell_bloom,
-  spelled, take_first_offer, tap_spot, wait_for_partners, wait_for_partners_after_opening,
-  your_rack,
+  advice, headline, is_paused, open_deal, open_first_deal, open_on_phone, play_words, scores,
+  spell_bloom, spelled, take_first_offer, tap_spot, wait_for_partners,
+  wait_for_partners_after_opening, your_hope, your_rack,
 }
 
 with test_tabs
@@ -21,7 +21,7 @@ fn finish_bloom_on_phone() -> BrowserTab {
 
 fn expect_second_word_untouched(tab: BrowserTab) {
   expect spelled(tab) == "" and your_rack(tab) == "AGHILNPR" and headline(tab) == "Your turn."
-  expect tab.texts(css(".hope")) == ["No word in mind yet"]
+  expect your_hope(tab) == "No word in mind yet"
 }
 
 test "a tap just after a pause has ended by itself plays nothing, then or later" {
@@ -73,7 +73,7 @@ test "a slow second tap doesn't change the opening, or delay Ines" {
   wait(1.45s)
   tab.tap("Hesitate")
   wait_for_partners()
-  expect tab.texts(css(".program .done")) == ["BLOOM +20"]
+  expect scores(tab) == ["BLOOM +20"]
 }
 
 test "a slow second click doesn't change the opening" {
@@ -96,7 +96,7 @@ test "a tap a second later corrects the opening, and a late one doesn't leave th
   wait(1s)
   tab.tap("BLOOM")
   expect advice(tab) == "You've opened for BLOOM. You can correct it."
-  play_until(tab, () => tab.count(css(".program .done")) == 7)
+  play_words(tab, 7)
   wait_out_pause(tab)
   wait(0.25s)
   tab.tap("New scene")

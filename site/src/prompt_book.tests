@@ -1,7 +1,7 @@
 import test_tabs { BrowserTab, css, wait }
 import ./helpers {
-  advice, headline, offered, open_deal, open_first_deal, play_until, spell_bloom, spelled,
-  wait_for_panel, wait_for_partners_after_opening, your_rack,
+  advice, headline, offered, open_deal, open_first_deal, open_for, play_until, scores, spell_bloom,
+  spelled, wait_for_panel, wait_for_partners_after_opening, your_hope, your_rack,
 }
 
 with test_tabs
@@ -133,11 +133,10 @@ test "hesitations can pass a repeated letter to a hand that may still hold it" {
 
 test "choosing a word during a partner's turn changes the player's hope, and plays nothing" {
   tab = open_first_deal()
-  tab.click("Tile B")
-  tab.click("BLOOM")
+  open_for(tab, "BLOOM")
   wait_for_panel()
   tab.click("BALLAD")
-  expect tab.texts(css(".hope")) == ["You hope for BALLAD"] and spelled(tab) == "B"
+  expect your_hope(tab) == "You hope for BALLAD" and spelled(tab) == "B"
   wait_for_partners_after_opening()
   expect offered(tab) == ["BLOOM"] and tab.count(css(".choices")) == 0
   tab.click("BLOOM")
@@ -146,8 +145,7 @@ test "choosing a word during a partner's turn changes the player's hope, and pla
 
 test "the word that a partner seems to mean is marked with their name" {
   tab = open_first_deal()
-  tab.click("Tile P")
-  tab.click("PETAL")
+  open_for(tab, "PETAL")
   expect tab.count(css(".guess")) == 0
   wait(3.1s)
   expect tab.count(css(".guess")) == 1 and tab.count(css("[aria-label=PLANET] .guess.ines")) == 1
@@ -159,7 +157,7 @@ test "a double click doesn't choose whichever word has moved under the pointer" 
   tab.resize(1280, 720)
   tab.click("Tile A")
   tab.double_click("AROMA")
-  expect spelled(tab) == "A" and tab.texts(css(".hope")) == ["You hope for AROMA"]
+  expect spelled(tab) == "A" and your_hope(tab) == "You hope for AROMA"
   expect advice(tab).starts_with("You've opened for AROMA.")
 }
 
@@ -168,7 +166,7 @@ test "a word that the scene has had already is marked" {
   tab = open_deal(9)
 
   // The first word is ASTER, and Otto opens the second with another A.
-  play_until(tab, () => tab.count(css(".program .done")) == 1 and spelled(tab) == "A")
+  play_until(tab, () => scores(tab).size == 1 and spelled(tab) == "A")
   expect tab.count(css(".repeat")) == 1 and tab.attribute(css(".repeat"), "aria-label") == "ASTER"
 }
 

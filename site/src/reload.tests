@@ -1,14 +1,12 @@
 import test_tabs { BrowserTab, css, open_blank_tab, open_tab, role, wait }
 import ./helpers {
-  advice, blanks, headline, open_deal, open_first_deal, open_kept, play_to_the_end, requests,
-  spell_blo, spell_bloom, spelled, take_first_offer, wait_for_move, wait_for_panel,
-  wait_for_partners_after_opening, your_rack,
+  advice, blanks, headline, open_deal, open_first_deal, open_for, open_kept, play_to_the_end,
+  requests, spell_blo, spell_bloom, spell_pla, spelled, take_first_offer, wait_for_move,
+  wait_for_panel, wait_for_partners_after_opening, your_hope, your_rack,
 }
 import ./kept_scenes
 
 with test_tabs
-
-fn hope(tab: BrowserTab) -> Text { tab.texts(css(".hope")).join("") }
 
 test "a reload brings back the letters, the turn, the rack, the hope and the cards" {
   tab = open_first_deal()
@@ -16,16 +14,14 @@ test "a reload brings back the letters, the turn, the rack, the hope and the car
   (figures, screen) = (tab.texts(css(".figure")), tab.screen())
   tab.reload()
   expect headline(tab) == "Otto played O. Your turn." and spelled(tab) == "BLO"
-  expect your_rack(tab) == "AGILNPR" and hope(tab) == "You hope for BLOOM"
+  expect your_rack(tab) == "AGILNPR" and your_hope(tab) == "You hope for BLOOM"
   expect figures.size == 32 and tab.texts(css(".figure")) == figures
   expect tab.screen() == screen
 }
 
 test "the hesitations so far come back" {
   tab = open_first_deal()
-  tab.click("Tile P")
-  tab.click("PLANET")
-  wait_for_partners_after_opening()
+  spell_pla(tab)
   tab.click("Hesitate")
   wait(1.5s)
   tab.reload()
@@ -37,12 +33,12 @@ test "the hesitations so far come back" {
 test "a word that was picked and never played comes back, and is in the replay" {
   set_time_limit(120s)
   tab = open_first_deal()
-  tab.click("Tile B")
-  tab.click("BLOOM")
+  open_for(tab, "BLOOM")
   wait_for_panel()
   tab.click("BIRD")
   tab.reload()
-  expect hope(tab) == "You hope for BIRD" and headline(tab) == "You played B. Ines is thinking…"
+  expect your_hope(tab) == "You hope for BIRD"
+    and headline(tab) == "You played B. Ines is thinking…"
   wait(3.1s)
   expect headline(tab) == "Ines played L. Otto is thinking…"
 
@@ -153,9 +149,7 @@ test "a link starts its deal afresh, and replaces the kept scene only at the fir
 test "two tabs each play their own scene, and the one that changed last is kept whole" {
   (one, other) = (open_first_deal(), open_first_deal())
   spell_blo(one)
-  other.click("Tile P")
-  other.click("PLANET")
-  wait_for_partners_after_opening()
+  spell_pla(other)
   expect spelled(one) == "BLO" and spelled(other) == "PLA"
   third = open_tab("/")
   expect spelled(third) == "PLA" and your_rack(third) == "ABGILNR"
@@ -311,7 +305,9 @@ test "a link with a bad deal opens the kept scene, which goes on being kept" {
   spell_blo(tab)
   kept = tab.stored(:local, "scene")
   tab.visit("/?deal=abc")
-  expect spelled(tab) == "BLO" and hope(tab) == "You hope for BLOOM" and your_rack(tab) == "AGILNPR"
+  expect spelled(tab) == "BLO"
+    and your_hope(tab) == "You hope for BLOOM"
+    and your_rack(tab) == "AGILNPR"
   expect not tab.is_visible(apology) and tab.stored(:local, "scene") == kept
   tab.click("Hesitate")
   tab.reload()

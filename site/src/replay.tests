@@ -1,13 +1,12 @@
 import test_tabs { BrowserTab, css, wait }
-import ./helpers { advice, headline, open_first_deal, play_to_the_end, spelled }
+import ./helpers { advice, headline, open_first_deal, open_for, play_to_the_end, spelled }
 
 with test_tabs
 
 // The player opens with P and means PETAL, but Ines has no E, and the word turns into PLANET.
 fn open_replay() -> BrowserTab {
   tab = open_first_deal()
-  tab.click("Tile P")
-  tab.click("PETAL")
+  open_for(tab, "PETAL")
   expect tab.count(css(".thought")) == 0 and tab.count(css(".open-rack")) == 0
   play_to_the_end(tab)
   tab.click("Watch the replay")
