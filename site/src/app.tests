@@ -1,7 +1,7 @@
 import test_tabs { css, wait }
 import ./helpers {
   advice, headline, offered, open_deal, open_first_deal, open_for, scores, spell_bloom, spell_pla,
-  spelled, wait_for_partners, wait_for_partners_after_opening, your_hope, your_rack,
+  spelled, wait_for_move, wait_for_partners, wait_for_partners_after_opening, your_hope, your_rack,
 }
 
 with test_tabs
@@ -35,9 +35,9 @@ test "a word that the player didn't mean counts once" {
   tab = open_first_deal()
   open_for(tab, "NIGHT")
   expect your_hope(tab) == "You hope for NIGHT"
-  wait(3.1s)
+  wait_for_move(tab)
   expect your_hope(tab) == "No word in mind yet"
-  wait(1.4s)
+  wait_for_move(tab)
   expect advice(tab) == "It isn't what you first meant, but it earns 3 applause."
   expect scores(tab) == ["NOD +3"]
 }
@@ -102,7 +102,7 @@ test "the pause after a word can be cut short, and a partner then takes just one
   open_for(tab, "GENTLE")
   wait_for_partners_after_opening()
   tab.click("Hesitate")
-  wait(1.5s)
+  wait_for_move(tab)
   expect spelled(tab) == "GROW" and tab.texts(css(".applause b")) == ["+14"]
   tab.click("Go on")
   expect headline(tab) == "Otto is thinking…" and spelled(tab) == ""
@@ -118,9 +118,9 @@ test "three hesitations in a row drop the word, after a warning" {
   // Only the player has the N that PLANET needs.
   tab.click("Hesitate")
   expect not tab.is_visible("One more drops the word")
-  wait(1.5s)
+  wait_for_move(tab)
   expect tab.is_visible("One more drops the word")
-  wait(1.4s)
+  wait_for_move(tab)
   expect headline(tab) == "All three hesitated at PLA, and the strings go slack."
   expect tab.texts(css(".program .dropped")) == ["PLA… +0"]
     and tab.count(css(".stage .keepsake")) == 0

@@ -1,4 +1,4 @@
-import test_tabs { css, wait }
+import test_tabs { css }
 import ./helpers { open_deal, open_first_deal, spell_pla, wait_for_move, wait_for_panel }
 import ./scene { Scene }
 
@@ -12,7 +12,7 @@ test "a partner's card crosses out the letters that were played or couldn't be" 
   expect tab.texts(css(".otto .lacked .letter")) == ["A"]
   expect tab.texts(css(".otto .clue")) == ["Played A, perhaps hoping for PLANET."]
   tab.click("Tile N")
-  wait(1.5s)
+  wait_for_move(tab)
   expect tab.texts(css(".ines .clue")) == ["Hesitated at PLAN, so had no E."]
   expect tab.texts(css(".ines .lacked .letter")) == ["E", "L"]
   expect tab.attribute(css(".ines .letters li", showing: "E"), "aria-label") == "Has no E"

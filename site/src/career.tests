@@ -1,6 +1,7 @@
-import test_tabs { css, wait }
+import test_tabs { css }
 import ./helpers {
-  ended_words, open_first_deal, open_for, wait_for_partners, wait_for_partners_after_opening,
+  ended_words, open_first_deal, open_for, wait_for_move, wait_for_partners,
+  wait_for_partners_after_opening,
 }
 
 with test_tabs
@@ -14,7 +15,7 @@ test "two tabs that are played at once keep each other's gestures" {
   other.click("Tile N")
   wait_for_partners()
   other.click("Hesitate")
-  wait(1.5s)
+  wait_for_move(other)
   expect ended_words(one) == ["BLOOM"]
   expect ended_words(other) == ["PLANET"]
   for tab in [one, other] {

@@ -136,7 +136,7 @@ test "a word that a partner opened can't be corrected" {
   tab = open_first_deal()
   tab.click("Hesitate")
   expect not offers_correction(tab)
-  wait(1.45s)
+  wait_for_move(tab)
   expect headline(tab) == "Ines played H. Otto is thinking…" and not offers_correction(tab)
   tab.click("HERON")
   wait_for_move(tab)

@@ -36,7 +36,7 @@ test "a blank is played by its key and not by a word, and comes back after a rel
   expect spelled(tab) == "BLOO" and headline(tab) == "You played a blank as O. Ines is thinking…"
   expect tab.count(css(".placed.blank")) == 1 and tab.count(css(".placed.blank:nth-child(4)")) == 1
   expect your_rack(tab) == "AGILNPR" and blanks(tab) == "0 blanks"
-  wait(1.5s)
+  wait_for_move(tab)
   expect tab.texts(css(".placed.ines")) == ["L", "M"]
     and tab.texts(css(".total")) == ["20 applause"]
   expect requests(tab)[1] == "The rose met" and blanks(tab) == "1 blank"
@@ -94,7 +94,7 @@ test "once the blank is spent, none is offered until a request is met, even afte
   for _ in 0..60 {
     if advice(tab).ends_with("so you have to hesitate.") { break }
     if headline(tab).ends_with("Your turn.") { tab.click("Hesitate") }
-    wait(1.5s)
+    wait_for_move(tab)
   }
 
   tab.click(css(".others .word:first-child"))
@@ -190,7 +190,7 @@ test "at any width, Hesitate stays where it was while Otto thought, whatever is 
     }
 
     places = places_of_hesitate(tab)
-    wait(1.4s)
+    wait_for_move(tab)
     if not headline(tab).ends_with("Your turn.") { continue }
     expect places_of_hesitate(tab) == places
     if tab.count(css(".others")) == 0 { continue }

@@ -46,19 +46,23 @@ pub fn open_kept(text: Str) -> BrowserTab {
   tab
 }
 
-pub fn wait_for_partners() { wait(2.9s) }
-
-// Ines takes longer over the player's opening letter.
-pub fn wait_for_partners_after_opening() { wait(4.5s) }
-
-// The panel ignores clicks for a moment after a pause, and after the player's opening letter.
-pub fn wait_for_panel() { wait(0.75s) }
+// Each of these is a little longer than a partner thinks. Ines takes longer to answer the player's
+// opening. A test that's about the timing writes out its own times instead.
+const time_for_move = 1.45s
+const time_for_answer = 3.05s
 
 // Waits just long enough for the partner who has begun to think.
 pub fn wait_for_move(tab: BrowserTab) {
   is_opened = headline(tab).starts_with("You played") and spelled(tab).size == 1
-  wait(if is_opened { 3.05s } else { 1.45s })
+  wait(if is_opened { time_for_answer } else { time_for_move })
 }
+
+pub fn wait_for_partners() { wait(time_for_move * 2) }
+
+pub fn wait_for_partners_after_opening() { wait(time_for_answer + time_for_move) }
+
+// The panel ignores clicks for a moment after a pause, and after the player's opening letter.
+pub fn wait_for_panel() { wait(0.75s) }
 
 pub fn headline(tab: BrowserTab) -> Text { tab.texts(css(".cue h2")).join("") }
 
@@ -123,7 +127,7 @@ pub fn play_until(tab: BrowserTab, is_done: fn() -> Bool) {
   while not is_done() {
     if headline(tab).ends_with("Your turn.") { take_first_offer(tab) }
     was_paused = is_paused(tab)
-    wait(1.5s)
+    wait_for_move(tab)
     if was_paused and not is_paused(tab) { wait_for_panel() }
   }
 }

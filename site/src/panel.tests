@@ -1,7 +1,7 @@
 import test_tabs { BrowserTab, becomes_true, css, wait }
 import ./helpers {
   advice, headline, is_paused, open_deal, open_first_deal, open_on_phone, play_words, scores,
-  spell_bloom, spelled, take_first_offer, tap_spot, wait_for_partners,
+  spell_bloom, spelled, take_first_offer, tap_spot, wait_for_move, wait_for_partners,
   wait_for_partners_after_opening, your_hope, your_rack,
 }
 
@@ -70,7 +70,7 @@ test "a slow second tap doesn't change the opening, or delay Ines" {
   expect spelled(tab) == "B"
   wait(0.15s)
   expect spelled(tab) == "BL"
-  wait(1.45s)
+  wait_for_move(tab)
   tab.tap("Hesitate")
   wait_for_partners()
   expect scores(tab) == ["BLOOM +20"]

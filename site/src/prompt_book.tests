@@ -1,7 +1,7 @@
-import test_tabs { BrowserTab, css, wait }
+import test_tabs { BrowserTab, css }
 import ./helpers {
   advice, headline, offered, open_deal, open_first_deal, open_for, play_until, scores, spell_bloom,
-  spelled, wait_for_panel, wait_for_partners_after_opening, your_hope, your_rack,
+  spelled, wait_for_move, wait_for_panel, wait_for_partners_after_opening, your_hope, your_rack,
 }
 
 with test_tabs
@@ -147,7 +147,7 @@ test "the word that a partner seems to mean is marked with their name" {
   tab = open_first_deal()
   open_for(tab, "PETAL")
   expect tab.count(css(".guess")) == 0
-  wait(3.1s)
+  wait_for_move(tab)
   expect tab.count(css(".guess")) == 1 and tab.count(css("[aria-label=PLANET] .guess.ines")) == 1
 }
 

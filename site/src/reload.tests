@@ -1,4 +1,4 @@
-import test_tabs { BrowserTab, css, open_blank_tab, open_tab, role, wait }
+import test_tabs { BrowserTab, css, open_blank_tab, open_tab, role }
 import ./helpers {
   advice, blanks, headline, open_deal, open_first_deal, open_for, open_kept, play_to_the_end,
   requests, spell_blo, spell_bloom, spell_pla, spelled, take_first_offer, wait_for_move,
@@ -23,10 +23,10 @@ test "the hesitations so far come back" {
   tab = open_first_deal()
   spell_pla(tab)
   tab.click("Hesitate")
-  wait(1.5s)
+  wait_for_move(tab)
   tab.reload()
   expect tab.is_visible("One more drops the word")
-  wait(1.5s)
+  wait_for_move(tab)
   expect headline(tab) == "All three hesitated at PLA, and the strings go slack."
 }
 
@@ -39,7 +39,7 @@ test "a word that was picked and never played comes back, and is in the replay" 
   tab.reload()
   expect your_hope(tab) == "You hope for BIRD"
     and headline(tab) == "You played B. Ines is thinking…"
-  wait(3.1s)
+  wait_for_move(tab)
   expect headline(tab) == "Ines played L. Otto is thinking…"
 
   play_to_the_end(tab)

@@ -1,6 +1,6 @@
-import test_tabs { BrowserTab, css, wait }
+import test_tabs { BrowserTab, css }
 import ./helpers {
-  expect_in_sight, headline, open_on_phone, play_to_the_end, wait_for_partners,
+  expect_in_sight, headline, open_on_phone, play_to_the_end, wait_for_move, wait_for_partners,
   wait_for_partners_after_opening,
 }
 
@@ -59,7 +59,7 @@ test "no sideways screen lets the stage out of sight, at any part of a scene" {
   wait_for_partners_after_opening()
   expect_stage_stays(tab, ["Hesitate", css(".play-blank")])
   tab.tap(css(".play-blank"))
-  wait(1.5s)
+  wait_for_move(tab)
   expect_stage_stays(tab, ["Go on"])
   play_to_the_end(tab)
   expect_stage_stays(tab, ["Watch the replay"])
