@@ -1,28 +1,24 @@
-// The state of the scene that's being played, its pace, and the copy that the browser keeps.
-import router
+// The state of the scene that's being played, and its pace.
 import widgets/dialog
 import ./animation
 import ./career
-import ./history { History }
+import ./history { Step }
 import ./motion
 import ./rack { Letter }
 import ./review { Attempt }
+import ./saving
 import ./words
 
 const thinking_time = 1.4s
 const time_to_correct = 3s
 const time_between_words = 4.6s
 const settling_time = 0.7s
-const storage_key = "scene"
 
-// The scene that the page opens with, and whether it's in place of one that couldn't come back.
-data Opening { history: History, has_lost_scene: Bool = false }
-
-var opening = open_scene()
-var current = @opening.history
+var loaded = saving.load()
+var current = @loaded.history
 
 // This is true only until the first move, or another deal.
-pub var has_lost_scene = @opening.has_lost_scene
+pub var has_lost_scene = @loaded.has_lost_scene
 
 // The word that has just ended. Nobody moves while the puppet acts it out.
 pub var just_ended: Attempt? = none
@@ -49,37 +45,10 @@ action settle() {
   await sleep(settling_time)
 }
 
-fn deal_in_address() -> Int? { (try router.query("deal")).to_int() }
-
-fn random_deal() -> Int { Random.below(1_000_000) }
-
-// The kept scene is read only as the page opens, so another tab's play never disturbs this one's.
-fn open_scene() -> Opening {
-  if deal_in_address() is some(deal) { return Opening { history: History(deal) } }
-  kept = Storage.get(:local, storage_key)
-  if kept is some(text) and history.from_text(text) is some(brought_back) {
-    return Opening { history: brought_back }
-  }
-
-  dealt = History(random_deal())
-  _ = save(dealt)
-  Opening { history: dealt, has_lost_scene: kept is not none }
-}
-
-// Returns false if the browser wouldn't save it.
-fn save(latest: History) -> Bool { Storage.set(:local, storage_key, latest.to_text()) }
-
 // Every move and every pick goes through here. Returns false if the scene doesn't allow it.
-fn take_step(step: history.Step) -> Bool {
+fn try_step(step: Step) -> Bool {
   if not @current.add(step) { return false }
-
-  // A deal that came from a link replaces the kept scene only once a move has been made in it.
-  if deal_in_address() is none {
-    _ = save(@current)
-  } else if not @plays.is_empty() and save(@current) {
-    router.replace("/")
-  }
-
+  saving.keep_up_to_date(@current)
   true
 }
 
@@ -99,10 +68,7 @@ pub action leave_scene() {
 }
 
 pub fn start_new_scene() {
-  // Otherwise a reload would go back to a deal that came from a link.
-  if deal_in_address() is not none { router.replace("/") }
-  @current = History(random_deal())
-  _ = save(@current)
+  @current = saving.deal_and_keep()
   @has_lost_scene = false
   @just_ended = none
   @lifted = none
@@ -112,8 +78,8 @@ pub fn start_new_scene() {
 // Makes `word` the player's hope. That corrects their opening if there's still time, and otherwise
 // plays the word's next letter if they can.
 pub fn choose_word(word: Str) {
-  if not @is_spelling or take_step(:correct(word)) { return }
-  if take_step(:pick(word)) and take_step(:play) { show_move() }
+  if not @is_spelling or try_step(:correct(word)) { return }
+  if try_step(:pick(word)) and try_step(:play) { show_move() }
 }
 
 // Plays a tile if it's clear which word it's meant for, and otherwise lifts it or puts it back.
@@ -136,11 +102,11 @@ pub fn lift_tile(letter: Letter) { @lifted = letter }
 pub fn put_tile_back() { @lifted = none }
 
 pub fn play_blank() {
-  if @is_your_turn and take_step(:blank) { show_move() }
+  if @is_your_turn and try_step(:blank) { show_move() }
 }
 
 pub fn hesitate() {
-  if @is_your_turn and take_step(:hesitate) { show_move() }
+  if @is_your_turn and try_step(:hesitate) { show_move() }
 }
 
 // Ends the pause after a word.
@@ -168,7 +134,7 @@ task move_partners {
 
   loop {
     await sleep(if @scene.correctable_opening() is none { thinking_time } else { time_to_correct })
-    if take_step(:partner) { show_move() }
+    if try_step(:partner) { show_move() }
   }
 }
 
