@@ -4,6 +4,8 @@ import ./desk { Desk }
 import ./game
 import ./masthead { Masthead }
 import ./open_rack { OpenRack }
+import ./pace
+import ./player
 import ./program { Program }
 import ./replay
 import ./replay_desk { ReplayDesk }
@@ -26,7 +28,7 @@ view Page() {
       <div class="partners">
         for partner in seat.partners { <Card seat={partner}/> }
       </div>
-      if game.is_over { <CurtainCall/> } else { <Desk/> }
+      if pace.is_over { <CurtainCall/> } else { <Desk/> }
     }
   </main>
 }
@@ -51,8 +53,8 @@ fn press_key_in_scene(event: KeyEvent) {
   if event.repeat { return }
   match event.key {
     "Escape" => game.put_tile_back()
-    "?" => game.play_blank()
-    "." => game.hesitate()
-    else => if event.key.upper_ascii().bytes is [letter] { game.choose_tile(letter) }
+    "?" => player.play_blank()
+    "." => player.hesitate()
+    else => if event.key.upper_ascii().bytes is [letter] { player.choose_tile(letter) }
   }
 }

@@ -2,12 +2,13 @@
 import ./game
 import ./hunch { Hunch }
 import ./narration
+import ./pace
 import ./rack { Letter }
 import ./seat { Seat }
 
 pub view Card(seat: Seat) {
   live board = game.scene.board
-  live is_moving = game.is_spelling and @board.mover == seat
+  live is_moving = pace.is_spelling and @board.mover == seat
 
   <section
     class="panel partner {seat.name}"

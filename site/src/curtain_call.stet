@@ -4,6 +4,7 @@ import ./career
 import ./game
 import ./narration
 import ./panel { Panel }
+import ./player
 import ./replay
 import ./review
 import ./words { Gesture }
@@ -49,7 +50,7 @@ pub view CurtainCall() {
     </p>
     <div class="row">
       <button class="primary" on.click={replay.begin()}>"Watch the replay"</button>
-      <button on.click={game.start_new_scene()}>"New scene"</button>
+      <button on.click={player.start_new_scene()}>"New scene"</button>
       <button class="ghost" on.click={copy_link()}>"Share this deal"</button>
     </div>
     <p class="career" role="status">{@link_notice}</p>

@@ -1,7 +1,9 @@
 // The player's side of the page while a scene is on: what's happening, their rack, and the words.
 import ./game
 import ./narration
+import ./pace
 import ./panel { Panel }
+import ./player
 import ./prompt_book { PromptBook }
 import ./rack { Letter }
 import ./review { Attempt }
@@ -15,7 +17,7 @@ pub view Desk() {
       </p>
     }
     <div class="cue" role="status">
-      if game.just_ended is some(attempt) {
+      if pace.just_ended is some(attempt) {
         <h2>{narration.describe_ending(attempt.ending)}</h2>
         <p>{narration.describe_applause(attempt)}</p>
         if attempt.request_met is some(gesture) {
@@ -27,14 +29,14 @@ pub view Desk() {
           <p>{narration.advice(game.scene, game.lifted)}</p>
         </div>
       }
-      if narration.encore_notice(game.scene, game.just_ended) is some(notice) {
+      if narration.encore_notice(game.scene, pace.just_ended) is some(notice) {
         <strong class="encore">{notice}</strong>
       }
     </div>
     <div class="rack" role="group" aria-label="Your rack">
       for letter in game.scene.your_rack().letters() { <Tile letter={letter}/> }
     </div>
-    if game.just_ended is some(attempt) {
+    if pace.just_ended is some(attempt) {
       <Applause attempt={attempt}/>
     } else {
       <Hesitation/>
@@ -47,7 +49,7 @@ view Applause(attempt: Attempt) {
   <div class="applause" class.silent={attempt.applause() == 0}>
     <b>"+{attempt.applause()}"</b>
     <p>"applause"</p>
-    <button class="ghost" on.click={game.go_on()}>"Go on"</button>
+    <button class="ghost" on.click={pace.go_on()}>"Go on"</button>
   </div>
 }
 
@@ -61,8 +63,8 @@ view Tile(letter: Letter) {
     class.hoped-for={@is_hoped_for}
     aria-label="Tile {rack.name(letter)}"
     aria-pressed={game.lifted == letter}
-    disabled={not game.is_your_turn or not words.followers(@spelled).has(letter)}
-    on.click={game.choose_tile(letter)}
+    disabled={not pace.is_your_turn or not words.followers(@spelled).has(letter)}
+    on.click={player.choose_tile(letter)}
   >
     {rack.name(letter)}
   </button>
@@ -87,16 +89,16 @@ view Hesitation() {
       <button
         class="small play-blank"
         aria-label="Play a blank as {rack.name(letter)}"
-        on.click={game.play_blank()}
+        on.click={player.play_blank()}
       >
         "Blank as {rack.name(letter)}"
       </button>
     }
     <button
       class="small"
-      class.primary={game.is_your_turn and narration.has_to_hesitate(game.scene)}
-      disabled={not game.is_your_turn}
-      on.click={game.hesitate()}
+      class.primary={pace.is_your_turn and narration.has_to_hesitate(game.scene)}
+      disabled={not pace.is_your_turn}
+      on.click={player.hesitate()}
     >
       "Hesitate"
     </button>

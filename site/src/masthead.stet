@@ -1,9 +1,10 @@
 // The top of the page, with the buttons that aren't moves.
 import icons { Icon }
 import widgets/dialog
-import ./game
 import ./guides { HowToPlay, WordList }
 import ./music
+import ./pace
+import ./player
 
 type Guide = how_to_play | word_list
 
@@ -16,8 +17,8 @@ pub view Masthead() {
       <p>"Spell words in turn with two partners who may not speak."</p>
     </hgroup>
     // The curtain call has a button of its own.
-    if not game.is_over {
-      <button class="ghost small" on.click={game.leave_scene()}>"New scene"</button>
+    if not pace.is_over {
+      <button class="ghost small" on.click={player.leave_scene()}>"New scene"</button>
     }
     <button class="ghost small" on.click={@open_guide = :how_to_play}>"How to play"</button>
     <button class="ghost small" on.click={@open_guide = :word_list}>"Word list"</button>

@@ -1,5 +1,6 @@
 // The scene's words, and the applause that each has earned.
 import ./game
+import ./pace
 import ./replay
 import ./review { Attempt }
 import ./scene
@@ -14,7 +15,7 @@ pub view Program() {
             is_replayed={replay.position is not none and replay.word_number == number}
           />
         } else {
-          <li aria-current={number == game.attempts.size and game.is_spelling}>
+          <li aria-current={number == game.attempts.size and pace.is_spelling}>
             if number < scene.words_before_encore { "{number + 1}" } else { "Encore" }
           </li>
         }

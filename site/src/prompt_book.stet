@@ -1,6 +1,8 @@
 // The words that are still within reach, in a row for each letter that the player could add.
 import ./game
 import ./hints
+import ./pace
+import ./player
 import ./rack { Letter }
 import ./seat { Seat }
 import ./words
@@ -13,7 +15,7 @@ live ordered = hints.in_guessing_order(@board)
 
 live meanings = Map.of(seat.partners, partner => (partner, hints.likely_meaning(partner, @board)))
 
-live playable = if game.is_your_turn {
+live playable = if pace.is_your_turn {
   game.scene.your_rack().shared_with(words.followers(@board.spelled))
 } else {
   rack.Rack()
@@ -41,7 +43,7 @@ pub view PromptBook() {
         <div class="others">
           // On a phone, the stage may be covering the advice, so the offer to correct is here too.
           <h3>
-            if game.is_your_turn {
+            if pace.is_your_turn {
               "You can hope for these, but you lack the next letter"
             } else if game.scene.correctable_opening() is some(opened_for) {
               "Not {opened_for}? Pick another word to correct it"
@@ -56,7 +58,7 @@ pub view PromptBook() {
       }
     }
   </div>
-  if game.is_your_turn or not @board.spelled.is_empty() { <Legend/> }
+  if pace.is_your_turn or not @board.spelled.is_empty() { <Legend/> }
 }
 
 view Row(letter: Letter, limit: Size) {
@@ -89,7 +91,7 @@ view Word(word: Text) {
     aria-label={word}
     aria-description={@request.map(gesture => "Would meet the request for the {gesture.noun()}")}
     aria-pressed={game.scene.your_hope == word}
-    on.click={game.choose_word(word)}
+    on.click={player.choose_word(word)}
   >
     <span class="down">{@board.spelled}</span>
     if word.starts_with(@board.spelled) {

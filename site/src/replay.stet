@@ -2,6 +2,7 @@
 import ./animation
 import ./game
 import ./motion
+import ./pace
 
 // This is none while no replay is showing.
 pub var position: Size? = none
@@ -17,7 +18,7 @@ pub live is_at_end = @position == game.plays.size - 1
 const reading_time = 1.1
 
 pub fn begin() {
-  if not game.is_over { return }
+  if not pace.is_over { return }
   show(0)
   @is_playing = true
 }

@@ -3,6 +3,7 @@ import ./animation
 import ./game
 import ./keepsakes { Keepsake }
 import ./motion
+import ./pace
 import ./props { Props }
 import ./puppet { Hand, Puppet }
 import ./rack
@@ -16,7 +17,7 @@ import ./words { Gesture }
 live turn_count = if replay.position is some(at) { at + 1 } else { game.plays.size }
 
 live is_bare =
-  replay.turn is none and game.just_ended is none and game.scene.board.spelled.is_empty()
+  replay.turn is none and pace.just_ended is none and game.scene.board.spelled.is_empty()
 
 live placed = if @is_bare {
   List<Placed>()
@@ -24,7 +25,7 @@ live placed = if @is_bare {
   review.latest_letters(game.plays[..@turn_count])
 }
 
-live due: Seat? = if game.is_spelling { game.scene.board.mover } else { none }
+live due: Seat? = if pace.is_spelling { game.scene.board.mover } else { none }
 
 // Between words, all three hands work the puppet together.
 live mover: Seat? = if replay.turn is some(turn) { turn.mover } else { @due }
@@ -50,7 +51,7 @@ pub view Stage() {
         }
       }
       <Word placed={@placed} next={@due}/>
-      if game.is_over and replay.turn is none { <text class="the-end" y="70">"The End"</text> }
+      if pace.is_over and replay.turn is none { <text class="the-end" y="70">"The End"</text> }
     }
   </Theater>
 }
