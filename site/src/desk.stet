@@ -96,7 +96,7 @@ view Hesitation() {
     }
     <button
       class="small"
-      class.primary={pace.is_your_turn and narration.has_to_hesitate(game.scene)}
+      class.primary={pace.is_your_turn and game.scene.has_to_hesitate()}
       disabled={not pace.is_your_turn}
       on.click={player.hesitate()}
     >

@@ -93,10 +93,6 @@ pub fn headline(scene: Scene) -> Text {
   }
 }
 
-pub fn has_to_hesitate(scene: Scene) -> Bool {
-  scene.standing.blanks == 0 and words.is_stuck(scene.your_rack(), scene.board.spelled)
-}
-
 pub fn advice(scene: Scene, lifted: rack.Letter?) -> Text {
   board = scene.board
   if lifted is some(letter) {
@@ -107,7 +103,7 @@ pub fn advice(scene: Scene, lifted: rack.Letter?) -> Text {
     "Watch what they choose. It's all that they can tell you."
   } else if scene.letter_for_blank() is some(letter) {
     "Your hope needs {rack.name(letter)}, which isn't on your rack. You can play a blank in its place."
-  } else if has_to_hesitate(scene) {
+  } else if scene.has_to_hesitate() {
     "None of your letters can follow {board.spelled}, so you have to hesitate."
   } else if words.is_stuck(scene.your_rack(), board.spelled) {
     "None of your letters can follow {board.spelled}. Pick a word to play a blank for, or hesitate."

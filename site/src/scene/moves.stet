@@ -26,6 +26,11 @@ pub fn Scene.play_your_letter(edit self) -> Bool {
   true
 }
 
+// Whether the player has no blank, and no letter that can continue a listed word.
+pub fn Scene.has_to_hesitate(self) -> Bool {
+  @standing.blanks == 0 and words.is_stuck(@racks.you, @board.spelled)
+}
+
 pub fn Scene.hesitate(edit self) -> Bool {
   claim result == old @is_your_turn()
   claim if result { has_made(self, old self, :hesitate) } else { identical(self, old self) }

@@ -1,6 +1,6 @@
 // What goes into the record, and who may learn what. The partners' racks and hopes are private to
 // scene.stet and its parts. The four `pub` methods here, and `correctable_opening`, are all that
-// the page can learn of the racks and the record.
+// the page can learn of their racks and the record.
 part of scene
 
 // The record of a move that's about to be made.
