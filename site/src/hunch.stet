@@ -55,7 +55,7 @@ pub fn Hunch.chance_meant(self, word: Str) -> F64 { @meanings.get(word) else 0.0
 
 // For each word, the odds that would be put on it if its next letter were played.
 pub fn Hunch.readings(self, prospects: [Prospect]) -> Map<Text, F64> {
-  var readings = @aims(prospects)
+  var readings = aims(@odds, prospects)
   for letter in rack.alphabet {
     if prospects.any(prospect => prospect.next == letter and readings.has(prospect.word)) {
       continue
@@ -67,38 +67,30 @@ pub fn Hunch.readings(self, prospects: [Prospect]) -> Map<Text, F64> {
   readings
 }
 
-// For each word, the odds of the racks that would play toward it. A rack that would hesitate has a
-// hope too, but no letter could be a sign of that.
-fn Hunch.aims(self, prospects: [Prospect]) -> Map<Text, F64> {
-  var aims = Map<Text, F64>()
-  for own, weight in @odds {
-    decision = partner.decide(own, prospects)
+// For each word, the odds of the racks that would play toward it, if they also held `extra`. A rack
+// that would hesitate has a hope too, but no letter could be a sign of that.
+fn aims(odds: Map<Rack, F64>, prospects: [Prospect], extra: Rack = Rack()) -> Map<Text, F64> {
+  var found = Map<Text, F64>()
+  for own, weight in odds {
+    decision = partner.decide(own.union(extra), prospects)
     if decision.move != :hesitate and decision.hope is some(word) {
-      aims.get_or_insert(word, 0.0) += weight
+      found.get_or_insert(word, 0.0) += weight
     }
   }
 
-  aims
+  found
 }
 
 // The player may choose a letter that no partner would, whatever it held. That's taken to mean what
 // a partner would mean by it, if it had no other.
 fn Hunch.aims_with(self, letter: Letter, prospects: [Prospect]) -> Map<Text, F64> {
-  @aims(prospects.filter(prospect => prospect.next == letter))
+  aims(@odds, prospects.filter(prospect => prospect.next == letter))
 }
 
 // A blank is taken to mean what a partner would mean by that letter, if it drew it and could play
 // no other. `odds` has the racks that lack it.
 fn aims_by_blank(letter: Letter, odds: Map<Rack, F64>, prospects: [Prospect]) -> Map<Text, F64> {
-  continued = prospects.filter(prospect => prospect.next == letter)
-  var aims = Map<Text, F64>()
-  for own, weight in odds {
-    if partner.decide(own.plus(letter), continued).hope is some(word) {
-      aims.get_or_insert(word, 0.0) += weight
-    }
-  }
-
-  aims
+  aims(odds, prospects.filter(prospect => prospect.next == letter), extra: Rack().plus(letter))
 }
 
 pub spec fn could_make(own: Rack, move: Move, prospects: [Prospect], is_player: Bool) -> Bool {
