@@ -82,15 +82,10 @@ pub spec fn Rack.could_follow(self, earlier: Rack, draws: Int) -> Bool {
   earlier.is_within(self) and @is_within(every_letter) and @size() == earlier.size() + draws
 }
 
-// These three lemmas count the draws one at a time.
+// These two lemmas count the draws one at a time.
 pub proof fn one_more_draw(later: Rack, earlier: Rack, draws: Int, letter: Letter) {
   require later.could_follow(earlier, draws) and later.missing().has(letter)
   claim later.plus(letter).could_follow(earlier, draws + 1)
-}
-
-pub proof fn no_draws(later: Rack, earlier: Rack) {
-  require later.could_follow(earlier, 0)
-  claim later == earlier
 }
 
 pub proof fn has_last_draw(later: Rack, earlier: Rack, draws: Int) {

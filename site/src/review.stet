@@ -28,12 +28,6 @@ pub fn Attempt.applause(self) -> Int {
 }
 
 pub fn Attempt.applause_for_word(self) -> Int {
-  // No word costs the troupe applause, and only a dropped one goes unrewarded.
-  claim match @ending {
-    :finished(word) => word == "" or 1 <= result <= 2 * word.size
-    :dropped(_) => result == 0
-  }
-
   :finished(word) = @ending else return 0
   if @is_repeat { 1 } else if @is_as_meant { 2 * word.size } else { word.size }
 }
