@@ -37,7 +37,7 @@ test "the word list marks the gestures whose requests are open" {
   expect tab.count(css(".gestures .mark")) == 2
 }
 
-test "how to play gives the new rules, and says when the scene is under the earlier ones" {
+test "how to play covers requests, blanks, the encore and corrections, and says if a scene predates requests" {
   set_time_limit(120s)
   tab = open_first_deal()
   tab.click("How to play")

@@ -131,7 +131,7 @@ test "hesitations can pass a repeated letter to a hand that may still hold it" {
     == "{otto}% chance of E"
 }
 
-test "choosing a word during a partner's turn changes the player's hope, and plays nothing" {
+test "a pick that corrects the opening changes the player's hope, and plays nothing" {
   tab = open_first_deal()
   open_for(tab, "BLOOM")
   wait_for_panel()
@@ -141,6 +141,15 @@ test "choosing a word during a partner's turn changes the player's hope, and pla
   expect offered(tab) == ["BLOOM"] and tab.count(css(".choices")) == 0
   tab.click("BLOOM")
   expect spelled(tab) == "BLO"
+}
+
+test "a pick during Otto's turn changes the player's hope, and plays nothing" {
+  tab = open_first_deal()
+  tab.click("Hesitate")
+  wait_for_move(tab)
+  tab.click("HERON")
+  expect your_hope(tab) == "You hope for HERON" and spelled(tab) == "H"
+  expect headline(tab) == "Ines played H. Otto is thinking…"
 }
 
 test "the word that a partner seems to mean is marked with their name" {
