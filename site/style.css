@@ -8,7 +8,7 @@
   --faint: #b3a4b3;
   --gold: #f0bd55;
   --request: #f5a3b8;
-  --panel: #211826;
+  --surface: #211826;
   --line: #3f3145;
   --parchment: #f3ead8;
 }
@@ -28,8 +28,8 @@ main {
   grid-template:
     "header header" auto
     "program tally" auto
-    "stage desk" auto
-    "partners desk" 1fr
+    "stage panel" auto
+    "partners panel" 1fr
     / minmax(0, max(34rem, (100dvh - 16.5rem) * 1.6)) clamp(27.5rem, 36vw, 30rem);
   justify-content: center;
   gap: 10px 18px;
@@ -38,7 +38,7 @@ main {
 
 .stage { grid-area: stage }
 
-.panel { padding: 12px 16px; border: 1px solid var(--line); border-radius: 10px; background: var(--panel) }
+.panel, .partner { border: 1px solid var(--line); border-radius: 10px; background: var(--surface) }
 
 .partners { grid-area: partners; display: grid; grid-template-columns: repeat(auto-fit, minmax(19rem, 1fr)); gap: 12px }
 .partners.three { grid-template-columns: repeat(auto-fit, minmax(12rem, 1fr)) }
@@ -47,18 +47,18 @@ main {
 .partner h2 { color: var(--seat); font-size: 1.1rem }
 .partner h2 small { color: var(--faint); font: 0.8rem var(--font-sans) }
 
-/* The desk takes its height from the stage, and scrolls whatever doesn't fit. */
-.desk { grid-area: desk; display: flex; flex-direction: column; gap: 9px; min-height: 33rem; contain: size; container-type: inline-size; overflow-y: auto; outline: none }
+/* The panel takes its height from the stage, and scrolls whatever doesn't fit. */
+.panel { grid-area: panel; display: flex; flex-direction: column; gap: 9px; padding: 12px 16px; min-height: 33rem; contain: size; container-type: inline-size; overflow-y: auto; outline: none }
 .cue h2 { font-size: 1.35rem; line-height: 1.25 }
 .cue p { margin-top: 2px; color: var(--faint); font-size: 0.9rem; line-height: 1.35 }
 .cue { min-height: 3.1rem; flex: none }
 
 @media (max-width: 860px) {
-  main { grid-template: "header" "stage" "tally" "desk" "partners" "program" / minmax(0, 1fr); gap: 8px; padding: 8px 10px 16px }
-  .panel { padding: 8px 10px }
+  main { grid-template: "header" "stage" "tally" "panel" "partners" "program" / minmax(0, 1fr); gap: 8px; padding: 8px 10px 16px }
+  .panel, .partner { padding: 8px 10px }
   .partners, .partners.three { grid-template-columns: 1fr; gap: 6px }
   .partner { gap: 2px }
-  .desk { min-height: 0; contain: none; overflow: visible }
+  .panel { min-height: 0; contain: none; overflow: visible }
 }
 
 /* On a phone, the puppet stays in sight while the player scrolls through the words. */
@@ -68,14 +68,14 @@ main {
 }
 
 /* On a phone that's held sideways, the stage and the tally stay on the left while the rest scrolls.
-   The desk scrolls by itself, so that Hesitate comes back into sight when the words get fewer. */
+   The panel scrolls by itself, so that Hesitate comes back into sight when the words get fewer. */
 @media (orientation: landscape) and (max-width: 1100px) and (max-height: 540px) {
   main {
     --stage-width: min(50vw - 14px, 100vw - 20.5rem, (100svh - 8.5rem) * 1.6);
     --below-stage: calc(var(--stage-width) / 1.6 + 8px);
     grid-template:
       "header header" auto
-      "stage desk" calc(100svh - 3.75rem)
+      "stage panel" calc(100svh - 3.75rem)
       "stage partners" auto
       "stage program" auto
       / var(--stage-width) minmax(0, 1fr);
@@ -85,8 +85,8 @@ main {
   html { scroll-padding-block: 8px }
   .stage { position: sticky; top: 8px; align-self: start }
   main .tally { grid-area: stage; position: sticky; top: calc(8px + var(--below-stage)); align-self: start; margin-top: var(--below-stage) }
-  .desk { min-height: 0; overflow-y: auto; scrollbar-gutter: stable }
-  main .desk > * { flex: none }
+  .panel { min-height: 0; overflow-y: auto; scrollbar-gutter: stable }
+  main .panel > * { flex: none }
 }
 
 @media (prefers-reduced-motion: reduce) {

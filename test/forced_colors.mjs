@@ -83,6 +83,6 @@ await withTab(process.env.SITE, async (send, address) => {
   await checkAll("a picked repeat")
   await playUntil(".story")
   await checkAll("the curtain call")
-  await click(".desk .primary")
+  await click(".panel .primary")
   await checkAll("the replay")
 })

@@ -1,6 +1,5 @@
 import ./card { Card }
 import ./curtain_call { CurtainCall }
-import ./desk { Desk }
 import ./game
 import ./masthead { Masthead }
 import ./open_rack { OpenRack }
@@ -8,7 +7,8 @@ import ./pace
 import ./player
 import ./program { Program }
 import ./replay
-import ./replay_desk { ReplayDesk }
+import ./replay_panel { ReplayPanel }
+import ./scene_panel { ScenePanel }
 import ./seat { Seat }
 import ./stage { Stage }
 import ./tally { Tally }
@@ -23,12 +23,12 @@ view Page() {
       <div class="partners three">
         for owner in [Seat.ines, Seat.you, Seat.otto] { <OpenRack seat={owner} turn={turn}/> }
       </div>
-      <ReplayDesk turn={turn} position={position}/>
+      <ReplayPanel turn={turn} position={position}/>
     } else {
       <div class="partners">
         for partner in seat.partners { <Card seat={partner}/> }
       </div>
-      if pace.is_over { <CurtainCall/> } else { <Desk/> }
+      if pace.is_over { <CurtainCall/> } else { <ScenePanel/> }
     }
   </main>
 }

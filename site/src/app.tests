@@ -154,10 +154,10 @@ test "random clicks and keys break nothing" {
   open_first_deal().run_random_steps(40)
 }
 
-test "the partners' cards stay clear of the desk in a narrow window" {
+test "the partners' cards stay clear of the panel in a narrow window" {
   set_time_limit(120s)
   tab = open_first_deal()
   tab.resize(each(880, 1024, 1280), 700)
   card = tab.bounding_box(css(".partner.otto"))
-  expect card.x + card.width < tab.bounding_box(css(".desk")).x
+  expect card.x + card.width < tab.bounding_box(css(".panel")).x
 }

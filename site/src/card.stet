@@ -11,7 +11,7 @@ pub view Card(seat: Seat) {
   live is_moving = pace.is_spelling and @board.mover == seat
 
   <section
-    class="panel partner {seat.name}"
+    class="partner {seat.name}"
     class.moving={@is_moving}
     aria-label="What you know of {seat.title}"
   >

@@ -187,12 +187,12 @@ test "on a phone, the offer is in sight from the last row, and a correction move
   tab.click("REEL")
   (stage, offer) = (tab.bounding_box(css(".stage")), tab.bounding_box(css(".others h3")))
   expect stage.y + stage.height <= offer.y and offer.y + offer.height <= 700.0
-  height = tab.bounding_box(css(".desk")).height
+  height = tab.bounding_box(css(".panel")).height
   wait_for_panel()
   for word in ["ROW", "RIBBON"] {
     tab.click(word)
     expect_opened_for(tab, word)
-    expect tab.bounding_box(css(".desk")).height == height
+    expect tab.bounding_box(css(".panel")).height == height
   }
 }
 

@@ -107,6 +107,6 @@ test "the buttons stay in sight under the longest story" {
   tab = open_deal(78)
   play_to_the_end(tab)
   tab.resize(1280, 720)
-  (button, desk) = (tab.bounding_box("Watch the replay"), tab.bounding_box(css(".desk")))
-  expect button.y + button.height < desk.y + desk.height <= 720.0
+  (button, panel) = (tab.bounding_box("Watch the replay"), tab.bounding_box(css(".panel")))
+  expect button.y + button.height < panel.y + panel.height <= 720.0
 }

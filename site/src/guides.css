@@ -1,4 +1,4 @@
-.guide { width: 38rem; max-width: calc(100vw - 20px); background: var(--panel); color: var(--ink) }
+.guide { width: 38rem; max-width: calc(100vw - 20px); background: var(--surface); color: var(--ink) }
 .word-list { width: 62rem }
 header { display: flex; align-items: center; justify-content: space-between; margin-bottom: 10px }
 h2 { font-size: 1.5rem }

@@ -8,7 +8,7 @@ pub view OpenRack(seat: Seat, turn: Turn) {
   live fitting = words.followers(turn.spelled)
 
   <section
-    class="panel partner {seat.name}"
+    class="partner {seat.name}"
     class.moving={turn.mover == seat}
     aria-label="Rack: {seat.title}"
   >

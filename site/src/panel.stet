@@ -1,12 +1,12 @@
-// The player's panel, which holds the desk and then the curtain call. While the guard against
-// stray taps is on, it keeps taps and clicks from everything in it.
+// The player's panel, which holds the scene's controls, then the curtain call, and then the replay.
+// If it `is_guarded`, it keeps stray taps and clicks from everything in it.
 import browser
 import ./stray_taps
 
-pub view Panel(children: view(), ...section) {
+pub view Panel(children: view(), is_guarded: Bool = true, ...section) {
   // A press that began too soon does nothing, however late it's let go.
   var began_too_soon = false
-  live is_stray = stray_taps.is_guarding or @began_too_soon
+  live is_stray = is_guarded and (stray_taps.is_guarding or @began_too_soon)
 
   fn stop_stray_clicks(panel: HTMLElement) {
     panel.on_click(click => {
@@ -17,7 +17,7 @@ pub view Panel(children: view(), ...section) {
   }
 
   <section
-    class="panel desk"
+    class="panel"
     on.mount={stop_stray_clicks(element)}
     on.pointerdown={@began_too_soon = stray_taps.is_guarding}
     // A stray press mustn't move the focus either.

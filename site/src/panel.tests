@@ -124,7 +124,7 @@ fn buttons_in(tab: BrowserTab, selector: Str) -> List<Text> {
 // how many buttons it has.
 fn expect_clicks_ignored(tab: BrowserTab) -> Int {
   (screen, kept) = (tab.screen(), tab.stored(:local, "scene"))
-  buttons = buttons_in(tab, ".desk")
+  buttons = buttons_in(tab, ".panel")
   for time in [0.65s, 0.1s] {
     for button in buttons { tab.click(css(button)) }
     expect tab.screen() == screen
@@ -193,6 +193,18 @@ test "the keyboard and the buttons at the top work while the panel ignores click
   expect advice(tab) == "You've opened for HALO. You can correct it."
   tab.press_in("HARP", "space")
   expect advice(tab) == "You've opened for HARP. You can correct it."
+}
+
+test "the replay takes a click at once, even just after the last pause" {
+  set_time_limit(120s)
+  tab = open_first_deal()
+  play_words(tab, 7)
+  tab.click("Go on")
+  tab.click("Watch the replay")
+  expect tab.count(css(".story")) == 1
+  tab.press_in("Watch the replay", "enter")
+  tab.click("Next turn")
+  expect tab.value("Turn") == "2"
 }
 
 test "an opening just after a pause has its own 0.7 seconds, and a correction starts none" {

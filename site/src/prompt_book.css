@@ -6,7 +6,7 @@ h3 { margin: 2px 0 10px; color: var(--faint); font: 0.85rem var(--font-sans) }
 
 .word, .more { width: auto; min-height: 0; padding: 4px 7px 3px; border: 1px solid var(--line); border-radius: 6px; background: #ffffff0a }
 .word { position: relative; display: flex; align-items: start; gap: 2px; font: 700 1rem/1.25 var(--font-heading) }
-.requested { border-color: color-mix(in srgb, var(--request) 55%, var(--panel)) }
+.requested { border-color: color-mix(in srgb, var(--request) 55%, var(--surface)) }
 @media (hover: hover) { .word:hover, .more:hover { background: #ffffff20 } }
 .word[aria-pressed="true"] { border-color: var(--gold); background: #f0bd5524 }
 .repeat { border-style: dashed; opacity: 0.55 }
@@ -36,7 +36,7 @@ h3 { margin: 2px 0 10px; color: var(--faint); font: 0.85rem var(--font-sans) }
 
 @media (max-width: 860px) { .word, .more { padding: 8px 5px 9px } .word { font-size: 0.9rem; gap: 1px } .need { min-width: 0.7rem } }
 
-/* On a narrow desk, the rows close up so that "8 more" fits beside three long words. */
+/* On a narrow panel, the rows close up so that "8 more" fits beside three long words. */
 @container (max-width: 378px) {
   .choices, .words { column-gap: 4px }
   .initial { width: 1em }

@@ -41,12 +41,12 @@ fn expect_stage_stays(tab: BrowserTab, targets: [Text]) {
       scroll_to(tab, target)
       expect_in_sight(tab, [css(".theater")], width, height)
       stage = tab.bounding_box(css(".theater"))
-      parts = tab.bounding_boxes(css(".masthead, .tally, .desk, .partners, .program"))
+      parts = tab.bounding_boxes(css(".masthead, .tally, .panel, .partners, .program"))
       expect stage.width >= 240.0 and not parts.any(part => part.overlaps(stage))
       if targets.has(target) { expect_in_sight(tab, [target], width, height) }
     }
 
-    expect not tab.overflows_horizontally(css(".desk"))
+    expect not tab.overflows_horizontally(css(".panel"))
   }
 }
 

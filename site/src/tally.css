@@ -8,7 +8,7 @@ h2 { flex: 1; color: var(--faint); font: 0.8rem var(--font-sans); white-space: n
 .spent::before { border-color: var(--line) }
 
 .requests { flex-basis: 100%; display: flex; flex-wrap: wrap; gap: 6px; margin: 0; padding: 0; list-style: none }
-li { flex: auto; display: grid; grid-template-columns: 34px 1fr; align-items: center; gap: 6px; margin: 0; padding: 1px 4px 1px 1px; border: 1px solid var(--request); border-radius: 7px; background: var(--panel) }
+li { flex: auto; display: grid; grid-template-columns: 34px 1fr; align-items: center; gap: 6px; margin: 0; padding: 1px 4px 1px 1px; border: 1px solid var(--request); border-radius: 7px; background: var(--surface) }
 li p { line-height: 1.1; white-space: nowrap }
 li b { font: 700 0.9rem/1.1 var(--font-heading) }
 li small { display: block; color: var(--request); font-size: 0.72rem }

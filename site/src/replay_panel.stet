@@ -4,12 +4,14 @@ import icons { Icon }
 import extra/data_table
 import ./game
 import ./narration
+import ./panel { Panel }
 import ./record { Turn }
 import ./replay
 import ./seat { Seat }
 
-pub view ReplayDesk(turn: Turn, position: Size) {
-  <section class="panel desk" aria-label="Replay">
+pub view ReplayPanel(turn: Turn, position: Size) {
+  // The player asked for the replay, and nothing in it is a move, so it takes a tap at any time.
+  <Panel aria-label="Replay" is_guarded={false}>
     <div class="cue" role="status">
       <h2>{narration.describe_intention(turn)}</h2>
       <p>{narration.describe_company(turn)}</p>
@@ -23,7 +25,7 @@ pub view ReplayDesk(turn: Turn, position: Size) {
       <button on.click={replay.close()}>"Back to the curtain call"</button>
       <small class="key">"A bright tile is one that fitted."</small>
     </div>
-  </section>
+  </Panel>
 }
 
 view Controls(position: Size) {

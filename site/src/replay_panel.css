@@ -4,7 +4,7 @@
 .controls input { flex: 1; min-width: 0; margin-inline: 6px }
 .count { color: var(--faint); font-size: 0.85rem; font-variant-numeric: tabular-nums; white-space: nowrap }
 
-.hopes { flex: 1; min-height: 8rem; --background: var(--panel); --row-background: var(--panel) }
+.hopes { flex: 1; min-height: 8rem; --background: var(--surface); --row-background: var(--surface) }
 .hopes :global(tr:has([aria-current="true"])) { --row-background: #43324a }
 .hopes :global(:is(td, th)) { padding-inline: 6px }
 

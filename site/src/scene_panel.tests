@@ -160,7 +160,7 @@ test "the narrowest phone has room for the hope, the warning and both buttons" {
 }
 
 // Where Hesitate is on the page at each width. The rest of its row has to be clear of it, and
-// inside the desk.
+// inside the panel.
 fn places_of_hesitate(tab: BrowserTab) -> List<(F64, F64)> {
   [320, 344, 360, 390, 430, 560, 700, 1280].map(width => {
     tab.resize(width, 1200)

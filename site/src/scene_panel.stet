@@ -1,4 +1,4 @@
-// The player's side of the page while a scene is on: what's happening, their rack, and the words.
+// The player's panel while a scene is on: what's happening, their rack, and the words.
 import ./game
 import ./narration
 import ./pace
@@ -9,7 +9,7 @@ import ./rack { Letter }
 import ./review { Attempt }
 import ./words
 
-pub view Desk() {
+pub view ScenePanel() {
   <Panel class="you" aria-label="Your place" tabindex="-1">
     if game.has_lost_scene {
       <p class="alert" role="alert">

@@ -48,7 +48,7 @@
 .hope { color: var(--faint) }
 .hope b { color: var(--seat); letter-spacing: 0.08em }
 
-/* On a narrow desk, the hope may take two lines beside the buttons, so the warning goes below. */
+/* On a narrow panel, the hope may take two lines beside the buttons, so the warning goes below. */
 @container (max-width: 24rem) {
   .hesitation { flex-wrap: wrap; gap: 2px 6px }
   .mind { display: contents }
