@@ -5,6 +5,7 @@
 :root {
   --font-heading: "Iowan Old Style", "Palatino Linotype", Palatino, Georgia, serif;
   --ink: #f4ead9;
+  --dark-ink: #2b1a1e; /* for letters on parchment, gold or pink */
   --faint: #b3a4b3;
   --gold: #f0bd55;
   --request: #f5a3b8;
@@ -49,9 +50,14 @@ main {
 
 /* The panel takes its height from the stage, and scrolls whatever doesn't fit. */
 .panel { grid-area: panel; display: flex; flex-direction: column; gap: 9px; padding: 12px 16px; min-height: 33rem; contain: size; container-type: inline-size; overflow-y: auto; outline: none }
-.cue h2 { font-size: 1.35rem; line-height: 1.25 }
-.cue p { margin-top: 2px; color: var(--faint); font-size: 0.9rem; line-height: 1.35 }
-.cue { min-height: 3.1rem; flex: none }
+
+/* The unseen headline in scene_panel.css has to wrap just as the real one does, so they share a font.
+   Its weight and spacing are those that Stet's look gives any heading. */
+.cue h2, .prompt::before { font: 650 1.35rem/1.25 var(--font-heading); letter-spacing: -0.011em }
+
+/* A line of advice is 0.9rem times 1.35 high, and the room that's kept for one is that, rounded up. */
+.cue { --advice-gap: 2px; --advice-line-room: 1.22rem; min-height: 3.1rem; flex: none }
+.cue p { margin-top: var(--advice-gap); color: var(--faint); font-size: 0.9rem; line-height: 1.35 }
 
 @media (max-width: 860px) {
   main { grid-template: "header" "stage" "tally" "panel" "partners" "program" / minmax(0, 1fr); gap: 8px; padding: 8px 10px 16px }
@@ -68,7 +74,10 @@ main {
 }
 
 /* On a phone that's held sideways, the stage and the tally stay on the left while the rest scrolls.
-   The panel scrolls by itself, so that Hesitate comes back into sight when the words get fewer. */
+   The panel scrolls by itself, so that Hesitate comes back into sight when the words get fewer.
+
+   This is the only test for a sideways phone. scene_panel.css and tally.css use the same height to
+   ask whether they're short of room, which an upright window can be too. */
 @media (orientation: landscape) and (max-width: 1100px) and (max-height: 540px) {
   main {
     --stage-width: min(50vw - 14px, 100vw - 20.5rem, (100svh - 8.5rem) * 1.6);

@@ -14,7 +14,7 @@ li[aria-current="true"] { border: 1px solid var(--gold); color: var(--gold) }
 li span { font-family: var(--font-heading); font-weight: 700; letter-spacing: 0.06em }
 li small { color: inherit }
 .done { border-style: solid; background: var(--surface); color: var(--ink) }
-.as-meant { border-color: var(--gold); background: var(--gold); color: #2b1a1e }
+.as-meant { border-color: var(--gold); background: var(--gold); color: var(--dark-ink) }
 .dropped { color: var(--faint) }
 .replayed { outline: 2px solid var(--ink); outline-offset: 2px }
 li button { display: block; width: 100%; min-height: 0; padding: 0; border-radius: inherit; color: inherit; opacity: 1; text-align: center }

@@ -20,7 +20,7 @@ h3 { margin: 2px 0 10px; color: var(--faint); font: 0.85rem var(--font-sans) }
 .guess::after { content: attr(data-name) }
 
 /* A mark sits on its word's top edge, so it takes no room from the row. */
-.mark { position: absolute; top: -8px; inset-inline-start: 4px; padding: 0 4px; border-radius: 4px; background: var(--request); color: #2b1a1e; font: 600 0.68rem/12px var(--font-sans) }
+.mark { position: absolute; top: -8px; inset-inline-start: 4px; padding: 0 4px; border-radius: 4px; background: var(--request); color: var(--dark-ink); font: 600 0.68rem/12px var(--font-sans) }
 .mark::after { content: attr(data-name) }
 
 /* Once there are only a few words to choose from, they can be larger. */

@@ -1,14 +1,12 @@
 /* So that Hesitate stays put as the turn comes round, an unseen headline keeps room for the longest
-   that comes just before it, and for the advice below. */
+   that comes just before it, and for the advice below. Its font is in style.css. */
 .prompt { display: grid; grid-template-rows: auto 1fr; --advice-lines: 1 }
 .prompt h2 { grid-area: 1 / 1 }
 .prompt p { grid-area: 2 / 1 }
 .prompt::before {
   content: "Ines played W. Otto is thinking…";
   grid-area: 1 / 1 / 3;
-  padding-bottom: calc(var(--advice-lines) * 1.22rem + 2px);
-  font: 650 1.35rem/1.25 var(--font-heading);
-  letter-spacing: -0.011em;
+  padding-bottom: calc(var(--advice-lines) * var(--advice-line-room) + var(--advice-gap));
   visibility: hidden;
 }
 @container (max-width: 34rem) { .prompt { --advice-lines: 2 } }
@@ -26,7 +24,7 @@
   border-radius: 7px;
   background: var(--parchment);
   box-shadow: 0 4px 0 #b08d4c;
-  color: #2b1a1e;
+  color: var(--dark-ink);
   font: 700 1.6rem var(--font-heading);
   transition: translate 0.15s, opacity 0.3s, background 0.3s;
 }
@@ -62,7 +60,8 @@
 .applause button { margin-top: 20px }
 .silent { color: var(--faint) }
 
-/* On a phone that's held sideways, this leaves room for "Go on". */
+/* A short window needs room for "Go on" whichever way up it is. So this has the sizes of the sideways
+   layout in style.css, but doesn't ask for landscape. */
 @media (max-width: 1100px) and (max-height: 540px) {
   .applause { padding: 0 }
   .applause b { font-size: 2.5rem }

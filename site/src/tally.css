@@ -12,10 +12,12 @@ li { flex: auto; display: grid; grid-template-columns: 34px 1fr; align-items: ce
 li p { line-height: 1.1; white-space: nowrap }
 li b { font: 700 0.9rem/1.1 var(--font-heading) }
 li small { display: block; color: var(--request); font-size: 0.72rem }
-.met { border-color: var(--gold); background: var(--gold); color: #2b1a1e }
+.met { border-color: var(--gold); background: var(--gold); color: var(--dark-ink) }
 .met small { color: inherit; font-weight: 600 }
 
-/* The tally is narrow on a small phone, whether it's upright or sideways. */
+/* This asks whether the tally is narrow, and not whether the phone is sideways. Upright, it spans the
+   window. In the sideways layout of style.css it has at most half, so it's narrow in a window up to
+   860 wide, and not all the way to that layout's 1100. */
 @media (max-width: 420px), (max-width: 860px) and (max-height: 540px) {
   .tally { column-gap: 10px }
   li { grid-template-columns: 30px 1fr; gap: 4px }
