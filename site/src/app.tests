@@ -1,10 +1,26 @@
 import test_tabs { css, wait }
 import ./helpers {
-  advice, headline, offered, open_deal, open_first_deal, open_for, scores, spell_bloom, spell_pla,
-  spelled, wait_for_move, wait_for_partners, wait_for_partners_after_opening, your_hope, your_rack,
+  advice, headline, offered, open_deal, open_first_deal, open_for, requests, scores, spell_bloom,
+  spell_pla, spelled, wait_for_move, wait_for_partners, wait_for_partners_after_opening, your_hope,
+  your_rack,
 }
 
 with test_tabs
+
+test "README.md's example runs as shown" {
+  tab = open_first_deal()
+  expect your_rack(tab) == "ABGILNPR"
+  expect requests(tab) == ["The moon open", "The rose open", "The rain open"]
+  tab.click(css("[aria-label='Words for B'] [aria-label=BLOOM]"))
+  wait_for_partners_after_opening()
+  expect spelled(tab) == "BLO"
+  tab.click("Hesitate")
+  wait_for_partners()
+  expect tab.texts(css(".placed.ines")) == ["L", "O"]
+    and tab.texts(css(".placed.otto")) == ["O", "M"]
+  expect headline(tab) == "BLOOM! The puppet stoops to smell a rose."
+    and scores(tab) == ["BLOOM +20"]
+}
 
 test "the three hands add their letters in turn, each in its own color" {
   tab = open_first_deal()
