@@ -108,7 +108,7 @@ These hold for every deal and every way of playing.
 - **Moves are fair.** Each letter is from its player's rack or is a blank of yours, and continues their recorded hope. A played tile leaves its rack and joins the word. No other tile moves until the word ends, which it does as soon as it's a listed one, or at the third hesitation in a row. Each word begins with eight different letters on every rack, including those that weren't played.
 - **A scene keeps the rules above** for your hope, for when you can play a blank and how many you get, and for the number of words. Nobody moves once it's over.
 - **Each word earns what the rules say,** and the total counts it once. A scene's three requests differ and never change, and each pays once, for the first word that meets it. They change no draw.
-- **You can correct an opening just until it's answered.** That changes only your hope and the word first meant, and no later draw. Only one word can earn an opening's double.
+- **You can correct your own opening, and only until Ines answers it.** That changes only your hope and the word first meant, and no later draw. Only one word can earn an opening's double.
 - **A card at 0% or 100% is never wrong,** and nor is a full or empty bar if nobody hesitates. Any other bar has its card's figure. Unless a move ends the word, the letter that it played goes to 0% for that hand, and so does every letter that would have fitted where a partner hesitated. Bringing tagged words forward keeps a row's first word, and loses none.
 - **The record is never revised.** Each move adds one turn, with the hopes, racks, requests, blanks and any correction from just before it. Each hope was within reach, and a partner always has one.
 - **A kept scene comes back the same in every part,** if the same version of the page reads it. Whatever the kept text says, only a scene that could have been played from its deal comes back.
